@@ -1,0 +1,17 @@
+# Notes
+
+## Open questions
+- **What does the budget count?** The spec doesn't say. Here it counts turns, and a turn removes one
+  entry or cuts one step off one file, so a huge file costs more than a small one.
+- **Whose clock ends a cooling-off period?** The machine's. Setting its date forward ends one early.
+  Setting it back never makes a tenant restorable once its deletion has begun.
+- **What about a huge file that can't be opened for writing?** Removing it whole would break the
+  budget, so it's left, reported and tried again. The owner may prefer the burst.
+
+## Rules that must always hold
+1. A tenant can be restored whole until its cooling-off period ends, and a half-deleted one never is.
+2. A file with another hard link is never shrunk.
+3. Deletions never exceed the budget for an interval.
+4. Every tenant that is due gets a turn in each round.
+5. Nothing outside a departed tenant's folder is deleted, wherever its links and mounts lead.
+6. A crash or a power cut loses no tenant: it's in use, or it's still on its way to being deleted.
