@@ -1,0 +1,3 @@
+# gently
+
+Removes departed tenants' enormous trees in the background. SPEC.md has the brief.

@@ -1,0 +1,92 @@
+// The folder ROOT/.gently, which holds departed tenants. Each has a number, so a name can be used
+// again while its last owner is still being deleted.
+//
+//   terms/7     what was agreed, which never changes
+//   cooling/7   the tenant's folder, untouched
+//
+// A tenant's stage is where its folder is, so one rename changes it, and a crash can't leave it
+// between two. Terms that have no folder mean nothing.
+import io
+import json
+import system
+import ./terms { TenantName, Terms, trash_name }
+
+pub type Id = Int where 1 <= it <= 1 << 53
+
+// The folders in the trash.
+pub type Shelf = terms | cooling
+
+pub fn Shelf.path(self, id: Id) -> Text { "{@name}/{id}" }
+
+pub type Refusal = no_such_tenant(Text) | not_a_folder(Text) | damaged(Text, why: Text)
+
+pub Refusal is Shown {
+  fn text(self) -> LogLine {
+    system.unquoted_line(match self {
+      :no_such_tenant(name) => "there's no tenant named {name}"
+      :not_a_folder(name) => "{name} is a file or a link, and not a tenant's folder"
+      :damaged(path, why) => "{path} is damaged: {why}"
+    })
+  }
+}
+
+pub type Trash { root: io.Folder, home: io.Folder }
+
+// Opens the trash to change it, and makes it if it's missing. Only its owner may enter it.
+pub fn Trash.open_or_create(path: Path) -> Trash {
+  root = io.Folder.open_to_edit(path)
+  root.make_folders(trash_name, mode: 0o700)
+  home = root.subfolder(trash_name)
+  for shelf in Shelf.all { home.make_folders(shelf.name) }
+
+  // A run that was killed may have renamed a folder, and not made that durable.
+  home.sync(Shelf.cooling.name)
+  root.sync()
+  Trash { root, home }
+}
+
+// Returns none if no tenant was ever retired here.
+pub fn Trash.open_to_read(path: Path) -> Trash? {
+  root = io.Folder.open_to_read(path)
+  home = root.subfolder(trash_name) catch io.Error { reason: :missing, .. } { return none }
+  Trash { root, home }
+}
+
+// Lists a shelf, oldest first. Other names, such as that of an unfinished save, are left out.
+pub fn Trash.ids(self, shelf: Shelf) -> List<Id> {
+  names = @home.list_names(shelf.name) catch io.Error { reason: :missing, .. } { [] }
+  names.filter_map(name => parse_id(name)).sorted()
+}
+
+fn parse_id(name: Str) -> Id? {
+  id = try Id.of(try name.parse_digits(10))
+  if "{id}" == name { id } else { none }
+}
+
+pub fn Trash.terms(self, id: Id) -> Terms {
+  path = Shelf.terms.path(id)
+  saved = @home.read(path)
+  json.decode_saved<Terms>(saved) catch e { fail Refusal.damaged(@home.name_of(path), "{e}") }
+}
+
+// Renames a tenant's folder out of use.
+pub fn Trash.retire(self, terms: Terms) {
+  _lock = @home.lock()  // Two runs mustn't pick the same number.
+  @check_is_tenant(terms.name)
+  id = @unused_id()
+
+  // The terms come first, so that no folder is ever in the trash without them.
+  @home.save(Shelf.terms.path(id), json.encode(terms))
+  @root.rename_new(terms.name, Shelf.cooling.path(id), into: @home)
+}
+
+fn Trash.check_is_tenant(self, name: TenantName) {
+  found = @root.stat(name) else fail Refusal.no_such_tenant(name)
+  if found.kind is not :folder { fail Refusal.not_a_folder(name) }
+}
+
+fn Trash.unused_id(self) -> Id {
+  var highest = 0
+  for shelf in Shelf.all { highest = max(highest, @ids(shelf).last() else 0) }
+  Id.of(highest + 1) else fail Refusal.damaged(@home.name, "it has a number that's too large")
+}

@@ -1,0 +1,13 @@
+#!/bin/sh
+# Takes tenants through their stages with the built program, $PROGRAM, on a real disk.
+set -eu
+
+mkdir -p srv/acme/docs
+echo one > srv/acme/docs/a
+ln -s acme srv/alias
+
+if "$PROGRAM" srv retire alias; then exit 1; fi
+"$PROGRAM" srv retire acme
+test ! -e srv/acme
+test "$(stat -c %a srv/.gently)" = 700
+"$PROGRAM" srv status | grep -q '^acme  *cooling until'
