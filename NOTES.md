@@ -15,3 +15,7 @@
 4. Every tenant that is due gets a turn in each round.
 5. Nothing outside a departed tenant's folder is deleted, wherever its links and mounts lead.
 6. A crash or a power cut loses no tenant: it's in use, or it's still on its way to being deleted.
+
+## Other rules
+- A name can be retired again while its last owner is still in the trash. `restore` takes the last
+  to leave of those that are still cooling off, and never replaces a folder that has the name now.

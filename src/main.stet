@@ -15,6 +15,7 @@ data Gently {
 
 type Command =
   | retire(tenant: TenantName, Retire)  // take a tenant's folder out of use
+  | restore(tenant: TenantName)         // put it back, during its cooling-off period
   | status                              // list the departed tenants
 
 data Retire {
@@ -43,6 +44,12 @@ fn retire(root: Path, name: TenantName, options: Retire) -> u8 {
   0
 }
 
+fn restore(root: Path, name: TenantName) -> u8 {
+  Trash.open_or_create(root).restore(name)
+  say("{name} is restored")
+  0
+}
+
 fn status(root: Path) -> u8 {
   var tenants = List<Terms>()
   if Trash.open_to_read(root) is some(bin) { tenants = bin.ids(:cooling).map(id => bin.terms(id)) }
@@ -55,6 +62,7 @@ fn main() -> u8 {
   {
     match command {
       :retire(name, options) => retire(root.path(), name, options)
+      :restore(name) => restore(root.path(), name)
       :status => status(root.path())
     }
   } catch e {

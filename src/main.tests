@@ -1,6 +1,8 @@
 // These tests run the real main on a simulated machine, whose clock starts at 2027-03-01T09:00:00Z.
+import sim
 import server/scenarios {
-  CommandResult, check_concurrent, move_clock, power_loss, read_file, run_command,
+  CommandResult, check_all_or_nothing, check_concurrent, move_clock, power_loss, read_file,
+  run_command, write_file,
 }
 
 fn with_tenants(scene: fn()) {
@@ -75,14 +77,56 @@ test "whatever fails, a tenant is whole, and is either in use or retired" with s
   })
 }
 
+test "a tenant can be restored until its cooling-off period ends, and not after" with scenarios {
+  with_tenants(() => {
+    expect_refusal("restore acme", "no tenant named acme is in its cooling-off period")
+    _ = gently("retire acme --cool-off 1h")
+    _ = gently("retire bolt --cool-off 1h")
+    move_clock(59m + 59s)
+    expect gently("restore acme") == "acme is restored\n"
+    expect has_acme_at("srv/acme") and not gently("status").contains("acme")
+
+    move_clock(1s)
+    expect_refusal("restore bolt", "no tenant named bolt is in its cooling-off period")
+  })
+}
+
+test "a name can be used again, and a restore never replaces its new owner" with scenarios {
+  with_tenants(() => {
+    _ = gently("retire acme")
+    write_file("srv/acme/new", "second owner")
+    expect_refusal("restore acme", "the name acme is in use again, so move that folder away first")
+
+    _ = gently("retire acme")
+    _ = gently("restore acme")
+    expect read_file("srv/acme/new") == "second owner"
+
+    _ = gently("retire acme --cool-off 0s")
+    _ = gently("restore acme")
+    expect has_acme_at("srv/acme") and read_file("srv/acme/new") is none
+  })
+}
+
+test "whatever fails, a tenant is restored whole or not at all" with scenarios {
+  with_tenants(() => {
+    _ = gently("retire acme")
+    check_all_or_nothing("srv restore acme", reads: ["srv status"])
+  })
+}
+
 table Concurrent | arguments: Str {
   retire_acme    | "srv retire acme"
   retire_bolt    | "srv retire bolt"
+  restore_bolt   | "srv restore bolt"
   status         | "srv status"
 }
 
 test "two commands at once act as if one ran after the other" with scenarios {
+  sim.set_max_delay(0ms)  // The commands print the time, so every order has to take as long.
   first = each(Concurrent.all)
   second = each(Concurrent.all)
-  with_tenants(() => check_concurrent(first.arguments, second.arguments, reads: ["srv status"]))
+  with_tenants(() => {
+    if each(false, true) { _ = gently("retire bolt") }
+    check_concurrent(first.arguments, second.arguments, reads: ["srv status"])
+  })
 }

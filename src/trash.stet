@@ -18,13 +18,20 @@ pub type Shelf = terms | cooling
 
 pub fn Shelf.path(self, id: Id) -> Text { "{@name}/{id}" }
 
-pub type Refusal = no_such_tenant(Text) | not_a_folder(Text) | damaged(Text, why: Text)
+pub type Refusal =
+  | no_such_tenant(Text)
+  | not_a_folder(Text)
+  | not_cooling(Text)
+  | name_in_use(Text)
+  | damaged(Text, why: Text)
 
 pub Refusal is Shown {
   fn text(self) -> LogLine {
     system.unquoted_line(match self {
       :no_such_tenant(name) => "there's no tenant named {name}"
       :not_a_folder(name) => "{name} is a file or a link, and not a tenant's folder"
+      :not_cooling(name) => "no tenant named {name} is in its cooling-off period"
+      :name_in_use(name) => "the name {name} is in use again, so move that folder away first"
       :damaged(path, why) => "{path} is damaged: {why}"
     })
   }
@@ -89,4 +96,29 @@ fn Trash.unused_id(self) -> Id {
   var highest = 0
   for shelf in Shelf.all { highest = max(highest, @ids(shelf).last() else 0) }
   Id.of(highest + 1) else fail Refusal.damaged(@home.name, "it has a number that's too large")
+}
+
+// Renames a tenant's folder back. If several of that name are cooling off, it's the last to leave.
+pub fn Trash.restore(self, name: TenantName) {
+  _lock = @home.lock()
+  for id in reverse @ids(:cooling) {
+    terms = @terms(id)
+    if terms.name == name and @put_back(id, terms, Clock.now()) { return }
+  }
+
+  fail Refusal.not_cooling(name)
+}
+
+// Returns false if it's too late.
+fn Trash.put_back(self, id: Id, terms: Terms, now: Moment) -> Bool {
+  claim (io.Folder.rename_new called) == (now < terms.cooling_ends)
+  claim if succeeds { result == io.Folder.rename_new returned _ }
+
+  if terms.is_due(now) { return false }
+  @home.rename_new(Shelf.cooling.path(id), terms.name, into: @root) catch e {
+    if e.reason is :exists { fail Refusal.name_in_use(terms.name) }
+    fail e
+  }
+
+  true
 }

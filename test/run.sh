@@ -11,3 +11,5 @@ if "$PROGRAM" srv retire alias; then exit 1; fi
 test ! -e srv/acme
 test "$(stat -c %a srv/.gently)" = 700
 "$PROGRAM" srv status | grep -q '^acme  *cooling until'
+"$PROGRAM" srv restore acme
+test "$(cat srv/acme/docs/a)" = one
