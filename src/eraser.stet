@@ -1,0 +1,80 @@
+// Empties one tenant's folder, a turn at a time.
+//
+// Every change names its entry by a path from the shelf, and no link on the way is followed. So
+// whatever is moved out of the tree is safe at once, even a folder that the walk has open.
+import file_details
+import io
+import unix
+import ./walk { Walk }
+
+// What a turn did.
+pub type Outcome =
+  | removed(bytes: Size)
+  | moved_on
+  | emptied                     // Only the top folder is left.
+  | ended(was_fruitless: Bool)  // Something is left, which takes another pass.
+
+// One pass over a tree.
+pub type Eraser { top: Text, walk: Walk, has_changed_tree: Bool = false }
+
+pub fn Eraser.new(top: Str) -> Eraser { Eraser { top, walk: Walk.new(top) } }
+
+// Deals with one entry. If that fails, the entry is left, and the next turn goes on after it.
+pub fn Eraser.take_turn(edit self, shelf: io.Folder) -> Outcome {
+  claim io.Folder.remove.calls.size <= 1
+
+  visit = @walk.next() else return :ended(not @has_changed_tree)
+  outcome = match visit {
+    :entry(path) => @visit(shelf, path)
+    :leaving(path) => @leave(shelf, path)
+  }
+
+  if outcome is :removed(_) { @has_changed_tree = true }
+  outcome
+}
+
+fn Eraser.visit(edit self, shelf: io.Folder, path: Str) -> Outcome {
+  found = file_details.metadata_in(shelf, path) else return :moved_on
+  if found.kind is :folder {
+    @descend(shelf, path, found)
+    return :moved_on
+  }
+
+  shelf.remove(path, durable: false)
+  :removed(bytes_held(found))
+}
+
+// The disk space that comes free when this name is removed.
+pub fn bytes_held(found: unix.Metadata) -> Size {
+  if found.kind is :file and found.links == 1 { Size(found.blocks * 512) } else { 0 }
+}
+
+fn Eraser.descend(edit self, shelf: io.Folder, path: Str, found: unix.Metadata) {
+  // It's opened first if it can be, so that a mount is noticed before its mode is changed.
+  folder = walk.open_folder(shelf, path) catch io.Error { reason: :denied, .. } {
+    allow_owner(shelf, path, found, 0o700)
+    walk.open_folder(shelf, path)
+  }
+
+  allow_owner(shelf, path, found, 0o700)
+  if @walk.has_room_for(path) { return @walk.enter(folder, path) }
+
+  // A folder that's too deep moves up to the top, where this pass or the next one finds it.
+  shelf.rename_new(path, "{@top}/deep-{Random.below(1 << 48)}", durable: false)
+  @has_changed_tree = true
+}
+
+// A tenant may have made its own things read-only, which stops any user but root.
+fn allow_owner(shelf: io.Folder, path: Str, found: unix.Metadata, rights: Int) {
+  if (found.mode & rights) != rights and found.user == Process.user() {
+    file_details.set_metadata(shelf, path, mode: found.mode | rights)
+  }
+}
+
+fn Eraser.leave(self, shelf: io.Folder, path: Str) -> Outcome {
+  if path == @top {
+    return if walk.next_names(shelf.subfolder(path)).is_empty() { :emptied } else { :moved_on }
+  }
+
+  if shelf.remove_folder_if_empty(path, durable: false) { :removed(0) } else { :moved_on }
+}

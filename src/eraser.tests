@@ -1,0 +1,93 @@
+import system { FakeDisk }
+import unix { FakeProcess }
+
+with Fs, Disk, FileInfo, FileControl = FakeDisk.new(), Process = FakeProcess.new()
+
+fn put(path: Str, contents: [u8] = "x") { Fs.write_file(path, contents) }
+
+// Runs passes over shelf/1 until it's empty or one is fruitless. Returns the last one's failures.
+fn erase(after_turn: fn() = do_nothing) -> List<Text> {
+  shelf = io.Folder.open_to_edit("shelf")
+  var eraser = Eraser.new("1"), failures = List<Text>()
+  loop {
+    outcome = eraser.take_turn(shelf) catch e {
+      failures.push("{e}")
+      continue
+    }
+
+    after_turn()
+    if outcome is :emptied | :ended(true) { return failures }
+    if outcome is :ended(false) { (eraser, failures) = (Eraser.new("1"), []) }
+  }
+}
+
+fn do_nothing() {}
+
+fn expect_erased() {
+  expect erase().is_empty()
+  expect io.list_names("shelf/1").is_empty()
+}
+
+type Name = a | b | c
+
+test "any tree is emptied, and its neighbor isn't touched" (folders: List<List<Name>>) {
+  put("shelf/1/file")
+  put("shelf/10/file")
+  for names in folders { put("shelf/1/{names.map(name => "{name}/").join("")}file") }
+  expect_erased()
+  expect Fs.files.keys() == ["shelf/10/file"]
+}
+
+test "a link is removed, and not followed" {
+  put("live/data")
+  put("shelf/1/file")
+  file_details.make_symlink("/here/live", "shelf/1/to-folder")
+  file_details.make_symlink("/here/live/data", "shelf/1/to-file")
+  file_details.make_symlink("/here/nowhere", "shelf/1/dangling")
+  expect_erased()
+  expect io.read_text("live/data") == "x"
+}
+
+test "a mount is left alone, and everything around it goes" {
+  put("shelf/1/before")
+  io.make_folders("shelf/1/shared")
+  Fs.mount("shelf/1/shared")
+  put("shelf/1/shared/theirs")
+  put("shelf/1/after")
+  expect erase() == [`"shelf/1/shared": something else is mounted there`]
+  expect Fs.files.keys() == ["shelf/1/shared/theirs"]
+}
+
+test "a folder that's rescued, or swapped for a link, loses nothing more" {
+  for name in ["a", "b", "c"] { put("shelf/1/docs/{name}") }
+  leaves_link = each(false, true)
+  _ = erase(() => if Fs.files.size == 2 and not io.exists("rescued") {
+    io.rename("shelf/1/docs", "rescued")
+    if leaves_link { file_details.make_symlink("/here/rescued", "shelf/1/docs") }
+  })
+
+  expect io.list_names("rescued").size == 2 and io.list_names("shelf/1").is_empty()
+}
+
+test "folders that their owner locked are opened" {
+  put("shelf/1/locked/file")
+  file_details.chmod("shelf/1/locked", each(0o000, 0o444, 0o555))
+  expect_erased()
+}
+
+test "a deep tree takes a bounded number of open folders" {
+  put("shelf/1/{"d/".repeat(150)}file")
+  expect erase(() => { expect Fs.open_count() <= 65 }).is_empty()
+  expect io.list_names("shelf/1").is_empty()
+}
+
+test "a tree whose paths are too long for the system is emptied" {
+  name = "n".repeat(255)
+  var folder = io.Folder.open_or_create("shelf/1")
+  for _ in 0..30 {
+    folder.make_folders(name)
+    folder = folder.subfolder(name)
+  }
+
+  expect_erased()
+}

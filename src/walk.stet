@@ -1,0 +1,70 @@
+// A walk through a tree that goes one entry at a time, so that many can take turns. It holds one
+// batch of names for each folder that it's in, however many entries the tree has.
+import file_details
+import io
+import system
+import unix
+
+// Each level holds an open folder, and the system takes no path over 4,093 bytes.
+const max_levels = 64
+const max_folder_path_bytes = 3000
+
+// Paths begin at the shelf, which is the folder that holds the top of the tree.
+pub type Visit = entry(path: Text) | leaving(path: Text)
+
+type Level { folder: io.Folder, path: Text, names: List<unix.Entry> = [] }
+
+pub type Walk { unvisited_top: Text?, levels: List<Level> = [] }
+
+pub fn Walk.new(top: Str) -> Walk { Walk { unvisited_top: copy top } }
+
+// Returns none at the end. If a folder can't be listed, this fails, and the walk goes on after it.
+pub fn Walk.next(edit self) -> Visit? {
+  if @unvisited_top.take() is some(top) { return :entry(top) }
+  var level = try @levels.pop()
+  if level.names.is_empty() { level.names = next_names(level.folder) }
+  name = level.names.pop() else return :leaving(level.path)
+  path = "{level.path}/{name.text()}"
+  @levels.push(level)
+  :entry(path)
+}
+
+pub fn Walk.has_room_for(self, path: Str) -> Bool {
+  @levels.size < max_levels and path.size <= max_folder_path_bytes
+}
+
+// Goes into the folder that was just visited. Without this, the walk skips what it holds.
+pub fn Walk.enter(edit self, take folder: io.Folder, path: Str) {
+  @levels.push(Level { folder, path })
+}
+
+// Returns the folder's next batch of names, which is empty after the last.
+pub fn next_names(folder: io.Folder) -> List<unix.Entry> {
+  match FileInfo.read_names(folder.handle, false) {
+    :ok(names) => names
+    :failed(reason) => fail folder.error("", reason)
+  }
+}
+
+// What's mounted in a tenant's tree isn't the tenant's.
+pub data Mounted { path: Text }
+
+pub Mounted is Shown {
+  fn text(self) -> LogLine { "{@path}: something else is mounted there" }
+}
+
+// Opens a folder, unless that would follow a link or cross into another mount.
+pub fn open_folder(shelf: io.Folder, path: Str) -> io.Folder {
+  folder = shelf.subfolder(path)
+  if not is_on_same_mount(shelf, folder.handle) { fail Mounted { path: folder.name } }
+  folder
+}
+
+// A bind mount has its source's device, so devices are compared only if the system names no mounts.
+pub fn is_on_same_mount(shelf: io.Folder, other: system.OpenFile) -> Bool {
+  match (FileInfo.id_of(shelf.handle), FileInfo.id_of(other)) {
+    (:ok(ours), :ok(theirs)) => ours.mount == theirs.mount
+    (:failed(reason), _) | (_, :failed(reason)) => fail shelf.error("", reason)
+    else => file_details.metadata_of(shelf).device == file_details.metadata_of(other).device
+  }
+}
