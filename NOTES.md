@@ -19,3 +19,11 @@
 ## Other rules
 - A name can be retired again while its last owner is still in the trash. `restore` takes the last
   to leave of those that are still cooling off, and never replaces a folder that has the name now.
+- A file is huge if both its length and the disk space that it holds are more than one step.
+- A huge file that's over 99.9% holes is halved in each turn until it isn't, so such a cut can free
+  more than a step.
+- Links are counted just before each cut. Linux can't count and cut in one call, so a link that's
+  made between the two, by someone who can enter the private trash, would see that one cut.
+- Symbolic links are removed and never followed. Whatever is mounted in a tree is left and reported.
+- A folder that's more than 64 levels or 3,000 bytes of path deep is first moved to the top of its
+  tree, as deep-NUMBER.

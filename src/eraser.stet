@@ -5,32 +5,42 @@
 import file_details
 import io
 import unix
-import ./walk { Walk }
+import ./shrink { Step }
+import ./walk { Mounted, Walk }
 
 // What a turn did.
 pub type Outcome =
   | removed(bytes: Size)
+  | cut(bytes: Size)
   | moved_on
   | emptied                     // Only the top folder is left.
   | ended(was_fruitless: Bool)  // Something is left, which takes another pass.
 
 // One pass over a tree.
-pub type Eraser { top: Text, walk: Walk, has_changed_tree: Bool = false }
+pub type Eraser {
+  top: Text,
+  step: Step,
+  walk: Walk,
+  shrinking: Text? = none,
+  has_changed_tree: Bool = false,
+}
 
-pub fn Eraser.new(top: Str) -> Eraser { Eraser { top, walk: Walk.new(top) } }
+pub fn Eraser.new(top: Str, step: Step) -> Eraser { Eraser { top, step, walk: Walk.new(top) } }
 
 // Deals with one entry. If that fails, the entry is left, and the next turn goes on after it.
 pub fn Eraser.take_turn(edit self, shelf: io.Folder) -> Outcome {
-  claim io.Folder.remove.calls.size <= 1
-
-  visit = @walk.next() else return :ended(not @has_changed_tree)
+  visit = @next_visit() else return :ended(not @has_changed_tree)
   outcome = match visit {
     :entry(path) => @visit(shelf, path)
     :leaving(path) => @leave(shelf, path)
   }
 
-  if outcome is :removed(_) { @has_changed_tree = true }
+  if outcome is :removed(_) | :cut(_) { @has_changed_tree = true }
   outcome
+}
+
+fn Eraser.next_visit(edit self) -> walk.Visit? {
+  if @shrinking.take() is some(path) { :entry(path) } else { @walk.next() }
 }
 
 fn Eraser.visit(edit self, shelf: io.Folder, path: Str) -> Outcome {
@@ -40,13 +50,25 @@ fn Eraser.visit(edit self, shelf: io.Folder, path: Str) -> Outcome {
     return :moved_on
   }
 
+  is_huge = shrink.next_length(found, @step) is not none
+  if is_huge and shrink.cut(open_to_shrink(shelf, path, found), @step) is some(bytes) {
+    @shrinking = path
+    return :cut(bytes)
+  }
+
   shelf.remove(path, durable: false)
-  :removed(bytes_held(found))
+  :removed(shrink.bytes_held(found))
 }
 
-// The disk space that comes free when this name is removed.
-pub fn bytes_held(found: unix.Metadata) -> Size {
-  if found.kind is :file and found.links == 1 { Size(found.blocks * 512) } else { 0 }
+// The file is opened again for each cut, in case it has been moved out of the tree.
+fn open_to_shrink(shelf: io.Folder, path: Str, found: unix.Metadata) -> io.File {
+  file = shelf.open_to_write(path, create: false) catch io.Error { reason: :denied, .. } {
+    allow_owner(shelf, path, found, 0o600)
+    shelf.open_to_write(path, create: false)
+  }
+
+  if not walk.is_on_same_mount(shelf, file.handle) { fail Mounted { path: file.name } }
+  file
 }
 
 fn Eraser.descend(edit self, shelf: io.Folder, path: Str, found: unix.Metadata) {

@@ -8,7 +8,7 @@ fn put(path: Str, contents: [u8] = "x") { Fs.write_file(path, contents) }
 // Runs passes over shelf/1 until it's empty or one is fruitless. Returns the last one's failures.
 fn erase(after_turn: fn() = do_nothing) -> List<Text> {
   shelf = io.Folder.open_to_edit("shelf")
-  var eraser = Eraser.new("1"), failures = List<Text>()
+  var eraser = Eraser.new("1", 4096), failures = List<Text>()
   loop {
     outcome = eraser.take_turn(shelf) catch e {
       failures.push("{e}")
@@ -17,7 +17,7 @@ fn erase(after_turn: fn() = do_nothing) -> List<Text> {
 
     after_turn()
     if outcome is :emptied | :ended(true) { return failures }
-    if outcome is :ended(false) { (eraser, failures) = (Eraser.new("1"), []) }
+    if outcome is :ended(false) { (eraser, failures) = (Eraser.new("1", 4096), []) }
   }
 }
 
@@ -90,4 +90,52 @@ test "a tree whose paths are too long for the system is emptied" {
   }
 
   expect_erased()
+}
+
+fn zeros(size: Size) -> List<u8> { List.filled(size, u8(0)) }
+
+test "a huge file shrinks by one step in each turn, even if it's read-only" {
+  put("shelf/1/huge", zeros(13_000))
+  file_details.chmod("shelf/1/huge", each(0o644, 0o444, 0o000))
+  var sizes = List<Int>()
+  _ = erase(() => if io.stat("shelf/1/huge") is some(found) { sizes.push(found.size) })
+  expect sizes == [13_000, 8904, 4808, 712]
+}
+
+test "a file with another hard link isn't shrunk, and keeps its mode" {
+  put("live/huge", zeros(13_000))
+  file_details.chmod("live/huge", 0o444)
+  io.make_folders("shelf/1")
+  file_details.make_hard_link("live/huge", "shelf/1/huge")
+  expect_erased()
+  expect io.read("live/huge") == zeros(13_000)
+  expect file_details.metadata("live/huge", false)?.mode == 0o444
+}
+
+test "shrinking stops if a file gains a link, or is moved away" {
+  put("shelf/1/huge", zeros(13_000))
+  is_linked = each(false, true)
+  _ = erase(() => if io.stat("shelf/1/huge")?.size == 8904 {
+    if is_linked {
+      file_details.make_hard_link("shelf/1/huge", "kept")
+    } else {
+      io.rename("shelf/1/huge", "kept")
+    }
+  })
+
+  expect io.read("kept").size == 8904 and io.list_names("shelf/1").is_empty()
+}
+
+test "a huge file whose names are all in the tree is shrunk under its last one" {
+  put("shelf/1/huge", zeros(13_000))
+  file_details.make_hard_link("shelf/1/huge", "shelf/1/twin")
+  expect_erased()
+  expect Disk.resize.calls.map(call => call.args.size) == [8904, 4808, 712]
+}
+
+test "a huge file that can't be shrunk is reported, and isn't removed whole" {
+  put("shelf/1/huge", zeros(13_000))
+  Disk.resize.answer_next(:failed(:busy))
+  expect erase().size == 1
+  expect io.read("shelf/1/huge").size == 13_000
 }

@@ -1,0 +1,47 @@
+// Shrinks a huge file in steps, since freeing it all at once can stall the disk for seconds.
+import file_details
+import io
+import unix
+
+// The most bytes that one turn frees.
+pub type Step = Int where 4096 <= it <= 1 << 40
+
+// The longest that a file can be cut to.
+const max_length = 1 << 62
+
+// The disk space that comes free when this name is removed.
+pub fn bytes_held(found: unix.Metadata) -> Size {
+  if found.kind is :file and found.links == 1 { Size(found.blocks * 512) } else { 0 }
+}
+
+// Returns the length to cut a file to, or none if it's to be removed as it is.
+pub fn next_length(found: unix.Metadata, step: Step) -> Int? {
+  claim (result is not none)
+    == (found.kind is :file and found.links == 1 and min(found.size, found.blocks * 512) > step)
+  claim if result is some(length) { 0 < length < found.size }
+  claim if result is some(length) and not is_nearly_all_holes(found) { found.size - length == step }
+
+  if min(found.size, bytes_held(found)) <= step { return none }
+  if is_nearly_all_holes(found) { found.size / 2 } else { found.size - step }
+}
+
+// Such a file can be exabytes long, and would take centuries at one step a turn.
+fn is_nearly_all_holes(found: unix.Metadata) -> Bool {
+  found.size / 1024 / 512 > found.blocks or found.size > max_length
+}
+
+// Cuts the end off a huge file, and returns the bytes that came free. Returns none, and does
+// nothing, if the file is small or has another name.
+pub fn cut(file: io.File, step: Step) -> Size? {
+  // The links are counted on the open file, and again for each cut, as one may have been added.
+  claim before io.File.resize(resized, length) {
+    last file_details.metadata_of<io.File>(examined) returned seen
+      and identical(examined, resized)
+      and seen.links == 1
+      and length < seen.size
+  }
+
+  found = file_details.metadata_of(file)
+  file.resize(try next_length(found, step))
+  max(found.blocks - file_details.metadata_of(file).blocks, 0) * 512
+}
