@@ -3,9 +3,11 @@
 // ROOT is the folder that has a folder for each tenant.
 import cli
 import io
+import sockets
 import ./report { say, show_time }
 import ./terms { Promise, TenantName, Terms, is_on_calendar }
-import ./trash { Trash }
+import ./trash { Tenant, Trash }
+import ./worker
 
 // Deletes departed tenants' folders in the background, in fair turns.
 data Gently {
@@ -16,6 +18,7 @@ data Gently {
 type Command =
   | retire(tenant: TenantName, Retire)  // take a tenant's folder out of use
   | restore(tenant: TenantName)         // put it back, during its cooling-off period
+  | run(Run)                            // delete the tenants that are due, until it's stopped
   | status                              // list the departed tenants
 
 data Retire {
@@ -23,12 +26,24 @@ data Retire {
   promise: Promise?,         // when it has to be gone
 }
 
+data Run {
+  budget: worker.Budget = 500,     // the most turns in an interval
+  interval: worker.Interval = 1s,  // the rest between two batches of turns
+  step_kib: StepKib = 4096,        // the most that one turn frees
+  until_idle: Bool,                // stop when there's nothing to do
+}
+
+type StepKib = Int where 4 <= it <= 1 << 30
 type CoolOff = Duration where it >= 0s, "can't be negative"
 
 Gently is cli.Cli { root as "ROOT", command as "COMMAND" }
 
 Retire is cli.Cli {
   cool_off as "--cool-off DURATION", promise as "--promise DATE"
+}
+
+Run is cli.Cli {
+  budget as "--budget TURNS", interval as "--interval DURATION"
 }
 
 fn retire(root: Path, name: TenantName, options: Retire) -> u8 {
@@ -50,11 +65,29 @@ fn restore(root: Path, name: TenantName) -> u8 {
   0
 }
 
+fn run(root: Path, options: Run) -> u8 {
+  settings = worker.Settings {
+    budget: options.budget,
+    interval: options.interval,
+    step: options.step_kib * 1024,
+    stops_when_idle: options.until_idle,
+  }
+
+  bin = Trash.open_or_create(root)
+  (is_done, received) =
+    sockets.until_signal([:int, :term, :hup], 30s, () => worker.run(bin, settings))
+  if received is some(signal) { Signals.exit_with_signal(signal) }
+  if is_done { 0 } else { io.report(1, "gently: some tenants couldn't be deleted") }
+}
+
 fn status(root: Path) -> u8 {
-  var tenants = List<Terms>()
-  if Trash.open_to_read(root) is some(bin) { tenants = bin.ids(:cooling).map(id => bin.terms(id)) }
+  var tenants = List<Tenant>(), exit_code: u8 = 0
+  if Trash.open_to_read(root) is some(bin) {
+    tenants = bin.tenants(problem => exit_code = io.report(1, "gently: {problem}"))
+  }
+
   io.write_stdout(report.format_status(tenants, Clock.now()))
-  0
+  exit_code
 }
 
 fn main() -> u8 {
@@ -63,6 +96,7 @@ fn main() -> u8 {
     match command {
       :retire(name, options) => retire(root.path(), name, options)
       :restore(name) => restore(root.path(), name)
+      :run(options) => run(root.path(), options)
       :status => status(root.path())
     }
   } catch e {

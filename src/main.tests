@@ -1,8 +1,8 @@
 // These tests run the real main on a simulated machine, whose clock starts at 2027-03-01T09:00:00Z.
 import sim
 import server/scenarios {
-  CommandResult, check_all_or_nothing, check_concurrent, move_clock, power_loss, read_file,
-  run_command, write_file,
+  CommandResult, check_all_or_nothing, check_concurrent, main_host, move_clock, power_loss,
+  read_file, run_command, start_command, wait, write_file,
 }
 
 fn with_tenants(scene: fn()) {
@@ -128,5 +128,133 @@ test "two commands at once act as if one ran after the other" with scenarios {
   with_tenants(() => {
     if each(false, true) { _ = gently("retire bolt") }
     check_concurrent(first.arguments, second.arguments, reads: ["srv status"])
+  })
+}
+
+fn files_below(folder: Str) -> Int {
+  main_host().edit_disk(disk => disk.files.count((path, _) => path.starts_with("{folder}/")))
+}
+
+fn left_of(id: Int) -> Int {
+  files_below("srv/.gently/cooling/{id}") + files_below("srv/.gently/deleting/{id}")
+}
+
+fn retire_new(name: Str, files: Int, options: Str = "--cool-off 0s") {
+  for index in 0..files { write_file("srv/{name}/{index}", "x") }
+  _ = gently("retire {name} {options}")
+}
+
+test "the worker leaves a tenant whole until it's due, and then deletes it" with scenarios {
+  with_tenants(() => {
+    process = start_command("srv run")
+    _ = gently("retire acme --cool-off 1m")
+    wait(59s)
+    expect has_acme_at("srv/.gently/cooling/1")
+
+    wait(1m)
+    expect left_of(1) == 0 and read_file("srv/bolt/c") == "three"
+    expect gently("status").contains("acme    deleted at 2027-03-01T09:01:")
+    expect process.stdout().contains("acme is deleted: 4 entries")
+
+    expect_refusal("run", "another worker is running there")
+    process.signal(:term)
+    expect process.wait_for_exit(1s) == 143 and process.stderr() == ""
+  })
+}
+
+test "a half-deleted tenant can't be restored, even if the clock goes back" with scenarios {
+  with_tenants(() => {
+    retire_new("big", 20)
+    _ = start_command("srv run --budget 2")
+    wait(4s)
+    move_clock(-1h)
+    expect 0 < left_of(1) < 20
+    expect_refusal("restore big", "no tenant named big is in its cooling-off period")
+  })
+}
+
+test "tenants share the budget equally, even if a round is longer than it" with scenarios {
+  with_tenants(() => {
+    for name in ["a", "b", "c", "d", "e"] { retire_new(name, 12) }
+    budget = each(1, 3, 7)
+    _ = start_command("srv run --budget {budget}")
+    var totals = List<Int>()
+    while totals.last() != 0 {
+      left = [1, 2, 3, 4, 5].map(id => left_of(id))
+      expect (left.max() else 0) - (left.min() else 0) <= 1
+      totals.push(left.sum())
+      expect totals.size < 400
+
+      // Five samples span one interval.
+      if totals.size >= 5 { expect totals[totals.size - 5] - left.sum() <= budget }
+      wait(249ms)
+    }
+  })
+}
+
+test "restarting the worker gains no budget" with scenarios {
+  with_tenants(() => {
+    retire_new("big", 20)
+    for _ in 0..5 {
+      process = start_command("srv run --interval 10s")
+      wait(9s)
+      process.signal(:kill)
+    }
+
+    expect left_of(1) == 20
+  })
+}
+
+test "a tenant that's stuck holds up no other, and is tried again" with scenarios {
+  with_tenants(() => {
+    _ = gently("retire acme --cool-off 0s")
+    _ = gently("retire bolt --cool-off 0s")
+    main_host().edit_disk(disk => { disk.denied = ["srv/.gently/deleting/1/a"] })
+    outcome = run_command("srv run --until-idle")
+    expect outcome.exit_code == 1 and outcome.stderr.contains("acme can't be deleted completely")
+    expect left_of(1) == 1 and left_of(2) == 0
+
+    _ = start_command("srv run")
+    wait(10s)
+    main_host().edit_disk(disk => { disk.denied = [] })
+    wait(1m)
+    expect left_of(1) == 0
+  })
+}
+
+test "whatever fails, the due tenant is deleted in the end, and no other is touched"
+    with scenarios {
+  with_tenants(() => {
+    _ = gently("retire acme")
+    _ = gently("retire bolt --cool-off 0s")
+    _ = simulate(() => run_command("srv run --until-idle"))
+    power_loss()
+    expect gently("status").contains("bolt")
+    if gently("status").contains("deleted") { expect left_of(2) == 0 }
+
+    _ = gently("run --until-idle")
+    expect left_of(2) == 0 and gently("status").contains("bolt    deleted")
+    _ = gently("restore acme")
+    expect has_acme_at("srv/acme")
+  })
+}
+
+test "a restore that races the worker gets the whole tenant, or is refused" with scenarios {
+  with_tenants(() => {
+    _ = gently("retire acme --cool-off 5s")
+    operation = each(1..=60)
+    (restore, race) = sim.pause_at_file_operation(
+      operation,
+      1m,
+      () => run_command("srv restore acme"),
+      _ => {
+        wait(5s)
+        _ = gently("run --until-idle")
+      },
+    )
+
+    if operation == 60 { expect race is none }  // So no operation was left out.
+    expect has_acme_at("srv/acme") == (restore.exit_code == 0)
+    if restore.exit_code != 0 { expect files_below("srv/acme") == 0 }
   })
 }

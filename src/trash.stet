@@ -3,18 +3,24 @@
 //
 //   terms/7     what was agreed, which never changes
 //   cooling/7   the tenant's folder, untouched
+//   deleting/7  what's left of it, once it's due
+//   deleted/7   a receipt, which counts only when the folder is gone
 //
 // A tenant's stage is where its folder is, so one rename changes it, and a crash can't leave it
-// between two. Terms that have no folder mean nothing.
+// between two. Terms that have no folder and no receipt mean nothing.
 import io
-import json
+import json { Json }
 import system
+import ./progress { Receipt }
 import ./terms { TenantName, Terms, trash_name }
 
 pub type Id = Int where 1 <= it <= 1 << 53
 
 // The folders in the trash.
-pub type Shelf = terms | cooling
+pub type Shelf = terms | cooling | deleting | deleted
+
+pub type Stage = cooling | deleting | deleted(Receipt)
+pub data Tenant { id: Id, terms: Terms, stage: Stage }
 
 pub fn Shelf.path(self, id: Id) -> Text { "{@name}/{id}" }
 
@@ -70,10 +76,39 @@ fn parse_id(name: Str) -> Id? {
   if "{id}" == name { id } else { none }
 }
 
-pub fn Trash.terms(self, id: Id) -> Terms {
-  path = Shelf.terms.path(id)
+pub fn Trash.open_shelf(self, shelf: Shelf) -> io.Folder { @home.subfolder(shelf.name) }
+
+pub fn Trash.terms(self, id: Id) -> Terms { @load<Terms>(Shelf.terms.path(id)) }
+
+fn Trash.load<T: Json + Owned>(self, path: Str) -> T {
   saved = @home.read(path)
-  json.decode_saved<Terms>(saved) catch e { fail Refusal.damaged(@home.name_of(path), "{e}") }
+  json.decode_saved<T>(saved) catch e { fail Refusal.damaged(@home.name_of(path), "{e}") }
+}
+
+// Lists every departed tenant, oldest first. One that can't be read is passed to `on_failure`.
+pub fn Trash.tenants(self, on_failure: fn(LogLine)) -> List<Tenant> {
+  var tenants = List<Tenant>(), seen = Set<Id>()
+
+  // This is the order in which a tenant moves, so one that moves meanwhile isn't missed.
+  for shelf in [Shelf.cooling, Shelf.deleting, Shelf.deleted] {
+    for id in @ids(shelf) {
+      if not seen.add(id) { continue }
+      tenants.push(Tenant { id, terms: @terms(id), stage: @stage(shelf, id) }) catch e {
+        on_failure("{e}")
+      }
+    }
+  }
+
+  tenants.sorted_by(tenant => tenant.id)
+}
+
+fn Trash.stage(self, shelf: Shelf, id: Id) -> Stage {
+  match shelf {
+    :cooling => :cooling
+    :deleting => :deleting
+    :deleted => :deleted(@load<Receipt>(shelf.path(id)))
+    :terms => panic("terms aren't a stage")
+  }
 }
 
 // Renames a tenant's folder out of use.
@@ -116,9 +151,34 @@ fn Trash.put_back(self, id: Id, terms: Terms, now: Moment) -> Bool {
 
   if terms.is_due(now) { return false }
   @home.rename_new(Shelf.cooling.path(id), terms.name, into: @root) catch e {
+    if e.reason is :missing { return false }  // It fell due just now, and the worker has taken it.
     if e.reason is :exists { fail Refusal.name_in_use(terms.name) }
     fail e
   }
 
   true
+}
+
+// Moves a tenant past the point of no return, if it's due. A restore renames the same folder, so
+// only one of the two can succeed. Call `sync_condemned` before deleting anything.
+pub fn Trash.condemn_if_due(self, id: Id, terms: Terms, now: Moment) {
+  claim (io.Folder.rename_new called) == (now >= terms.cooling_ends)
+
+  if not terms.is_due(now) { return }
+  @home.rename_new(Shelf.cooling.path(id), Shelf.deleting.path(id), durable: false) catch e {
+    if e.reason is not :missing { fail e }
+  }
+}
+
+// Without this, a power cut could put a half-deleted tenant back among those that are cooling off.
+pub fn Trash.sync_condemned(self) {
+  @home.sync(Shelf.deleting.name)
+  @home.sync(Shelf.cooling.name)
+}
+
+// Removes a tenant's top folder, which has been emptied. Returns false if it's no longer empty.
+pub fn Trash.finish(self, id: Id, receipt: Receipt) -> Bool {
+  // The receipt comes first, or a crash could leave no trace of the tenant.
+  @home.save(Shelf.deleted.path(id), json.encode(receipt))
+  @home.remove_folder_if_empty(Shelf.deleting.path(id))
 }

@@ -1,0 +1,107 @@
+// The background worker. It rests for a whole interval, and then hands out one batch of turns.
+import io
+import tasks
+import ./job { Job }
+import ./report { warn }
+import ./rota { Rota }
+import ./shrink { Step }
+import ./trash { Id, Trash }
+
+// The least time between two looks at the shelves.
+const scan_period = 1s
+
+pub type Budget = Int where 1 <= it <= 1_000_000_000
+pub type Interval = Duration where it > 0s, "has to be more than 0s"
+
+pub data Settings { budget: Budget, interval: Interval, step: Step, stops_when_idle: Bool }
+
+pub data AlreadyRunning {}
+
+pub AlreadyRunning is Shown {
+  fn text(self) -> LogLine { "another worker is running there" }
+}
+
+type Worker {
+  trash: read Trash,
+  deleting: io.Folder,
+  step: Step,
+  jobs: Map<Id, Job> = Map(),
+  rota: Rota = Rota.new(),
+  scan_failures: Set<Text> = Set(),  // those of the latest scan
+}
+
+// Works until it's canceled, or is idle and should stop. Then it returns false if it has had to
+// leave something that may be due.
+pub fn run(trash: Trash, settings: Settings) -> Bool {
+  deleting = trash.open_shelf(:deleting)
+
+  // A second worker would double the budget.
+  _lock = deleting.lock(wait: 1s) catch io.Error { reason: :busy, .. } { fail AlreadyRunning {} }
+  var worker = Worker { trash, deleting, step: settings.step }, next_scan = Clock.monotonic()
+
+  // The rest comes first, so that not even a restart puts two batches in one interval.
+  while tasks.sleep(settings.interval) is :woke {
+    if Clock.monotonic() >= next_scan {
+      next_scan = Clock.monotonic() + scan_period
+      worker.scan()
+      if settings.stops_when_idle and worker.rota.members.is_empty() { break }
+    }
+
+    worker.work(settings.budget)
+  }
+
+  worker.scan_failures.is_empty() and not worker.jobs.any((_, job) => job.is_stuck())
+}
+
+fn Worker.work(edit self, turns: Size) {
+  for _ in 0..turns {
+    if not tasks.yield_now() { return }
+    id = @rota.next() else return
+    edit job = @jobs.get(id) else panic("every member of the rota has a job")
+    job.take_turn(@trash, @deleting)
+    if not job.wants_turns() { @rota.leave(id) }
+  }
+}
+
+// Brings the jobs and the rota into line with the shelves. One tenant's failure doesn't hold up the
+// others, and is shown once for as long as it lasts.
+fn Worker.scan(edit self) {
+  var failures = Set<Text>()
+  @scan_shelves(edit failures) catch e { _ = failures.add("{e}") }
+  for failure in failures.difference(@scan_failures) { warn(failure) }
+  @scan_failures = failures
+
+  for id in copy @rota.members {
+    if not @jobs.has(id) { @rota.leave(id) }
+  }
+
+  for id, job in @jobs {
+    if job.wants_turns() { @rota.join(id) }
+  }
+}
+
+fn Worker.scan_shelves(edit self, edit failures: Set<Text>) {
+  cooling = @trash.ids(:cooling)
+  for id in cooling {
+    @condemn_if_due(id) catch e { _ = failures.add("{e}") }
+  }
+
+  condemned = @trash.ids(:deleting)
+  if condemned.any(id => @jobs.get(id)?.is_cooling() else true) { @trash.sync_condemned() }
+  for id in condemned {
+    @job(id).keep_erasing() catch e { _ = failures.add("{e}") }
+  }
+
+  present = Set.of(cooling + condemned)
+  @jobs.retain((id, _) => present.has(id))
+}
+
+fn Worker.condemn_if_due(edit self, id: Id) {
+  terms = @job(id).terms
+  @trash.condemn_if_due(id, terms, Clock.now())
+}
+
+// Returns the tenant's job, which is made when the tenant is first seen.
+fn Worker.job(edit self, id: Id) -> edit Job fails io.Error | trash.Refusal {
+  @jobs.get_or_insert_by(id, () => Job.new(id, @trash.terms(id), @step))
+}
