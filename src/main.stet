@@ -5,9 +5,16 @@ import cli
 import io
 import sockets
 import ./report { say, show_time }
+import ./shrink
 import ./terms { Promise, TenantName, Terms, is_on_calendar }
 import ./trash { Tenant, Trash }
 import ./worker
+
+// Nothing is removed outside a batch of turns, or shrunk without a count of its links.
+claim never uses Fs.remove except [worker.Worker.work, io.Folder.save]
+claim never uses Disk.resize except [shrink.cut]
+claim never uses shrink.cut except [worker.Worker.work]
+claim never uses worker.Worker.work except [worker.Worker.rest_and_work]
 
 // Deletes departed tenants' folders in the background, in fair turns.
 data Gently {

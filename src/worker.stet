@@ -37,24 +37,48 @@ pub fn run(trash: Trash, settings: Settings) -> Bool {
 
   // A second worker would double the budget.
   _lock = deleting.lock(wait: 1s) catch io.Error { reason: :busy, .. } { fail AlreadyRunning {} }
-  var worker = Worker { trash, deleting, step: settings.step }, next_scan = Clock.monotonic()
-
-  // The rest comes first, so that not even a restart puts two batches in one interval.
-  while tasks.sleep(settings.interval) is :woke {
-    if Clock.monotonic() >= next_scan {
-      next_scan = Clock.monotonic() + scan_period
-      worker.scan()
-      if settings.stops_when_idle and worker.rota.members.is_empty() { break }
-    }
-
-    worker.work(settings.budget)
-  }
-
+  var worker = Worker { trash, deleting, step: settings.step }
+  worker.rest_and_work(settings)
   worker.scan_failures.is_empty() and not worker.jobs.any((_, job) => job.is_stuck())
 }
 
+fn Worker.rest_and_work(edit self, settings: Settings) {
+  // Each batch is within the budget, and has a whole interval's rest of its own just before it.
+  claim before Worker.work(_, turns) {
+    turns <= settings.budget
+      and Timer.sleep.calls.size == Worker.work.calls.size + 1
+      and last Timer.sleep(time) returned :woke
+      and time == settings.interval
+  }
+
+  var next_scan = Clock.monotonic()
+  loop {
+    invariant Timer.sleep.calls.size == Worker.work.calls.size
+
+    // The rest comes first, so that not even a restart puts two batches in one interval.
+    if Timer.sleep(settings.interval) is not :woke { return }
+    if Clock.monotonic() >= next_scan {
+      next_scan = Clock.monotonic() + scan_period
+      @scan()
+      if settings.stops_when_idle and @rota.members.is_empty() { return }
+    }
+
+    @work(settings.budget)
+  }
+}
+
 fn Worker.work(edit self, turns: Size) {
-  for _ in 0..turns {
+  claim io.Folder.remove.calls.size
+      + io.Folder.remove_folder_if_empty.calls.size
+      + io.File.resize.calls.size
+    <= turns
+
+  for taken in 0..turns {
+    invariant io.Folder.remove.calls.size
+        + io.Folder.remove_folder_if_empty.calls.size
+        + io.File.resize.calls.size
+      <= taken
+
     if not tasks.yield_now() { return }
     id = @rota.next() else return
     edit job = @jobs.get(id) else panic("every member of the rota has a job")
