@@ -31,3 +31,4 @@
   holds for any stretch of that length, and across restarts. Only one worker can run in a ROOT.
 - Opening a folder takes a turn, and so does an entry that can't be removed.
 - A tenant whose whole pass removed nothing is stuck. It sits out for a minute, and is tried again.
+- A probe that fails counts as a slow one. The pace never falls below one turn in an interval.

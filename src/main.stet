@@ -4,6 +4,7 @@
 import cli
 import io
 import sockets
+import ./pace
 import ./report { say, show_time }
 import ./shrink
 import ./terms { Promise, TenantName, Terms, is_on_calendar }
@@ -34,10 +35,11 @@ data Retire {
 }
 
 data Run {
-  budget: worker.Budget = 500,     // the most turns in an interval
-  interval: worker.Interval = 1s,  // the rest between two batches of turns
-  step_kib: StepKib = 4096,        // the most that one turn frees
-  until_idle: Bool,                // stop when there's nothing to do
+  budget: pace.Budget = 500,         // the most turns in an interval
+  interval: worker.Period = 1s,      // the rest between two batches of turns
+  step_kib: StepKib = 4096,          // the most that one turn frees
+  slow_probe: worker.Period = 50ms,  // a probe write that takes longer halves the pace
+  until_idle: Bool,                  // stop when there's nothing to do
 }
 
 type StepKib = Int where 4 <= it <= 1 << 30
@@ -50,7 +52,9 @@ Retire is cli.Cli {
 }
 
 Run is cli.Cli {
-  budget as "--budget TURNS", interval as "--interval DURATION"
+  budget as "--budget TURNS",
+  interval as "--interval DURATION",
+  slow_probe as "--slow-probe DURATION"
 }
 
 fn retire(root: Path, name: TenantName, options: Retire) -> u8 {
@@ -77,6 +81,7 @@ fn run(root: Path, options: Run) -> u8 {
     budget: options.budget,
     interval: options.interval,
     step: options.step_kib * 1024,
+    slow_probe: options.slow_probe,
     stops_when_idle: options.until_idle,
   }
 

@@ -2,7 +2,7 @@
 import sim
 import server/scenarios {
   CommandResult, check_all_or_nothing, check_concurrent, main_host, move_clock, power_loss,
-  read_file, run_command, start_command, wait, write_file,
+  read_file, run_command, set_disk_fault, start_command, wait, write_file,
 }
 
 fn with_tenants(scene: fn()) {
@@ -256,5 +256,43 @@ test "a restore that races the worker gets the whole tenant, or is refused" with
     if operation == 60 { expect race is none }  // So no operation was left out.
     expect has_acme_at("srv/acme") == (restore.exit_code == 0)
     if restore.exit_code != 0 { expect files_below("srv/acme") == 0 }
+  })
+}
+
+// How many files of the first tenant go in this much time.
+fn removed_in(time: Duration) -> Int {
+  before = left_of(1)
+  wait(time)
+  before - left_of(1)
+}
+
+test "the pace falls while the disk is slow, and recovers afterward" with scenarios {
+  with_tenants(() => {
+    retire_new("big", 700)
+    _ = start_command("srv run --budget 16")
+    wait(16s + 500ms)
+    expect removed_in(2s) == 32
+
+    set_disk_fault(:slow(200ms))
+    wait(6s)
+    expect 3 <= removed_in(6s) <= 5
+
+    set_disk_fault(:ok)
+    wait(16s)
+    expect removed_in(2s) == 32
+  })
+}
+
+test "a full disk doesn't stop the deletion" with scenarios {
+  with_tenants(() => {
+    retire_new("big", 5)
+    main_host().edit_disk(disk => { disk.free_bytes = 0 })
+    process = start_command("srv run")
+    wait(20s)
+    expect left_of(1) == 0 and process.stderr().count("the probe failed") == 1
+
+    main_host().edit_disk(disk => { disk.free_bytes = 1_000_000 })
+    wait(70s)
+    expect gently("status").contains("big     deleted")
   })
 }

@@ -11,6 +11,14 @@ pub fn say(message: Str) { Console.line(system.unquoted_line(message)) }
 
 pub fn warn(message: Str) { Log.line(system.unquoted_line("gently: warning: {message}")) }
 
+// The warnings from a check that's repeated. Each is shown once, for as long as it lasts.
+pub data Warnings { standing: Set<Text> = Set() }
+
+pub fn Warnings.update(edit self, take current: Set<Text>) {
+  for message in current.difference(@standing) { warn(message) }
+  @standing = current
+}
+
 pub fn show_time(moment: Moment) -> Text { "{time.Timestamp.of(moment.round_down(1s))}" }
 
 pub fn show_tally(tally: Tally) -> Text {

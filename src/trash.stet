@@ -43,7 +43,7 @@ pub Refusal is Shown {
   }
 }
 
-pub type Trash { root: io.Folder, home: io.Folder }
+pub type Trash { root: io.Folder, pub readonly home: io.Folder }
 
 // Opens the trash to change it, and makes it if it's missing. Only its owner may enter it.
 pub fn Trash.open_or_create(path: Path) -> Trash {

@@ -2,7 +2,8 @@
 import io
 import tasks
 import ./job { Job }
-import ./report { warn }
+import ./pace { Budget, Pace }
+import ./report { Warnings }
 import ./rota { Rota }
 import ./shrink { Step }
 import ./trash { Id, Trash }
@@ -10,10 +11,15 @@ import ./trash { Id, Trash }
 // The least time between two looks at the shelves.
 const scan_period = 1s
 
-pub type Budget = Int where 1 <= it <= 1_000_000_000
-pub type Interval = Duration where it > 0s, "has to be more than 0s"
+pub type Period = Duration where it > 0s, "has to be more than 0s"
 
-pub data Settings { budget: Budget, interval: Interval, step: Step, stops_when_idle: Bool }
+pub data Settings {
+  budget: Budget,
+  interval: Period,
+  step: Step,
+  slow_probe: Period,
+  stops_when_idle: Bool,
+}
 
 pub data AlreadyRunning {}
 
@@ -27,7 +33,9 @@ type Worker {
   step: Step,
   jobs: Map<Id, Job> = Map(),
   rota: Rota = Rota.new(),
-  scan_failures: Set<Text> = Set(),  // those of the latest scan
+  pace: Pace,
+  scan_failures: Warnings = Warnings {},
+  probe_failures: Warnings = Warnings {},
 }
 
 // Works until it's canceled, or is idle and should stop. Then it returns false if it has had to
@@ -37,12 +45,14 @@ pub fn run(trash: Trash, settings: Settings) -> Bool {
 
   // A second worker would double the budget.
   _lock = deleting.lock(wait: 1s) catch io.Error { reason: :busy, .. } { fail AlreadyRunning {} }
-  var worker = Worker { trash, deleting, step: settings.step }
+  var worker = Worker { trash, deleting, step: settings.step, pace: Pace.new(settings.budget) }
   worker.rest_and_work(settings)
-  worker.scan_failures.is_empty() and not worker.jobs.any((_, job) => job.is_stuck())
+  worker.scan_failures.standing.is_empty() and not worker.jobs.any((_, job) => job.is_stuck())
 }
 
 fn Worker.rest_and_work(edit self, settings: Settings) {
+  proved require @pace.budget == settings.budget
+
   // Each batch is within the budget, and has a whole interval's rest of its own just before it.
   claim before Worker.work(_, turns) {
     turns <= settings.budget
@@ -54,6 +64,7 @@ fn Worker.rest_and_work(edit self, settings: Settings) {
   var next_scan = Clock.monotonic()
   loop {
     invariant Timer.sleep.calls.size == Worker.work.calls.size
+    invariant @pace.budget == settings.budget
 
     // The rest comes first, so that not even a restart puts two batches in one interval.
     if Timer.sleep(settings.interval) is not :woke { return }
@@ -63,8 +74,22 @@ fn Worker.rest_and_work(edit self, settings: Settings) {
       if settings.stops_when_idle and @rota.members.is_empty() { return }
     }
 
-    @work(settings.budget)
+    if not @rota.members.is_empty() { @adjust_pace(settings.slow_probe) }
+    @work(@pace.turns)
   }
+}
+
+// A disk that can't take the probe counts as busy. The work still goes on, since it may be full.
+fn Worker.adjust_pace(edit self, slow_probe: Duration) {
+  var failures = Set<Text>()
+  is_disk_busy = (pace.probe(@trash.home) > slow_probe) catch e {
+    if tasks.is_canceled() { return }
+    _ = failures.add("the probe failed, so the pace is slowing: {e}")
+    true
+  }
+
+  @probe_failures.update(failures)
+  @pace.adjust(is_disk_busy)
 }
 
 fn Worker.work(edit self, turns: Size) {
@@ -88,12 +113,11 @@ fn Worker.work(edit self, turns: Size) {
 }
 
 // Brings the jobs and the rota into line with the shelves. One tenant's failure doesn't hold up the
-// others, and is shown once for as long as it lasts.
+// others.
 fn Worker.scan(edit self) {
   var failures = Set<Text>()
   @scan_shelves(edit failures) catch e { _ = failures.add("{e}") }
-  for failure in failures.difference(@scan_failures) { warn(failure) }
-  @scan_failures = failures
+  @scan_failures.update(failures)
 
   for id in copy @rota.members {
     if not @jobs.has(id) { @rota.leave(id) }
