@@ -32,3 +32,7 @@
 - Opening a folder takes a turn, and so does an entry that can't be removed.
 - A tenant whose whole pass removed nothing is stuck. It sits out for a minute, and is tried again.
 - A probe that fails counts as a slow one. The pace never falls below one turn in an interval.
+- A tenant is counted in turns of its own while it cools off, 16 entries at a time, within the same
+  budget. One that's due before its count is complete is counted and deleted in the same turns.
+- Sizes are the disk space that comes free, so a file with another hard link counts as 0 bytes.
+- Progress is saved every 5 seconds. After a kill, the totals leave out what was removed since.

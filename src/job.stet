@@ -1,7 +1,8 @@
 // What the worker keeps for one departed tenant, and what it does with that tenant's turn.
 import io
+import ./census { Census }
 import ./eraser { Eraser }
-import ./progress { Receipt, Tally }
+import ./progress { Progress, Receipt, Tally }
 import ./report { say, show_tally, warn }
 import ./shrink { Step }
 import ./terms { Terms }
@@ -12,47 +13,90 @@ const retry_delay = 1m
 
 type Phase = cooling | erasing(Eraser) | stuck(until: MonotonicTime) | finished
 
+// The two shelves that hold tenants' folders.
+pub data Shelves { cooling: io.Folder, deleting: io.Folder }
+
 pub type Job {
   id: Id,
   pub readonly terms: Terms,
+  pub readonly progress: Progress,
   step: Step,
   phase: Phase = :cooling,
-  removed: Tally = Tally {},
-  obstacle: Text? = none,  // the failure that was last shown
+  census: Census? = none,
   has_pass_failed: Bool = false,
 }
 
-pub fn Job.new(id: Id, take terms: Terms, step: Step) -> Job { Job { id, terms, step } }
+pub fn Job.new(id: Id, take terms: Terms, step: Step, take progress: Progress) -> Job {
+  // What stopped an earlier run may be gone, and is shown again if it isn't.
+  fresh = Progress { ..progress, obstacle: none, is_stuck: false }
+  var job = Job { id, terms, step, progress: fresh }
+  if not job.progress.is_counted { job.begin_count() }
+  job
+}
 
 pub fn Job.is_cooling(self) -> Bool { @phase is :cooling }
-pub fn Job.is_stuck(self) -> Bool { @phase is :stuck(_) }
-pub fn Job.wants_turns(self) -> Bool { @phase is :erasing(_) }
+pub fn Job.is_finished(self) -> Bool { @phase is :finished }
+
+pub fn Job.wants_turns(self) -> Bool {
+  match @phase {
+    :cooling => @census is not none
+    :erasing(_) => true
+    :stuck(_) | :finished => false
+  }
+}
 
 // Call this regularly, for as long as the tenant's folder is on the deleting shelf.
 pub fn Job.keep_erasing(edit self) {
   match @phase {
-    :cooling => say("{@terms.name} is due, and is being deleted")
-    :stuck(until) => if Clock.monotonic() < until { return }
-    :erasing(_) => return
-    :finished => {}
-  }
+    :cooling => {
+      say("{@terms.name} is due, and is being deleted")
+      @phase = :erasing(Eraser.new("{@id}", @step))
 
-  @begin_pass()
+      // A count that's under way may have missed entries while the folder was changing shelves.
+      if not @progress.is_counted { @begin_count() }
+    }
+    :stuck(until) => if Clock.monotonic() >= until { @begin_another_pass() }
+    :erasing(_) | :finished => {}
+  }
 }
 
-fn Job.begin_pass(edit self) {
+fn Job.begin_another_pass(edit self) {
   @phase = :erasing(Eraser.new("{@id}", @step))
   @has_pass_failed = false
+  @begin_count()
 }
 
-pub fn Job.take_turn(edit self, trash: Trash, deleting: io.Folder) {
+fn Job.begin_count(edit self) {
+  @census = Census.new("{@id}", @step)
+  @progress.total = @progress.done
+  @progress.is_counted = false
+}
+
+// Counts a little, until the count is complete, and deals with one entry if the tenant is due.
+pub fn Job.take_turn(edit self, trash: Trash, shelves: Shelves) {
+  @count(if @is_cooling() { shelves.cooling } else { shelves.deleting })
+  @erase(trash, shelves.deleting)
+}
+
+fn Job.count(edit self, shelf: io.Folder) {
+  // A count falls short if the tree has grown since, or had parts that it couldn't reach.
+  if @progress.is_counted and @progress.done.turns > @progress.total.turns { @begin_count() }
+  some(census) = edit @census else return
+  if census.take_turn(shelf, edit @progress.total) {
+    @census = none
+    @progress.is_counted = true
+  }
+}
+
+fn Job.erase(edit self, trash: Trash, deleting: io.Folder) {
   :erasing(eraser) = edit @phase else return
+  @progress.done.add(Tally { turns: 1 })
   outcome = eraser.take_turn(deleting) catch e { return @meet_obstacle("{e}") }
   match outcome {
-    :removed(bytes) => @removed.add(1, bytes)
-    :cut(bytes) => @removed.add(0, bytes)
+    :removed(bytes) => @advance(Tally { entries: 1, bytes })
+    :cut(bytes) => @advance(Tally { bytes })
     :moved_on => {}
-    :ended(was_fruitless) => if was_fruitless { @sit_out() } else { @begin_pass() }
+    :ended(was_fruitless) => if was_fruitless { @sit_out() } else { @begin_another_pass() }
     :emptied => @finish(trash) catch e {
       @meet_obstacle("{e}")
       @sit_out()
@@ -60,17 +104,27 @@ pub fn Job.take_turn(edit self, trash: Trash, deleting: io.Folder) {
   }
 }
 
-// Only a pass's first failure is shown, since a tree could have millions.
-fn Job.meet_obstacle(edit self, take failure: Text) {
-  if replace(edit @has_pass_failed, true) or @obstacle == failure { return }
-  warn("{@terms.name} can't be deleted completely: {failure}")
-  @obstacle = failure
+fn Job.advance(edit self, removed: Tally) {
+  @progress.done.add(removed)
+  @progress.is_stuck = false
 }
 
-fn Job.sit_out(edit self) { @phase = :stuck(Clock.monotonic() + retry_delay) }
+// Only a pass's first failure is shown, since a tree could have millions.
+fn Job.meet_obstacle(edit self, take failure: Text) {
+  if replace(edit @has_pass_failed, true) or @progress.obstacle == failure { return }
+  warn("{@terms.name} can't be deleted completely: {failure}")
+  @progress.obstacle = failure
+}
+
+fn Job.sit_out(edit self) {
+  @phase = :stuck(Clock.monotonic() + retry_delay)
+  @census = none
+  @progress.is_stuck = true
+}
 
 fn Job.finish(edit self, trash: Trash) {
-  removed = Tally { ..@removed, entries: @removed.entries + 1 }
+  var removed = @progress.done
+  removed.add(Tally { entries: 1 })
   if not trash.finish(@id, Receipt { deleted_at: Clock.now(), removed }) { return @sit_out() }
   say("{@terms.name} is deleted: {show_tally(removed)}")
   @phase = :finished

@@ -5,6 +5,7 @@ import cli
 import io
 import sockets
 import ./pace
+import ./progress { Snapshot }
 import ./report { say, show_time }
 import ./shrink
 import ./terms { Promise, TenantName, Terms, is_on_calendar }
@@ -39,6 +40,7 @@ data Run {
   interval: worker.Period = 1s,      // the rest between two batches of turns
   step_kib: StepKib = 4096,          // the most that one turn frees
   slow_probe: worker.Period = 50ms,  // a probe write that takes longer halves the pace
+  report_every: worker.Period = 1m,  // the time between reports of progress
   until_idle: Bool,                  // stop when there's nothing to do
 }
 
@@ -55,6 +57,8 @@ Run is cli.Cli {
   budget as "--budget TURNS",
   interval as "--interval DURATION",
   slow_probe as "--slow-probe DURATION"
+
+  report_every as "--report-every DURATION"
 }
 
 fn retire(root: Path, name: TenantName, options: Retire) -> u8 {
@@ -82,6 +86,7 @@ fn run(root: Path, options: Run) -> u8 {
     interval: options.interval,
     step: options.step_kib * 1024,
     slow_probe: options.slow_probe,
+    report_period: options.report_every,
     stops_when_idle: options.until_idle,
   }
 
@@ -93,12 +98,13 @@ fn run(root: Path, options: Run) -> u8 {
 }
 
 fn status(root: Path) -> u8 {
-  var tenants = List<Tenant>(), exit_code: u8 = 0
+  var tenants = List<Tenant>(), snapshot: Snapshot? = none, exit_code: u8 = 0
   if Trash.open_to_read(root) is some(bin) {
     tenants = bin.tenants(problem => exit_code = io.report(1, "gently: {problem}"))
+    snapshot = bin.snapshot()
   }
 
-  io.write_stdout(report.format_status(tenants, Clock.now()))
+  io.write_stdout(report.format_status(tenants, snapshot, Clock.now()))
   exit_code
 }
 

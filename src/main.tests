@@ -38,9 +38,9 @@ test "a retired tenant is out of use, and is due when its cooling-off period end
     _ = gently("retire bolt --cool-off 1h")
     move_clock(1h)
     expect gently("status").lines() == [
-      "TENANT  STAGE                               PROMISED BY",
-      "acme    cooling until 2027-03-08T09:00:00Z  2027-04-01T23:59:59Z",
-      "bolt    due                                 -",
+      "TENANT  STAGE                               PROMISED BY           PROGRESS",
+      "acme    cooling until 2027-03-08T09:00:00Z  2027-04-01T23:59:59Z  not counted yet",
+      "bolt    due                                 -                     not counted yet",
     ]
   })
 }
@@ -294,5 +294,50 @@ test "a full disk doesn't stop the deletion" with scenarios {
     main_host().edit_disk(disk => { disk.free_bytes = 1_000_000 })
     wait(70s)
     expect gently("status").contains("big     deleted")
+  })
+}
+
+test "a tenant is counted while it cools off, and can still be restored" with scenarios {
+  with_tenants(() => {
+    _ = gently("retire acme")
+    _ = gently("run --until-idle")
+    expect gently("status").contains("  4 entries, 1.0 KiB")
+    _ = gently("restore acme")
+    expect has_acme_at("srv/acme")
+  })
+}
+
+test "progress is reported, and carries on after a restart" with scenarios {
+  with_tenants(() => {
+    retire_new("big", 98)
+    first = start_command("srv run --budget 2 --report-every 10s")
+    wait(10s + 500ms)
+    expect first.stdout().lines() == [
+      "big is due, and is being deleted",
+      "pace: 2 of 2 turns in each interval",
+      "big: 20%: removed 19 entries, 9.5 KiB of 99 entries, 49.0 KiB",
+    ]
+
+    wait(2s)
+    first.signal(:term)
+    expect first.wait_for_exit(1s) == 143
+    expect gently("status").contains("24%: removed 23 entries")
+
+    // A run that's stopped before it has looked at the shelves mustn't forget anything.
+    second = start_command("srv run")
+    wait(500ms)
+    second.signal(:term)
+    expect second.wait_for_exit(1s) == 143
+    expect gently("run --until-idle").contains("big is deleted: 99 entries, 49.0 KiB")
+  })
+}
+
+test "damaged progress is counted afresh" with scenarios {
+  with_tenants(() => {
+    _ = gently("retire acme --cool-off 0s")
+    write_file("srv/.gently/progress", "garbage")
+    outcome = run_command("srv run --until-idle")
+    expect outcome.exit_code == 0 and outcome.stderr.contains("counting afresh")
+    expect gently("status").contains("acme    deleted")
   })
 }

@@ -1,14 +1,34 @@
-// How far a tenant's deletion has got.
+// How far a tenant's deletion has got. It's only for reports, and never decides what's deleted.
 import json { Json }
 
-pub data Tally { entries: Size = 0, bytes: Size = 0 }
+// Clones share their blocks, so a tree's files can add up to more than any disk holds.
+const max_tally = 1 << 56
+
+pub data Tally { entries: Size = 0, bytes: Size = 0, turns: Size = 0 }
+
+pub fn Tally.add(edit self, more: Tally) {
+  @entries = min(@entries + more.entries, max_tally)
+  @bytes = min(@bytes + more.bytes, max_tally)
+  @turns = min(@turns + more.turns, max_tally)
+}
+
+pub data Progress {
+  done: Tally = Tally {},
+  total: Tally = Tally {},  // what was done before the latest count began, and what it has found
+  is_counted: Bool = false,
+  obstacle: Text? = none,  // the latest reason that something was left
+  is_stuck: Bool = false,
+}
+
+// What the worker saves, for `status` and for its own next run.
+pub data Snapshot {
+  step: Int,  // what the counts of turns assume
+  tenants: Map<Int, Progress>,
+}
+
+pub Snapshot is Json { is_saved = true }
 
 // What's kept once a tenant is gone.
 pub data Receipt { deleted_at: Moment, removed: Tally }
 
 pub Receipt is Json { is_saved = true }
-
-pub fn Tally.add(edit self, entries: Size, bytes: Size) {
-  @entries += entries
-  @bytes += bytes
-}

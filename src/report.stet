@@ -3,7 +3,7 @@ import printf
 import system
 import time
 import unicode
-import ./progress { Tally }
+import ./progress { Progress, Snapshot, Tally }
 import ./trash { Tenant }
 
 // Prints one line. Control characters, which a name may have, are escaped.
@@ -34,12 +34,33 @@ fn show_stage(tenant: Tenant, now: Moment) -> Text {
   }
 }
 
-pub fn format_status(tenants: [Tenant], now: Moment) -> Text {
+pub fn show_progress(progress: Progress) -> Text {
+  Progress { done, total, .. } = progress
+  found = show_tally(total)
+  if done.turns == 0 {
+    return if progress.is_counted { found } else { "counting: {found} so far" }
+  }
+
+  if progress.is_stuck { return "stuck, after removing {show_tally(done)}" }
+  if not progress.is_counted { return "removed {show_tally(done)}, and still counting" }
+
+  // It isn't 100% until the tenant is gone, whatever the count said.
+  percent = done.turns * 100 / max(total.turns, done.turns + 1)
+  "{percent}%: removed {show_tally(done)} of {found}"
+}
+
+pub fn format_status(tenants: [Tenant], snapshot: Snapshot?, now: Moment) -> Text {
   if tenants.is_empty() { return "No tenant has been retired.\n" }
-  var rows: List<List<Text>> = [["TENANT", "STAGE", "PROMISED BY"]]
+  var rows: List<List<Text>> = [["TENANT", "STAGE", "PROMISED BY", "PROGRESS"]]
   for tenant in tenants {
     promise = tenant.terms.promised_by.map(by => show_time(by)) else "-"
-    rows.push([tenant.terms.name, show_stage(tenant, now), promise])
+    progress = if tenant.stage is :deleted(receipt) {
+      "removed {show_tally(receipt.removed)}"
+    } else {
+      snapshot?.tenants.get(tenant.id).map(found => show_progress(found)) else "not counted yet"
+    }
+
+    rows.push([tenant.terms.name, show_stage(tenant, now), promise, progress])
   }
 
   unicode.format_table(rows, [])

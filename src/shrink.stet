@@ -25,6 +25,13 @@ pub fn next_length(found: unix.Metadata, step: Step) -> Int? {
   if is_nearly_all_holes(found) { found.size / 2 } else { found.size - step }
 }
 
+// It's exact for a file with no holes, and otherwise a rough upper limit.
+pub fn turns_to_remove(found: unix.Metadata, step: Step) -> Size {
+  if next_length(found, step) is none { return 1 }
+  length = if is_nearly_all_holes(found) { bytes_held(found) * 1024 } else { found.size }
+  Size(length.ceil_div(step))
+}
+
 // Such a file can be exabytes long, and would take centuries at one step a turn.
 fn is_nearly_all_holes(found: unix.Metadata) -> Bool {
   found.size / 1024 / 512 > found.blocks or found.size > max_length

@@ -5,14 +5,18 @@
 //   cooling/7   the tenant's folder, untouched
 //   deleting/7  what's left of it, once it's due
 //   deleted/7   a receipt, which counts only when the folder is gone
+//   progress    the worker's latest counts
+//   probe       what the worker writes to time the disk
 //
 // A tenant's stage is where its folder is, so one rename changes it, and a crash can't leave it
 // between two. Terms that have no folder and no receipt mean nothing.
 import io
 import json { Json }
 import system
-import ./progress { Receipt }
+import ./progress { Receipt, Snapshot }
 import ./terms { TenantName, Terms, trash_name }
+
+const snapshot_name = "progress"
 
 pub type Id = Int where 1 <= it <= 1 << 53
 
@@ -79,6 +83,15 @@ fn parse_id(name: Str) -> Id? {
 pub fn Trash.open_shelf(self, shelf: Shelf) -> io.Folder { @home.subfolder(shelf.name) }
 
 pub fn Trash.terms(self, id: Id) -> Terms { @load<Terms>(Shelf.terms.path(id)) }
+
+// Returns none if no worker has saved one.
+pub fn Trash.snapshot(self) -> Snapshot? {
+  @load<Snapshot>(snapshot_name) catch io.Error { reason: :missing, .. } { return none }
+}
+
+pub fn Trash.save_snapshot(self, snapshot: Snapshot) {
+  @home.save(snapshot_name, json.encode(snapshot))
+}
 
 fn Trash.load<T: Json + Owned>(self, path: Str) -> T {
   saved = @home.read(path)

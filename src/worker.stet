@@ -1,15 +1,17 @@
 // The background worker. It rests for a whole interval, and then hands out one batch of turns.
 import io
 import tasks
-import ./job { Job }
+import ./job { Job, Shelves }
 import ./pace { Budget, Pace }
-import ./report { Warnings }
+import ./progress { Progress, Snapshot }
+import ./report { Warnings, say, warn }
 import ./rota { Rota }
 import ./shrink { Step }
 import ./trash { Id, Trash }
 
-// The least time between two looks at the shelves.
+// The least times between two looks at the shelves, and between two saves of the progress.
 const scan_period = 1s
+const save_period = 5s
 
 pub type Period = Duration where it > 0s, "has to be more than 0s"
 
@@ -18,6 +20,7 @@ pub data Settings {
   interval: Period,
   step: Step,
   slow_probe: Period,
+  report_period: Period,
   stops_when_idle: Bool,
 }
 
@@ -29,25 +32,59 @@ pub AlreadyRunning is Shown {
 
 type Worker {
   trash: read Trash,
-  deleting: io.Folder,
+  shelves: Shelves,
   step: Step,
   jobs: Map<Id, Job> = Map(),
   rota: Rota = Rota.new(),
   pace: Pace,
   scan_failures: Warnings = Warnings {},
   probe_failures: Warnings = Warnings {},
+  save_failures: Warnings = Warnings {},
+  saved: Snapshot?,
+  has_scanned: Bool = false,  // Until then it has no jobs, and a save would lose their progress.
+}
+
+// Something that's done at most once in a period.
+type Chore { period: Duration, next: MonotonicTime }
+
+fn Chore.new(period: Duration, first_after: Duration) -> Chore {
+  Chore { period, next: Clock.monotonic() + first_after }
+}
+
+fn Chore.is_time(edit self) -> Bool {
+  now = Clock.monotonic()
+  if now < @next { return false }
+  @next = now + @period
+  true
 }
 
 // Works until it's canceled, or is idle and should stop. Then it returns false if it has had to
 // leave something that may be due.
 pub fn run(trash: Trash, settings: Settings) -> Bool {
-  deleting = trash.open_shelf(:deleting)
+  shelves = Shelves { cooling: trash.open_shelf(:cooling), deleting: trash.open_shelf(:deleting) }
 
   // A second worker would double the budget.
-  _lock = deleting.lock(wait: 1s) catch io.Error { reason: :busy, .. } { fail AlreadyRunning {} }
-  var worker = Worker { trash, deleting, step: settings.step, pace: Pace.new(settings.budget) }
+  _lock = shelves.deleting.lock(wait: 1s) catch io.Error { reason: :busy, .. } {
+    fail AlreadyRunning {}
+  }
+
+  saved = trash.snapshot() catch e {
+    warn("counting afresh, since the saved progress can't be read: {e}")
+    none
+  }
+
+  var worker = Worker {
+    trash,
+    shelves,
+    saved,
+    step: settings.step,
+    pace: Pace.new(settings.budget),
+  }
+
   worker.rest_and_work(settings)
-  worker.scan_failures.standing.is_empty() and not worker.jobs.any((_, job) => job.is_stuck())
+  as_cleanup(() => worker.save_progress())
+  worker.scan_failures.standing.is_empty()
+    and not worker.jobs.any((_, job) => job.progress.is_stuck)
 }
 
 fn Worker.rest_and_work(edit self, settings: Settings) {
@@ -61,21 +98,24 @@ fn Worker.rest_and_work(edit self, settings: Settings) {
       and time == settings.interval
   }
 
-  var next_scan = Clock.monotonic()
+  var scanning = Chore.new(scan_period, 0s), saving = Chore.new(save_period, save_period)
+  var reporting = Chore.new(settings.report_period, settings.report_period)
   loop {
     invariant Timer.sleep.calls.size == Worker.work.calls.size
     invariant @pace.budget == settings.budget
 
     // The rest comes first, so that not even a restart puts two batches in one interval.
     if Timer.sleep(settings.interval) is not :woke { return }
-    if Clock.monotonic() >= next_scan {
-      next_scan = Clock.monotonic() + scan_period
+    if scanning.is_time() {
       @scan()
       if settings.stops_when_idle and @rota.members.is_empty() { return }
     }
 
     if not @rota.members.is_empty() { @adjust_pace(settings.slow_probe) }
     @work(@pace.turns)
+    if tasks.is_canceled() { return }
+    if saving.is_time() { @save_progress() }
+    if reporting.is_time() { @report() }
   }
 }
 
@@ -107,8 +147,9 @@ fn Worker.work(edit self, turns: Size) {
     if not tasks.yield_now() { return }
     id = @rota.next() else return
     edit job = @jobs.get(id) else panic("every member of the rota has a job")
-    job.take_turn(@trash, @deleting)
+    job.take_turn(@trash, @shelves)
     if not job.wants_turns() { @rota.leave(id) }
+    if job.is_finished() { _ = @jobs.swap_remove(id) }
   }
 }
 
@@ -142,6 +183,7 @@ fn Worker.scan_shelves(edit self, edit failures: Set<Text>) {
 
   present = Set.of(cooling + condemned)
   @jobs.retain((id, _) => present.has(id))
+  @has_scanned = true
 }
 
 fn Worker.condemn_if_due(edit self, id: Id) {
@@ -151,5 +193,38 @@ fn Worker.condemn_if_due(edit self, id: Id) {
 
 // Returns the tenant's job, which is made when the tenant is first seen.
 fn Worker.job(edit self, id: Id) -> edit Job fails io.Error | trash.Refusal {
-  @jobs.get_or_insert_by(id, () => Job.new(id, @trash.terms(id), @step))
+  @jobs.get_or_insert_by(id, () => Job.new(id, @trash.terms(id), @step, resumed(@saved, id, @step)))
+}
+
+// Returns a tenant's progress from an earlier run. Its count only stands if the step is the same.
+fn resumed(saved: Snapshot?, id: Id, step: Step) -> Progress {
+  some(snapshot) = saved else return Progress {}
+  earlier = snapshot.tenants.get(id) else return Progress {}
+  Progress { ..earlier, is_counted: earlier.is_counted and snapshot.step == step }
+}
+
+fn Worker.snapshot(self) -> Snapshot {
+  Snapshot { step: @step, tenants: Map.of_pairs(@jobs.map((id, job) => (Int(id), job.progress))) }
+}
+
+// The work goes on if this fails, as it will on a full disk.
+fn Worker.save_progress(edit self) {
+  snapshot = @snapshot()
+  if not @has_scanned or @saved == snapshot { return }
+  @trash.save_snapshot(snapshot) catch e {
+    return @save_failures.update(Set.of(["the progress couldn't be saved: {e}"]))
+  }
+
+  @save_failures.update(Set())
+  @saved = snapshot
+}
+
+fn Worker.report(self) {
+  if @rota.members.is_empty() { return }
+  say("pace: {@pace.turns} of {@pace.budget} turns in each interval")
+  for _, job in @jobs {
+    if not job.is_cooling() {
+      say("{job.terms.name}: {report.show_progress(job.progress)}")
+    }
+  }
 }
