@@ -36,3 +36,6 @@
   budget. One that's due before its count is complete is counted and deleted in the same turns.
 - Sizes are the disk space that comes free, so a file with another hard link counts as 0 bytes.
 - Progress is saved every 5 seconds. After a kill, the totals leave out what was removed since.
+- A forecast uses the rate of about the last minute, or the whole budget while the worker is idle.
+  It allows for tenants that fall due later. Until a count is complete, it only covers what's found.
+- A promise is optional, and never shortens a cooling-off period or earns more turns.

@@ -41,7 +41,7 @@ pub fn times_to_finish(demands: [Demand], rate: Rate) -> List<Duration> {
 
 // The rate that the worker has kept up lately. It forgets the past over about a minute.
 pub fn updated_rate(rate: Rate, turns: Size, elapsed: Duration) -> Rate {
-  require turns > 0, elapsed > 0s
+  require turns > 0, elapsed >= 0s
 
   (rate * 60.0 + F64(turns)) / (60.0 + elapsed.float_seconds())
 }

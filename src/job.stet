@@ -3,10 +3,10 @@ import io
 import ./census { Census }
 import ./eraser { Eraser }
 import ./progress { Progress, Receipt, Tally }
-import ./report { say, show_tally, warn }
+import ./report { obstacle_warning, say, show_tally, warn }
 import ./shrink { Step }
 import ./terms { Terms }
-import ./trash { Id, Trash }
+import ./trash { Id, Tenant, Trash }
 
 // How long a tenant sits out after a whole pass in which nothing could be removed.
 const retry_delay = 1m
@@ -36,6 +36,10 @@ pub fn Job.new(id: Id, take terms: Terms, step: Step, take progress: Progress) -
 
 pub fn Job.is_cooling(self) -> Bool { @phase is :cooling }
 pub fn Job.is_finished(self) -> Bool { @phase is :finished }
+
+pub fn Job.tenant(self) -> Tenant {
+  Tenant { id: @id, terms: @terms, stage: if @is_cooling() { :cooling } else { :deleting } }
+}
 
 pub fn Job.wants_turns(self) -> Bool {
   match @phase {
@@ -112,7 +116,7 @@ fn Job.advance(edit self, removed: Tally) {
 // Only a pass's first failure is shown, since a tree could have millions.
 fn Job.meet_obstacle(edit self, take failure: Text) {
   if replace(edit @has_pass_failed, true) or @progress.obstacle == failure { return }
-  warn("{@terms.name} can't be deleted completely: {failure}")
+  warn(obstacle_warning(@terms, failure))
   @progress.obstacle = failure
 }
 

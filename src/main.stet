@@ -4,12 +4,12 @@
 import cli
 import io
 import sockets
+import ./outlook
 import ./pace
-import ./progress { Snapshot }
-import ./report { say, show_time }
+import ./report { say, show_time, warn }
 import ./shrink
 import ./terms { Promise, TenantName, Terms, is_on_calendar }
-import ./trash { Tenant, Trash }
+import ./trash { Trash }
 import ./worker
 
 // Nothing is removed outside a batch of turns, or shrunk without a count of its links.
@@ -28,7 +28,7 @@ type Command =
   | retire(tenant: TenantName, Retire)  // take a tenant's folder out of use
   | restore(tenant: TenantName)         // put it back, during its cooling-off period
   | run(Run)                            // delete the tenants that are due, until it's stopped
-  | status                              // list the departed tenants
+  | status                              // show their progress, and any promise that's at risk
 
 data Retire {
   cool_off: CoolOff = 168h,  // how long it can still be restored
@@ -71,6 +71,7 @@ fn retire(root: Path, name: TenantName, options: Retire) -> u8 {
   terms = Terms { name, retired_at: now, cooling_ends, promised_by: options.promise?.by }
   Trash.open_or_create(root).retire(terms)
   say("{name} is retired, and can be restored until {show_time(cooling_ends)}")
+  if outlook.cools_off_too_late(terms) { warn(report.promise_warning(terms, :cools_off_too_late)) }
   0
 }
 
@@ -97,15 +98,24 @@ fn run(root: Path, options: Run) -> u8 {
   if is_done { 0 } else { io.report(1, "gently: some tenants couldn't be deleted") }
 }
 
+// Exits with 3 if it has a warning, so that a monitor needn't read the text.
 fn status(root: Path) -> u8 {
-  var tenants = List<Tenant>(), snapshot: Snapshot? = none, exit_code: u8 = 0
-  if Trash.open_to_read(root) is some(bin) {
-    tenants = bin.tenants(problem => exit_code = io.report(1, "gently: {problem}"))
-    snapshot = bin.snapshot()
+  now = Clock.now()
+  some(bin) = Trash.open_to_read(root) else {
+    io.write_stdout(report.format_status([], [], now))
+    return 0
   }
 
-  io.write_stdout(report.format_status(tenants, snapshot, Clock.now()))
-  exit_code
+  var is_complete = true
+  tenants = bin.tenants(problem => {
+    Log.line("gently: {problem}")
+    is_complete = false
+  })
+
+  outlooks = outlook.assess(tenants, bin.snapshot(), now)
+  warnings = report.status_warnings(outlooks, bin.is_worker_running(), now)
+  io.write_stdout(report.format_status(outlooks, warnings, now))
+  if not is_complete { 1 } else if warnings.is_empty() { 0 } else { 3 }
 }
 
 fn main() -> u8 {

@@ -23,6 +23,13 @@ fn gently(arguments: Str) -> Text {
   outcome.stdout
 }
 
+fn show_status() -> Text {
+  outcome = run_command("srv status")
+  expect outcome.stderr == ""
+  expect outcome.exit_code == if outcome.stdout.contains("\nwarning: ") { 3 } else { 0 }
+  outcome.stdout
+}
+
 fn expect_refusal(arguments: Str, message: Str) {
   expected = CommandResult { exit_code: 1, stderr: "gently: {message}\n" }
   expect run_command("srv {arguments}") == expected
@@ -30,17 +37,18 @@ fn expect_refusal(arguments: Str, message: Str) {
 
 test "a retired tenant is out of use, and is due when its cooling-off period ends" with scenarios {
   with_tenants(() => {
-    expect gently("status") == "No tenant has been retired.\n"
+    expect show_status() == "No tenant has been retired.\n"
     expect gently("retire acme --promise 2027-04-01")
       == "acme is retired, and can be restored until 2027-03-08T09:00:00Z\n"
     expect read_file("srv/acme/a") is none and read_file("srv/.gently/cooling/1/a") == "one"
 
     _ = gently("retire bolt --cool-off 1h")
     move_clock(1h)
-    expect gently("status").lines() == [
+    expect show_status().lines() == [
       "TENANT  STAGE                               PROMISED BY           PROGRESS",
       "acme    cooling until 2027-03-08T09:00:00Z  2027-04-01T23:59:59Z  not counted yet",
       "bolt    due                                 -                     not counted yet",
+      "warning: a tenant is due, and no worker is running",
     ]
   })
 }
@@ -57,7 +65,7 @@ test "only a folder in ROOT can be retired" with scenarios {
       expect run_command("srv retire acme {wrong}").exit_code == 2
     }
 
-    expect gently("status") == "No tenant has been retired.\n"
+    expect show_status() == "No tenant has been retired.\n"
   })
 }
 
@@ -69,7 +77,7 @@ test "whatever fails, a tenant is whole, and is either in use or retired" with s
   with_tenants(() => {
     outcome = simulate(() => run_command("srv retire acme"))
     power_loss()
-    is_retired = gently("status").contains("acme")
+    is_retired = show_status().contains("acme")
     expect has_acme_at("srv/.gently/cooling/1") == is_retired
     expect has_acme_at("srv/acme") != is_retired
     if outcome.exit_code == 0 { expect is_retired }
@@ -84,7 +92,7 @@ test "a tenant can be restored until its cooling-off period ends, and not after"
     _ = gently("retire bolt --cool-off 1h")
     move_clock(59m + 59s)
     expect gently("restore acme") == "acme is restored\n"
-    expect has_acme_at("srv/acme") and not gently("status").contains("acme")
+    expect has_acme_at("srv/acme") and not show_status().contains("acme")
 
     move_clock(1s)
     expect_refusal("restore bolt", "no tenant named bolt is in its cooling-off period")
@@ -153,7 +161,7 @@ test "the worker leaves a tenant whole until it's due, and then deletes it" with
 
     wait(1m)
     expect left_of(1) == 0 and read_file("srv/bolt/c") == "three"
-    expect gently("status").contains("acme    deleted at 2027-03-01T09:01:")
+    expect show_status().contains("acme    deleted at 2027-03-01T09:01:")
     expect process.stdout().contains("acme is deleted: 4 entries")
 
     expect_refusal("run", "another worker is running there")
@@ -207,12 +215,14 @@ test "restarting the worker gains no budget" with scenarios {
 
 test "a tenant that's stuck holds up no other, and is tried again" with scenarios {
   with_tenants(() => {
-    _ = gently("retire acme --cool-off 0s")
+    _ = gently("retire acme --cool-off 0s --promise 2027-04-01")
     _ = gently("retire bolt --cool-off 0s")
     main_host().edit_disk(disk => { disk.denied = ["srv/.gently/deleting/1/a"] })
     outcome = run_command("srv run --until-idle")
     expect outcome.exit_code == 1 and outcome.stderr.contains("acme can't be deleted completely")
     expect left_of(1) == 1 and left_of(2) == 0
+    expect show_status().contains("warning: acme can't be deleted completely")
+    expect show_status().contains("looks out of reach: what's left can't be removed")
 
     _ = start_command("srv run")
     wait(10s)
@@ -229,11 +239,11 @@ test "whatever fails, the due tenant is deleted in the end, and no other is touc
     _ = gently("retire bolt --cool-off 0s")
     _ = simulate(() => run_command("srv run --until-idle"))
     power_loss()
-    expect gently("status").contains("bolt")
-    if gently("status").contains("deleted") { expect left_of(2) == 0 }
+    expect show_status().contains("bolt")
+    if show_status().contains("deleted at") { expect left_of(2) == 0 }
 
     _ = gently("run --until-idle")
-    expect left_of(2) == 0 and gently("status").contains("bolt    deleted")
+    expect left_of(2) == 0 and show_status().contains("bolt    deleted")
     _ = gently("restore acme")
     expect has_acme_at("srv/acme")
   })
@@ -293,7 +303,7 @@ test "a full disk doesn't stop the deletion" with scenarios {
 
     main_host().edit_disk(disk => { disk.free_bytes = 1_000_000 })
     wait(70s)
-    expect gently("status").contains("big     deleted")
+    expect show_status().contains("big     deleted")
   })
 }
 
@@ -301,7 +311,7 @@ test "a tenant is counted while it cools off, and can still be restored" with sc
   with_tenants(() => {
     _ = gently("retire acme")
     _ = gently("run --until-idle")
-    expect gently("status").contains("  4 entries, 1.0 KiB")
+    expect show_status().contains("  4 entries, 1.0 KiB")
     _ = gently("restore acme")
     expect has_acme_at("srv/acme")
   })
@@ -315,13 +325,13 @@ test "progress is reported, and carries on after a restart" with scenarios {
     expect first.stdout().lines() == [
       "big is due, and is being deleted",
       "pace: 2 of 2 turns in each interval",
-      "big: 20%: removed 19 entries, 9.5 KiB of 99 entries, 49.0 KiB",
+      "big: 20%: removed 19 entries, 9.5 KiB of 99 entries, 49.0 KiB; expected 2027-03-01T09:00:50Z",
     ]
 
     wait(2s)
     first.signal(:term)
     expect first.wait_for_exit(1s) == 143
-    expect gently("status").contains("24%: removed 23 entries")
+    expect show_status().contains("24%: removed 23 entries")
 
     // A run that's stopped before it has looked at the shelves mustn't forget anything.
     second = start_command("srv run")
@@ -338,6 +348,50 @@ test "damaged progress is counted afresh" with scenarios {
     write_file("srv/.gently/progress", "garbage")
     outcome = run_command("srv run --until-idle")
     expect outcome.exit_code == 0 and outcome.stderr.contains("counting afresh")
-    expect gently("status").contains("acme    deleted")
+    expect show_status().contains("acme    deleted")
+  })
+}
+
+test "a promise is at risk once another tenant takes half of the turns" with scenarios {
+  with_tenants(() => {
+    retire_new("big", 200, "--cool-off 0s --promise 2027-03-01T09:02:30Z")
+    process = start_command("srv run --budget 2 --report-every 5s")
+    wait(20s)
+    expect not show_status().contains("warning") and process.stderr() == ""
+
+    // It's foreseen while the other is still cooling off.
+    retire_new("other", 200, "--cool-off 20s")
+    wait(17s)
+    warning = "warning: big is promised by 2027-03-01T09:02:30Z, which looks out of reach: "
+      + "there's too much work for the current pace\n"
+    expect show_status().ends_with(warning)
+    wait(20s)
+    expect process.stderr() == "gently: {warning}"
+
+    wait(95s)
+    expect show_status().ends_with("looks out of reach: that time has passed\n")
+    wait(1m)
+    expect not show_status().contains("warning")
+  })
+}
+
+test "a promise is at risk once the disk has been slow for a while" with scenarios {
+  with_tenants(() => {
+    retire_new("big", 900, "--cool-off 0s --promise 2027-03-01T09:05:00Z")
+    _ = start_command("srv run --budget 8")
+    wait(20s)
+    expect not show_status().contains("warning")
+
+    set_disk_fault(:slow(200ms))
+    wait(2m)
+    expect show_status().contains("there's too much work for the current pace")
+  })
+}
+
+test "a promise that falls within the cooling-off period is warned of at once" with scenarios {
+  with_tenants(() => {
+    outcome = run_command("srv retire acme --promise 2027-03-02")
+    expect outcome.exit_code == 0 and outcome.stderr.contains("its cooling-off period ends later")
+    expect show_status().contains("its cooling-off period ends later")
   })
 }

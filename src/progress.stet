@@ -1,5 +1,6 @@
 // How far a tenant's deletion has got. It's only for reports, and never decides what's deleted.
 import json { Json }
+import ./forecast { Rate }
 
 // Clones share their blocks, so a tree's files can add up to more than any disk holds.
 const max_tally = 1 << 56
@@ -23,6 +24,7 @@ pub data Progress {
 // What the worker saves, for `status` and for its own next run.
 pub data Snapshot {
   step: Int,  // what the counts of turns assume
+  turns_per_second: Rate,
   tenants: Map<Int, Progress>,
 }
 

@@ -3,7 +3,9 @@ import printf
 import system
 import time
 import unicode
-import ./progress { Progress, Snapshot, Tally }
+import ./outlook { Outlook, Risk }
+import ./progress { Progress, Tally }
+import ./terms { Terms, is_on_calendar }
 import ./trash { Tenant }
 
 // Prints one line. Control characters, which a name may have, are escaped.
@@ -34,7 +36,7 @@ fn show_stage(tenant: Tenant, now: Moment) -> Text {
   }
 }
 
-pub fn show_progress(progress: Progress) -> Text {
+fn show_progress(progress: Progress) -> Text {
   Progress { done, total, .. } = progress
   found = show_tally(total)
   if done.turns == 0 {
@@ -49,19 +51,63 @@ pub fn show_progress(progress: Progress) -> Text {
   "{percent}%: removed {show_tally(done)} of {found}"
 }
 
-pub fn format_status(tenants: [Tenant], snapshot: Snapshot?, now: Moment) -> Text {
-  if tenants.is_empty() { return "No tenant has been retired.\n" }
-  var rows: List<List<Text>> = [["TENANT", "STAGE", "PROMISED BY", "PROGRESS"]]
-  for tenant in tenants {
-    promise = tenant.terms.promised_by.map(by => show_time(by)) else "-"
-    progress = if tenant.stage is :deleted(receipt) {
-      "removed {show_tally(receipt.removed)}"
-    } else {
-      snapshot?.tenants.get(tenant.id).map(found => show_progress(found)) else "not counted yet"
-    }
+pub fn show_outlook(outlook: Outlook) -> Text {
+  if outlook.tenant.stage is :deleted(receipt) { return "removed {show_tally(receipt.removed)}" }
+  some(progress) = outlook.progress else return "not counted yet"
+  some(by) = outlook.expected_by else return show_progress(progress)
+  if not progress.is_counted { return show_progress(progress) }
+  "{show_progress(progress)}; expected {if is_on_calendar(by) { show_time(by) } else { "never" }}"
+}
 
-    rows.push([tenant.terms.name, show_stage(tenant, now), promise, progress])
+table explain(risk: Risk) -> Str {
+  :overdue            => "that time has passed"
+  :cools_off_too_late => "its cooling-off period ends later"
+  :stuck              => "what's left can't be removed"
+  :too_slow           => "there's too much work for the current pace"
+}
+
+// It leaves out the forecast, so that it stays the same, and the worker shows it just once.
+pub fn promise_warning(terms: Terms, risk: Risk) -> Text {
+  promised = terms.promised_by else panic("only a promise can be at risk")
+  "{terms.name} is promised by {show_time(promised)}, which looks out of reach: {explain(risk)}"
+}
+
+pub fn obstacle_warning(terms: Terms, obstacle: Str) -> Text {
+  "{terms.name} can't be deleted completely: {obstacle}"
+}
+
+pub fn promise_warnings(outlooks: [Outlook], now: Moment) -> List<Text> {
+  outlooks.filter_map(outlook => promise_warning(outlook.tenant.terms, try outlook.risk(now)))
+}
+
+pub fn status_warnings(outlooks: [Outlook], is_worker_running: Bool, now: Moment) -> List<Text> {
+  var warnings = promise_warnings(outlooks, now)
+  for outlook in outlooks {
+    if outlook.progress?.obstacle is some(obstacle) {
+      warnings.push(obstacle_warning(outlook.tenant.terms, obstacle))
+    }
   }
 
-  unicode.format_table(rows, [])
+  if not is_worker_running and outlooks.any(outlook => outlook.tenant.is_owed_work(now)) {
+    warnings.push("a tenant is due, and no worker is running")
+  }
+
+  warnings
+}
+
+pub fn format_status(outlooks: [Outlook], warnings: [Text], now: Moment) -> Text {
+  if outlooks.is_empty() { return "No tenant has been retired.\n" }
+  var rows: List<List<Text>> = [["TENANT", "STAGE", "PROMISED BY", "PROGRESS"]]
+  for outlook in outlooks {
+    tenant = outlook.tenant
+    promise = tenant.terms.promised_by.map(by => show_time(by)) else "-"
+    rows.push([tenant.terms.name, show_stage(tenant, now), promise, show_outlook(outlook)])
+  }
+
+  var status = unicode.format_table(rows, [])
+  for warning in warnings {
+    status.add("warning: {printf.replace_control_chars(warning)}\n")
+  }
+
+  status
 }

@@ -23,16 +23,25 @@ pub type Id = Int where 1 <= it <= 1 << 53
 // The folders in the trash.
 pub type Shelf = terms | cooling | deleting | deleted
 
+pub fn Shelf.path(self, id: Id) -> Text { "{@name}/{id}" }
+
 pub type Stage = cooling | deleting | deleted(Receipt)
 pub data Tenant { id: Id, terms: Terms, stage: Stage }
 
-pub fn Shelf.path(self, id: Id) -> Text { "{@name}/{id}" }
+pub fn Tenant.is_owed_work(self, now: Moment) -> Bool {
+  match @stage {
+    :cooling => @terms.is_due(now)
+    :deleting => true
+    :deleted(_) => false
+  }
+}
 
 pub type Refusal =
   | no_such_tenant(Text)
   | not_a_folder(Text)
   | not_cooling(Text)
   | name_in_use(Text)
+  | worker_is_running
   | damaged(Text, why: Text)
 
 pub Refusal is Shown {
@@ -42,6 +51,7 @@ pub Refusal is Shown {
       :not_a_folder(name) => "{name} is a file or a link, and not a tenant's folder"
       :not_cooling(name) => "no tenant named {name} is in its cooling-off period"
       :name_in_use(name) => "the name {name} is in use again, so move that folder away first"
+      :worker_is_running => "another worker is running there"
       :damaged(path, why) => "{path} is damaged: {why}"
     })
   }
@@ -81,6 +91,22 @@ fn parse_id(name: Str) -> Id? {
 }
 
 pub fn Trash.open_shelf(self, shelf: Shelf) -> io.Folder { @home.subfolder(shelf.name) }
+
+// A worker holds this for as long as it runs. It waits briefly, in case `status` is looking.
+pub fn Trash.lock_for_worker(self) -> io.Lock {
+  @open_shelf(:deleting).lock(wait: 1s) catch io.Error { reason: :busy, .. } {
+    fail Refusal.worker_is_running
+  }
+}
+
+pub fn Trash.is_worker_running(self) -> Bool {
+  _lock = @open_shelf(:deleting).lock(wait: 0s, shared: true) catch e {
+    if e.reason is not :busy | :missing { fail e }
+    return e.reason is :busy
+  }
+
+  false
+}
 
 pub fn Trash.terms(self, id: Id) -> Terms { @load<Terms>(Shelf.terms.path(id)) }
 

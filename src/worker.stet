@@ -1,7 +1,9 @@
 // The background worker. It rests for a whole interval, and then hands out one batch of turns.
 import io
 import tasks
+import ./forecast { Rate }
 import ./job { Job, Shelves }
+import ./outlook
 import ./pace { Budget, Pace }
 import ./progress { Progress, Snapshot }
 import ./report { Warnings, say, warn }
@@ -24,11 +26,7 @@ pub data Settings {
   stops_when_idle: Bool,
 }
 
-pub data AlreadyRunning {}
-
-pub AlreadyRunning is Shown {
-  fn text(self) -> LogLine { "another worker is running there" }
-}
+fn Settings.full_rate(self) -> Rate { F64(@budget) / @interval.float_seconds() }
 
 type Worker {
   trash: read Trash,
@@ -37,9 +35,11 @@ type Worker {
   jobs: Map<Id, Job> = Map(),
   rota: Rota = Rota.new(),
   pace: Pace,
+  rate: Rate,
   scan_failures: Warnings = Warnings {},
   probe_failures: Warnings = Warnings {},
   save_failures: Warnings = Warnings {},
+  promises_at_risk: Warnings = Warnings {},
   saved: Snapshot?,
   has_scanned: Bool = false,  // Until then it has no jobs, and a save would lose their progress.
 }
@@ -63,11 +63,7 @@ fn Chore.is_time(edit self) -> Bool {
 pub fn run(trash: Trash, settings: Settings) -> Bool {
   shelves = Shelves { cooling: trash.open_shelf(:cooling), deleting: trash.open_shelf(:deleting) }
 
-  // A second worker would double the budget.
-  _lock = shelves.deleting.lock(wait: 1s) catch io.Error { reason: :busy, .. } {
-    fail AlreadyRunning {}
-  }
-
+  _lock = trash.lock_for_worker()  // A second worker would double the budget.
   saved = trash.snapshot() catch e {
     warn("counting afresh, since the saved progress can't be read: {e}")
     none
@@ -79,9 +75,11 @@ pub fn run(trash: Trash, settings: Settings) -> Bool {
     saved,
     step: settings.step,
     pace: Pace.new(settings.budget),
+    rate: settings.full_rate(),
   }
 
   worker.rest_and_work(settings)
+  worker.report()
   as_cleanup(() => worker.save_progress())
   worker.scan_failures.standing.is_empty()
     and not worker.jobs.any((_, job) => job.progress.is_stuck)
@@ -104,6 +102,8 @@ fn Worker.rest_and_work(edit self, settings: Settings) {
     invariant Timer.sleep.calls.size == Worker.work.calls.size
     invariant @pace.budget == settings.budget
 
+    began = Clock.monotonic()
+
     // The rest comes first, so that not even a restart puts two batches in one interval.
     if Timer.sleep(settings.interval) is not :woke { return }
     if scanning.is_time() {
@@ -114,6 +114,7 @@ fn Worker.rest_and_work(edit self, settings: Settings) {
     if not @rota.members.is_empty() { @adjust_pace(settings.slow_probe) }
     @work(@pace.turns)
     if tasks.is_canceled() { return }
+    @measure_rate(Clock.monotonic() - began, settings)
     if saving.is_time() { @save_progress() }
     if reporting.is_time() { @report() }
   }
@@ -130,6 +131,15 @@ fn Worker.adjust_pace(edit self, slow_probe: Duration) {
 
   @probe_failures.update(failures)
   @pace.adjust(is_disk_busy)
+}
+
+// With no work left to time, the forecast assumes the whole budget.
+fn Worker.measure_rate(edit self, elapsed: Duration, settings: Settings) {
+  @rate = if @rota.members.is_empty() {
+    settings.full_rate()
+  } else {
+    forecast.updated_rate(@rate, @pace.turns, elapsed)
+  }
 }
 
 fn Worker.work(edit self, turns: Size) {
@@ -204,7 +214,8 @@ fn resumed(saved: Snapshot?, id: Id, step: Step) -> Progress {
 }
 
 fn Worker.snapshot(self) -> Snapshot {
-  Snapshot { step: @step, tenants: Map.of_pairs(@jobs.map((id, job) => (Int(id), job.progress))) }
+  tenants = Map.of_pairs(@jobs.map((id, job) => (Int(id), job.progress)))
+  Snapshot { step: @step, turns_per_second: @rate, tenants }
 }
 
 // The work goes on if this fails, as it will on a full disk.
@@ -219,12 +230,16 @@ fn Worker.save_progress(edit self) {
   @saved = snapshot
 }
 
-fn Worker.report(self) {
+fn Worker.report(edit self) {
+  now = Clock.now()
+  outlooks = outlook.assess(@jobs.map((_, job) => job.tenant()), @snapshot(), now)
+  @promises_at_risk.update(Set.of(report.promise_warnings(outlooks, now)))
   if @rota.members.is_empty() { return }
+
   say("pace: {@pace.turns} of {@pace.budget} turns in each interval")
-  for _, job in @jobs {
-    if not job.is_cooling() {
-      say("{job.terms.name}: {report.show_progress(job.progress)}")
+  for each in outlooks {
+    if each.tenant.stage is :deleting {
+      say("{each.tenant.terms.name}: {report.show_outlook(each)}")
     }
   }
 }
