@@ -39,3 +39,4 @@
 - A forecast uses the rate of about the last minute, or the whole budget while the worker is idle.
   It allows for tenants that fall due later. Until a count is complete, it only covers what's found.
 - A promise is optional, and never shortens a cooling-off period or earns more turns.
+- A tenant whose saved terms can't be read is reported, and is neither deleted nor restored.

@@ -54,10 +54,9 @@ Retire is cli.Cli {
 }
 
 Run is cli.Cli {
-  budget as "--budget TURNS",
-  interval as "--interval DURATION",
+  budget as "--budget TURNS"
+  interval as "--interval DURATION"
   slow_probe as "--slow-probe DURATION"
-
   report_every as "--report-every DURATION"
 }
 
@@ -76,7 +75,7 @@ fn retire(root: Path, name: TenantName, options: Retire) -> u8 {
 }
 
 fn restore(root: Path, name: TenantName) -> u8 {
-  Trash.open_or_create(root).restore(name)
+  Trash.open_or_create(root).restore(name, problem => Log.line("gently: warning: {problem}"))
   say("{name} is restored")
   0
 }

@@ -395,3 +395,20 @@ test "a promise that falls within the cooling-off period is warned of at once" w
     expect show_status().contains("its cooling-off period ends later")
   })
 }
+
+test "a tenant whose terms are damaged is never deleted, and is in nobody's way" with scenarios {
+  with_tenants(() => {
+    _ = gently("retire acme")
+    _ = gently("retire bolt --cool-off 0s")
+    retire_new("cog", 3)
+    write_file("srv/.gently/terms/2", "garbage")
+
+    for command in ["run --until-idle", "status", "restore acme"] {
+      outcome = run_command("srv {command}")
+      expect outcome.stderr.contains("srv/.gently/terms/2 is damaged")
+      expect outcome.exit_code == if command == "restore acme" { 0 } else { 1 }
+    }
+
+    expect has_acme_at("srv/acme") and left_of(2) == 1 and left_of(3) == 0
+  })
+}

@@ -173,10 +173,16 @@ fn Trash.unused_id(self) -> Id {
 }
 
 // Renames a tenant's folder back. If several of that name are cooling off, it's the last to leave.
-pub fn Trash.restore(self, name: TenantName) {
+// One whose terms can't be read is passed to `on_failure`, so that it keeps no other from its
+// restore.
+pub fn Trash.restore(self, name: TenantName, on_failure: fn(LogLine)) {
   _lock = @home.lock()
   for id in reverse @ids(:cooling) {
-    terms = @terms(id)
+    terms = @terms(id) catch e {
+      on_failure("{e}")
+      continue
+    }
+
     if terms.name == name and @put_back(id, terms, Clock.now()) { return }
   }
 
