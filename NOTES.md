@@ -40,3 +40,5 @@
   It allows for tenants that fall due later. Until a count is complete, it only covers what's found.
 - A promise is optional, and never shortens a cooling-off period or earns more turns.
 - A tenant whose saved terms can't be read is reported, and is neither deleted nor restored.
+- A folder stays open only while a long listing of it is being read. If there are more of those than
+  the limit on open files, the tenants that don't fit are reported and tried again.

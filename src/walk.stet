@@ -1,18 +1,28 @@
-// A walk through a tree that goes one entry at a time, so that many can take turns. It holds one
-// batch of names for each folder that it's in, however many entries the tree has.
+// A walk through a tree that goes one entry at a time, so that many can take turns. It holds two
+// batches of names for each folder that it's in, however many entries the tree has.
 import file_details
 import io
 import system
 import unix
 
-// Each level holds an open folder, and the system takes no path over 4,093 bytes.
+// Each level may hold an open folder, and the system takes no path over 4,093 bytes.
 const max_levels = 64
 const max_folder_path_bytes = 3000
 
 // Paths begin at the shelf, which is the folder that holds the top of the tree.
 pub type Visit = entry(path: Text) | leaving(path: Text)
 
-type Level { folder: io.Folder, path: Text, names: List<unix.Entry> = [] }
+type Level { unread: io.Folder?, path: Text, names: List<unix.Entry> = [] }
+
+// It reads a batch ahead, so that a small folder is closed at once. Otherwise a few thousand
+// tenants would use up the limit on open files.
+fn Level.read_on(edit self) {
+  folder = @unread.take() else return
+  first = next_names(folder)
+  second = next_names(folder)
+  if not second.is_empty() { @unread = folder }
+  @names = second + first
+}
 
 pub type Walk { unvisited_top: Text?, levels: List<Level> = [] }
 
@@ -22,7 +32,7 @@ pub fn Walk.new(top: Str) -> Walk { Walk { unvisited_top: copy top } }
 pub fn Walk.next(edit self) -> Visit? {
   if @unvisited_top.take() is some(top) { return :entry(top) }
   var level = try @levels.pop()
-  if level.names.is_empty() { level.names = next_names(level.folder) }
+  if level.names.is_empty() { level.read_on() }
   name = level.names.pop() else return :leaving(level.path)
   path = "{level.path}/{name.text()}"
   @levels.push(level)
@@ -35,7 +45,9 @@ pub fn Walk.has_room_for(self, path: Str) -> Bool {
 
 // Goes into the folder that was just visited. Without this, the walk skips what it holds.
 pub fn Walk.enter(edit self, take folder: io.Folder, path: Str) {
-  @levels.push(Level { folder, path })
+  var level = Level { unread: folder, path }
+  level.read_on()
+  @levels.push(level)
 }
 
 // Returns the folder's next batch of names, which is empty after the last.

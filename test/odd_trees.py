@@ -1,6 +1,7 @@
 #!/usr/bin/env python3
 """Deletes a tree with everything awkward in it, on a real disk, and checks what has to survive."""
 import os
+import resource
 import subprocess
 
 MIB = 1 << 20
@@ -59,3 +60,11 @@ assert os.listdir("srv/.gently/deleting") == []
 assert sorted(os.listdir(b"srv")) == [b".gently", b"caf\xe9\n", b"live"]
 with open("srv/live/shared", "rb") as file:
     assert file.read() == shared
+
+# More tenants are due at once than the worker may have open files.
+for number in range(100):
+    os.makedirs(f"srv/{number}/a/b/c")
+    gently("retire", str(number), "--cool-off", "0s")
+resource.setrlimit(resource.RLIMIT_NOFILE, (64, 64))
+gently("run", "--until-idle", "--interval", "1ms", "--slow-probe", "1m")
+assert os.listdir("srv/.gently/deleting") == []
