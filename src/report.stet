@@ -44,7 +44,7 @@ fn show_progress(progress: Progress) -> Text {
   }
 
   if progress.is_stuck { return "stuck, after removing {show_tally(done)}" }
-  if not progress.is_counted { return "removed {show_tally(done)}, and still counting" }
+  if not progress.is_counted { return "removed {show_tally(done)} of at least {found}" }
 
   // It isn't 100% until the tenant is gone, whatever the count said.
   percent = done.turns * 100 / max(total.turns, done.turns + 1)
