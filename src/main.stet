@@ -18,6 +18,15 @@ claim never uses Disk.resize except [shrink.cut]
 claim never uses shrink.cut except [worker.Worker.work]
 claim never uses worker.Worker.work except [worker.Worker.rest_and_work]
 
+// The budget's claim counts these calls, so there mustn't be another way to remove or shrink.
+claim never uses Fs.remove except [
+  io.Folder.remove,
+  io.Folder.remove_folder_if_empty,
+  io.Folder.save,
+]
+
+claim never uses Disk.resize except [io.File.resize]
+
 // Deletes departed tenants' folders in the background, in fair turns.
 data Gently {
   root: cli.File,  // the folder that has a folder for each tenant

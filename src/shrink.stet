@@ -19,7 +19,9 @@ pub fn next_length(found: unix.Metadata, step: Step) -> Int? {
   claim (result is not none)
     == (found.kind is :file and found.links == 1 and min(found.size, found.blocks * 512) > step)
   claim if result is some(length) { 0 < length < found.size }
-  claim if result is some(length) and not is_nearly_all_holes(found) { found.size - length == step }
+  claim if result is some(length) and found.size <= min(found.blocks * 512 * 1024, 1 << 62) {
+    found.size - length == step
+  }
 
   if min(found.size, bytes_held(found)) <= step { return none }
   if is_nearly_all_holes(found) { found.size / 2 } else { found.size - step }
