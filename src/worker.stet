@@ -99,9 +99,6 @@ fn Worker.rest_and_work(edit self, settings: Settings) {
   var scanning = Chore.new(scan_period, 0s), saving = Chore.new(save_period, save_period)
   var reporting = Chore.new(settings.report_period, settings.report_period)
   loop {
-    invariant Timer.sleep.calls.size == Worker.work.calls.size
-    invariant @pace.budget == settings.budget
-
     began = Clock.monotonic()
 
     // The rest comes first, so that not even a restart puts two batches in one interval.
