@@ -26,7 +26,7 @@
   made between the two, by someone who can enter the private trash, would see that one cut.
 - Symbolic links are removed and never followed. Whatever is mounted in a tree is left and reported.
 - A folder that's more than 64 levels or 3,000 bytes of path deep is first moved to the top of its
-  tree, as deep-NUMBER.
+  tree, under a name that begins with deep-.
 - The worker rests for a whole interval before each batch of turns, even its first. So the budget
   holds for any stretch of that length, and across restarts. Only one worker can run in a ROOT.
 - Opening a folder takes a turn, and so does an entry that can't be removed.

@@ -82,8 +82,18 @@ fn Eraser.descend(edit self, shelf: io.Folder, path: Str, found: unix.Metadata) 
   if @walk.has_room_for(path) { return @walk.enter(folder, path) }
 
   // A folder that's too deep moves up to the top, where this pass or the next one finds it.
-  shelf.rename_new(path, "{@top}/deep-{Random.below(1 << 48)}", durable: false)
+  shelf.rename_new(path, @free_name(shelf, found.inode), durable: false)
   @has_changed_tree = true
+}
+
+// Inode numbers make the first try free, unless the tenant happened to use that name.
+fn Eraser.free_name(self, shelf: io.Folder, inode: Int) -> Text {
+  var tries = 0
+  loop {
+    path = "{@top}/deep-{inode}-{tries}"
+    if not shelf.exists(path) { return path }
+    tries += 1
+  }
 }
 
 // A tenant may have made its own things read-only, which stops any user but root.

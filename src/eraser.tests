@@ -81,6 +81,14 @@ test "a deep tree takes a bounded number of open folders" {
   expect io.list_names("shelf/1").is_empty()
 }
 
+test "a deep folder is moved up even if its new name is taken" {
+  put("shelf/1/{"d/".repeat(190)}file")
+  top = io.Folder.open_to_edit("shelf/1")
+  too_deep = file_details.metadata_in(top, "{"d/".repeat(63)}d") else panic("it was just made")
+  top.rename("d", "deep-{too_deep.inode}-0")
+  expect_erased()
+}
+
 test "a tree whose paths are too long for the system is emptied" {
   name = "n".repeat(255)
   var folder = io.Folder.open_or_create("shelf/1")
