@@ -17,7 +17,7 @@ type Phase = cooling | erasing(Eraser) | stuck(until: MonotonicTime) | finished
 pub data Shelves { cooling: io.Folder, deleting: io.Folder }
 
 pub type Job {
-  id: Id,
+  pub readonly id: Id,
   pub readonly terms: Terms,
   pub readonly progress: Progress,
   step: Step,
@@ -25,8 +25,16 @@ pub type Job {
   census: Census? = none,
   has_pass_failed: Bool = false,
 }
+  claim every pub method { @id == old @id and @terms == old @terms }
+
+  // Nothing is deleted until `keep_erasing` has been called.
+  claim every pub method except [keep_erasing] {
+    if old @is_cooling() { @is_cooling() and Eraser.take_turn never called }
+  }
 
 pub fn Job.new(id: Id, take terms: Terms, step: Step, take progress: Progress) -> Job {
+  claim result.id == id and result.terms == terms and result.is_cooling()
+
   // What stopped an earlier run may be gone, and is shown again if it isn't.
   fresh = Progress { ..progress, obstacle: none, is_stuck: false }
   var job = Job { id, terms, step, progress: fresh }
@@ -51,6 +59,8 @@ pub fn Job.wants_turns(self) -> Bool {
 
 // Call this regularly, for as long as the tenant's folder is on the deleting shelf.
 pub fn Job.keep_erasing(edit self) {
+  claim not @is_cooling()
+
   match @phase {
     :cooling => {
       say("{@terms.name} is due, and is being deleted")

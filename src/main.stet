@@ -11,6 +11,8 @@ import ./shrink
 import ./terms { Promise, TenantName, Terms, is_on_calendar }
 import ./trash { Trash }
 import ./worker
+import ./job
+import ./eraser
 
 // Nothing is removed outside a batch of turns, or shrunk without a count of its links.
 claim never uses Fs.remove except [worker.Worker.work, io.Folder.save]
@@ -26,6 +28,10 @@ claim never uses Fs.remove except [
 ]
 
 claim never uses Disk.resize except [io.File.resize]
+
+// Only a look at the shelves can begin a deletion.
+claim never uses job.Job.keep_erasing except [worker.Worker.scan_shelves]
+claim never uses eraser.Eraser.take_turn except [job.Job.take_turn]
 
 // Deletes departed tenants' folders in the background, in fair turns.
 data Gently {

@@ -1,8 +1,8 @@
 // These tests run the real main on a simulated machine, whose clock starts at 2027-03-01T09:00:00Z.
 import sim
 import server/scenarios {
-  CommandResult, check_all_or_nothing, check_concurrent, main_host, move_clock, power_loss,
-  read_file, run_command, set_disk_fault, start_command, wait, write_file,
+  CommandResult, HostProcess, check_all_or_nothing, check_concurrent, main_host, move_clock,
+  power_loss, read_file, run_command, set_disk_fault, start_command, wait, write_file,
 }
 
 fn with_tenants(scene: fn()) {
@@ -178,6 +178,29 @@ test "a half-deleted tenant can't be restored, even if the clock goes back" with
     move_clock(-1h)
     expect 0 < left_of(1) < 20
     expect_refusal("restore big", "no tenant named big is in its cooling-off period")
+  })
+}
+
+// Each seed keeps a different part of what wasn't synced, and 0 keeps none of it.
+fn cut_power(worker: HostProcess, seed: Int) {
+  worker.signal(:kill)
+  _ = worker.wait_for_exit(1s)
+  main_host().edit_disk(disk => disk.restart(seed))
+}
+
+test "a power cut never puts a half-deleted tenant back among those cooling off" with scenarios {
+  with_tenants(() => {
+    retire_new("big", 20)
+    worker = start_command("srv run --budget 4")
+    wait(3s + 500ms)
+    expect 0 < left_of(1) < 20
+
+    cut_power(worker, each(0..12))
+    move_clock(-1h)
+    expect files_below("srv/.gently/cooling") == 0
+    expect_refusal("restore big", "no tenant named big is in its cooling-off period")
+    _ = gently("run --until-idle")
+    expect left_of(1) == 0 and show_status().contains("big     deleted")
   })
 }
 

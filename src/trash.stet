@@ -215,8 +215,16 @@ pub fn Trash.condemn_if_due(self, id: Id, terms: Terms, now: Moment) {
   }
 }
 
+spec fn has_synced(folder: io.Folder, path: Str) -> Bool {
+  any io.Folder.sync(synced, below) returned _ { identical(synced, folder) and below == path }
+}
+
 // Without this, a power cut could put a half-deleted tenant back among those that are cooling off.
 pub fn Trash.sync_condemned(self) {
+  claim if succeeds {
+    has_synced(@home, "deleting") and has_synced(@home, "cooling")
+  }
+
   @home.sync(Shelf.deleting.name)
   @home.sync(Shelf.cooling.name)
 }

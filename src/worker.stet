@@ -43,6 +43,7 @@ type Worker {
   saved: Snapshot?,
   has_scanned: Bool = false,  // Until then it has no jobs, and a save would lose their progress.
 }
+  claim every id, job in @jobs { job.id == id }
 
 // Something that's done at most once in a period.
 type Chore { period: Duration, next: MonotonicTime }
@@ -176,7 +177,20 @@ fn Worker.scan(edit self) {
   }
 }
 
+spec fn has_synced_since_listing() -> Bool {
+  after Trash.ids returned _ { Trash.sync_condemned returned _ }
+}
+
 fn Worker.scan_shelves(edit self, edit failures: Set<Text>) {
+  // A tenant's deletion only begins once it has been seen on the deleting shelf, and its move there
+  // has then been made durable.
+  claim before Job.keep_erasing(job) {
+    last Trash.ids(_, shelf) returned listed
+      and shelf == :deleting
+      and listed.has(job.id)
+      and (not job.is_cooling() or has_synced_since_listing())
+  }
+
   cooling = @trash.ids(:cooling)
   for id in cooling {
     @condemn_if_due(id) catch e { _ = failures.add("{e}") }
@@ -185,6 +199,9 @@ fn Worker.scan_shelves(edit self, edit failures: Set<Text>) {
   condemned = @trash.ids(:deleting)
   if condemned.any(id => @jobs.get(id)?.is_cooling() else true) { @trash.sync_condemned() }
   for id in condemned {
+    invariant has_synced_since_listing()
+      or every each in condemned { @jobs.get(each) is some(job) and not job.is_cooling() }
+
     @job(id).keep_erasing() catch e { _ = failures.add("{e}") }
   }
 
