@@ -4,6 +4,7 @@
 // whatever is moved out of the tree is safe at once, even a folder that the walk has open.
 import file_details
 import io
+import system
 import unix
 import ./shrink { Step }
 import ./walk { Mounted, Walk }
@@ -27,8 +28,18 @@ pub type Eraser {
 
 pub fn Eraser.new(top: Str, step: Step) -> Eraser { Eraser { top, step, walk: Walk.new(top) } }
 
+spec fn is_known_on_mount(shelf: io.Folder, handle: system.OpenFile) -> Bool {
+  any walk.is_on_same_mount(ours, theirs) returned true {
+    identical(ours, shelf) and identical(theirs, handle)
+  }
+}
+
 // Deals with one entry. If that fails, the entry is left, and the next turn goes on after it.
 pub fn Eraser.take_turn(edit self, shelf: io.Folder) -> Outcome {
+  // Nothing that's mounted in the tree is entered or cut.
+  claim before Walk.enter(_, folder, _) { is_known_on_mount(shelf, folder.handle) }
+  claim before io.File.resize(file, _) { is_known_on_mount(shelf, file.handle) }
+
   visit = @next_visit() else return :ended(not @has_changed_tree)
   outcome = match visit {
     :entry(path) => @visit(shelf, path)

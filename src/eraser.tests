@@ -147,3 +147,12 @@ test "a huge file that can't be shrunk is reported, and isn't removed whole" {
   expect erase().size == 1
   expect io.read("shelf/1/huge").size == 13_000
 }
+
+test "a huge file that's mounted in the tree isn't cut" {
+  put("shelf/1/other")
+  put("shelf/1/theirs", zeros(13_000))
+  file_details.chmod("shelf/1/theirs", each(0o644, 0o444))
+  Fs.mount("shelf/1/theirs")
+  expect erase() == [`"shelf/1/theirs": something else is mounted there`]
+  expect io.list_names("shelf/1") == ["theirs"] and io.read("shelf/1/theirs") == zeros(13_000)
+}
