@@ -40,6 +40,15 @@ pub fn Eraser.take_turn(edit self, shelf: io.Folder) -> Outcome {
   claim before Walk.enter(_, folder, _) { is_known_on_mount(shelf, folder.handle) }
   claim before io.File.resize(file, _) { is_known_on_mount(shelf, file.handle) }
 
+  // Each removal is of a name that's directly in a folder on the shelf's mount.
+  claim before io.Folder.remove(parent, name, _) {
+    is_known_on_mount(shelf, parent.handle) and not name.has('/')
+  }
+
+  claim before io.Folder.remove_folder_if_empty(parent, name, _) {
+    is_known_on_mount(shelf, parent.handle) and not name.has('/')
+  }
+
   visit = @next_visit() else return :ended(not @has_changed_tree)
   outcome = match visit {
     :entry(path) => @visit(shelf, path)
@@ -67,7 +76,8 @@ fn Eraser.visit(edit self, shelf: io.Folder, path: Str) -> Outcome {
     return :cut(bytes)
   }
 
-  shelf.remove(path, durable: false)
+  (parent, name) = walk.open_parent(shelf, path) else return :moved_on
+  parent.remove(name, durable: false)
   :removed(shrink.bytes_held(found))
 }
 
@@ -119,5 +129,6 @@ fn Eraser.leave(self, shelf: io.Folder, path: Str) -> Outcome {
     return if walk.next_names(shelf.subfolder(path)).is_empty() { :emptied } else { :moved_on }
   }
 
-  if shelf.remove_folder_if_empty(path, durable: false) { :removed(0) } else { :moved_on }
+  (parent, name) = walk.open_parent(shelf, path) else return :moved_on
+  if parent.remove_folder_if_empty(name, durable: false) { :removed(0) } else { :moved_on }
 }

@@ -58,6 +58,30 @@ test "a mount is left alone, and everything around it goes" {
   expect Fs.files.keys() == ["shelf/1/shared/theirs"]
 }
 
+test "a mount that appears on a folder that the walk is already in is left alone" {
+  for name in ["a", "b", "c"] {
+    put("shelf/1/docs/inner/{name}")
+    io.make_folders("shelf/1/docs/inner/{name}-folder")
+  }
+
+  mount_point = each("shelf/1", "shelf/1/docs", "shelf/1/docs/inner")
+  mounted_after = each(3..=8)
+  var turns = 0, theirs = List<Text>()
+  failures = erase(() => {
+    turns += 1
+    if turns == mounted_after {
+      Fs.mount(mount_point)
+      theirs = io.list_names("shelf/1/docs/inner")
+    }
+  })
+
+  expect not theirs.is_empty() and io.list_names("shelf/1/docs/inner") == theirs
+
+  // The pass that was under way meets the mount at each entry, and a new one only at its top.
+  expect failures.all(failure => failure.ends_with("something else is mounted there"))
+  expect erase() == ["\"{mount_point}\": something else is mounted there"]
+}
+
 test "a folder that's rescued, or swapped for a link, loses nothing more" {
   for name in ["a", "b", "c"] { put("shelf/1/docs/{name}") }
   leaves_link = each(false, true)

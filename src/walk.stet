@@ -72,6 +72,18 @@ pub fn open_folder(shelf: io.Folder, path: Str) -> io.Folder {
   folder
 }
 
+// Returns the folder that holds an entry, and the entry's name there, or none if that folder is
+// gone. Something may have been mounted on the way since the walk went in, so it looks again.
+pub fn open_parent(shelf: io.Folder, path: Str) -> (io.Folder, Str)? {
+  (above, name) = match path.cut_last('/') {
+    (before, some(after)) => (before, after)
+    (_, none) => ("", path)
+  }
+
+  parent = open_folder(shelf, above) catch io.Error { reason: :missing, .. } { return none }
+  (parent, name)
+}
+
 // A bind mount has its source's device, so devices are compared only if the system names no mounts.
 pub fn is_on_same_mount(shelf: io.Folder, other: system.OpenFile) -> Bool {
   match (FileInfo.id_of(shelf.handle), FileInfo.id_of(other)) {
