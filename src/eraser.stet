@@ -83,23 +83,16 @@ fn Eraser.visit(edit self, shelf: io.Folder, path: Str) -> Outcome {
 
 // The file is opened again for each cut, in case it has been moved out of the tree.
 fn open_to_shrink(shelf: io.Folder, path: Str, found: unix.Metadata) -> io.File {
-  file = shelf.open_to_write(path, create: false) catch io.Error { reason: :denied, .. } {
-    allow_owner(shelf, path, found, 0o600)
-    shelf.open_to_write(path, create: false)
-  }
-
-  if not walk.is_on_same_mount(shelf, file.handle) { fail Mounted { path: file.name } }
-  file
+  open_or_unlock(shelf, path, found, 0o600, () => {
+    file = shelf.open_to_write(path, create: false)
+    if not walk.is_on_same_mount(shelf, file.handle) { fail Mounted { path: file.name } }
+    file
+  })
 }
 
 fn Eraser.descend(edit self, shelf: io.Folder, path: Str, found: unix.Metadata) {
-  // It's opened first if it can be, so that a mount is noticed before its mode is changed.
-  folder = walk.open_folder(shelf, path) catch io.Error { reason: :denied, .. } {
-    allow_owner(shelf, path, found, 0o700)
-    walk.open_folder(shelf, path)
-  }
-
-  allow_owner(shelf, path, found, 0o700)
+  folder = open_or_unlock(shelf, path, found, 0o700, () => walk.open_folder(shelf, path))
+  _ = allow_owner(shelf, path, found, 0o700)
   if @walk.has_room_for(path) { return @walk.enter(folder, path) }
 
   // A folder that's too deep moves up to the top, where this pass or the next one finds it.
@@ -117,11 +110,30 @@ fn Eraser.free_name(self, shelf: io.Folder, inode: Int) -> Text {
   }
 }
 
-// A tenant may have made its own things read-only, which stops any user but root.
-fn allow_owner(shelf: io.Folder, path: Str, found: unix.Metadata, rights: Int) {
-  if (found.mode & rights) != rights and found.user == Process.user() {
-    file_details.set_metadata(shelf, path, mode: found.mode | rights)
+// A mount can only be noticed once it's open. So the mode is only changed if opening is denied, and
+// it's put back unless that has helped.
+fn open_or_unlock<T>(
+  shelf: io.Folder,
+  path: Str,
+  found: unix.Metadata,
+  rights: Int,
+  open: fn() -> T fails io.Error | Mounted,
+) -> T {
+  open() catch io.Error { reason: :denied, .. } {
+    was_unlocked = allow_owner(shelf, path, found, rights)
+    open() catch e {
+      if was_unlocked { file_details.set_metadata(shelf, path, mode: found.mode) }
+      fail e
+    }
   }
+}
+
+// A tenant may have made its own things read-only, which stops any user but root. Returns whether
+// it changed the mode.
+fn allow_owner(shelf: io.Folder, path: Str, found: unix.Metadata, rights: Int) -> Bool {
+  if (found.mode & rights) == rights or found.user != Process.user() { return false }
+  file_details.set_metadata(shelf, path, mode: found.mode | rights)
+  true
 }
 
 fn Eraser.leave(self, shelf: io.Folder, path: Str) -> Outcome {

@@ -58,6 +58,15 @@ test "a mount is left alone, and everything around it goes" {
   expect Fs.files.keys() == ["shelf/1/shared/theirs"]
 }
 
+test "a locked folder that's mounted in the tree stays locked" {
+  put("shelf/1/shared/theirs")
+  Fs.mount("shelf/1/shared")
+  mode = each(0o555, 0o000)
+  file_details.chmod("shelf/1/shared", mode)
+  expect erase() == [`"shelf/1/shared": something else is mounted there`]
+  expect file_details.metadata("shelf/1/shared", false)?.mode == mode
+}
+
 test "a mount that appears on a folder that the walk is already in is left alone" {
   for name in ["a", "b", "c"] {
     put("shelf/1/docs/inner/{name}")
@@ -172,11 +181,13 @@ test "a huge file that can't be shrunk is reported, and isn't removed whole" {
   expect io.read("shelf/1/huge").size == 13_000
 }
 
-test "a huge file that's mounted in the tree isn't cut" {
+test "a huge file that's mounted in the tree isn't cut, and keeps its mode" {
   put("shelf/1/other")
   put("shelf/1/theirs", zeros(13_000))
-  file_details.chmod("shelf/1/theirs", each(0o644, 0o444))
+  mode = each(0o644, 0o444, 0o000)
+  file_details.chmod("shelf/1/theirs", mode)
   Fs.mount("shelf/1/theirs")
   expect erase() == [`"shelf/1/theirs": something else is mounted there`]
-  expect io.list_names("shelf/1") == ["theirs"] and io.read("shelf/1/theirs") == zeros(13_000)
+  expect Fs.files == Map.of_pairs([("shelf/1/theirs", zeros(13_000))])
+  expect file_details.metadata("shelf/1/theirs", false)?.mode == mode
 }
