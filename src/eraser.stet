@@ -20,7 +20,7 @@ pub type Outcome =
 // One pass over a tree.
 pub type Eraser {
   top: Text,
-  step: Step,
+  pub readonly step: Step,
   walk: Walk,
   shrinking: Text? = none,
   has_changed_tree: Bool = false,
@@ -64,6 +64,13 @@ fn Eraser.next_visit(edit self) -> walk.Visit? {
 }
 
 fn Eraser.visit(edit self, shelf: io.Folder, path: Str) -> Outcome {
+  // A huge file isn't removed whole, unless `cut` has just found that it no longer needs shrinking.
+  claim before io.Folder.remove(_, _, _) {
+    last file_details.metadata_in(_, examined) returned some(seen)
+      and examined == path
+      and (not shrink.needs_shrinking(seen, old @step) or shrink.cut returned none)
+  }
+
   found = file_details.metadata_in(shelf, path) else return :moved_on
   if found.kind is :folder {
     @descend(shelf, path, found)

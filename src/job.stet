@@ -20,20 +20,21 @@ pub type Job {
   pub readonly id: Id,
   pub readonly terms: Terms,
   pub readonly progress: Progress,
-  step: Step,
+  pub readonly step: Step,
   phase: Phase = :cooling,
   census: Census? = none,
   has_pass_failed: Bool = false,
 }
-  claim every pub method { @id == old @id and @terms == old @terms }
-
-  // Nothing is deleted until `keep_erasing` has been called.
+  claim if @phase is :erasing(eraser) { eraser.step == @step }
+  claim every pub method {
+    @id == old @id and @terms == old @terms and @step == old @step
+  }
   claim every pub method except [keep_erasing] {
-    if old @is_cooling() { @is_cooling() and Eraser.take_turn never called }
+    if old @is_cooling() { @is_cooling() }
   }
 
 pub fn Job.new(id: Id, take terms: Terms, step: Step, take progress: Progress) -> Job {
-  claim result.id == id and result.terms == terms and result.is_cooling()
+  claim result.id == id and result.terms == terms and result.step == step and result.is_cooling()
 
   // What stopped an earlier run may be gone, and is shown again if it isn't.
   fresh = Progress { ..progress, obstacle: none, is_stuck: false }
@@ -88,6 +89,9 @@ fn Job.begin_count(edit self) {
 
 // Counts a little, until the count is complete, and deals with one entry if the tenant is due.
 pub fn Job.take_turn(edit self, trash: Trash, shelves: Shelves) {
+  // Nothing is deleted until `keep_erasing` has been called.
+  claim if old @is_cooling() { Eraser.take_turn never called }
+
   @count(if @is_cooling() { shelves.cooling } else { shelves.deleting })
   @erase(trash, shelves.deleting)
 }

@@ -223,6 +223,28 @@ test "tenants share the budget equally, even if a round is longer than it" with 
   })
 }
 
+fn size_of(path: Str) -> Int? { main_host().edit_disk(disk => disk.files.get(path)?.size) }
+
+test "a huge file loses the step that was asked for in each turn" with scenarios {
+  with_tenants(() => {
+    (option, step) = each(("--step-kib 4", 4096), ("--step-kib 7", 7168), ("", 4 << 20))
+    write_file("srv/big/huge", List.filled(2 * step + 1000, u8(1)))
+    _ = gently("retire big --cool-off 0s")
+    worker = start_command("srv run --budget 1 --interval 10s {option}")
+    wait(5s)
+    var sizes = List<Int?>()
+    for _ in 0..4 {
+      wait(10s)
+      sizes.push(size_of("srv/.gently/deleting/1/huge"))
+    }
+
+    // The first turn opens the tenant's folder.
+    expect sizes == [2 * step + 1000, step + 1000, 1000, none]
+    wait(10s)
+    expect worker.stdout().contains("big is deleted: 2 entries")
+  })
+}
+
 test "restarting the worker gains no budget" with scenarios {
   with_tenants(() => {
     retire_new("big", 20)

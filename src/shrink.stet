@@ -14,10 +14,14 @@ pub fn bytes_held(found: unix.Metadata) -> Size {
   if found.kind is :file and found.links == 1 { Size(found.blocks * 512) } else { 0 }
 }
 
+// Whether removing this name would free more than a step at once.
+pub spec fn needs_shrinking(found: unix.Metadata, step: Int) -> Bool {
+  found.kind is :file and found.links == 1 and min(found.size, found.blocks * 512) > step
+}
+
 // Returns the length to cut a file to, or none if it's to be removed as it is.
 pub fn next_length(found: unix.Metadata, step: Step) -> Int? {
-  claim (result is not none)
-    == (found.kind is :file and found.links == 1 and min(found.size, found.blocks * 512) > step)
+  claim (result is not none) == needs_shrinking(found, step)
   claim if result is some(length) { 0 < length < found.size }
   claim if result is some(length) and found.size <= min(found.blocks * 512 * 1024, 1 << 62) {
     found.size - length == step
@@ -48,6 +52,20 @@ pub fn cut(file: io.File, step: Step) -> Size? {
       and identical(examined, resized)
       and seen.links == 1
       and length < seen.size
+  }
+
+  // A cut takes exactly one step off, but a file that's over 99.9% holes or 4 EiB may be halved.
+  claim before io.File.resize(_, length) {
+    last file_details.metadata_of<io.File> returned seen
+      and (length == seen.size - step
+        or (seen.size > min(seen.blocks * 512 * 1024, 1 << 62) and length == seen.size / 2))
+  }
+
+  // It only declines if the file isn't huge, or has another name.
+  claim if succeeds and result is none {
+    io.File.resize never called
+      and last file_details.metadata_of<io.File> returned seen
+      and not needs_shrinking(seen, step)
   }
 
   found = file_details.metadata_of(file)

@@ -43,7 +43,7 @@ type Worker {
   saved: Snapshot?,
   has_scanned: Bool = false,  // Until then it has no jobs, and a save would lose their progress.
 }
-  claim every id, job in @jobs { job.id == id }
+  claim every id, job in @jobs { job.id == id and job.step == @step }
 
 // Something that's done at most once in a period.
 type Chore { period: Duration, next: MonotonicTime }
