@@ -223,6 +223,90 @@ test "tenants share the budget equally, even if a round is longer than it" with 
   })
 }
 
+// The removals and cuts that a tenant's files still take, at a step of 4 KiB.
+fn work_left(id: Int) -> Int {
+  main_host().edit_disk(
+    disk => disk.files
+      .filter_map((path, contents) => {
+        is_theirs =
+          ["cooling", "deleting"].any(shelf => path.starts_with("srv/.gently/{shelf}/{id}/"))
+        if is_theirs { contents.size.ceil_div(4096) } else { none }
+      })
+      .sum()
+  )
+}
+
+// What each tenant had left just after each batch, in the order that they were retired.
+type History = List<List<Int>>
+
+// Returns the first batch that cost the tenant anything.
+fn first_loss(history: History, tenant: Size) -> Int {
+  history.find_where(left => left[tenant] < history[0][tenant]) else panic("all are deleted")
+}
+
+// Returns how many more removals and cuts one tenant has had than another, since the batch `from`,
+// for each batch after which both still had work.
+fn leads(history: History, one: Size, other: Size, from: Int) -> List<Int> {
+  start = history[from]
+  shared = history[from..].filter(left => left[one] > 0 and left[other] > 0)
+  shared.map(left => (start[one] - left[one]) - (start[other] - left[other]))
+}
+
+test "shares stay equal as tenants fall due, shrink huge files and come back from being stuck"
+    with scenarios {
+  budget = each(1, 3, 7)
+  due_at_batch = each(6..=8)  // These fall at different places in a round.
+  with_tenants(() => {
+    (steady, huge, late, stuck, cooling) = (0, 1, 2, 3, 4)
+    work = 20 + 8 * budget  // It's enough that all four are being deleted together for a while.
+    retire_new("steady", work)
+    write_file("srv/huge/file", List.filled(work * 4096, u8(1)))
+    _ = gently("retire huge --cool-off 0s")
+    retire_new("late", work, "--cool-off {due_at_batch * 5 - 1}s")
+    for index in 0..work { write_file("srv/stuck/docs/{index}", "x") }
+    _ = gently("retire stuck --cool-off 0s")
+    retire_new("cooling", 40, "--cool-off 1h")  // Its count takes turns too.
+    main_host().edit_disk(disk => { disk.denied = ["srv/.gently/deleting/4/docs"] })
+
+    worker = start_command("srv run --budget {budget} --interval 5s --step-kib 4")
+    wait(2s)
+    var history: History = [], stuck_at: Int? = none
+    while history.last() != [0, 0, 0, 0, 40] {
+      expect history.size < 200
+      if stuck_at is none and show_status().contains("stuck, after") {
+        stuck_at = history.size
+        main_host().edit_disk(disk => { disk.denied = [] })
+      }
+
+      history.push([1, 2, 3, 4, 5].map(id => work_left(id)))
+      wait(5s)
+    }
+
+    expect worker.stderr().lines().size == 1 and worker.stderr().contains("stuck can't be deleted")
+    for batch in 1..history.size {
+      expect history[batch - 1].sum() - history[batch].sum() <= budget
+      expect history[batch][cooling] == 40
+    }
+
+    // Once two have begun, there's no stretch in which one gets two turns more than the other.
+    for one in [steady, huge, late, stuck] {
+      for other in [steady, huge, late, stuck] {
+        began = max(first_loss(history, one), first_loss(history, other))
+        gaps = leads(history, one, other, began)
+        expect gaps.size >= 5 and (gaps.max() else 0) - (gaps.min() else 0) <= 1
+      }
+    }
+
+    // A tenant gets its turns from the first batch at which it's due, or has sat out its minute.
+    // It may have to wait for a round to end, and opening each of its folders takes a turn.
+    expect first_loss(history, late) >= due_at_batch
+    expect leads(history, steady, late, due_at_batch - 1).all(lead => lead <= 2)
+    back_at = (stuck_at else panic("it was denied")) + 12
+    expect first_loss(history, stuck) >= back_at
+    expect leads(history, steady, stuck, back_at - 1).all(lead => lead <= 3)
+  })
+}
+
 fn size_of(path: Str) -> Int? { main_host().edit_disk(disk => disk.files.get(path)?.size) }
 
 test "a huge file loses the step that was asked for in each turn" with scenarios {
