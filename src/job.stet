@@ -51,6 +51,8 @@ pub fn Job.tenant(self) -> Tenant {
 }
 
 pub fn Job.wants_turns(self) -> Bool {
+  claim if @phase is :erasing(_) { result }
+
   match @phase {
     :cooling => @census is not none
     :erasing(_) => true
@@ -87,10 +89,20 @@ fn Job.begin_count(edit self) {
   @progress.is_counted = false
 }
 
+pub spec fn deletion_count() -> Int {
+  io.Folder.remove.calls.size
+    + io.Folder.remove_folder_if_empty.calls.size
+    + io.File.resize.calls.size
+}
+
 // Counts a little, until the count is complete, and deals with one entry if the tenant is due.
 pub fn Job.take_turn(edit self, trash: Trash, shelves: Shelves) {
   // Nothing is deleted until `keep_erasing` has been called.
   claim if old @is_cooling() { Eraser.take_turn never called }
+
+  // A turn is one step through the tree, with at most one removal or cut.
+  claim if old @phase is :erasing(_) { Eraser.take_turn called }
+  claim deletion_count() <= 1
 
   @count(if @is_cooling() { shelves.cooling } else { shelves.deleting })
   @erase(trash, shelves.deleting)

@@ -9,8 +9,8 @@ pub type Rota { pub readonly members: List<Id> = [], pub readonly served: Size =
 
 pub fn Rota.new() -> Rota { Rota {} }
 
-spec fn Rota.has_served(self, id: Id) -> Bool { @members[..@served].has(id) }
-spec fn Rota.is_waiting(self, id: Id) -> Bool { @members[@served..].has(id) }
+pub spec fn Rota.has_served(self, id: Id) -> Bool { @members[..@served].has(id) }
+pub spec fn Rota.is_waiting(self, id: Id) -> Bool { @members[@served..].has(id) }
 
 // Returns the member whose turn it is, or none if there are no members.
 pub fn Rota.next(edit self) -> Id? {

@@ -2,7 +2,7 @@
 import io
 import tasks
 import ./forecast { Rate }
-import ./job { Job, Shelves }
+import ./job { Job, Shelves, deletion_count }
 import ./outlook
 import ./pace { Budget, Pace }
 import ./progress { Progress, Snapshot }
@@ -44,6 +44,13 @@ type Worker {
   has_scanned: Bool = false,  // Until then it has no jobs, and a save would lose their progress.
 }
   claim every id, job in @jobs { job.id == id and job.step == @step }
+
+// The rota has every tenant that has work for a turn, and nobody who's gone.
+spec fn Worker.has_everyone_in_rota(self) -> Bool {
+  every id, job in @jobs {
+    if job.wants_turns() { @rota.members.has(id) }
+  } and every id in @rota.members { @jobs.has(id) }
+}
 
 // Something that's done at most once in a period.
 type Chore { period: Duration, next: MonotonicTime }
@@ -88,6 +95,7 @@ pub fn run(trash: Trash, settings: Settings) -> Bool {
 
 fn Worker.rest_and_work(edit self, settings: Settings) {
   proved require @pace.budget == settings.budget
+  proved require @has_everyone_in_rota()
 
   // Each batch is within the budget, and has a whole interval's rest of its own just before it.
   claim before Worker.work(_, turns) {
@@ -100,6 +108,8 @@ fn Worker.rest_and_work(edit self, settings: Settings) {
   var scanning = Chore.new(scan_period, 0s), saving = Chore.new(save_period, save_period)
   var reporting = Chore.new(settings.report_period, settings.report_period)
   loop {
+    invariant @has_everyone_in_rota()
+
     began = Clock.monotonic()
 
     // The rest comes first, so that not even a restart puts two batches in one interval.
@@ -141,16 +151,23 @@ fn Worker.measure_rate(edit self, elapsed: Duration, settings: Settings) {
 }
 
 fn Worker.work(edit self, turns: Size) {
-  claim io.Folder.remove.calls.size
-      + io.Folder.remove_folder_if_empty.calls.size
-      + io.File.resize.calls.size
-    <= turns
+  proved require @has_everyone_in_rota()
+  claim @has_everyone_in_rota()
+  claim deletion_count() <= turns
+
+  // Whoever the rota picks gets that one turn.
+  claim if not @rota.members.is_empty() { Job.take_turn.calls.size == Rota.next.calls.size }
+
+  claim before Job.take_turn(job, _, _) {
+    last Rota.next returned some(chosen)
+      and job.id == chosen
+      and Rota.next.calls.size == Job.take_turn.calls.size + 1
+  }
 
   for taken in 0..turns {
-    invariant io.Folder.remove.calls.size
-        + io.Folder.remove_folder_if_empty.calls.size
-        + io.File.resize.calls.size
-      <= taken
+    invariant @has_everyone_in_rota()
+    invariant deletion_count() <= taken
+    invariant Rota.next.calls.size == taken and Job.take_turn.calls.size == taken
 
     if not tasks.yield_now() { return }
     id = @rota.next() else return
@@ -164,15 +181,31 @@ fn Worker.work(edit self, turns: Size) {
 // Brings the jobs and the rota into line with the shelves. One tenant's failure doesn't hold up the
 // others.
 fn Worker.scan(edit self) {
+  claim @has_everyone_in_rota()
+
+  // The round goes on: nobody who stays loses a turn in it, or gets a second.
+  claim every id in old @rota.members {
+    if @jobs.has(id) {
+      @rota.is_waiting(id) == (old @rota).is_waiting(id)
+        and @rota.has_served(id) == (old @rota).has_served(id)
+    }
+  }
+
   var failures = Set<Text>()
   @scan_shelves(edit failures) catch e { _ = failures.add("{e}") }
   @scan_failures.update(failures)
 
-  for id in copy @rota.members {
+  for at, id in copy @rota.members {
+    invariant every member in @rota.members {
+      @jobs.has(member) or (old @rota.members)[at..].has(member)
+    }
+
     if not @jobs.has(id) { @rota.leave(id) }
   }
 
   for id, job in @jobs {
+    invariant every member in @rota.members { @jobs.has(member) }
+
     if job.wants_turns() { @rota.join(id) }
   }
 }
