@@ -76,6 +76,13 @@ Run is cli.Cli {
 }
 
 fn retire(root: Path, name: TenantName, options: Retire) -> u8 {
+  // The tenant that was named gets the whole period that was asked for, counted from now.
+  claim before Trash.retire(_, terms) {
+    last Clock.now returned now
+      and terms.name == name
+      and terms.cooling_ends == now + options.cool_off
+  }
+
   now = Clock.now()
   cooling_ends = now + options.cool_off
   if not is_on_calendar(cooling_ends) {

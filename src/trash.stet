@@ -108,7 +108,11 @@ pub fn Trash.is_worker_running(self) -> Bool {
   false
 }
 
-pub fn Trash.terms(self, id: Id) -> Terms { @load<Terms>(Shelf.terms.path(id)) }
+pub fn Trash.terms(self, id: Id) -> Terms {
+  claim before io.Folder.read(_, path, _) { path == "terms/{id}" }
+
+  @load<Terms>(Shelf.terms.path(id))
+}
 
 // Returns none if no worker has saved one.
 pub fn Trash.snapshot(self) -> Snapshot? {
@@ -176,6 +180,16 @@ fn Trash.unused_id(self) -> Id {
 // One whose terms can't be read is passed to `on_failure`, so that it keeps no other from its
 // restore.
 pub fn Trash.restore(self, name: TenantName, on_failure: fn(LogLine)) {
+  // A tenant is judged by its own terms, which have the name that was asked for, and by the clock.
+  claim before Trash.put_back(_, id, terms, now) {
+    last Trash.terms(_, asked) returned loaded
+      and asked == id
+      and loaded == terms
+      and terms.name == name
+      and last Clock.now returned time
+      and time == now
+  }
+
   _lock = @home.lock()
   for id in reverse @ids(:cooling) {
     terms = @terms(id) catch e {
@@ -193,6 +207,9 @@ pub fn Trash.restore(self, name: TenantName, on_failure: fn(LogLine)) {
 fn Trash.put_back(self, id: Id, terms: Terms, now: Moment) -> Bool {
   claim (io.Folder.rename_new called) == (now < terms.cooling_ends)
   claim if succeeds { result == io.Folder.rename_new returned _ }
+  claim before io.Folder.rename_new(_, from, to, durable, _) {
+    from == "cooling/{id}" and to == terms.name and durable
+  }
 
   if terms.is_due(now) { return false }
   @home.rename_new(Shelf.cooling.path(id), terms.name, into: @root) catch e {
@@ -208,6 +225,9 @@ fn Trash.put_back(self, id: Id, terms: Terms, now: Moment) -> Bool {
 // only one of the two can succeed. Call `sync_condemned` before deleting anything.
 pub fn Trash.condemn_if_due(self, id: Id, terms: Terms, now: Moment) {
   claim (io.Folder.rename_new called) == (now >= terms.cooling_ends)
+  claim before io.Folder.rename_new(_, from, to, _, _) {
+    from == "cooling/{id}" and to == "deleting/{id}"
+  }
 
   if not terms.is_due(now) { return }
   @home.rename_new(Shelf.cooling.path(id), Shelf.deleting.path(id), durable: false) catch e {

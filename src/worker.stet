@@ -69,6 +69,16 @@ fn Chore.is_time(edit self) -> Bool {
 // Works until it's canceled, or is idle and should stop. Then it returns false if it has had to
 // leave something that may be due.
 pub fn run(trash: Trash, settings: Settings) -> Bool {
+  // Nothing is done before the worker's lock has been taken, or with other settings.
+  claim before Worker.rest_and_work(_, given) {
+    Trash.lock_for_worker returned _ and given == settings
+  }
+
+  // A job's terms are those that were saved under its number.
+  claim before Job.new(id, terms, _, _) {
+    last Trash.terms(_, asked) returned loaded and asked == id and loaded == terms
+  }
+
   shelves = Shelves { cooling: trash.open_shelf(:cooling), deleting: trash.open_shelf(:deleting) }
 
   _lock = trash.lock_for_worker()  // A second worker would double the budget.
@@ -224,14 +234,40 @@ fn Worker.scan_shelves(edit self, edit failures: Set<Text>) {
       and (not job.is_cooling() or has_synced_since_listing())
   }
 
+  // Unless it reports a failure, it has asked of every cooling tenant whether it's due, and the
+  // deletion of each one on the deleting shelf has begun.
+  claim if succeeds and failures.is_empty() {
+    after Trash.ids(_, shelf) returned listed {
+      if shelf == :cooling {
+        every id in listed { Trash.condemn_if_due(id: id) returned _ }
+      }
+    }
+  }
+
+  claim if succeeds and failures.is_empty() {
+    last Trash.ids(_, shelf) returned listed
+      and shelf == :deleting
+      and every id in listed { @jobs.get(id) is some(job) and not job.is_cooling() }
+  }
+
   cooling = @trash.ids(:cooling)
-  for id in cooling {
+  for at, id in cooling {
+    invariant if failures.is_empty() {
+      after Trash.ids returned _ {
+        every each in cooling[..at] { Trash.condemn_if_due(id: each) returned _ }
+      }
+    }
+
     @condemn_if_due(id) catch e { _ = failures.add("{e}") }
   }
 
   condemned = @trash.ids(:deleting)
   if condemned.any(id => @jobs.get(id)?.is_cooling() else true) { @trash.sync_condemned() }
-  for id in condemned {
+  for at, id in condemned {
+    invariant if failures.is_empty() {
+      every each in condemned[..at] { @jobs.get(each) is some(job) and not job.is_cooling() }
+    }
+
     invariant has_synced_since_listing()
       or every each in condemned { @jobs.get(each) is some(job) and not job.is_cooling() }
 
@@ -244,6 +280,13 @@ fn Worker.scan_shelves(edit self, edit failures: Set<Text>) {
 }
 
 fn Worker.condemn_if_due(edit self, id: Id) {
+  // A tenant is judged by its own job's terms, and by the clock as it is now.
+  claim if succeeds {
+    @jobs.get(id) is some(job) and Trash.condemn_if_due(_, id, job.terms) returned _
+  }
+
+  claim before Trash.condemn_if_due(_, _, _, now) { last Clock.now returned time and time == now }
+
   terms = @job(id).terms
   @trash.condemn_if_due(id, terms, Clock.now())
 }
