@@ -7,7 +7,7 @@ import io
 import system
 import unix
 import ./shrink { Step }
-import ./walk { Mounted, Walk }
+import ./walk { Mounted, Walk, is_in_tree }
 
 // What a turn did.
 pub type Outcome =
@@ -19,14 +19,22 @@ pub type Outcome =
 
 // One pass over a tree.
 pub type Eraser {
-  top: Text,
+  pub readonly top: Text,
   pub readonly step: Step,
   walk: Walk,
   shrinking: Text? = none,
   has_changed_tree: Bool = false,
 }
+  claim @walk.is_in_tree(@top)
+  claim if @shrinking is some(path) { is_in_tree(@top, path) }
 
 pub fn Eraser.new(top: Str, step: Step) -> Eraser { Eraser { top, step, walk: Walk.new(top) } }
+
+pub spec fn deletion_count() -> Int {
+  io.Folder.remove.calls.size
+    + io.Folder.remove_folder_if_empty.calls.size
+    + io.File.resize.calls.size
+}
 
 spec fn is_known_on_mount(shelf: io.Folder, handle: system.OpenFile) -> Bool {
   any walk.is_on_same_mount(ours, theirs) returned true {
@@ -34,8 +42,37 @@ spec fn is_known_on_mount(shelf: io.Folder, handle: system.OpenFile) -> Bool {
   }
 }
 
+spec fn is_found_in_tree(shelf: io.Folder, top: Str, parent: io.Folder, name: Str) -> Bool {
+  any walk.open_parent(from, path) returned some((folder, last_name)) {
+    identical(from, shelf)
+      and is_in_tree(top, path)
+      and identical(folder, parent)
+      and last_name == name
+  }
+}
+
 // Deals with one entry. If that fails, the entry is left, and the next turn goes on after it.
 pub fn Eraser.take_turn(edit self, shelf: io.Folder) -> Outcome {
+  // The turn that finds the tree empty deletes nothing, which leaves room to remove its top.
+  claim deletion_count() <= 1
+  claim if succeeds and result is :emptied { deletion_count() == 0 }
+
+  // Whatever it removes, cuts or moves is found from the shelf, by a path in this tenant's tree.
+  claim before io.Folder.remove(parent, name, _) { is_found_in_tree(shelf, old @top, parent, name) }
+  claim before io.Folder.remove_folder_if_empty(parent, name, _) {
+    is_found_in_tree(shelf, old @top, parent, name)
+  }
+
+  claim before io.File.resize(file, _) {
+    any io.Folder.open_to_write(from, path, _, _, _) returned opened {
+      identical(from, shelf) and identical(opened, file) and is_in_tree(old @top, path)
+    }
+  }
+
+  claim before io.Folder.rename_new(folder, from, to, _, _) {
+    identical(folder, shelf) and is_in_tree(old @top, from) and is_in_tree(old @top, to)
+  }
+
   // Nothing that's mounted in the tree is entered or cut.
   claim before Walk.enter(_, folder, _) { is_known_on_mount(shelf, folder.handle) }
   claim before io.File.resize(file, _) { is_known_on_mount(shelf, file.handle) }
@@ -64,6 +101,8 @@ fn Eraser.next_visit(edit self) -> walk.Visit? {
 }
 
 fn Eraser.visit(edit self, shelf: io.Folder, path: Str) -> Outcome {
+  proved require is_in_tree(@top, path)
+
   // A huge file isn't removed whole, unless `cut` has just found that it no longer needs shrinking.
   claim before io.Folder.remove(_, _, _) {
     last file_details.metadata_in(_, examined) returned some(seen)
@@ -98,6 +137,8 @@ fn open_to_shrink(shelf: io.Folder, path: Str, found: unix.Metadata) -> io.File 
 }
 
 fn Eraser.descend(edit self, shelf: io.Folder, path: Str, found: unix.Metadata) {
+  proved require is_in_tree(@top, path)
+
   folder = open_or_unlock(shelf, path, found, 0o700, () => walk.open_folder(shelf, path))
   _ = allow_owner(shelf, path, found, 0o700)
   if @walk.has_room_for(path) { return @walk.enter(folder, path) }

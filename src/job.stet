@@ -1,7 +1,7 @@
 // What the worker keeps for one departed tenant, and what it does with that tenant's turn.
 import io
 import ./census { Census }
-import ./eraser { Eraser }
+import ./eraser { Eraser, deletion_count }
 import ./progress { Progress, Receipt, Tally }
 import ./report { obstacle_warning, say, show_tally, warn }
 import ./shrink { Step }
@@ -25,7 +25,7 @@ pub type Job {
   census: Census? = none,
   has_pass_failed: Bool = false,
 }
-  claim if @phase is :erasing(eraser) { eraser.step == @step }
+  claim if @phase is :erasing(eraser) { eraser.top == "{@id}" and eraser.step == @step }
   claim every pub method {
     @id == old @id and @terms == old @terms and @step == old @step
   }
@@ -87,12 +87,6 @@ fn Job.begin_count(edit self) {
   @census = Census.new("{@id}", @step)
   @progress.total = @progress.done
   @progress.is_counted = false
-}
-
-pub spec fn deletion_count() -> Int {
-  io.Folder.remove.calls.size
-    + io.Folder.remove_folder_if_empty.calls.size
-    + io.File.resize.calls.size
 }
 
 // Counts a little, until the count is complete, and deals with one entry if the tenant is due.

@@ -28,6 +28,13 @@ pub type Walk { unvisited_top: Text?, levels: List<Level> = [] }
 
 pub fn Walk.new(top: Str) -> Walk { Walk { unvisited_top: copy top } }
 
+pub spec fn is_in_tree(top: Str, path: Str) -> Bool { path == top or path.starts_with("{top}/") }
+
+pub spec fn Walk.is_in_tree(self, top: Str) -> Bool {
+  (@unvisited_top is none or @unvisited_top == top)
+    and every level in @levels { is_in_tree(top, level.path) }
+}
+
 // Returns none at the end. If a folder can't be listed, this fails, and the walk goes on after it.
 pub fn Walk.next(edit self) -> Visit? {
   if @unvisited_top.take() is some(top) { return :entry(top) }
@@ -75,6 +82,14 @@ pub fn open_folder(shelf: io.Folder, path: Str) -> io.Folder {
 // Returns the folder that holds an entry, and the entry's name there, or none if that folder is
 // gone. Something may have been mounted on the way since the walk went in, so it looks again.
 pub fn open_parent(shelf: io.Folder, path: Str) -> (io.Folder, Str)? {
+  claim if succeeds and result is some((parent, name)) {
+    any io.Folder.subfolder(from, above) returned opened {
+      identical(from, shelf)
+        and identical(opened, parent)
+        and (path == "{above}/{name}" or (above == "" and path == name))
+    }
+  }
+
   (above, name) = match path.cut_last('/') {
     (before, some(after)) => (before, after)
     (_, none) => ("", path)

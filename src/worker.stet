@@ -2,7 +2,7 @@
 import io
 import tasks
 import ./forecast { Rate }
-import ./job { Job, Shelves, deletion_count }
+import ./job { Job, Shelves }
 import ./outlook
 import ./pace { Budget, Pace }
 import ./progress { Progress, Snapshot }
@@ -10,6 +10,7 @@ import ./report { Warnings, say, warn }
 import ./rota { Rota }
 import ./shrink { Step }
 import ./trash { Id, Trash }
+import ./eraser { Eraser, deletion_count }
 
 // The least times between two looks at the shelves, and between two saves of the progress.
 const scan_period = 1s
@@ -72,6 +73,13 @@ pub fn run(trash: Trash, settings: Settings) -> Bool {
   // Nothing is done before the worker's lock has been taken, or with other settings.
   claim before Worker.rest_and_work(_, given) {
     Trash.lock_for_worker returned _ and given == settings
+  }
+
+  // Only what's on the deleting shelf is erased.
+  claim before Eraser.take_turn(_, folder) {
+    any Trash.open_shelf(_, shelf) returned opened {
+      shelf == :deleting and identical(opened, folder)
+    }
   }
 
   // A job's terms are those that were saved under its number.
