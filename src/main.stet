@@ -29,6 +29,25 @@ claim never uses Fs.remove except [
 
 claim never uses Disk.resize except [io.File.resize]
 
+// The claims on these functions cover each removal and rename, so there mustn't be another.
+claim never uses io.Folder.remove except [eraser.Eraser.take_turn]
+claim never uses io.Folder.remove_folder_if_empty except [eraser.Eraser.take_turn, Trash.finish]
+
+claim never uses io.Folder.rename_new except [
+  eraser.Eraser.take_turn,
+  Trash.retire,
+  Trash.put_back,
+  Trash.condemn_if_due,
+]
+
+claim never uses Trash.put_back except [Trash.restore]
+claim never uses Trash.condemn_if_due except [worker.Worker.condemn_if_due]
+
+// A rename that replaces, or a write that truncates, could lose a file too.
+claim never uses Fs.rename except [io.Folder.rename_new, io.Folder.save]
+claim never uses io.Folder.save except [Trash.retire, Trash.finish, Trash.save_snapshot]
+claim never uses Fs.write except [io.Folder.save, pace.probe]
+
 // Only a look at the shelves can begin a deletion.
 claim never uses job.Job.keep_erasing except [worker.Worker.scan_shelves]
 claim never uses eraser.Eraser.take_turn except [job.Job.take_turn]

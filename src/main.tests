@@ -378,6 +378,52 @@ test "whatever fails, the due tenant is deleted in the end, and no other is touc
   })
 }
 
+test "a rename that was never synced isn't undone once another command has built on it"
+    with scenarios {
+  with_tenants(() => {
+    is_restoring = each(false, true)
+    if is_restoring { _ = gently("retire acme") }
+    command = if is_restoring { "restore acme" } else { "retire acme" }
+    operation = each(1..=90)
+    (_, killing) = sim.pause_at_file_operation(
+      operation,
+      1m,
+      () => run_command("srv {command}"),
+      caller => sim.kill(caller),
+    )
+
+    if operation == 90 { expect killing is none }  // So no operation was left out.
+
+    // The operator tries again, and it either succeeds or says that there's nothing left to do.
+    _ = run_command("srv {command}")
+    main_host().edit_disk(disk => disk.restart(0))
+    expect has_acme_at("srv/acme") == is_restoring
+    expect show_status().contains("acme") != is_restoring
+  })
+}
+
+test "a worker never half-deletes a tenant that a power cut can put back in use" with scenarios {
+  with_tenants(() => {
+    for index in 0..20 { write_file("srv/big/{index}", "x") }
+    worker = start_command("srv run --budget 4")
+    wait(500ms)
+    operation = each(1..=90)
+    (_, killing) = sim.pause_at_file_operation(
+      operation,
+      1m,
+      () => run_command("srv retire big --cool-off 0s"),
+      caller => sim.kill(caller),
+    )
+
+    if operation == 90 { expect killing is none }
+    wait(4s)
+    was_retired = files_below("srv/big") == 0
+    if was_retired { expect 0 < left_of(1) < 20 }
+    cut_power(worker, each(0, 1, 2))
+    expect files_below("srv/big") == if was_retired { 0 } else { 20 }
+  })
+}
+
 test "a restore that races the worker gets the whole tenant, or is refused" with scenarios {
   with_tenants(() => {
     _ = gently("retire acme --cool-off 5s")

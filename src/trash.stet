@@ -154,13 +154,27 @@ fn Trash.stage(self, shelf: Shelf, id: Id) -> Stage {
   }
 }
 
+spec fn has_saved(folder: io.Folder, path: Str, contents: Str) -> Bool {
+  any io.Folder.save(into, name, saved, _, durable) returned _ {
+    identical(into, folder) and name == path and saved == contents and durable
+  }
+}
+
 // Renames a tenant's folder out of use.
 pub fn Trash.retire(self, terms: Terms) {
+  // A folder only enters the trash once its terms are safely on the disk, under the same number.
+  claim before io.Folder.rename_new(_, from, to, durable, _) {
+    last Trash.unused_id returned id
+      and has_saved(@home, "terms/{id}", json.encode(terms))
+      and from == terms.name
+      and to == "cooling/{id}"
+      and durable
+  }
+
   _lock = @home.lock()  // Two runs mustn't pick the same number.
   @check_is_tenant(terms.name)
   id = @unused_id()
 
-  // The terms come first, so that no folder is ever in the trash without them.
   @home.save(Shelf.terms.path(id), json.encode(terms))
   @root.rename_new(terms.name, Shelf.cooling.path(id), into: @home)
 }
@@ -252,6 +266,12 @@ pub fn Trash.sync_condemned(self) {
 // Removes a tenant's top folder, which has been emptied. Returns false if it's no longer empty.
 pub fn Trash.finish(self, id: Id, receipt: Receipt) -> Bool {
   // The receipt comes first, or a crash could leave no trace of the tenant.
+  claim before io.Folder.remove_folder_if_empty(folder, path, _) {
+    has_saved(@home, "deleted/{id}", json.encode(receipt))
+      and identical(folder, @home)
+      and path == "deleting/{id}"
+  }
+
   @home.save(Shelf.deleted.path(id), json.encode(receipt))
   @home.remove_folder_if_empty(Shelf.deleting.path(id))
 }
