@@ -57,6 +57,8 @@ pub fn Eraser.take_turn(edit self, shelf: io.Folder) -> Outcome {
   claim deletion_count() <= 1
   claim if succeeds and result is :emptied { deletion_count() == 0 }
 
+  claim before shrink.cut(_, step) { step == old @step }
+
   // Whatever it removes, cuts or moves is found from the shelf, by a path in this tenant's tree.
   claim before io.Folder.remove(parent, name, _) { is_found_in_tree(shelf, old @top, parent, name) }
   claim before io.Folder.remove_folder_if_empty(parent, name, _) {

@@ -152,6 +152,27 @@ fn retire_new(name: Str, files: Int, options: Str = "--cool-off 0s") {
   _ = gently("retire {name} {options}")
 }
 
+test "a tenant never inherits the terms of one that was restored or deleted" with scenarios {
+  with_tenants(() => {
+    // Ten is the first number that sorts before another as text.
+    for index in 1..=9 { retire_new("early{index}", 1) }
+    _ = gently("retire acme --cool-off 15s")
+    _ = start_command("srv run --interval 10s")
+    if each(false, true) {
+      wait(11s)  // The worker has read acme's terms, and won't look again until they've run out.
+      _ = gently("restore acme")
+    } else {
+      wait(1m)
+      expect left_of(10) == 0
+    }
+
+    _ = gently("retire bolt")
+    wait(1m)
+    _ = gently("restore bolt")
+    expect read_file("srv/bolt/c") == "three"
+  })
+}
+
 test "the worker leaves a tenant whole until it's due, and then deletes it" with scenarios {
   with_tenants(() => {
     process = start_command("srv run")
@@ -441,6 +462,30 @@ test "a restore that races the worker gets the whole tenant, or is refused" with
     if operation == 60 { expect race is none }  // So no operation was left out.
     expect has_acme_at("srv/acme") == (restore.exit_code == 0)
     if restore.exit_code != 0 { expect files_below("srv/acme") == 0 }
+  })
+}
+
+test "a worker that races a restore deletes the whole tenant, or none of it" with scenarios {
+  with_tenants(() => {
+    _ = gently("retire acme --cool-off 0s")
+    operation = each(1..=180)
+    (worker, race) = sim.pause_at_file_operation(
+      operation,
+      1m,
+      () => run_command("srv run --until-idle"),
+      _ => {
+        move_clock(-1h)  // So the worker may have found it due, and the restore doesn't.
+        run_command("srv restore acme")
+      },
+    )
+
+    if operation == 180 { expect race is none }  // So no operation was left out.
+    expect worker.exit_code == 0 and worker.stderr == "" and left_of(1) == 0
+    if race?.exit_code == 0 {
+      expect has_acme_at("srv/acme")
+    } else {
+      expect files_below("srv/acme") == 0
+    }
   })
 }
 

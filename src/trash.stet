@@ -81,6 +81,8 @@ pub fn Trash.open_to_read(path: Path) -> Trash? {
 
 // Lists a shelf, oldest first. Other names, such as that of an unfinished save, are left out.
 pub fn Trash.ids(self, shelf: Shelf) -> List<Id> {
+  claim if succeeds { result.is_sorted() }
+
   names = @home.list_names(shelf.name) catch io.Error { reason: :missing, .. } { [] }
   names.filter_map(name => parse_id(name)).sorted()
 }
@@ -185,6 +187,13 @@ fn Trash.check_is_tenant(self, name: TenantName) {
 }
 
 fn Trash.unused_id(self) -> Id {
+  // Terms are never removed, so no number is used twice. The worker relies on that to keep them.
+  claim if succeeds {
+    any Trash.ids(_, shelf) returned listed {
+      shelf == :terms and every id in listed { id < result }
+    }
+  }
+
   var highest = 0
   for shelf in Shelf.all { highest = max(highest, @ids(shelf).last() else 0) }
   Id.of(highest + 1) else fail Refusal.damaged(@home.name, "it has a number that's too large")
