@@ -489,6 +489,53 @@ test "a worker that races a restore deletes the whole tenant, or none of it" wit
   })
 }
 
+test "status misses no tenant that the worker moves meanwhile" with scenarios {
+  with_tenants(() => {
+    retire_new("big", 20)
+    operation = each(1..=40)
+    (shown, race) = sim.pause_at_file_operation(operation, 1m, show_status, _ => {
+      _ = start_command("srv run --budget {each(1, 500)}")
+      wait(3s)
+    })
+
+    if operation == 40 { expect race is none }  // So no operation was left out.
+    expect shown.count("\nbig ") == 1
+  })
+}
+
+test "files that arrive during a deletion go too, with no wait and no early receipt"
+    with scenarios {
+  with_tenants(() => {
+    retire_new("big", 5)
+    worker = start_command("srv run --budget 1 --until-idle")
+    wait(3s + 500ms)
+    write_file("srv/.gently/deleting/1/late", "x")
+    expect worker.wait_for_exit(10s) == 0 and worker.stderr() == ""
+    expect left_of(1) == 0 and worker.stdout().contains("big is deleted: 7 entries")
+  })
+}
+
+test "a tenant isn't called deleted if a file arrives at the last moment" with scenarios {
+  with_tenants(() => {
+    retire_new("big", 1)
+    operation = each(1..=140)
+    (worker, race) = sim.pause_at_file_operation(
+      operation,
+      1m,
+      () => run_command("srv run --until-idle"),
+      _ => main_host().edit_disk(disk => if disk.is_folder("srv/.gently/deleting/1") {
+        disk.write_file("srv/.gently/deleting/1/late", "x")
+      }),
+    )
+
+    if operation == 140 { expect race is none }  // So no operation was left out.
+    is_gone = left_of(1) == 0
+    expect worker.stdout.count("big is deleted") == if is_gone { 1 } else { 0 }
+    expect show_status().contains("deleted at") == is_gone
+    expect worker.exit_code == if is_gone { 0 } else { 1 }
+  })
+}
+
 // How many files of the first tenant go in this much time.
 fn removed_in(time: Duration) -> Int {
   before = left_of(1)
@@ -510,6 +557,18 @@ test "the pace falls while the disk is slow, and recovers afterward" with scenar
     set_disk_fault(:ok)
     wait(16s)
     expect removed_in(2s) == 32
+  })
+}
+
+test "a disk is only busy if it's slower than --slow-probe" with scenarios {
+  with_tenants(() => {
+    retire_new("big", 300)
+    (limit, pace) = each(("100ms", 1), ("300ms", 33))
+    worker = start_command("srv run --slow-probe {limit} --report-every 1s")
+    set_disk_fault(:slow(200ms))
+    wait(10s)
+    first_report = worker.stdout().lines().first_where(line => line.starts_with("pace: "))
+    expect first_report == "pace: {pace} of 500 turns in each interval"
   })
 }
 
@@ -559,6 +618,31 @@ test "progress is reported, and carries on after a restart" with scenarios {
     second.signal(:term)
     expect second.wait_for_exit(1s) == 143
     expect gently("run --until-idle").contains("big is deleted: 99 entries, 49.0 KiB")
+  })
+}
+
+test "a tenant is counted again if the step changes" with scenarios {
+  with_tenants(() => {
+    write_file("srv/big/huge", List.filled(40 * 4096, u8(1)))
+    _ = gently("retire big --cool-off 1h")
+    _ = gently("run --until-idle")
+    move_clock(1h)
+    worker = start_command("srv run --budget 1 --step-kib 4 --report-every 2s")
+    wait(2s + 500ms)
+
+    // It's 2 turns of 42, where the first count found 3.
+    expect worker.stdout().contains("big: 4%: removed 0 entries, 4.0 KiB of 2 entries, 160.0 KiB")
+  })
+}
+
+test "a restored tenant's promise is forgotten" with scenarios {
+  with_tenants(() => {
+    _ = gently("retire acme --cool-off 30s --promise 2027-03-01T09:01:00Z")
+    worker = start_command("srv run --report-every 10s")
+    wait(15s)
+    _ = gently("restore acme")
+    wait(2m)
+    expect has_acme_at("srv/acme") and worker.stdout() == "" and worker.stderr() == ""
   })
 }
 
