@@ -30,6 +30,7 @@ pub type Eraser {
 
 pub fn Eraser.new(top: Str, step: Step) -> Eraser { Eraser { top, step, walk: Walk.new(top) } }
 
+// The removals and cuts so far, which are what the budget limits.
 pub spec fn deletion_count() -> Int {
   io.Folder.remove.calls.size
     + io.Folder.remove_folder_if_empty.calls.size
@@ -57,6 +58,7 @@ pub fn Eraser.take_turn(edit self, shelf: io.Folder) -> Outcome {
   claim deletion_count() <= 1
   claim if succeeds and result is :emptied { deletion_count() == 0 }
 
+  // Each cut is by this eraser's step.
   claim before shrink.cut(_, step) { step == old @step }
 
   // Whatever it removes, cuts or moves is found from the shelf, by a path in this tenant's tree.
@@ -75,7 +77,7 @@ pub fn Eraser.take_turn(edit self, shelf: io.Folder) -> Outcome {
     identical(folder, shelf) and is_in_tree(old @top, from) and is_in_tree(old @top, to)
   }
 
-  // Nothing that's mounted in the tree is entered or cut.
+  // It doesn't enter or cut anything that's mounted in the tree.
   claim before Walk.enter(_, folder, _) { is_known_on_mount(shelf, folder.handle) }
   claim before io.File.resize(file, _) { is_known_on_mount(shelf, file.handle) }
 

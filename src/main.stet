@@ -4,6 +4,8 @@
 import cli
 import io
 import sockets
+import ./eraser
+import ./job
 import ./outlook
 import ./pace
 import ./report { say, show_time, warn }
@@ -11,8 +13,6 @@ import ./shrink
 import ./terms { Promise, TenantName, Terms, is_on_calendar }
 import ./trash { Trash }
 import ./worker
-import ./job
-import ./eraser
 
 // Nothing is removed outside a batch of turns, or shrunk without a count of its links.
 claim never uses Fs.remove except [worker.Worker.work, io.Folder.save]

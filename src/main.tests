@@ -155,7 +155,7 @@ fn retire_new(name: Str, files: Int, options: Str = "--cool-off 0s") {
 test "a tenant never inherits the terms of one that was restored or deleted" with scenarios {
   with_tenants(() => {
     // Ten is the first number that sorts before another as text.
-    for index in 1..=9 { retire_new("early{index}", 1) }
+    for index in 1..=9 { retire_new("early{index}", 1, "--cool-off 1h") }
     _ = gently("retire acme --cool-off 15s")
     _ = start_command("srv run --interval 10s")
     if each(false, true) {

@@ -75,6 +75,8 @@ pub fn run(trash: Trash, settings: Settings) -> Bool {
     Trash.lock_for_worker returned _ and given == settings
   }
 
+  claim before shrink.cut(_, step) { step == settings.step }
+
   // Only what's on the deleting shelf is erased.
   claim before Eraser.take_turn(_, folder) {
     any Trash.open_shelf(_, shelf) returned opened {
@@ -122,6 +124,11 @@ fn Worker.rest_and_work(edit self, settings: Settings) {
       and last Timer.sleep(time) returned :woke
       and time == settings.interval
   }
+
+  // A round carries on from one batch to the next.
+  claim never uses Rota.new
+  claim never uses Rota.leave except [Worker.scan, Worker.work]
+  claim never uses Rota.next except [Worker.work]
 
   var scanning = Chore.new(scan_period, 0s), saving = Chore.new(save_period, save_period)
   var reporting = Chore.new(settings.report_period, settings.report_period)
@@ -181,6 +188,9 @@ fn Worker.work(edit self, turns: Size) {
       and job.id == chosen
       and Rota.next.calls.size == Job.take_turn.calls.size + 1
   }
+
+  // Nobody is dropped but the tenant that has just had its turn.
+  claim before Rota.leave(_, id) { last Rota.next returned some(chosen) and id == chosen }
 
   for taken in 0..turns {
     invariant @has_everyone_in_rota()
