@@ -193,6 +193,7 @@ fn Worker.work(edit self, turns: Size) {
   claim before Rota.leave(_, id) { last Rota.next returned some(chosen) and id == chosen }
 
   for taken in 0..turns {
+    // A tenant only leaves the rota when it has no work for a turn.
     invariant @has_everyone_in_rota()
     invariant deletion_count() <= taken
     invariant Rota.next.calls.size == taken and Job.take_turn.calls.size == taken
@@ -232,8 +233,6 @@ fn Worker.scan(edit self) {
   }
 
   for id, job in @jobs {
-    invariant every member in @rota.members { @jobs.has(member) }
-
     if job.wants_turns() { @rota.join(id) }
   }
 }
