@@ -7,6 +7,8 @@
   Setting it back never makes a tenant restorable once its deletion has begun.
 - **What about a huge file that can't be opened for writing?** Removing it whole would break the
   budget, so it's left, reported and tried again. The owner may prefer the burst.
+- **Does a stuck tenant need a turn in each round?** The spec gives one to every tenant that's due.
+  Here one that can remove nothing sits out for a minute, so that it doesn't use up the budget.
 
 ## Rules that must always hold
 1. A tenant can be restored whole until its cooling-off period ends, and a half-deleted one never is.
@@ -24,11 +26,16 @@
   more than a step.
 - Links are counted just before each cut. Linux can't count and cut in one call, so a link that's
   made between the two, by someone who can enter the private trash, would see that one cut.
-- Symbolic links are removed and never followed. Whatever is mounted in a tree is left and reported.
+- Symbolic links are removed and never followed. Whatever is mounted in a tree is left and reported,
+  even if it's mounted after the deletion has begun.
+- An entry that its owner locked is given the owner's rights. If it still can't be opened, or turns
+  out to be a mount, its mode is put back.
 - A folder that's more than 64 levels or 3,000 bytes of path deep is first moved to the top of its
   tree, under a name that begins with deep-.
 - The worker rests for a whole interval before each batch of turns, even its first. So the budget
   holds for any stretch of that length, and across restarts. Only one worker can run in a ROOT.
+- A tenant that falls due joins the round when the worker next looks at the trash, which it does
+  before a batch, at most once a second. A worker that's restarted begins a new round.
 - Opening a folder takes a turn, and so does an entry that can't be removed.
 - A tenant whose whole pass removed nothing is stuck. It sits out for a minute, and is tried again.
 - A probe that fails counts as a slow one. The pace never falls below one turn in an interval.

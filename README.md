@@ -38,18 +38,41 @@ The exit code is 1 for a refusal or a failure, 2 for a wrong command line, and 3
 warning. NOTES.md has the finer rules.
 
 ## What's proved
-- **The budget.** A worker makes no more removals and cuts in a batch than the budget, and sleeps
-  for a whole interval before each batch. It makes none outside a batch, apart from the temporary
-  files of its own saves. That only one worker runs is only tested.
+The proofs are about which file calls the program makes, with what, and in what order. They take on
+trust what Linux and Stet's library then do, such as that a path can't follow a link or leave its
+folder. `stet prove --list-claims` lists the claims.
+
+- **Cooling off.** `retire` sets the period's end to the time now plus `--cool-off`. A tenant is
+  judged by the terms read under its own number, and by the clock. The rename that restores it is
+  tried exactly if the period hasn't ended, and the one that hands it over for deletion exactly if it
+  has. Counting a tree changes no file. That terms read back as they were saved, and that `restore`
+  finds the right tenant of that name, are only tested.
+- **No half-deleted restore.** Only what's been handed over is erased, and not until both the folder
+  that it left and the one that it entered have been synced. That a tenant then stays handed over
+  through a power cut is only tested.
 - **Hard links.** A file is only ever cut just after that open file was seen to have one link.
-- **Steps.** The length that's worked out for a cut is one step shorter, unless the file is over
-  99.9% holes or longer than 4 EiB.
-- **Fair turns.** The rota picks every member once before it begins a new round, and members that
-  come or go cost no other its turn. That every due tenant is in the rota is only tested.
-- **Cooling off.** Given a tenant's terms and the time, the rename that restores it is tried exactly
-  if the period hasn't ended, and the one that hands it over for deletion exactly if it has. Counting
-  a tree changes no file. Finding the right terms, and deleting only what has been handed over, are
-  only tested.
+- **Steps.** Each cut takes exactly `--step-kib` off the length that was just seen, but a file that's
+  over 99.9% holes or longer than 4 EiB may be halved. A file that was seen to be huge, with one link,
+  isn't removed whole, unless a second look found that it no longer is.
+- **The budget.** A worker makes no more removals and cuts in a batch than `--budget`, and sleeps for
+  a whole `--interval` before each batch. It makes none outside a batch, apart from the temporary
+  files of its own saves. It takes the worker's lock first. That it keeps the lock, and so that only
+  one worker runs, is only tested.
+- **Fair turns.** When the worker looks at the trash, and meets no failure, it hands over every due
+  tenant that it lists, and begins deleting all that it lists as handed over. Every tenant whose
+  deletion has begun is in the rota, unless it's stuck or gone. The rota picks every member once
+  before it begins a new round, a round carries on between batches, and members that come or go cost
+  no other its turn. Whoever is picked gets that one turn, with at most one removal or cut. How often
+  the worker looks, that it uses its whole batch, when a tenant counts as stuck, that it comes back,
+  and that a tree is emptied in the end are only tested.
+- **Nothing outside the tenant.** Each entry that a turn removes, cuts or moves is found by a path
+  under that tenant's number. The folder that an entry is removed from, or the file that's cut, has
+  passed the check for mounts in the same turn. The only other removal, saves apart, is of a tenant's
+  empty top folder. That the check tells mounts apart is only tested, and a small file that's mounted
+  in a tree is only kept by Linux's refusal to remove it, which isn't tested.
+- **No lost tenant.** A folder is only renamed into the trash after its terms have been saved and
+  synced, under a number above all the terms that were listed. Its top is only removed after its
+  receipt has been saved and synced. What a crash then leaves is only tested.
 - **The pace** stays between one turn and the budget. It at least halves for a busy disk, down to
   one, and rises for a quiet one. Telling which it is by the probe is only tested.
 - **A promise** that has passed is always judged at risk until the tenant is gone. Printing the
@@ -57,7 +80,13 @@ warning. NOTES.md has the finer rules.
 
 ## What's only tested
 On a simulated machine: kills, power cuts and disk errors during each command that changes
-something, commands that race each other or the worker, slow and full disks, links, mounts,
-read-only folders, the counts and the forecast. On a real disk, by the scripts in test/: odd names,
-very deep trees, sparse files, many tenants and 100,000 files. Mounts, and permissions that stop a
-user other than root, have only been simulated.
+something, commands that race each other or the worker, slow and full disks, links, mounts (also one
+that appears during a deletion), read-only folders, files that arrive late, the counts and the
+forecast. Equal shares are tested with tenants that fall due midway, shrink a huge file or come back
+from being stuck. On a real disk, by the scripts in test/: odd names, very deep trees, sparse files,
+many tenants and 100,000 files. Mounts, and permissions that stop a user other than root, have only
+been simulated.
+
+## What's checked at run time
+The ranges of the options, and the form of each saved file, are checked as they're read. The program
+isn't proved never to panic. A panic stops the worker as a kill would.

@@ -298,6 +298,7 @@ fn Worker.scan_shelves(edit self, edit failures: Set<Text>) {
 
 fn Worker.condemn_if_due(edit self, id: Id) {
   // A tenant is judged by its own job's terms, and by the clock as it is now.
+  claim Trash.condemn_if_due.calls.size <= 1
   claim if succeeds {
     @jobs.get(id) is some(job) and Trash.condemn_if_due(_, id, job.terms) returned _
   }
