@@ -115,6 +115,26 @@ test "a name can be used again, and a restore never replaces its new owner" with
   })
 }
 
+fn retire_two_owners_of_acme() {
+  _ = gently("retire acme")
+  write_file("srv/acme/new", "second owner")
+  _ = gently("retire acme")
+}
+
+test "a restore that can't read the last owner's terms doesn't take an earlier owner"
+    with scenarios {
+  with_tenants(() => {
+    retire_two_owners_of_acme()
+    main_host().edit_disk(disk => { disk.denied = ["srv/.gently/terms/2"] })
+    outcome = run_command("srv restore acme")
+    expect files_below("srv/acme") == 0
+    expect outcome == CommandResult {
+      exit_code: 1,
+      stderr: "gently: \"srv/.gently/terms/2\": access is denied\n",
+    }
+  })
+}
+
 test "whatever fails, a tenant is restored whole or not at all" with scenarios {
   with_tenants(() => {
     _ = gently("retire acme")
