@@ -135,6 +135,27 @@ test "a restore that can't read the last owner's terms doesn't take an earlier o
   })
 }
 
+// Fails one file call of a command, after letting some through. Returns none if it made no more.
+fn run_with_failing_call(arguments: Str, after_calls: Int) -> CommandResult? {
+  main_host().edit_disk(disk => { disk.failing_calls = [after_calls] })
+  outcome = run_command("srv {arguments}")
+  unused = main_host().edit_disk(disk => replace(edit disk.failing_calls, []))
+  if unused.is_empty() { outcome } else { none }
+}
+
+test "whichever file call fails, a restore takes the last owner or nobody" with scenarios {
+  with_tenants(() => {
+    retire_two_owners_of_acme()
+    call = each(0..=50)
+    outcome = run_with_failing_call("restore acme", call) else return
+    expect call < 50  // So no call was left out.
+
+    expect has_acme_at("srv/.gently/cooling/1")
+    if outcome.exit_code == 0 { expect read_file("srv/acme/new") == "second owner" }
+    expect not outcome.stderr.contains("no tenant named acme")
+  })
+}
+
 test "whatever fails, a tenant is restored whole or not at all" with scenarios {
   with_tenants(() => {
     _ = gently("retire acme")
