@@ -46,6 +46,8 @@
 - A forecast uses the rate of about the last minute, or the whole budget while the worker is idle.
   It allows for tenants that fall due later. Until a count is complete, it only covers what's found.
 - A promise is optional, and never shortens a cooling-off period or earns more turns.
-- A tenant whose saved terms can't be read is reported, and is neither deleted nor restored.
+- A tenant whose saved terms can't be read is reported, and is neither deleted nor restored. If
+  they're damaged or gone, `restore` passes over it. Any other failure to read them stops the
+  restore of a tenant that left earlier, since the two may have the same name.
 - A folder stays open only while a long listing of it is being read. If there are more of those than
   the limit on open files, the tenants that don't fit are reported and tried again.

@@ -757,3 +757,14 @@ test "a tenant whose terms are damaged is never deleted, and is in nobody's way"
     expect has_acme_at("srv/acme") and left_of(2) == 1 and left_of(3) == 0
   })
 }
+
+test "a tenant whose terms are gone keeps no other from its restore" with scenarios {
+  with_tenants(() => {
+    _ = gently("retire acme")
+    _ = gently("retire bolt")
+    _ = main_host().edit_disk(disk => disk.files.swap_remove("srv/.gently/terms/2"))
+    outcome = run_command("srv restore acme")
+    expect outcome.exit_code == 0 and outcome.stderr.contains("srv/.gently/terms/2")
+    expect has_acme_at("srv/acme")
+  })
+}

@@ -200,8 +200,8 @@ fn Trash.unused_id(self) -> Id {
 }
 
 // Renames a tenant's folder back. If several of that name are cooling off, it's the last to leave.
-// One whose terms can't be read is passed to `on_failure`, so that it keeps no other from its
-// restore.
+// One whose terms are damaged or gone is passed to `on_failure`, so that it keeps no other from its
+// restore. Any other failure to read them stops this, since they may be the right tenant's.
 pub fn Trash.restore(self, name: TenantName, on_failure: fn(LogLine)) {
   // A tenant is judged by its own terms, which have the name that was asked for, and by the clock.
   claim before Trash.put_back(_, id, terms, now) {
@@ -216,6 +216,7 @@ pub fn Trash.restore(self, name: TenantName, on_failure: fn(LogLine)) {
   _lock = @home.lock()
   for id in reverse @ids(:cooling) {
     terms = @terms(id) catch e {
+      if e is io.Error(failure) and failure.reason is not :missing { fail failure }
       on_failure("{e}")
       continue
     }
