@@ -1,6 +1,10 @@
 #!/usr/bin/env python3
-"""Deletes more large folders at once than the worker may have open files."""
+"""Deletes more large folders at once than the worker may have open files.
+
+Whatever the limit and the trees' shapes, every due tenant has to go, with no warning.
+"""
 import os
+import random
 import resource
 import subprocess
 
@@ -37,3 +41,13 @@ for number in range(40):
     fill(f"many/{number}")
     retire("many", str(number), "0s")
 expect_all_deleted("many", 32)
+
+# Tenants that are only being counted hold folders open too, and one tenant can hold many.
+draw = random.Random(1)
+for limit in [20, 23, 26, 31]:  # An idle worker has 14 files open.
+    root = f"limit-{limit}"
+    for number in range(6):
+        for depth in range(draw.randint(1, 5)):
+            fill(f"{root}/{number}{'/inner' * depth}")
+        retire(root, str(number), draw.choice(["0s", "0s", "1h"]))
+    expect_all_deleted(root, limit)
