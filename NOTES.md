@@ -49,5 +49,5 @@
 - A tenant whose saved terms can't be read is reported, and is neither deleted nor restored. If
   they're damaged or gone, `restore` passes over it. Any other failure to read them stops the
   restore of a tenant that left earlier, since the two may have the same name.
-- A folder stays open only while a long listing of it is being read. If there are more of those than
-  the limit on open files, the tenants that don't fit are reported and tried again.
+- A folder stays open only while a long listing of it is being read. Near the limit on open files,
+  such a folder is listed in part, and the rest goes in later passes. No tenant loses a turn.

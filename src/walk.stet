@@ -9,6 +9,9 @@ import unix
 const max_levels = 64
 const max_folder_path_bytes = 3000
 
+// More than a turn, a probe or a save has open at once.
+const spare_files = 8
+
 // Paths begin at the shelf, which is the folder that holds the top of the tree.
 pub type Visit = entry(path: Text) | leaving(path: Text)
 
@@ -54,7 +57,25 @@ pub fn Walk.has_room_for(self, path: Str) -> Bool {
 pub fn Walk.enter(edit self, take folder: io.Folder, path: Str) {
   var level = Level { unread: folder, path }
   level.read_on()
+
+  // If long listings took the last open files, no tenant could remove anything. So this one ends
+  // early, and the rest of the folder waits for the next pass.
+  if level.unread is some(open) and not has_spare_files(open) { level.unread = none }
   @levels.push(level)
+}
+
+// Linux doesn't say how many more files can be opened, so this tries.
+fn has_spare_files(folder: io.Folder) -> Bool {
+  var spares = List<system.OpenFile>()
+  for _ in 0..spare_files {
+    match Disk.open(folder.handle.below(""), :read, :default) {
+      :ok(spare) => spares.push(spare)
+      :failed(:too_many) => return false
+      :failed(reason) => fail folder.error("", reason)
+    }
+  }
+
+  true
 }
 
 // Returns the folder's next batch of names, which is empty after the last.
