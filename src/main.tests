@@ -423,6 +423,23 @@ test "a tenant that's stuck holds up no other, and is tried again" with scenario
   })
 }
 
+// Retires a tenant none of whose files can be removed. It has to be the `id`th to leave.
+fn retire_stuck(id: Int, files: Int, options: Str = "--cool-off 0s") {
+  retire_new("stuck{id}", files, options)
+  main_host().edit_disk(
+    disk => for index in 0..files { disk.denied.push("srv/.gently/deleting/{id}/{index}") }
+  )
+}
+
+test "--until-idle stops, even if two stuck tenants never sit out together" with scenarios {
+  with_tenants(() => {
+    retire_stuck(1, 20)
+    retire_stuck(2, 20, "--cool-off 100s")
+    worker = start_command("srv run --budget 1 --interval 10s --until-idle")
+    expect worker.wait_for_exit(1h) == 1
+  })
+}
+
 test "whatever fails, the due tenant is deleted in the end, and no other is touched"
     with scenarios {
   with_tenants(() => {
