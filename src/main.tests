@@ -440,6 +440,28 @@ test "--until-idle stops, even if two stuck tenants never sit out together" with
   })
 }
 
+type FewFiles = Int where 1 <= it <= 20
+type FewTenants = Int where 0 <= it <= 3
+
+test "--until-idle deletes what it can, and stops in a time that the trees bound" (
+  sizes: [FewFiles; 4],
+  stuck: FewTenants,
+) with scenarios {
+  with_tenants(() => {
+    for index, files in sizes {
+      if index < stuck { retire_stuck(index + 1, files) } else { retire_new("free{index}", files) }
+    }
+
+    // A pass takes a turn for each file, and three more. There's one turn in each interval.
+    rounds = (sizes.max() else 0) + 3
+    worker = start_command("srv run --budget 1 --interval 1m --until-idle")
+    expect worker.wait_for_exit(1m * (rounds * sizes.size + 2)) == if stuck > 0 { 1 } else { 0 }
+    for index, files in sizes {
+      expect left_of(index + 1) == if index < stuck { files } else { 0 }
+    }
+  })
+}
+
 test "whatever fails, the due tenant is deleted in the end, and no other is touched"
     with scenarios {
   with_tenants(() => {
