@@ -32,7 +32,7 @@ halves the batch, and a quick one adds a sixteenth of the budget.
 | `--step-kib` | 4096 | the most that a turn frees |
 | `--slow-probe` | 50ms | a write that takes longer means that the disk is busy. Set it a few times above your disk's quiet time, or the pace stays at one turn an interval |
 | `--report-every` | 1m | the time between reports, and between the worker's checks of the promises |
-| `--until-idle` | | stop when there's nothing to do |
+| `--until-idle` | | stop when there's nothing to do but retry tenants that are stuck |
 
 The exit code is 1 for a refusal or a failure, 2 for a wrong command line, and 3 if `status` has a
 warning. NOTES.md has the finer rules.

@@ -141,7 +141,7 @@ fn Worker.rest_and_work(edit self, settings: Settings) {
     if Timer.sleep(settings.interval) is not :woke { return }
     if scanning.is_time() {
       @scan()
-      if settings.stops_when_idle and @rota.members.is_empty() { return }
+      if settings.stops_when_idle and @is_idle() { return }
     }
 
     if not @rota.members.is_empty() { @adjust_pace(settings.slow_probe) }
@@ -151,6 +151,11 @@ fn Worker.rest_and_work(edit self, settings: Settings) {
     if saving.is_time() { @save_progress() }
     if reporting.is_time() { @report() }
   }
+}
+
+// A stuck tenant's retries aren't work to wait for, since they may never end.
+fn Worker.is_idle(self) -> Bool {
+  @jobs.all((_, job) => job.progress.is_stuck or not job.wants_turns())
 }
 
 // A disk that can't take the probe counts as busy. The work still goes on, since it may be full.
