@@ -772,6 +772,25 @@ test "a promise is at risk once the disk has been slow for a while" with scenari
   })
 }
 
+test "status warns of a due tenant that the worker can't move, until it can" with scenarios {
+  with_tenants(() => {
+    _ = gently("retire acme --cool-off 10s --promise 2027-03-02")
+    _ = start_command("srv run")
+    wait(5s)
+    main_host().edit_disk(disk => { disk.denied = ["srv/.gently/cooling/1"] })
+    wait(20s)
+    expect show_status().lines()[1..] == [
+      "acme    due    2027-03-02T23:59:59Z  4 entries, 1.0 KiB",
+      "warning: acme is promised by 2027-03-02T23:59:59Z, which looks out of reach: what's left can't be removed",
+      `warning: acme can't be deleted completely: "srv/.gently/cooling/1": access is denied`,
+    ]
+
+    move_clock(-1h)
+    wait(10s)
+    expect not show_status().contains("warning")
+  })
+}
+
 test "a promise that falls within the cooling-off period is warned of at once" with scenarios {
   with_tenants(() => {
     outcome = run_command("srv retire acme --promise 2027-03-02")
