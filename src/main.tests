@@ -791,6 +791,24 @@ test "status warns of a due tenant that the worker can't move, until it can" wit
   })
 }
 
+test "wherever a due tenant's deletion is held up, status says so" with scenarios {
+  with_tenants(() => {
+    _ = gently("retire acme --cool-off 10s --promise 2027-03-02")
+    worker = start_command("srv run")
+    wait(5s)
+    shelf = each(trash.Shelf.all).name
+    below = each("", "/1", "/1/a", "/1/docs", "/1/docs/b")
+    main_host().edit_disk(disk => { disk.denied = ["srv/.gently/{shelf}{below}"] })
+    wait(30s)
+
+    is_gone = left_of(1) == 0 and worker.stdout().contains("acme is deleted")
+    outcome = run_command("srv status")
+    if not is_gone {
+      expect outcome.exit_code == 1 or outcome.stdout.contains("looks out of reach")
+    }
+  })
+}
+
 test "a promise that falls within the cooling-off period is warned of at once" with scenarios {
   with_tenants(() => {
     outcome = run_command("srv retire acme --promise 2027-03-02")
