@@ -38,6 +38,7 @@
   before a batch, at most once a second. A worker that's restarted begins a new round.
 - Opening a folder takes a turn, and so does an entry that can't be removed.
 - A tenant whose whole pass removed nothing is stuck. It sits out for a minute, and is tried again.
+  One that's due and can't be moved for deletion is stuck too, and is tried at each look.
 - A probe that fails counts as a slow one. The pace never falls below one turn in an interval.
 - A tenant is counted in turns of its own while it cools off, 16 entries at a time, within the same
   budget. One that's due before its count is complete is counted and deleted in the same turns.

@@ -60,6 +60,12 @@ pub fn Job.wants_turns(self) -> Bool {
   }
 }
 
+// Records why a due tenant couldn't be moved to the deleting shelf, or that nothing is in its way.
+pub fn Job.set_holdup(edit self, take failure: Text?) {
+  @progress.is_stuck = failure is not none
+  @progress.obstacle = failure
+}
+
 // Call this regularly, for as long as the tenant's folder is on the deleting shelf.
 pub fn Job.keep_erasing(edit self) {
   claim not @is_cooling()

@@ -311,7 +311,12 @@ fn Worker.condemn_if_due(edit self, id: Id) {
   claim before Trash.condemn_if_due(_, _, _, now) { last Clock.now returned time and time == now }
 
   terms = @job(id).terms
-  @trash.condemn_if_due(id, terms, Clock.now())
+  @trash.condemn_if_due(id, terms, Clock.now()) catch e {
+    @job(id).set_holdup("{e}")
+    fail e
+  }
+
+  @job(id).set_holdup(none)
 }
 
 // Returns the tenant's job, which is made when the tenant is first seen.
