@@ -423,6 +423,21 @@ test "a tenant that's stuck holds up no other, and is tried again" with scenario
   })
 }
 
+test "an obstacle's warning ends once what it held up is being deleted" with scenarios {
+  with_tenants(() => {
+    for index in 0..100 { write_file("srv/big/docs/{index}", "x") }
+    _ = gently("retire big --cool-off 0s")
+    main_host().edit_disk(disk => { disk.denied = ["srv/.gently/deleting/1/docs"] })
+    _ = start_command("srv run --budget 1")
+    wait(20s)
+    expect show_status().contains("warning: big can't be deleted completely")
+
+    main_host().edit_disk(disk => { disk.denied = [] })
+    wait(100s)
+    expect 0 < left_of(1) < 100 and not show_status().contains("warning")
+  })
+}
+
 // Retires a tenant none of whose files can be removed. It has to be the `id`th to leave.
 fn retire_stuck(id: Int, files: Int, options: Str = "--cool-off 0s") {
   retire_new("stuck{id}", files, options)
