@@ -438,6 +438,41 @@ test "an obstacle's warning ends once what it held up is being deleted" with sce
   })
 }
 
+test "once some obstacles are mended, status warns only if one is left" with scenarios {
+  with_tenants(() => {
+    for folder in ["a", "b", "c"] {
+      for index in 0..20 { write_file("srv/big/{folder}/{index}", "x") }
+    }
+
+    _ = gently("retire big --cool-off 0s")
+    top = "srv/.gently/deleting/1"
+    blocked: List<Text> =
+      each(["{top}/a"], ["{top}/c"], ["{top}/a", "{top}/b"], ["{top}/c", "{top}/a"])
+    still_blocked = blocked[1..]
+    main_host().edit_disk(disk => { disk.denied = blocked })
+    _ = start_command("srv run --budget 1")
+    for _ in 0..100 {
+      if show_status().contains("can't be deleted") { break }
+      wait(1s)
+    }
+
+    // It's mended during the pass that met it, or after the tenant has become stuck.
+    wait(each(0s, 70s))
+    main_host().edit_disk(disk => { disk.denied = still_blocked })
+    mended = blocked[0]
+    for _ in 0..300 {
+      if files_below(mended) <= 10 { break }
+      wait(1s)
+    }
+
+    warnings = show_status().lines().filter(line => line.starts_with("warning"))
+    expect 0 < files_below(mended) <= 10
+    expect warnings.all(line => still_blocked.any(path => line.contains("\"{path}\"")))
+    wait(30s)
+    expect show_status().contains("warning") == not still_blocked.is_empty()
+  })
+}
+
 // Retires a tenant none of whose files can be removed. It has to be the `id`th to leave.
 fn retire_stuck(id: Int, files: Int, options: Str = "--cool-off 0s") {
   retire_new("stuck{id}", files, options)
