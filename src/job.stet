@@ -137,6 +137,9 @@ fn Job.erase(edit self, trash: Trash, deleting: io.Folder) {
 fn Job.advance(edit self, removed: Tally) {
   @progress.done.add(removed)
   @progress.is_stuck = false
+
+  // An earlier pass's obstacle may be gone. If it isn't, this pass will meet it.
+  if not @has_pass_failed { @progress.obstacle = none }
 }
 
 // Only a pass's first failure is shown, since a tree could have millions.
