@@ -391,6 +391,20 @@ test "a huge file loses the step that was asked for in each turn" with scenarios
   })
 }
 
+test "a worker that's stopped as it saves a receipt doesn't call the tenant stuck" with scenarios {
+  with_tenants(() => {
+    retire_new("big", 1)
+    worker = start_command("srv run")
+    wait(500ms)
+    expect main_host().edit_disk(disk => disk.stall("srv/.gently/deleted"))
+    wait(5s)
+    worker.signal(:term)
+    _ = main_host().edit_disk(disk => disk.stall(none))
+    expect worker.wait_for_exit(1s) == 143
+    expect not show_status().contains("stuck") and worker.stderr() == ""
+  })
+}
+
 test "restarting the worker gains no budget" with scenarios {
   with_tenants(() => {
     retire_new("big", 20)
