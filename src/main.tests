@@ -405,6 +405,23 @@ test "a worker that's stopped as it saves a receipt doesn't call the tenant stuc
   })
 }
 
+test "wherever the worker is when it's told to stop, it reports no failure" with scenarios {
+  with_tenants(() => {
+    retire_new("big", 1)
+    worker = start_command("srv run --interval 5s")  // So it saves its progress after one batch.
+    operation = each(1..=150)
+    (_, stopping) =
+      sim.pause_at_file_operation(operation, 1m, () => wait(7s), _ => worker.signal(:term))
+    if operation == 150 { expect stopping is none }  // So no operation was left out.
+    if stopping is none { worker.signal(:term) }
+
+    expect worker.wait_for_exit(1s) == 143 and worker.stderr() == ""
+    expect not show_status().contains("can't be deleted")
+    _ = gently("run --until-idle")
+    expect show_status().contains("big     deleted")
+  })
+}
+
 test "restarting the worker gains no budget" with scenarios {
   with_tenants(() => {
     retire_new("big", 20)
