@@ -1,5 +1,6 @@
 // What the worker keeps for one departed tenant, and what it does with that tenant's turn.
 import io
+import tasks
 import ./census { Census }
 import ./eraser { Eraser, deletion_count }
 import ./progress { Progress, Receipt, Tally }
@@ -128,6 +129,7 @@ fn Job.erase(edit self, trash: Trash, deleting: io.Folder) {
     :moved_on => {}
     :ended(was_fruitless) => if was_fruitless { @sit_out() } else { @begin_another_pass() }
     :emptied => @finish(trash) catch e {
+      if tasks.is_canceled() { return }
       @meet_obstacle("{e}")
       @sit_out()
     }

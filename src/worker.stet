@@ -93,6 +93,7 @@ pub fn run(trash: Trash, settings: Settings) -> Bool {
 
   _lock = trash.lock_for_worker()  // A second worker would double the budget.
   saved = trash.snapshot() catch e {
+    if tasks.is_canceled() { return true }
     warn("counting afresh, since the saved progress can't be read: {e}")
     none
   }
@@ -227,7 +228,7 @@ fn Worker.scan(edit self) {
 
   var failures = Set<Text>()
   @scan_shelves(edit failures) catch e { _ = failures.add("{e}") }
-  @scan_failures.update(failures)
+  if not tasks.is_canceled() { @scan_failures.update(failures) }
 
   for at, id in copy @rota.members {
     invariant every member in @rota.members {
@@ -341,6 +342,7 @@ fn Worker.save_progress(edit self) {
   snapshot = @snapshot()
   if not @has_scanned or @saved == snapshot { return }
   @trash.save_snapshot(snapshot) catch e {
+    if e.reason is :canceled { return }  // It's saved again as the worker stops.
     return @save_failures.update(Set.of(["the progress couldn't be saved: {e}"]))
   }
 
