@@ -817,6 +817,17 @@ test "damaged progress is counted afresh" with scenarios {
   })
 }
 
+test "damaged progress doesn't hide a broken promise" with scenarios {
+  with_tenants(() => {
+    _ = gently("retire acme --cool-off 0s --promise 2027-03-01")
+    write_file("srv/.gently/progress", "garbage")
+    move_clock(24h)
+    outcome = run_command("srv status")
+    expect outcome.stdout.contains("looks out of reach: that time has passed")
+    expect outcome.exit_code == 1 and outcome.stderr.contains("srv/.gently/progress is damaged")
+  })
+}
+
 test "a promise is at risk once another tenant takes half of the turns" with scenarios {
   with_tenants(() => {
     retire_new("big", 200, "--cool-off 0s --promise 2027-03-01T09:02:30Z")
