@@ -828,6 +828,27 @@ test "damaged progress doesn't hide a broken promise" with scenarios {
   })
 }
 
+test "no file but a tenant's own terms can keep its broken promise out of status" with scenarios {
+  with_tenants(() => {
+    _ = gently("retire acme --cool-off 1h --promise 2027-03-01")
+    _ = gently("retire bolt --cool-off 0s")
+    _ = gently("run --until-idle")
+    move_clock(24h)
+    others = main_host()
+      .edit_disk(disk => disk.files.keys())
+      .filter(path => path.starts_with("srv/.gently/") and path != "srv/.gently/terms/1")
+    expect others.size == 6
+
+    path = others[each(0..6)]
+    match each("", "\{}", "denied") {
+      "denied" => main_host().edit_disk(disk => { disk.denied = [path] })
+      contents => write_file(path, contents)
+    }
+
+    expect run_command("srv status").stdout.contains("warning: acme is promised by")
+  })
+}
+
 test "a promise is at risk once another tenant takes half of the turns" with scenarios {
   with_tenants(() => {
     retire_new("big", 200, "--cool-off 0s --promise 2027-03-01T09:02:30Z")
