@@ -158,7 +158,13 @@ fn status(root: Path) -> u8 {
     is_complete = false
   })
 
-  outlooks = outlook.assess(tenants, bin.snapshot(), now)
+  snapshot = bin.snapshot() catch e {
+    Log.line("gently: {e}")
+    is_complete = false
+    none
+  }
+
+  outlooks = outlook.assess(tenants, snapshot, now)
   warnings = report.status_warnings(outlooks, bin.is_worker_running(), now)
   io.write_stdout(report.format_status(outlooks, warnings, now))
   if not is_complete { 1 } else if warnings.is_empty() { 0 } else { 3 }
