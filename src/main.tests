@@ -1,4 +1,5 @@
 // These tests run the real main on a simulated machine, whose clock starts at 2027-03-01T09:00:00Z.
+import file_details
 import sim
 import server/scenarios {
   CommandResult, HostProcess, check_all_or_nothing, check_concurrent, main_host, move_clock,
@@ -919,6 +920,21 @@ test "wherever a due tenant's deletion is held up, status says so" with scenario
     if not is_gone {
       expect outcome.exit_code == 1 or outcome.stdout.contains("looks out of reach")
     }
+  })
+}
+
+test "a promise is at risk from a huge file that has two names in the tree" with scenarios {
+  with_tenants(() => {
+    write_file("srv/big/huge", List.filled(200 * 4096, u8(1)))
+    main_host().edit_disk(disk => {
+      with Fs, Disk, FileInfo, FileControl = edit disk {
+        file_details.make_hard_link("srv/big/huge", "srv/big/twin")
+      }
+    })
+
+    _ = gently("retire big --cool-off 1m --promise 2027-03-01T09:02:00Z")
+    expect run_command("srv run --budget 1 --step-kib 4 --until-idle").exit_code == 0
+    expect show_status().contains("there's too much work for the current pace")
   })
 }
 
