@@ -42,7 +42,8 @@
 - A probe that fails counts as a slow one. The pace never falls below one turn in an interval.
 - A tenant is counted in turns of its own while it cools off, 16 entries at a time, within the same
   budget. One that's due before its count is complete is counted and deleted in the same turns.
-- Sizes are the disk space that comes free, so a file with another hard link counts as 0 bytes.
+- Sizes are the disk space that comes free, so a file with another hard link counts as 0 bytes. But
+  a huge one whose names are all in the tree is counted once, in full.
 - Progress is saved every 5 seconds. After a kill, the totals leave out what was removed since.
 - A forecast uses the rate of about the last minute, or the whole budget while the worker is idle.
   It allows for tenants that fall due later. Until a count is complete, it only covers what's found.

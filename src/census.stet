@@ -5,13 +5,18 @@
 // and the count stays ahead.
 import file_details
 import io
+import unix
 import ./progress { Tally }
 import ./shrink { Step }
 import ./walk { Walk }
 
 const looks_per_turn = 16
 
-pub type Census { step: Step, walk: Walk }
+pub type Census {
+  step: Step,
+  walk: Walk,
+  unseen_names: Map<(Int, Int), Int> = Map(),  // of each huge file, by its device and inode
+}
 
 pub fn Census.new(top: Str, step: Step) -> Census { Census { step, walk: Walk.new(top) } }
 
@@ -35,10 +40,23 @@ pub fn Census.take_turn(edit self, shelf: io.Folder, edit total: Tally) -> Bool 
 fn Census.count(edit self, shelf: io.Folder, path: Str, edit total: Tally) {
   found = file_details.metadata_in(shelf, path) else return
   if found.kind is not :folder {
-    turns = shrink.turns_to_remove(found, @step)
-    return total.add(Tally { entries: 1, bytes: shrink.bytes_held(found), turns })
+    file = @when_erased(found)
+    turns = shrink.turns_to_remove(file, @step)
+    return total.add(Tally { entries: 1, bytes: shrink.bytes_held(file), turns })
   }
 
   total.add(Tally { entries: 1, turns: 2 })  // One turn opens a folder, and another removes it.
   if @walk.has_room_for(path) { @walk.enter(walk.open_folder(shelf, path), path) }
+}
+
+// A huge file whose names are all in the tree will have one link when the Eraser reaches the last,
+// and is shrunk there. Small files aren't remembered, since there may be too many.
+fn Census.when_erased(edit self, found: unix.Metadata) -> unix.Metadata {
+  alone = unix.Metadata { ..found, links: 1 }
+  if found.links == 1 or shrink.next_length(alone, @step) is none { return found }
+  key = (found.device, found.inode)
+  unseen = (@unseen_names.swap_remove(key) else found.links) - 1
+  if unseen == 0 { return alone }
+  @unseen_names[key] = unseen
+  found
 }
