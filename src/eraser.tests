@@ -108,6 +108,14 @@ test "folders that their owner locked are opened" {
   expect_erased()
 }
 
+test "another user's folder keeps its mode" {
+  put("shelf/1/theirs/file")
+  file_details.chmod("shelf/1/theirs", 0o555)
+  file_details.chown("shelf/1/theirs", 1000, none)
+  expect_erased()
+  expect FileControl.chmod_in.calls.size == 1  // the one above
+}
+
 test "a deep tree takes a bounded number of open folders" {
   put("shelf/1/{"d/".repeat(150)}file")
   expect erase(() => { expect Fs.open_count() <= 65 }).is_empty()

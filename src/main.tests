@@ -157,6 +157,30 @@ test "whichever file call fails, a restore takes the last owner or nobody" with 
   })
 }
 
+test "a restore takes the last owner, even if that one comes back and leaves meanwhile"
+    with scenarios {
+  with_tenants(() => {
+    retire_two_owners_of_acme()
+    operation = each(1..=60)
+    (_, race) = sim.pause_at_file_operation(
+      operation,
+      1m,
+      () => run_command("srv restore acme"),
+      _ => {
+        ["restore", "retire"].map(command => {
+          other = start_command("srv {command} acme")
+          wait(1s)
+          other
+        })
+      },
+    )
+
+    if operation == 60 { expect race is none }  // So no operation was left out.
+    for other in race else [] { expect other.wait_for_exit(1m) is not none }
+    expect has_acme_at("srv/.gently/cooling/1")
+  })
+}
+
 test "whatever fails, a tenant is restored whole or not at all" with scenarios {
   with_tenants(() => {
     _ = gently("retire acme")
@@ -780,6 +804,18 @@ test "progress is reported, and carries on after a restart" with scenarios {
     second.signal(:term)
     expect second.wait_for_exit(1s) == 143
     expect gently("run --until-idle").contains("big is deleted: 99 entries, 49.0 KiB")
+  })
+}
+
+test "a tree that has grown since its count is counted again" with scenarios {
+  with_tenants(() => {
+    retire_new("big", 2, "--cool-off 1h")
+    _ = gently("run --until-idle")
+    for index in 2..50 { write_file("srv/.gently/cooling/1/{index}", "x") }
+    move_clock(1h)
+    _ = start_command("srv run --budget 1")
+    wait(20s)
+    expect show_status().contains(" of 51 entries")
   })
 }
 

@@ -92,6 +92,11 @@ fn parse_id(name: Str) -> Id? {
   if "{id}" == name { id } else { none }
 }
 
+test "a number has only one spelling" {
+  expect parse_id("7") == 7
+  expect parse_id(each("07", "+7", "7 ", "7.tmp", "0", "")) is none
+}
+
 pub fn Trash.open_shelf(self, shelf: Shelf) -> io.Folder { @home.subfolder(shelf.name) }
 
 // A worker holds this for as long as it runs. It waits briefly, in case `status` is looking.
