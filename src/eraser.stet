@@ -61,7 +61,7 @@ pub fn Eraser.take_turn(edit self, shelf: io.Folder) -> Outcome {
   // Each cut is by this eraser's step.
   claim before shrink.cut(_, step) { step == old @step }
 
-  // Whatever it removes, cuts or moves is found from the shelf, by a path in this tenant's tree.
+  // Whatever it changes is found from the shelf, by a path in this tenant's tree.
   claim before io.Folder.remove(parent, name, _) { is_found_in_tree(shelf, old @top, parent, name) }
   claim before io.Folder.remove_folder_if_empty(parent, name, _) {
     is_found_in_tree(shelf, old @top, parent, name)
@@ -75,6 +75,10 @@ pub fn Eraser.take_turn(edit self, shelf: io.Folder) -> Outcome {
 
   claim before io.Folder.rename_new(folder, from, to, _, _) {
     identical(folder, shelf) and is_in_tree(old @top, from) and is_in_tree(old @top, to)
+  }
+
+  claim before file_details.set_metadata<io.Folder>(folder, path) {
+    identical(folder, shelf) and is_in_tree(old @top, path)
   }
 
   // It doesn't enter or cut anything that's mounted in the tree.

@@ -48,6 +48,9 @@ claim never uses Fs.rename except [io.Folder.rename_new, io.Folder.save]
 claim never uses io.Folder.save except [Trash.retire, Trash.finish, Trash.save_snapshot]
 claim never uses Fs.write except [io.Folder.save, pace.probe]
 
+// A tenant that may still be restored keeps its modes.
+claim never uses FileControl.chmod_in except [eraser.Eraser.take_turn]
+
 // Only a look at the shelves can begin a deletion.
 claim never uses job.Job.keep_erasing except [worker.Worker.scan_shelves]
 claim never uses eraser.Eraser.take_turn except [job.Job.take_turn]

@@ -82,6 +82,9 @@ pub fn Trash.open_to_read(path: Path) -> Trash? {
 // Lists a shelf, oldest first. Other names, such as that of an unfinished save, are left out.
 pub fn Trash.ids(self, shelf: Shelf) -> List<Id> {
   claim if succeeds { result.is_sorted() }
+  claim before io.Folder.list_names(folder, path) {
+    identical(folder, @home) and path == shelf.name
+  }
 
   names = @home.list_names(shelf.name) catch io.Error { reason: :missing, .. } { [] }
   names.filter_map(name => parse_id(name)).sorted()
@@ -97,7 +100,15 @@ test "a number has only one spelling" {
   expect parse_id(each("07", "+7", "7 ", "7.tmp", "0", "")) is none
 }
 
-pub fn Trash.open_shelf(self, shelf: Shelf) -> io.Folder { @home.subfolder(shelf.name) }
+pub fn Trash.open_shelf(self, shelf: Shelf) -> io.Folder {
+  claim if succeeds {
+    any io.Folder.subfolder(folder, path) returned opened {
+      identical(folder, @home) and path == shelf.name and identical(opened, result)
+    }
+  }
+
+  @home.subfolder(shelf.name)
+}
 
 // A worker holds this for as long as it runs. It waits briefly, in case `status` is looking.
 pub fn Trash.lock_for_worker(self) -> io.Lock {
@@ -236,8 +247,12 @@ pub fn Trash.restore(self, name: TenantName, on_failure: fn(LogLine)) {
 fn Trash.put_back(self, id: Id, terms: Terms, now: Moment) -> Bool {
   claim (io.Folder.rename_new called) == (now < terms.cooling_ends)
   claim if succeeds { result == io.Folder.rename_new returned _ }
-  claim before io.Folder.rename_new(_, from, to, durable, _) {
-    from == "cooling/{id}" and to == terms.name and durable
+  claim before io.Folder.rename_new(_, from, to, durable, into) {
+    from == "cooling/{id}"
+      and to == terms.name
+      and into is some(folder)
+      and identical(folder, @root)
+      and durable
   }
 
   if terms.is_due(now) { return false }
