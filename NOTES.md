@@ -9,6 +9,17 @@
   budget, so it's left, reported and tried again. The owner may prefer the burst.
 - **Does a stuck tenant need a turn in each round?** The spec gives one to every tenant that's due.
   Here one that can remove nothing sits out for a minute, so that it doesn't use up the budget.
+- **Should `restore` fall back to an earlier owner of a name?** Here it does, if the last to leave is
+  past its cooling-off period or has damaged terms. If the two are different customers, that puts
+  the wrong one's files in use. It could refuse, but would then need a way to name the earlier one.
+- **May a sparse or preallocated file free more than a step at once?** Here it can: a 1 TiB file with
+  200 MiB at its end loses all 200 in one cut, and space that's reserved past a file's end goes in
+  one turn. Stet can't ask where a file's data is. Cutting only by steps would bound the first case,
+  at 262,144 turns for each TiB of holes. Otherwise it takes a call into C.
+- **Is it enough to count a file's links just before each cut?** Linux can't count and cut in one
+  call, so a link that's made between the two would see that one cut. It takes someone who can enter
+  the trash, or still has the file or its folder open. Removing the name first and then cutting the
+  open file would close the gap, but a stop or a kill would then free all the rest at once.
 
 ## Rules that must always hold
 1. A tenant can be restored whole until its cooling-off period ends, and a half-deleted one never is.
@@ -24,12 +35,10 @@
 - A file is huge if both its length and the disk space that it holds are more than one step.
 - A huge file that's over 99.9% holes is halved in each turn until it isn't, so such a cut can free
   more than a step.
-- Links are counted just before each cut. Linux can't count and cut in one call, so a link that's
-  made between the two, by someone who can enter the private trash, would see that one cut.
 - Symbolic links are removed and never followed. Whatever is mounted in a tree is left and reported,
   even if it's mounted after the deletion has begun.
 - An entry that its owner locked is given the owner's rights. If it still can't be opened, or turns
-  out to be a mount, its mode is put back.
+  out to be a mount, its mode is put back, unless the worker is killed just then.
 - A folder that's more than 64 levels or 3,000 bytes of path deep is first moved to the top of its
   tree, under a name that begins with deep-.
 - The worker rests for a whole interval before each batch of turns, even its first. So the budget
@@ -39,14 +48,18 @@
 - Opening a folder takes a turn, and so does an entry that can't be removed.
 - A tenant whose whole pass removed nothing is stuck. It sits out for a minute, and is tried again.
   One that's due and can't be moved for deletion is stuck too, and is tried at each look.
+- `status` warns of an obstacle until a later pass removes something before it has met one.
 - A probe that fails counts as a slow one. The pace never falls below one turn in an interval.
 - A tenant is counted in turns of its own while it cools off, 16 entries at a time, within the same
   budget. One that's due before its count is complete is counted and deleted in the same turns.
+- A count leaves out what's in a folder that's locked, too deep or listed in part. The tree is
+  counted again once its deletion has taken more turns than were counted.
 - Sizes are the disk space that comes free, so a file with another hard link counts as 0 bytes. But
   a huge one whose names are all in the tree is counted once, in full.
 - Progress is saved every 5 seconds. After a kill, the totals leave out what was removed since.
 - A forecast uses the rate of about the last minute, or the whole budget while the worker is idle.
   It allows for tenants that fall due later. Until a count is complete, it only covers what's found.
+  After a restart it begins from the whole budget, so a much slower pace takes minutes to show.
 - A promise is optional, and never shortens a cooling-off period or earns more turns.
 - A tenant whose saved terms can't be read is reported, and is neither deleted nor restored. If
   they're damaged or gone, `restore` passes over it. Any other failure to read them stops the

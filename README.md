@@ -29,13 +29,14 @@ halves the batch, and a quick one adds a sixteenth of the budget.
 |-|-|-|
 | `--budget` | 500 | the most turns in an interval |
 | `--interval` | 1s | the rest between two batches |
-| `--step-kib` | 4096 | the most that a turn frees |
+| `--step-kib` | 4096 | what a turn cuts off a huge file. A sparse or preallocated one can lose more |
 | `--slow-probe` | 50ms | a write that takes longer means that the disk is busy. Set it a few times above your disk's quiet time, or the pace stays at one turn an interval |
 | `--report-every` | 1m | the time between reports, and between the worker's checks of the promises |
 | `--until-idle` | | stop when there's nothing to do but retry tenants that are stuck |
 
 The exit code is 1 for a refusal or a failure, 2 for a wrong command line, and 3 if `status` has a
-warning. NOTES.md has the finer rules.
+warning. If a command's messages can't be written, it may exit with 101 after doing its work, and a
+closed pipe stops the worker. NOTES.md has the finer rules.
 
 ## What's proved
 The proofs are about which file calls the program makes, with what, and in what order. They take on
@@ -45,8 +46,8 @@ folder. `stet prove --list-claims` lists the claims.
 - **Cooling off.** `retire` sets the period's end to the time now plus `--cool-off`. A tenant is
   judged by the terms read under its own number, and by the clock. The rename that restores it is
   tried exactly if the period hasn't ended, and the one that hands it over for deletion exactly if it
-  has. Counting a tree changes no file. That terms read back as they were saved, and that `restore`
-  finds the right tenant of that name, are only tested.
+  has. Counting a tree changes no file, and only erasing one changes a mode. That terms read back as
+  they were saved, and that `restore` finds the right tenant of that name, are only tested.
 - **No half-deleted restore.** Only what's been handed over is erased, and not until both the folder
   that it left and the one that it entered have been synced. That a tenant then stays handed over
   through a power cut is only tested.
@@ -65,11 +66,11 @@ folder. `stet prove --list-claims` lists the claims.
   no other its turn. Whoever is picked gets that one turn, with at most one removal or cut. How often
   the worker looks, that it uses its whole batch, when a tenant counts as stuck, that it comes back,
   and that a tree is emptied in the end are only tested.
-- **Nothing outside the tenant.** Each entry that a turn removes, cuts or moves is found by a path
-  under that tenant's number. The folder that an entry is removed from, or the file that's cut, has
-  passed the check for mounts in the same turn. The only other removal, saves apart, is of a tenant's
-  empty top folder. That the check tells mounts apart is only tested, and a small file that's mounted
-  in a tree is only kept by Linux's refusal to remove it, which isn't tested.
+- **Nothing outside the tenant.** Each entry that a turn removes, cuts, moves or unlocks is found by
+  a path under that tenant's number. The folder that an entry is removed from, or the file that's cut,
+  has passed the check for mounts in the same turn. The only other removal, saves apart, is of a
+  tenant's empty top folder. That the check tells mounts apart is only tested, and a small file that's
+  mounted in a tree is only kept by Linux's refusal to remove it, which isn't tested.
 - **No lost tenant.** A folder is only renamed into the trash after its terms have been saved and
   synced, under a number above all the terms that were listed. Its top is only removed after its
   receipt has been saved and synced. What a crash then leaves is only tested.
@@ -82,10 +83,11 @@ folder. `stet prove --list-claims` lists the claims.
 On a simulated machine: kills, power cuts and disk errors during each command that changes
 something, commands that race each other or the worker, slow and full disks, links, mounts (also one
 that appears during a deletion), read-only folders, files that arrive late, the counts and the
-forecast. Equal shares are tested with tenants that fall due midway, shrink a huge file or come back
-from being stuck. On a real disk, by the scripts in test/: odd names, very deep trees, sparse files,
-many tenants and 100,000 files. Mounts, and permissions that stop a user other than root, have only
-been simulated.
+forecast, a stop signal at each file call, when `status` warns, and that `--until-idle` ends. Equal
+shares are tested with tenants that fall due midway, shrink a huge file or come back from being
+stuck. On a real disk, by the scripts in test/: odd names, very deep trees, sparse files, many
+tenants, a low limit on open files and 100,000 files. Mounts, and permissions that stop a user other
+than root, have only been simulated.
 
 ## What's checked at run time
 The ranges of the options, and the form of each saved file, are checked as they're read. The program

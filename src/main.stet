@@ -75,7 +75,7 @@ data Retire {
 data Run {
   budget: pace.Budget = 500,         // the most turns in an interval
   interval: worker.Period = 1s,      // the rest between two batches of turns
-  step_kib: StepKib = 4096,          // the most that one turn frees
+  step_kib: StepKib = 4096,          // what one turn cuts off a huge file
   slow_probe: worker.Period = 50ms,  // a probe write that takes longer halves the pace
   report_every: worker.Period = 1m,  // the time between reports of progress
   until_idle: Bool,                  // stop when there's nothing to do

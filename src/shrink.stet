@@ -3,7 +3,7 @@ import file_details
 import io
 import unix
 
-// The most bytes that one turn frees.
+// The bytes that one turn cuts off a huge file.
 pub type Step = Int where 4096 <= it <= 1 << 40
 
 // The longest that a file can be cut to.
