@@ -47,6 +47,7 @@
   before a batch, at most once a second. A worker that's restarted begins a new round.
 - Opening a folder takes a turn, and so does an entry that can't be removed.
 - A tenant whose whole pass removed nothing is stuck. It sits out for a minute, and is tried again.
+  It comes back at the end of the round that's under way, even if that's the round that it left.
   One that's due and can't be moved for deletion is stuck too, and is tried at each look.
 - `status` warns of an obstacle until a later pass removes something before it has met one.
 - A probe that fails counts as a slow one. The pace never falls below one turn in an interval.

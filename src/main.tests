@@ -559,9 +559,11 @@ test "--until-idle deletes what it can, and stops in a time that the trees bound
     }
 
     // A pass takes a turn for each file, and three more. There's one turn in each interval.
+    // A stuck tenant can come back in the round that it left, so its pass may span just three.
     rounds = (sizes.max() else 0) + 3
+    turns = rounds * sizes.size + stuck * rounds.ceil_div(3)
     worker = start_command("srv run --budget 1 --interval 1m --until-idle")
-    expect worker.wait_for_exit(1m * (rounds * sizes.size + 2)) == if stuck > 0 { 1 } else { 0 }
+    expect worker.wait_for_exit(1m * (turns + 2)) == if stuck > 0 { 1 } else { 0 }
     for index, files in sizes {
       expect left_of(index + 1) == if index < stuck { files } else { 0 }
     }
