@@ -1,40 +1,29 @@
 # Notes
 
 ## Open questions
-- **What does the budget count?** The spec doesn't say. Here it counts turns, and a turn removes one
-  entry or cuts one step off one file, so a huge file costs more than a small one.
-- **Whose clock ends a cooling-off period?** The machine's. Setting its date forward ends one early.
-  Setting it back never makes a tenant restorable once its deletion has begun.
-- **What about a huge file that can't be opened for writing?** Removing it whole would break the
-  budget, so it's left, reported and tried again. The owner may prefer the burst.
-- **Does a stuck tenant need a turn in each round?** The spec gives one to every tenant that's due.
-  Here one that can remove nothing sits out for a minute, so that it doesn't use up the budget.
 - **Should `restore` fall back to an earlier owner of a name?** Here it does, if the last to leave is
   past its cooling-off period or has damaged terms. If the two are different customers, that puts
   the wrong one's files in use. It could refuse, but would then need a way to name the earlier one.
-- **May a sparse or preallocated file free more than a step at once?** Here it can: a 1 TiB file with
-  200 MiB at its end loses all 200 in one cut, and space that's reserved past a file's end goes in
-  one turn. Stet can't ask where a file's data is. Cutting only by steps would bound the first case,
-  at 262,144 turns for each TiB of holes. Otherwise it takes a call into C.
-- **Is it enough to count a file's links just before each cut?** Linux can't count and cut in one
-  call, so a link that's made between the two would see that one cut. It takes someone who can enter
-  the trash, or still has the file or its folder open. Removing the name first and then cutting the
-  open file would close the gap, but a stop or a kill would then free all the rest at once.
 
 ## Rules that must always hold
 1. A tenant can be restored whole until its cooling-off period ends, and a half-deleted one never is.
-2. A file with another hard link is never shrunk.
-3. Deletions never exceed the budget for an interval.
-4. Every tenant that is due gets a turn in each round.
+2. A file with another hard link is never shrunk. Counting its links just before each cut is enough.
+3. Deletions never exceed the budget for an interval. The budget counts turns, and a turn removes
+   one entry or cuts one step off one file.
+4. Every tenant that is due gets a turn in each round, except that a stuck one sits out for a minute.
 5. Nothing outside a departed tenant's folder is deleted, wherever its links and mounts lead.
 6. A crash or a power cut loses no tenant: it's in use, or it's still on its way to being deleted.
 
 ## Other rules
 - A name can be retired again while its last owner is still in the trash. `restore` takes the last
   to leave of those that are still cooling off, and never replaces a folder that has the name now.
+- The machine's clock ends a cooling-off period, so setting it forward ends one early. Setting it
+  back never makes a tenant restorable once its deletion has begun.
 - A file is huge if both its length and the disk space that it holds are more than one step.
-- A huge file that's over 99.9% holes is halved in each turn until it isn't, so such a cut can free
-  more than a step.
+- A huge file that can't be opened for writing is left, reported and tried again.
+- A sparse or preallocated file may free more than a step at once. A huge file that's over 99.9%
+  holes is halved in each turn until it isn't, and space that's reserved past a file's end goes in
+  one turn.
 - Symbolic links are removed and never followed. Whatever is mounted in a tree is left and reported,
   even if it's mounted after the deletion has begun.
 - An entry that its owner locked is given the owner's rights. If it still can't be opened, or turns

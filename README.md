@@ -51,7 +51,9 @@ folder. `stet prove --list-claims` lists the claims.
 - **No half-deleted restore.** Only what's been handed over is erased, and not until both the folder
   that it left and the one that it entered have been synced. That a tenant then stays handed over
   through a power cut is only tested.
-- **Hard links.** A file is only ever cut just after that open file was seen to have one link.
+- **Hard links.** A file is only ever cut just after that open file was seen to have one link. Linux
+  can't count and cut in one call, so a link that's made between the two would see that one cut.
+  That takes someone who can enter the trash, or still has the file or its folder open.
 - **Steps.** Each cut takes exactly `--step-kib` off the length that was just seen, but a file that's
   over 99.9% holes or longer than 4 EiB may be halved. A file that was seen to be huge, with one link,
   isn't removed whole, unless a second look found that it no longer is.
