@@ -19,7 +19,7 @@ is ROOT, the folder that has a folder for each tenant.
 | `retire TENANT` | Renames the folder into ROOT/.gently. `--cool-off` is 7 days by default. `--promise` is a time, or a date, which means the end of that day in UTC |
 | `restore TENANT` | Renames it back, until its cooling-off period ends |
 | `run` | The worker, to be left running as a service. It prints progress, and warns on standard error. It can be stopped or killed at any time, and carries on when it's started again |
-| `status` | Shows each tenant's stage, progress and expected end, and any warnings |
+| `status` | Shows each tenant's number, stage, progress and expected end, and any warnings |
 
 The worker rests for an interval, times a 4 KiB write to the disk, and then hands out a batch of
 turns. In a turn, a tenant has one entry removed, or one step cut off a huge file. A slow write

@@ -46,9 +46,9 @@ test "a retired tenant is out of use, and is due when its cooling-off period end
     _ = gently("retire bolt --cool-off 1h")
     move_clock(1h)
     expect show_status().lines() == [
-      "TENANT  STAGE                               PROMISED BY           PROGRESS",
-      "acme    cooling until 2027-03-08T09:00:00Z  2027-04-01T23:59:59Z  not counted yet",
-      "bolt    due                                 -                     not counted yet",
+      "NUMBER  TENANT  STAGE                               PROMISED BY           PROGRESS",
+      "1       acme    cooling until 2027-03-08T09:00:00Z  2027-04-01T23:59:59Z  not counted yet",
+      "2       bolt    due                                 -                     not counted yet",
       "warning: a tenant is due, and no worker is running",
     ]
   })
@@ -687,7 +687,7 @@ test "status misses no tenant that the worker moves meanwhile" with scenarios {
     })
 
     if operation == 40 { expect race is none }  // So no operation was left out.
-    expect shown.count("\nbig ") == 1
+    expect shown.count("\n1       big ") == 1
   })
 }
 
@@ -932,7 +932,7 @@ test "status warns of a due tenant that the worker can't move, until it can" wit
     main_host().edit_disk(disk => { disk.denied = ["srv/.gently/cooling/1"] })
     wait(20s)
     expect show_status().lines()[1..] == [
-      "acme    due    2027-03-02T23:59:59Z  4 entries, 1.0 KiB",
+      "1       acme    due    2027-03-02T23:59:59Z  4 entries, 1.0 KiB",
       "warning: acme is promised by 2027-03-02T23:59:59Z, which looks out of reach: what's left can't be removed",
       `warning: acme can't be deleted completely: "srv/.gently/cooling/1": access is denied`,
     ]

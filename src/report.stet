@@ -97,11 +97,12 @@ pub fn status_warnings(outlooks: [Outlook], is_worker_running: Bool, now: Moment
 
 pub fn format_status(outlooks: [Outlook], warnings: [Text], now: Moment) -> Text {
   if outlooks.is_empty() { return "No tenant has been retired.\n" }
-  var rows: List<List<Text>> = [["TENANT", "STAGE", "PROMISED BY", "PROGRESS"]]
+  var rows: List<List<Text>> = [["NUMBER", "TENANT", "STAGE", "PROMISED BY", "PROGRESS"]]
   for outlook in outlooks {
     tenant = outlook.tenant
     promise = tenant.terms.promised_by.map(by => show_time(by)) else "-"
-    rows.push([tenant.terms.name, show_stage(tenant, now), promise, show_outlook(outlook)])
+    stage = show_stage(tenant, now)
+    rows.push(["{tenant.id}", tenant.terms.name, stage, promise, show_outlook(outlook)])
   }
 
   var status = unicode.format_table(rows, [])
