@@ -17,7 +17,7 @@ is ROOT, the folder that has a folder for each tenant.
 | Command | What it does |
 |-|-|
 | `retire TENANT` | Renames the folder into ROOT/.gently. `--cool-off` is 7 days by default. `--promise` is a time, or a date, which means the end of that day in UTC |
-| `restore TENANT` | Renames it back, until its cooling-off period ends |
+| `restore TENANT` | Renames it back, until its cooling-off period ends. `--number N` picks one of several with that name, by its number in `status` |
 | `run` | The worker, to be left running as a service. It prints progress, and warns on standard error. It can be stopped or killed at any time, and carries on when it's started again |
 | `status` | Shows each tenant's number, stage, progress and expected end, and any warnings |
 

@@ -40,7 +40,7 @@ claim never uses io.Folder.rename_new except [
   Trash.condemn_if_due,
 ]
 
-claim never uses Trash.put_back except [Trash.restore]
+claim never uses Trash.put_back except [Trash.restore, Trash.restore_numbered]
 claim never uses Trash.condemn_if_due except [worker.Worker.condemn_if_due]
 
 // A rename that replaces, or a write that truncates, could lose a file too.
@@ -62,14 +62,18 @@ data Gently {
 }
 
 type Command =
-  | retire(tenant: TenantName, Retire)  // take a tenant's folder out of use
-  | restore(tenant: TenantName)         // put it back, during its cooling-off period
-  | run(Run)                            // delete the tenants that are due, until it's stopped
-  | status                              // show their progress, and any promise that's at risk
+  | retire(tenant: TenantName, Retire)    // take a tenant's folder out of use
+  | restore(tenant: TenantName, Restore)  // put it back, during its cooling-off period
+  | run(Run)                              // delete the tenants that are due, until it's stopped
+  | status                                // show their progress, and any promise that's at risk
 
 data Retire {
   cool_off: CoolOff = 168h,  // how long it can still be restored
   promise: Promise?,         // when it has to be gone
+}
+
+data Restore {
+  number: Number?,  // which tenant of that name, as status shows it. By default, the last to leave
 }
 
 data Run {
@@ -84,11 +88,20 @@ data Run {
 type StepKib = Int where 4 <= it <= 1 << 30
 type CoolOff = Duration where it >= 0s, "can't be negative"
 
+// It's kept as text, since one that's too large for an Id is still a number, which no tenant has.
+type Number = Text where is_counting_number(it), "has to be a whole number from 1 up"
+
+fn is_counting_number(text: Str) -> Bool {
+  text.bytes.all(byte => byte.is_digit()) and text.bytes.any(byte => byte != '0')
+}
+
 Gently is cli.Cli { root as "ROOT", command as "COMMAND" }
 
 Retire is cli.Cli {
   cool_off as "--cool-off DURATION", promise as "--promise DATE"
 }
+
+Restore is cli.Cli { number as "--number N" }
 
 Run is cli.Cli {
   budget as "--budget TURNS"
@@ -118,8 +131,20 @@ fn retire(root: Path, name: TenantName, options: Retire) -> u8 {
   0
 }
 
-fn restore(root: Path, name: TenantName) -> u8 {
-  Trash.open_or_create(root).restore(name, problem => Log.line("gently: warning: {problem}"))
+fn restore(root: Path, name: TenantName, options: Restore) -> u8 {
+  // If a number was given, no other tenant is restored. Nor is one of another name.
+  claim before Trash.put_back(_, id, terms, _) {
+    terms.name == name and if options.number is some(number) { number.parse_digits(10) == id }
+  }
+
+  bin = Trash.open_or_create(root)
+  if options.number is some(number) {
+    id = trash.id_from_digits(number) else fail trash.Refusal.no_such_number(number)
+    bin.restore_numbered(name, id)
+  } else {
+    bin.restore(name, problem => Log.line("gently: warning: {problem}"))
+  }
+
   say("{name} is restored")
   0
 }
@@ -178,7 +203,7 @@ fn main() -> u8 {
   {
     match command {
       :retire(name, options) => retire(root.path(), name, options)
-      :restore(name) => restore(root.path(), name)
+      :restore(name, options) => restore(root.path(), name, options)
       :run(options) => run(root.path(), options)
       :status => status(root.path())
     }

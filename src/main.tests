@@ -122,6 +122,72 @@ fn retire_two_owners_of_acme() {
   _ = gently("retire acme")
 }
 
+test "--number restores exactly that tenant, and never replaces a folder" with scenarios {
+  with_tenants(() => {
+    retire_two_owners_of_acme()
+    expect gently("restore acme --number 1") == "acme is restored\n"
+    expect_refusal(
+      "restore acme --number 2",
+      "the name acme is in use again, so move that folder away first",
+    )
+
+    expect has_acme_at("srv/acme") and files_below("srv/acme") == 2 and left_of(2) == 1
+  })
+}
+
+test "--number is refused unless that tenant has the name and is cooling off" with scenarios {
+  with_tenants(() => {
+    _ = gently("retire acme")
+    _ = gently("retire bolt")
+    _ = gently("restore bolt")
+    retire_new("acme", 1)
+    _ = gently("run --until-idle")
+    retire_new("acme", 1)
+
+    expect_refusal("restore bolt --number 1", "tenant number 1 is named acme")
+    expect_refusal("restore bolt --number 2", "tenant number 2 is no longer cooling off")
+    expect_refusal("restore acme --number 3", "tenant number 3 is no longer cooling off")
+    expect_refusal("restore acme --number 4", "tenant number 4 is no longer cooling off")
+    for number in ["5", "9007199254740993", "99999999999999999999999"] {
+      message = "there's no tenant number {number}, or its terms are gone"
+      expect_refusal("restore acme --number {number}", message)
+    }
+
+    for wrong in ["0", "00", "-1", "1.5", "1x", "one", ""] {
+      expect run_command("srv restore acme --number={wrong}").exit_code == 2
+    }
+
+    expect files_below("srv/acme") == 0 and left_of(1) == 2 and left_of(4) == 1
+  })
+}
+
+type Damage = junk | gone | unreadable
+
+fn damage(path: Str, how: Damage) {
+  match how {
+    :junk => write_file(path, "junk\n")
+    :gone => _ = main_host().edit_disk(disk => disk.files.swap_remove(path))
+    :unreadable => main_host().edit_disk(disk => disk.denied.push(path))
+  }
+}
+
+test "no other tenant's files can stop a restore by number" with scenarios {
+  with_tenants(() => {
+    retire_new("early", 1)
+    _ = gently("retire acme")
+    retire_new("acme", 1)
+    _ = gently("run --until-idle")
+    retire_new("acme", 1, "--cool-off 1h")
+
+    how = each(Damage.all)
+    for path in ["terms/1", "deleted/1", "terms/3", "deleted/3", "terms/4", "cooling/4/0"] {
+      damage("srv/.gently/{path}", how)
+    }
+
+    expect gently("restore acme --number 2") == "acme is restored\n" and has_acme_at("srv/acme")
+  })
+}
+
 test "a restore that can't read the last owner's terms doesn't take an earlier owner"
     with scenarios {
   with_tenants(() => {
@@ -184,7 +250,9 @@ test "a restore takes the last owner, even if that one comes back and leaves mea
 test "whatever fails, a tenant is restored whole or not at all" with scenarios {
   with_tenants(() => {
     _ = gently("retire acme")
-    check_all_or_nothing("srv restore acme", reads: ["srv status"])
+    check_all_or_nothing(each("srv restore acme", "srv restore acme --number 1"), reads: [
+      "srv status",
+    ])
   })
 }
 
@@ -192,6 +260,7 @@ table Concurrent | arguments: Str {
   retire_acme    | "srv retire acme"
   retire_bolt    | "srv retire bolt"
   restore_bolt   | "srv restore bolt"
+  restore_first  | "srv restore bolt --number 1"
   status         | "srv status"
 }
 
@@ -636,11 +705,12 @@ test "a worker never half-deletes a tenant that a power cut can put back in use"
 test "a restore that races the worker gets the whole tenant, or is refused" with scenarios {
   with_tenants(() => {
     _ = gently("retire acme --cool-off 5s")
+    command = each("srv restore acme", "srv restore acme --number 1")
     operation = each(1..=60)
     (restore, race) = sim.pause_at_file_operation(
       operation,
       1m,
-      () => run_command("srv restore acme"),
+      () => run_command(command),
       _ => {
         wait(5s)
         _ = gently("run --until-idle")

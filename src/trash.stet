@@ -40,6 +40,9 @@ pub type Refusal =
   | no_such_tenant(Text)
   | not_a_folder(Text)
   | not_cooling(Text)
+  | no_such_number(Text)
+  | has_another_name(Id, name: Text)
+  | no_longer_cooling(Id)
   | name_in_use(Text)
   | worker_is_running
   | damaged(Text, why: Text)
@@ -50,6 +53,9 @@ pub Refusal is Shown {
       :no_such_tenant(name) => "there's no tenant named {name}"
       :not_a_folder(name) => "{name} is a file or a link, and not a tenant's folder"
       :not_cooling(name) => "no tenant named {name} is in its cooling-off period"
+      :no_such_number(number) => "there's no tenant number {number}, or its terms are gone"
+      :has_another_name(id, name) => "tenant number {id} is named {name}"
+      :no_longer_cooling(id) => "tenant number {id} is no longer cooling off"
       :name_in_use(name) => "the name {name} is in use again, so move that folder away first"
       :worker_is_running => "another worker is running there"
       :damaged(path, why) => "{path} is damaged: {why}"
@@ -90,8 +96,10 @@ pub fn Trash.ids(self, shelf: Shelf) -> List<Id> {
   names.filter_map(name => parse_id(name)).sorted()
 }
 
+pub fn id_from_digits(digits: Str) -> Id? { Id.of(try digits.parse_digits(10)) }
+
 fn parse_id(name: Str) -> Id? {
-  id = try Id.of(try name.parse_digits(10))
+  id = try id_from_digits(name)
   if "{id}" == name { id } else { none }
 }
 
@@ -215,18 +223,22 @@ fn Trash.unused_id(self) -> Id {
   Id.of(highest + 1) else fail Refusal.damaged(@home.name, "it has a number that's too large")
 }
 
+// Whether the terms are the last that were read, under this number, and `now` is the clock's time.
+spec fn has_just_read(id: Id, terms: Terms, now: Moment) -> Bool {
+  last Trash.terms(_, asked) returned loaded
+    and asked == id
+    and loaded == terms
+    and last Clock.now returned time
+    and time == now
+}
+
 // Renames a tenant's folder back. If several of that name are cooling off, it's the last to leave.
 // One whose terms are damaged or gone is passed to `on_failure`, so that it keeps no other from its
 // restore. Any other failure to read them stops this, since they may be the right tenant's.
 pub fn Trash.restore(self, name: TenantName, on_failure: fn(LogLine)) {
   // A tenant is judged by its own terms, which have the name that was asked for, and by the clock.
   claim before Trash.put_back(_, id, terms, now) {
-    last Trash.terms(_, asked) returned loaded
-      and asked == id
-      and loaded == terms
-      and terms.name == name
-      and last Clock.now returned time
-      and time == now
+    has_just_read(id, terms, now) and terms.name == name
   }
 
   _lock = @home.lock()
@@ -241,6 +253,27 @@ pub fn Trash.restore(self, name: TenantName, on_failure: fn(LogLine)) {
   }
 
   fail Refusal.not_cooling(name)
+}
+
+// Renames back the folder of the tenant with this number.
+pub fn Trash.restore_numbered(self, name: TenantName, id: Id) {
+  claim before Trash.put_back(_, chosen, terms, now) {
+    chosen == id and has_just_read(id, terms, now) and terms.name == name
+  }
+
+  // It's tried whenever the name matches, and no other tenant's files are looked at.
+  claim after Trash.terms returned terms {
+    if terms.name == name { Trash.put_back called }
+  }
+
+  claim if succeeds { Trash.put_back returned true }
+  claim before Trash.terms(_, asked) { asked == id }
+  claim never uses files except [io.Folder.lock, Trash.terms, Trash.put_back]
+
+  _lock = @home.lock()
+  terms = @terms(id) catch io.Error { reason: :missing, .. } { fail Refusal.no_such_number("{id}") }
+  if terms.name != name { fail Refusal.has_another_name(id, terms.name) }
+  if not @put_back(id, terms, Clock.now()) { fail Refusal.no_longer_cooling(id) }
 }
 
 // Returns false if it's too late.
