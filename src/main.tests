@@ -188,6 +188,100 @@ test "no other tenant's files can stop a restore by number" with scenarios {
   })
 }
 
+// Lays out a tenant on a shelf, as an earlier run would have left it.
+fn plant(id: Int, name: Str, shelf: trash.Shelf, cooling_ends: Str) {
+  write_file(
+    "srv/.gently/terms/{id}",
+    `{"name":"`
+      + name
+      + `","retired_at":"2026-01-01T00:00:00Z","cooling_ends":"`
+      + cooling_ends
+      + `"}`,
+  )
+
+  match shelf {
+    :terms => {}  // It has been restored.
+    :cooling | :deleting => write_file("srv/.gently/{shelf.name}/{id}/who", "tenant {id}")
+    :deleted => write_file(
+      "srv/.gently/deleted/{id}",
+      `{"deleted_at":"2026-06-08T00:10:00Z","removed":{"entries":2,"bytes":4096,"turns":3}}`,
+    )
+  }
+}
+
+const past = "2026-06-08T00:00:00Z"
+const future = "2099-01-01T00:00:00Z"
+
+fn with_empty_root(scene: fn()) { scenarios.run(main, autostart: false, scene) }
+
+test "restore is refused if the last of that name is due, and the first can be numbered"
+    with scenarios {
+  with_empty_root(() => {
+    plant(1, "acme", :cooling, future)
+    plant(2, "acme", :cooling, past)
+    plant(3, "bolt", :cooling, future)
+    expect_refusal(
+      "restore acme",
+      "the last tenant named acme to leave, number 2, is no longer cooling off. "
+        + "For one that's still cooling off, add --number 1",
+    )
+
+    expect_refusal("restore acme --number 3", "tenant number 3 is named bolt")
+    expect show_status().lines() == [
+      "NUMBER  TENANT  STAGE                               PROMISED BY  PROGRESS",
+      "1       acme    cooling until 2099-01-01T00:00:00Z  -            not counted yet",
+      "2       acme    due                                 -            not counted yet",
+      "3       bolt    cooling until 2099-01-01T00:00:00Z  -            not counted yet",
+      "warning: a tenant is due, and no worker is running",
+    ]
+
+    expect gently("restore acme --number 1") == "acme is restored\n"
+    expect read_file("srv/acme/who") == "tenant 1"
+  })
+}
+
+test "restore is refused if the last of that name is deleted" with scenarios {
+  with_empty_root(() => {
+    plant(1, "acme", :cooling, future)
+    plant(2, "acme", :cooling, future)
+    plant(3, "acme", :deleted, past)
+    expect_refusal(
+      "restore acme",
+      "the last tenant named acme to leave, number 3, is no longer cooling off. "
+        + "For one that's still cooling off, add --number 1 or --number 2",
+    )
+
+    expect files_below("srv/acme") == 0
+  })
+}
+
+test "restore is refused if a later tenant's terms are damaged" with scenarios {
+  with_empty_root(() => {
+    plant(1, "acme", :cooling, future)
+    plant(2, "acme", :cooling, future)
+    damage("srv/.gently/terms/2", :junk)
+    outcome = run_command("srv restore acme")
+    expect outcome.exit_code == 1 and outcome.stdout == "" and files_below("srv/acme") == 0
+    expect outcome.stderr.contains("srv/.gently/terms/2 is damaged")
+    expect outcome.stderr.ends_with("add --number 1\n")
+
+    expect gently("restore acme --number 1") == "acme is restored\n"
+    expect read_file("srv/acme/who") == "tenant 1"
+  })
+}
+
+test "restore isn't stopped by an earlier tenant, a restored one or one of another name"
+    with scenarios {
+  with_empty_root(() => {
+    plant(1, "acme", :deleted, past)
+    plant(2, "acme", :cooling, future)
+    plant(3, "acme", :terms, past)
+    plant(4, "bolt", :deleting, past)
+    expect gently("restore acme") == "acme is restored\n"
+    expect read_file("srv/acme/who") == "tenant 2"
+  })
+}
+
 test "a restore that can't read the last owner's terms doesn't take an earlier owner"
     with scenarios {
   with_tenants(() => {
