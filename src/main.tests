@@ -282,6 +282,108 @@ test "restore isn't stopped by an earlier tenant, a restored one or one of anoth
   })
 }
 
+type Name = acme | bolt
+
+// A tenant is only off the cooling shelf before its period ends if the clock has been set back.
+data Departure { name: Name, shelf: trash.Shelf, is_due: Bool, damage: Damage? }
+
+const cooling_acme = Departure { name: :acme, shelf: :cooling, is_due: false, damage: none }
+
+// Returns the number that `restore acme` has to restore, or none if it has to refuse.
+fn number_to_restore(departures: [Departure]) -> Int? {
+  at = try departures.find_last_where(
+    one => one.shelf != :terms and (one.name == :acme or one.damage is not none)
+  )
+  if departures[at] == cooling_acme { at + 1 } else { none }
+}
+
+fn plant_all(departures: [Departure]) {
+  write_file("srv/notes", "not a tenant")
+  for at, one in departures {
+    plant(at + 1, one.name.name, one.shelf, if one.is_due { past } else { future })
+    if one.damage is some(how) { damage("srv/.gently/terms/{at + 1}", how) }
+  }
+}
+
+// Runs the command on a new machine, and returns what it printed on standard error.
+fn check_restore(departures: [Departure], command: Str, expected: Int?) -> Text {
+  var message = ""
+  with_empty_root(() => {
+    plant_all(departures)
+    before = main_host().edit_disk(disk => copy disk.files)
+    outcome = run_command(command)
+    message = outcome.stderr
+    if expected is some(number) {
+      expect outcome == CommandResult { exit_code: 0, stdout: "acme is restored\n" }
+      expect read_file("srv/acme/who") == "tenant {number}"
+    } else {
+      expect outcome.exit_code == 1 and outcome.stdout == ""
+      expect main_host().edit_disk(disk => disk.files == before)
+    }
+  })
+
+  message
+}
+
+// Tries `restore acme` by name alone, and with each number.
+fn check_restores(departures: [Departure]) {
+  expected = number_to_restore(departures)
+  message = check_restore(departures, "srv restore acme", expected)
+  for number in 1..=departures.size + 1 {
+    is_cooling = departures.get(number - 1) == cooling_acme
+    expect message.contains("--number {number}") == (is_cooling and expected is none)
+
+    command = "srv restore acme --number {number}"
+    _ = check_restore(departures, command, if is_cooling { number } else { none })
+  }
+}
+
+test "restore takes the numbered tenant or the last of that name, or moves nothing" (
+  others: [Departure; 3],
+) with scenarios {
+  // Few drawn tenants can be restored, so there's always one that can.
+  var departures = copy others[..]
+  departures.insert(Sim.below(3), cooling_acme)
+  check_restores(departures)
+}
+
+test "whatever became of a later tenant, restore is right about an earlier one" with scenarios {
+  later = Departure {
+    name: each(Name.all),
+    shelf: each(trash.Shelf.all),
+    is_due: each(false, true),
+    damage: each(none, :junk, :gone, :unreadable),
+  }
+
+  check_restores([cooling_acme, later])
+}
+
+test "a restore doesn't fall back to an earlier owner when the worker takes the last"
+    with scenarios {
+  with_tenants(() => {
+    _ = gently("retire acme")
+    retire_new("acme", 20, "--cool-off 5s")
+    budget = each(1, 500)  // So the last owner is half deleted, or gone.
+    operation = each(1..=80)
+    (restore, race) = sim.pause_at_file_operation(
+      operation,
+      1m,
+      () => run_command("srv restore acme"),
+      _ => {
+        _ = start_command("srv run --budget {budget}")
+        wait(10s)
+      },
+    )
+
+    if operation == 80 { expect race is none }  // So no operation was left out.
+    expect has_acme_at("srv/.gently/cooling/1")
+    expect files_below("srv/acme") == if restore.exit_code == 0 { 20 } else { 0 }
+    if restore.exit_code != 0 {
+      expect restore.exit_code == 1 and restore.stderr.ends_with("add --number 1\n")
+    }
+  })
+}
+
 test "a restore that can't read the last owner's terms doesn't take an earlier owner"
     with scenarios {
   with_tenants(() => {

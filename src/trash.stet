@@ -232,6 +232,17 @@ spec fn has_just_read(id: Id, terms: Terms, now: Moment) -> Bool {
     and time == now
 }
 
+// Whether the shelf was listed, and each tenant on it that left after `id` has another name.
+spec fn has_ruled_out_later(shelf: Shelf, id: Id, name: Str) -> Bool {
+  any Trash.ids(_, asked) returned listed {
+    asked == shelf and every other in listed { other <= id or has_other_name(other, name) }
+  }
+}
+
+spec fn has_other_name(id: Id, name: Str) -> Bool {
+  any Trash.terms(_, asked) returned terms { asked == id and terms.name != name }
+}
+
 // Renames a tenant's folder back. If several of that name are cooling off, it's the last to leave.
 // One whose terms are damaged or gone is passed to `on_failure`, so that it keeps no other from its
 // restore. Any other failure to read them stops this, since they may be the right tenant's.
@@ -239,6 +250,13 @@ pub fn Trash.restore(self, name: TenantName, on_failure: fn(LogLine)) {
   // A tenant is judged by its own terms, which have the name that was asked for, and by the clock.
   claim before Trash.put_back(_, id, terms, now) {
     has_just_read(id, terms, now) and terms.name == name
+  }
+
+  // Nobody is restored if a tenant that left later, at any stage, may have the same name.
+  claim before Trash.put_back(_, id, _, _) {
+    has_ruled_out_later(:cooling, id, name)
+      and has_ruled_out_later(:deleting, id, name)
+      and has_ruled_out_later(:deleted, id, name)
   }
 
   _lock = @home.lock()
