@@ -1,22 +1,27 @@
 # Notes
 
-## Open questions
-- **Should `restore` fall back to an earlier owner of a name?** Here it does, if the last to leave is
-  past its cooling-off period or has damaged terms. If the two are different customers, that puts
-  the wrong one's files in use. It could refuse, but would then need a way to name the earlier one.
-
 ## Rules that must always hold
-1. A tenant can be restored whole until its cooling-off period ends, and a half-deleted one never is.
+1. A tenant can be restored whole until its cooling-off period ends, whatever has happened to any
+   other. A half-deleted one never is.
 2. A file with another hard link is never shrunk. Counting its links just before each cut is enough.
 3. Deletions never exceed the budget for an interval. The budget counts turns, and a turn removes
    one entry or cuts one step off one file.
 4. Every tenant that is due gets a turn in each round, except that a stuck one sits out for a minute.
 5. Nothing outside a departed tenant's folder is deleted, wherever its links and mounts lead.
 6. A crash or a power cut loses no tenant: it's in use, or it's still on its way to being deleted.
+7. `restore` brings back only the tenant that was numbered or, with no number, the last of that name
+   to leave.
 
 ## Other rules
-- A name can be retired again while its last owner is still in the trash. `restore` takes the last
-  to leave of those that are still cooling off, and never replaces a folder that has the name now.
+- A name can be retired again while its last owner is still in the trash. `restore` never replaces a
+  folder that has the name now.
+- The last of a name to leave is the one with the highest number that's cooling off, due, being
+  deleted or deleted. One that has been restored doesn't count, nor does a deleted one whose receipt
+  has been removed by hand.
+- `restore NAME` is refused if that tenant can't be restored, or if a later one's terms are damaged,
+  gone or unreadable. Both refusals give `--number N` for each tenant of that name that's known to be
+  still cooling off.
+- `--number` takes digits alone, and any number from 1 up that no tenant has is refused with exit 1.
 - The machine's clock ends a cooling-off period, so setting it forward ends one early. Setting it
   back never makes a tenant restorable once its deletion has begun.
 - A file is huge if both its length and the disk space that it holds are more than one step.
@@ -51,8 +56,6 @@
   It allows for tenants that fall due later. Until a count is complete, it only covers what's found.
   After a restart it begins from the whole budget, so a much slower pace takes minutes to show.
 - A promise is optional, and never shortens a cooling-off period or earns more turns.
-- A tenant whose saved terms can't be read is reported, and is neither deleted nor restored. If
-  they're damaged or gone, `restore` passes over it. Any other failure to read them stops the
-  restore of a tenant that left earlier, since the two may have the same name.
+- A tenant whose saved terms can't be read is reported, and is neither deleted nor restored.
 - A folder stays open only while a long listing of it is being read. Near the limit on open files,
   such a folder is listed in part, and the rest goes in later passes. No tenant loses a turn.

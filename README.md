@@ -17,7 +17,7 @@ is ROOT, the folder that has a folder for each tenant.
 | Command | What it does |
 |-|-|
 | `retire TENANT` | Renames the folder into ROOT/.gently. `--cool-off` is 7 days by default. `--promise` is a time, or a date, which means the end of that day in UTC |
-| `restore TENANT` | Renames it back, until its cooling-off period ends. `--number N` picks one of several with that name, by its number in `status` |
+| `restore TENANT` | Renames it back, until its cooling-off period ends. That's the last tenant of that name to leave, and never an earlier one, unless `--number N` picks one by its number in `status` |
 | `run` | The worker, to be left running as a service. It prints progress, and warns on standard error. It can be stopped or killed at any time, and carries on when it's started again |
 | `status` | Shows each tenant's number, stage, progress and expected end, and any warnings |
 
@@ -47,7 +47,12 @@ folder. `stet prove --list-claims` lists the claims.
   judged by the terms read under its own number, and by the clock. The rename that restores it is
   tried exactly if the period hasn't ended, and the one that hands it over for deletion exactly if it
   has. Counting a tree changes no file, and only erasing one changes a mode. That terms read back as
-  they were saved, and that `restore` finds the right tenant of that name, are only tested.
+  they were saved is only tested.
+- **The right customer.** `restore` only brings back a tenant whose terms have the name that was
+  given. With `--number`, it's the tenant with that number, and no other's terms are read. Without,
+  each tenant with a higher number that was listed as cooling, being deleted or deleted has had its
+  terms read, and has another name. That the listings miss nobody, that a restore by name goes ahead
+  when it should, and the numbers that a refusal offers are only tested.
 - **No half-deleted restore.** Only what's been handed over is erased, and not until both the folder
   that it left and the one that it entered have been synced. That a tenant then stays handed over
   through a power cut is only tested.

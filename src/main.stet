@@ -142,7 +142,7 @@ fn restore(root: Path, name: TenantName, options: Restore) -> u8 {
     id = trash.id_from_digits(number) else fail trash.Refusal.no_such_number(number)
     bin.restore_numbered(name, id)
   } else {
-    bin.restore(name, problem => Log.line("gently: warning: {problem}"))
+    bin.restore(name)
   }
 
   say("{name} is restored")

@@ -36,6 +36,11 @@ fn expect_refusal(arguments: Str, message: Str) {
   expect run_command("srv {arguments}") == expected
 }
 
+fn expect_too_late(name: Str, number: Int) {
+  message = "the last tenant named {name} to leave, number {number}, is no longer cooling off"
+  expect_refusal("restore {name}", message)
+}
+
 test "a retired tenant is out of use, and is due when its cooling-off period ends" with scenarios {
   with_tenants(() => {
     expect show_status() == "No tenant has been retired.\n"
@@ -96,7 +101,7 @@ test "a tenant can be restored until its cooling-off period ends, and not after"
     expect has_acme_at("srv/acme") and not show_status().contains("acme")
 
     move_clock(1s)
-    expect_refusal("restore bolt", "no tenant named bolt is in its cooling-off period")
+    expect_too_late("bolt", 2)
   })
 }
 
@@ -111,7 +116,8 @@ test "a name can be used again, and a restore never replaces its new owner" with
     expect read_file("srv/acme/new") == "second owner"
 
     _ = gently("retire acme --cool-off 0s")
-    _ = gently("restore acme")
+    expect run_command("srv restore acme").exit_code == 1
+    _ = gently("restore acme --number 1")
     expect has_acme_at("srv/acme") and read_file("srv/acme/new") is none
   })
 }
@@ -393,7 +399,9 @@ test "a restore that can't read the last owner's terms doesn't take an earlier o
     expect files_below("srv/acme") == 0
     expect outcome == CommandResult {
       exit_code: 1,
-      stderr: "gently: \"srv/.gently/terms/2\": access is denied\n",
+      stderr: "gently: tenant number 2 may be the last named acme to leave, and its terms can't be "
+        + "read: \"srv/.gently/terms/2\": access is denied. "
+        + "For one that's still cooling off, add --number 1\n",
     }
   })
 }
@@ -529,7 +537,7 @@ test "a half-deleted tenant can't be restored, even if the clock goes back" with
     wait(4s)
     move_clock(-1h)
     expect 0 < left_of(1) < 20
-    expect_refusal("restore big", "no tenant named big is in its cooling-off period")
+    expect_too_late("big", 1)
   })
 }
 
@@ -550,7 +558,7 @@ test "a power cut never puts a half-deleted tenant back among those cooling off"
     cut_power(worker, each(0..12))
     move_clock(-1h)
     expect files_below("srv/.gently/cooling") == 0
-    expect_refusal("restore big", "no tenant named big is in its cooling-off period")
+    expect_too_late("big", 1)
     _ = gently("run --until-idle")
     expect left_of(1) == 0 and show_status().contains("big     deleted")
   })
@@ -1260,20 +1268,22 @@ test "a tenant whose terms are damaged is never deleted, and is in nobody's way"
     for command in ["run --until-idle", "status", "restore acme"] {
       outcome = run_command("srv {command}")
       expect outcome.stderr.contains("srv/.gently/terms/2 is damaged")
-      expect outcome.exit_code == if command == "restore acme" { 0 } else { 1 }
+      expect outcome.exit_code == 1
     }
 
+    _ = gently("restore acme --number 1")
     expect has_acme_at("srv/acme") and left_of(2) == 1 and left_of(3) == 0
   })
 }
 
-test "a tenant whose terms are gone keeps no other from its restore" with scenarios {
+test "a tenant whose terms are gone keeps no other from its restore by number" with scenarios {
   with_tenants(() => {
     _ = gently("retire acme")
     _ = gently("retire bolt")
     _ = main_host().edit_disk(disk => disk.files.swap_remove("srv/.gently/terms/2"))
     outcome = run_command("srv restore acme")
-    expect outcome.exit_code == 0 and outcome.stderr.contains("srv/.gently/terms/2")
+    expect outcome.exit_code == 1 and outcome.stderr.contains("srv/.gently/terms/2")
+    _ = gently("restore acme --number 1")
     expect has_acme_at("srv/acme")
   })
 }

@@ -40,6 +40,8 @@ pub type Refusal =
   | no_such_tenant(Text)
   | not_a_folder(Text)
   | not_cooling(Text)
+  | last_is_too_late(Text, Id, still_cooling: List<Id>)
+  | last_is_unknown(Text, Id, why: Text, still_cooling: List<Id>)
   | no_such_number(Text)
   | has_another_name(Id, name: Text)
   | no_longer_cooling(Id)
@@ -53,6 +55,8 @@ pub Refusal is Shown {
       :no_such_tenant(name) => "there's no tenant named {name}"
       :not_a_folder(name) => "{name} is a file or a link, and not a tenant's folder"
       :not_cooling(name) => "no tenant named {name} is in its cooling-off period"
+      :last_is_too_late(name, id, others) => "the last tenant named {name} to leave, number {id}, is no longer cooling off{offer(others)}"
+      :last_is_unknown(name, id, why, others) => "tenant number {id} may be the last named {name} to leave, and its terms can't be read: {why}{offer(others)}"
       :no_such_number(number) => "there's no tenant number {number}, or its terms are gone"
       :has_another_name(id, name) => "tenant number {id} is named {name}"
       :no_longer_cooling(id) => "tenant number {id} is no longer cooling off"
@@ -61,6 +65,12 @@ pub Refusal is Shown {
       :damaged(path, why) => "{path} is damaged: {why}"
     })
   }
+}
+
+fn offer(still_cooling: [Id]) -> Text {
+  if still_cooling.is_empty() { return "" }
+  options = still_cooling.map(id => "--number {id}").join(" or ")
+  ". For one that's still cooling off, add {options}"
 }
 
 pub type Trash { root: io.Folder, pub readonly home: io.Folder }
@@ -243,10 +253,9 @@ spec fn has_other_name(id: Id, name: Str) -> Bool {
   any Trash.terms(_, asked) returned terms { asked == id and terms.name != name }
 }
 
-// Renames a tenant's folder back. If several of that name are cooling off, it's the last to leave.
-// One whose terms are damaged or gone is passed to `on_failure`, so that it keeps no other from its
-// restore. Any other failure to read them stops this, since they may be the right tenant's.
-pub fn Trash.restore(self, name: TenantName, on_failure: fn(LogLine)) {
+// Renames back the folder of the last tenant of this name to leave, and never an earlier one's,
+// which may be another customer's.
+pub fn Trash.restore(self, name: TenantName) {
   // A tenant is judged by its own terms, which have the name that was asked for, and by the clock.
   claim before Trash.put_back(_, id, terms, now) {
     has_just_read(id, terms, now) and terms.name == name
@@ -260,17 +269,32 @@ pub fn Trash.restore(self, name: TenantName, on_failure: fn(LogLine)) {
   }
 
   _lock = @home.lock()
-  for id in reverse @ids(:cooling) {
+
+  // This is the order in which a tenant moves, so one that moves meanwhile isn't missed.
+  cooling = @ids(:cooling)
+  departed = (cooling + @ids(:deleting) + @ids(:deleted)).sorted()
+  for at, id in reverse departed {
+    invariant every later in departed[at..] { has_other_name(later, name) }
+
     terms = @terms(id) catch e {
-      if e is io.Error(failure) and failure.reason is not :missing { fail failure }
-      on_failure("{e}")
-      continue
+      fail Refusal.last_is_unknown(name, id, "{e}", @still_cooling(name, cooling, id))
     }
 
-    if terms.name == name and @put_back(id, terms, Clock.now()) { return }
+    if terms.name != name { continue }
+    if @put_back(id, terms, Clock.now()) { return }
+    fail Refusal.last_is_too_late(name, id, @still_cooling(name, cooling, id))
   }
 
   fail Refusal.not_cooling(name)
+}
+
+// Returns those that left before `later`, and are known to have the name and still be cooling off.
+fn Trash.still_cooling(self, name: TenantName, cooling: [Id], later: Id) -> List<Id> {
+  cooling.filter(id => {
+    if id >= later { return false }
+    terms = @terms(id) catch _ { return false }
+    terms.name == name and not terms.is_due(Clock.now())
+  })
 }
 
 // Renames back the folder of the tenant with this number.
