@@ -1198,6 +1198,35 @@ test "a promise is at risk once the disk has been slow for a while" with scenari
   })
 }
 
+fn stop(worker: HostProcess, is_killed: Bool) {
+  worker.signal(if is_killed { :kill } else { :term })
+  expect worker.wait_for_exit(1s) == if is_killed { 137 } else { 143 }
+}
+
+// slow/restart.py has ten times the files and the pace, which would take minutes here.
+test "a promise that's out of reach stays so through a restart" with scenarios {
+  with_empty_root(() => {
+    main_host().edit_disk(disk => for index in 0..2000 { disk.files["srv/big/{index}"] = [] })
+    _ = gently("retire big --cool-off 0s --promise 2027-03-01T09:30:00Z")
+    set_disk_fault(:slow(2us))
+    command = "srv run --interval 1s --budget 50 --slow-probe 1us"
+    warning = "looks out of reach: there's too much work for the current pace"
+    first = start_command(command)
+    wait(6m)
+    expect show_status().contains(warning)
+
+    stop(first, is_killed: each(false, true))
+    _ = start_command(command)
+    left = left_of(1)
+    for _ in 0..60 {
+      wait(2s)
+      expect show_status().contains(warning)
+    }
+
+    expect 115 <= left - left_of(1) <= 120  // It's still one turn a second.
+  })
+}
+
 test "status warns of a due tenant that the worker can't move, until it can" with scenarios {
   with_tenants(() => {
     _ = gently("retire acme --cool-off 10s --promise 2027-03-02")
