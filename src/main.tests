@@ -1,6 +1,8 @@
 // These tests run the real main on a simulated machine, whose clock starts at 2027-03-01T09:00:00Z.
 import file_details
+import json
 import sim
+import ./progress
 import server/scenarios {
   CommandResult, HostProcess, check_all_or_nothing, check_concurrent, main_host, move_clock,
   power_loss, read_file, run_command, set_disk_fault, start_command, wait, write_file,
@@ -1224,6 +1226,44 @@ test "a promise that's out of reach stays so through a restart" with scenarios {
     }
 
     expect 115 <= left - left_of(1) <= 120  // It's still one turn a second.
+  })
+}
+
+// The time that status would give the first tenant, which it doesn't print until it's counted.
+fn time_to_finish() -> Duration {
+  saved = read_file("srv/.gently/progress") else panic("the worker has saved its progress")
+  now = Moment.epoch()
+  terms = Terms { name: "big", retired_at: now, cooling_ends: now, promised_by: none }
+  tenant = trash.Tenant { id: 1, terms, stage: :deleting }
+  outlooks = outlook.assess([tenant], json.decode_saved<progress.Snapshot>(saved), now)
+  (outlooks[0].expected_by else now) - now
+}
+
+type ManyFiles = Int where 150 <= it <= 400
+type SmallBudget = Int where 1 <= it <= 50
+type RunSeconds = Int where 7 <= it <= 90
+
+test "after a restart, the time that's left falls no faster than the clock" (
+  files: ManyFiles,
+  budget: SmallBudget,
+  seconds: RunSeconds,
+  is_killed: Bool,
+) with scenarios {
+  with_empty_root(() => {
+    retire_new("big", files)
+    set_disk_fault(:slow(2us))
+    command = "srv run --budget {budget} --slow-probe 1us"
+    first = start_command(command)
+    wait(seconds * 1s)
+    stop(first, is_killed)
+
+    // A kill leaves up to a save's worth of work done and not recorded.
+    end = Clock.now() + time_to_finish() - if is_killed { 5s } else { 0s }
+    _ = start_command(command)
+    for _ in 0..30 {
+      wait(1s)
+      expect Clock.now() + time_to_finish() >= end
+    }
   })
 }
 
