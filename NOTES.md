@@ -11,6 +11,7 @@
 6. A crash or a power cut loses no tenant: it's in use, or it's still on its way to being deleted.
 7. `restore` brings back only the tenant that was numbered or, with no number, the last of that name
    to leave.
+8. A restart with the same options doesn't make the forecast more hopeful.
 
 ## Other rules
 - A name can be retired again while its last owner is still in the trash. `restore` never replaces a
@@ -54,7 +55,11 @@
 - Progress is saved every 5 seconds. After a kill, the totals leave out what was removed since.
 - A forecast uses the rate of about the last minute, or the whole budget while the worker is idle.
   It allows for tenants that fall due later. Until a count is complete, it only covers what's found.
-  After a restart it begins from the whole budget, so a much slower pace takes minutes to show.
+- A worker that starts with work left begins its forecast from the rate that the last one saved, or
+  from its own whole budget if that's lower or none was saved. So a much faster pace takes minutes to
+  show.
+- A count that begins again, as after a restart, doesn't lower the total until it's complete, unless
+  the step has changed.
 - A promise is optional, and never shortens a cooling-off period or earns more turns.
 - A tenant whose saved terms can't be read is reported, and is neither deleted nor restored.
 - A folder stays open only while a long listing of it is being read. Near the limit on open files,

@@ -24,6 +24,7 @@ pub type Job {
   pub readonly step: Step,
   phase: Phase = :cooling,
   census: Census? = none,
+  found: Tally = Tally {},  // what was done before the census began, and what it has found
   has_pass_failed: Bool = false,
 }
   claim if @phase is :erasing(eraser) { eraser.top == "{@id}" and eraser.step == @step }
@@ -92,7 +93,7 @@ fn Job.begin_another_pass(edit self) {
 
 fn Job.begin_count(edit self) {
   @census = Census.new("{@id}", @step)
-  @progress.total = @progress.done
+  @found = @progress.done
   @progress.is_counted = false
 }
 
@@ -113,9 +114,13 @@ fn Job.count(edit self, shelf: io.Folder) {
   // A count falls short if the tree has grown since, or had parts that it couldn't reach.
   if @progress.is_counted and @progress.done.turns > @progress.total.turns { @begin_count() }
   some(census) = edit @census else return
-  if census.take_turn(shelf, edit @progress.total) {
+  if census.take_turn(shelf, edit @found) {
     @census = none
+    @progress.total = @found
     @progress.is_counted = true
+  } else {
+    // A count that has begun again, as after a restart, mustn't hide what the last one found.
+    @progress.total = @progress.total.at_least(@found)
   }
 }
 

@@ -1231,11 +1231,10 @@ test "a promise that's out of reach stays so through a restart" with scenarios {
 
 // The time that status would give the first tenant, which it doesn't print until it's counted.
 fn time_to_finish() -> Duration {
-  saved = read_file("srv/.gently/progress") else panic("the worker has saved its progress")
   now = Moment.epoch()
   terms = Terms { name: "big", retired_at: now, cooling_ends: now, promised_by: none }
   tenant = trash.Tenant { id: 1, terms, stage: :deleting }
-  outlooks = outlook.assess([tenant], json.decode_saved<progress.Snapshot>(saved), now)
+  outlooks = outlook.assess([tenant], saved_snapshot(), now)
   (outlooks[0].expected_by else now) - now
 }
 
@@ -1264,6 +1263,54 @@ test "after a restart, the time that's left falls no faster than the clock" (
       wait(1s)
       expect Clock.now() + time_to_finish() >= end
     }
+  })
+}
+
+test "a count that a restart interrupts keeps what it had found" with scenarios {
+  with_empty_root(() => {
+    retire_new("big", 400, "--cool-off 0s --promise 2027-03-01T09:04:00Z")
+    first = start_command("srv run --budget 1")
+    wait(20s + 500ms)
+    stop(first, is_killed: each(false, true))
+    _ = start_command("srv run --budget 1")
+    wait(6s)
+    expect show_status().contains("of at least") and show_status().contains("too much work")
+  })
+}
+
+fn saved_snapshot() -> progress.Snapshot {
+  saved = read_file("srv/.gently/progress") else panic("the worker has saved its progress")
+  json.decode_saved<progress.Snapshot>(saved)
+}
+
+test "a forecast begins from the saved rate, or from the whole budget if that's lower"
+    with scenarios {
+  (saved, budget, expected) =
+    each((some(20.0), 100, 20.0), (some(100.0), 20, 20.0), (none, 100, 100.0))
+  with_empty_root(() => {
+    retire_new("big", 100)
+    if saved is some(rate) {
+      snapshot = progress.Snapshot { step: 4096, turns_per_second: rate, tenants: Map() }
+      write_file("srv/.gently/progress", json.encode(snapshot))
+    }
+
+    worker = start_command("srv run --budget {budget}")
+    wait(1s + 500ms)
+    stop(worker, is_killed: false)
+
+    // Its one batch weighs a sixtieth as much, and begins from a pace of one turn as ever.
+    expect expected * 0.98 < saved_snapshot().turns_per_second < expected
+    expect 100 - left_of(1) == budget.ceil_div(16)
+  })
+}
+
+test "a worker that starts with no work left forecasts from its whole budget" with scenarios {
+  with_tenants(() => {
+    _ = gently("retire acme")
+    _ = gently("run --budget 1 --until-idle")
+    worker = start_command("srv run --budget 100 {each("", "--until-idle")}")
+    wait(10s)
+    expect saved_snapshot().turns_per_second == 100.0 and worker.stderr() == ""
   })
 }
 

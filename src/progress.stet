@@ -13,9 +13,18 @@ pub fn Tally.add(edit self, more: Tally) {
   @turns = min(@turns + more.turns, max_tally)
 }
 
+pub fn Tally.at_least(self, other: Tally) -> Tally {
+  Tally {
+    entries: max(@entries, other.entries),
+    bytes: max(@bytes, other.bytes),
+    turns: max(@turns, other.turns),
+  }
+}
+
 pub data Progress {
   done: Tally = Tally {},
-  total: Tally = Tally {},  // what was done before the latest count began, and what it has found
+  // the whole job, or the most that any count has found until one is complete
+  total: Tally = Tally {},
   is_counted: Bool = false,
   obstacle: Text? = none,  // the latest reason that something was left
   is_stuck: Bool = false,

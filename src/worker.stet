@@ -29,6 +29,12 @@ pub data Settings {
 
 fn Settings.full_rate(self) -> Rate { F64(@budget) / @interval.float_seconds() }
 
+// The forecast carries on from the last worker's rate, if this one's budget allows it.
+fn first_rate(saved: Snapshot?, settings: Settings) -> Rate {
+  some(snapshot) = saved else return settings.full_rate()
+  min(snapshot.turns_per_second, settings.full_rate())
+}
+
 type Worker {
   trash: read Trash,
   shelves: Shelves,
@@ -104,7 +110,7 @@ pub fn run(trash: Trash, settings: Settings) -> Bool {
     saved,
     step: settings.step,
     pace: Pace.new(settings.budget),
-    rate: settings.full_rate(),
+    rate: first_rate(saved, settings),
   }
 
   worker.rest_and_work(settings)
@@ -142,6 +148,7 @@ fn Worker.rest_and_work(edit self, settings: Settings) {
     if Timer.sleep(settings.interval) is not :woke { return }
     if scanning.is_time() {
       @scan()
+      @reset_rate_if_idle(settings)
       if settings.stops_when_idle and @is_idle() { return }
     }
 
@@ -172,13 +179,14 @@ fn Worker.adjust_pace(edit self, slow_probe: Duration) {
   @pace.adjust(is_disk_busy)
 }
 
-// With no work left to time, the forecast assumes the whole budget.
 fn Worker.measure_rate(edit self, elapsed: Duration, settings: Settings) {
-  @rate = if @rota.members.is_empty() {
-    settings.full_rate()
-  } else {
-    forecast.updated_rate(@rate, @pace.turns, elapsed)
-  }
+  if not @rota.members.is_empty() { @rate = forecast.updated_rate(@rate, @pace.turns, elapsed) }
+  @reset_rate_if_idle(settings)
+}
+
+// With no work left to time, the forecast assumes the whole budget.
+fn Worker.reset_rate_if_idle(edit self, settings: Settings) {
+  if @rota.members.is_empty() { @rate = settings.full_rate() }
 }
 
 fn Worker.work(edit self, turns: Size) {
@@ -329,7 +337,8 @@ fn Worker.job(edit self, id: Id) -> edit Job fails io.Error | trash.Refusal {
 fn resumed(saved: Snapshot?, id: Id, step: Step) -> Progress {
   some(snapshot) = saved else return Progress {}
   earlier = snapshot.tenants.get(id) else return Progress {}
-  Progress { ..earlier, is_counted: earlier.is_counted and snapshot.step == step }
+  if snapshot.step == step { return earlier }
+  Progress { ..earlier, total: earlier.done, is_counted: false }
 }
 
 fn Worker.snapshot(self) -> Snapshot {
