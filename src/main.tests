@@ -1314,6 +1314,50 @@ test "a worker that starts with no work left forecasts from its whole budget" wi
   })
 }
 
+test "a stuck tenant's warnings last through a restart, and it's still tried at once"
+    with scenarios {
+  with_empty_root(() => {
+    retire_stuck(1, 30, "--cool-off 0s --promise 2027-04-01")
+    expect run_command("srv run --budget 1 --until-idle").exit_code == 1
+    second = start_command("srv run --budget 1")
+    wait(10s)
+    expect show_status().contains("looks out of reach: what's left can't be removed")
+    expect show_status().contains("warning: stuck1 can't be deleted completely")
+    expect second.stderr().count("stuck1 can't be deleted completely") == 1
+
+    stop(second, is_killed: false)
+    main_host().edit_disk(disk => { disk.denied = [] })
+    expect gently("run --until-idle").contains("stuck1 is deleted")
+  })
+}
+
+// It has 400 files, and is promised in 5 minutes. The worker that's returned manages one a second.
+fn start_behind_schedule() -> HostProcess {
+  retire_new("big", 400, "--cool-off 0s --promise 2027-03-01T09:05:00Z")
+  set_disk_fault(:slow(2us))
+  worker = start_command(slow_run)
+  wait(100s)
+  expect show_status().contains("looks out of reach")
+  worker
+}
+
+const slow_run = "srv run --budget 2 --slow-probe 1us"
+
+test "a worker that can't read a tenant's terms at first doesn't forget its forecast"
+    with scenarios {
+  with_empty_root(() => {
+    stop(start_behind_schedule(), is_killed: false)
+    damage("srv/.gently/terms/1", :unreadable)
+    _ = start_command(slow_run)
+    wait(10s)
+    main_host().edit_disk(disk => { disk.denied = [] })
+    for _ in 0..3 {
+      expect show_status().contains("there's too much work for the current pace")
+      wait(5s)
+    }
+  })
+}
+
 test "status warns of a due tenant that the worker can't move, until it can" with scenarios {
   with_tenants(() => {
     _ = gently("retire acme --cool-off 10s --promise 2027-03-02")
