@@ -38,6 +38,9 @@ pub type Job {
 pub fn Job.new(id: Id, take terms: Terms, step: Step, take progress: Progress) -> Job {
   claim result.id == id and result.terms == terms and result.step == step and result.is_cooling()
 
+  // A restart forgets nothing that status has been told.
+  claim result.progress == progress
+
   // What stopped an earlier run may be gone, and is shown again if it isn't.
   fresh = Progress { ..progress, obstacle: none, is_stuck: false }
   var job = Job { id, terms, step, progress: fresh }

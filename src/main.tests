@@ -1358,6 +1358,40 @@ test "a worker that can't read a tenant's terms at first doesn't forget its fore
   })
 }
 
+test "whatever is out of a worker's reach as it restarts, a promise stays at risk" with scenarios {
+  with_empty_root(() => {
+    first = start_behind_schedule()
+    path = "srv/.gently/{each("terms", "terms/1", "cooling", "deleting", "deleting/1", "probe")}"
+    main_host().edit_disk(disk => { disk.denied = [path] })
+    wait(each(0s, 20s))  // The last worker may have run into it too.
+    stop(first, is_killed: each(false, true))
+    _ = start_command(slow_run)
+    wait(each(1s + 500ms, 7s))
+    main_host().edit_disk(disk => { disk.denied = [] })
+    for _ in 0..10 {
+      expect show_status().contains("looks out of reach")
+      wait(2s)
+    }
+  })
+}
+
+test "whichever file call fails as a worker restarts, a promise stays at risk" with scenarios {
+  with_empty_root(() => {
+    stop(start_behind_schedule(), is_killed: false)
+    call = each(0..=70)
+    main_host().edit_disk(disk => { disk.failing_calls = [call] })
+    second = start_command(slow_run)
+    wait(1s + 500ms)
+    unused = main_host().edit_disk(disk => replace(edit disk.failing_calls, []))
+    if call == 70 { expect not unused.is_empty() }  // So no call was left out.
+
+    // Without the saved progress there's nothing to carry on from, and the worker says so.
+    wait(10s)
+    expect show_status().contains("looks out of reach")
+      != second.stderr().contains("counting afresh")
+  })
+}
+
 test "status warns of a due tenant that the worker can't move, until it can" with scenarios {
   with_tenants(() => {
     _ = gently("retire acme --cool-off 10s --promise 2027-03-02")
