@@ -60,6 +60,9 @@
   show.
 - A count that begins again, as after a restart, doesn't lower the total until it's complete, unless
   the step has changed.
+- A tenant stays stuck through a restart, though the new worker tries it at once. One whose terms
+  the new worker can't read keeps its saved progress, and counts as work left.
+- A worker that can't read the saved progress says so, and begins as if there were none.
 - A promise is optional, and never shortens a cooling-off period or earns more turns.
 - A tenant whose saved terms can't be read is reported, and is neither deleted nor restored.
 - A folder stays open only while a long listing of it is being read. Near the limit on open files,

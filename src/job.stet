@@ -26,6 +26,7 @@ pub type Job {
   census: Census? = none,
   found: Tally = Tally {},  // what was done before the census began, and what it has found
   has_pass_failed: Bool = false,
+  is_first_pass: Bool = true,  // So any obstacle in its progress may be an earlier run's.
 }
   claim if @phase is :erasing(eraser) { eraser.top == "{@id}" and eraser.step == @step }
   claim every pub method {
@@ -41,9 +42,7 @@ pub fn Job.new(id: Id, take terms: Terms, step: Step, take progress: Progress) -
   // A restart forgets nothing that status has been told.
   claim result.progress == progress
 
-  // What stopped an earlier run may be gone, and is shown again if it isn't.
-  fresh = Progress { ..progress, obstacle: none, is_stuck: false }
-  var job = Job { id, terms, step, progress: fresh }
+  var job = Job { id, terms, step, progress }
   if not job.progress.is_counted { job.begin_count() }
   job
 }
@@ -63,6 +62,11 @@ pub fn Job.wants_turns(self) -> Bool {
     :erasing(_) => true
     :stuck(_) | :finished => false
   }
+}
+
+// What stopped an earlier run may be gone, so a first pass is never just a retry.
+pub fn Job.is_retrying(self) -> Bool {
+  @progress.is_stuck and (@is_cooling() or not @is_first_pass)
 }
 
 // Records why a due tenant couldn't be moved to the deleting shelf, or that nothing is in its way.
@@ -91,6 +95,7 @@ pub fn Job.keep_erasing(edit self) {
 fn Job.begin_another_pass(edit self) {
   @phase = :erasing(Eraser.new("{@id}", @step))
   @has_pass_failed = false
+  @is_first_pass = false
   @begin_count()
 }
 
@@ -154,7 +159,8 @@ fn Job.advance(edit self, removed: Tally) {
 
 // Only a pass's first failure is shown, since a tree could have millions.
 fn Job.meet_obstacle(edit self, take failure: Text) {
-  if replace(edit @has_pass_failed, true) or @progress.obstacle == failure { return }
+  if replace(edit @has_pass_failed, true) { return }
+  if @progress.obstacle == failure and not @is_first_pass { return }
   warn(obstacle_warning(@terms, failure))
   @progress.obstacle = failure
 }

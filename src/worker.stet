@@ -48,7 +48,8 @@ type Worker {
   save_failures: Warnings = Warnings {},
   promises_at_risk: Warnings = Warnings {},
   saved: Snapshot?,
-  has_scanned: Bool = false,  // Until then it has no jobs, and a save would lose their progress.
+  inherited: Map<Id, Progress>,  // from an earlier run, for the tenants that have no job yet
+  has_scanned: Bool = false,     // Until then it has nothing new to save.
 }
   claim every id, job in @jobs { job.id == id and job.step == @step }
 
@@ -108,6 +109,7 @@ pub fn run(trash: Trash, settings: Settings) -> Bool {
     trash,
     shelves,
     saved,
+    inherited: resumed(saved, settings.step),
     step: settings.step,
     pace: Pace.new(settings.budget),
     rate: first_rate(saved, settings),
@@ -163,7 +165,7 @@ fn Worker.rest_and_work(edit self, settings: Settings) {
 
 // A stuck tenant's retries aren't work to wait for, since they may never end.
 fn Worker.is_idle(self) -> Bool {
-  @jobs.all((_, job) => job.progress.is_stuck or not job.wants_turns())
+  @jobs.all((_, job) => job.is_retrying() or not job.wants_turns())
 }
 
 // A disk that can't take the probe counts as busy. The work still goes on, since it may be full.
@@ -184,9 +186,10 @@ fn Worker.measure_rate(edit self, elapsed: Duration, settings: Settings) {
   @reset_rate_if_idle(settings)
 }
 
-// With no work left to time, the forecast assumes the whole budget.
+// With no work left to time, the forecast assumes the whole budget. A tenant that this worker
+// hasn't been able to look at yet may have work left.
 fn Worker.reset_rate_if_idle(edit self, settings: Settings) {
-  if @rota.members.is_empty() { @rate = settings.full_rate() }
+  if @rota.members.is_empty() and @inherited.is_empty() { @rate = settings.full_rate() }
 }
 
 fn Worker.work(edit self, turns: Size) {
@@ -307,6 +310,7 @@ fn Worker.scan_shelves(edit self, edit failures: Set<Text>) {
 
   present = Set.of(cooling + condemned)
   @jobs.retain((id, _) => present.has(id))
+  @inherited.retain((id, _) => present.has(id) and not @jobs.has(id))
   @has_scanned = true
 }
 
@@ -330,19 +334,28 @@ fn Worker.condemn_if_due(edit self, id: Id) {
 
 // Returns the tenant's job, which is made when the tenant is first seen.
 fn Worker.job(edit self, id: Id) -> edit Job fails io.Error | trash.Refusal {
-  @jobs.get_or_insert_by(id, () => Job.new(id, @trash.terms(id), @step, resumed(@saved, id, @step)))
+  @jobs.get_or_insert_by(
+    id,
+    () => Job.new(id, @trash.terms(id), @step, @inherited.get(id) else Progress {}),
+  )
 }
 
-// Returns a tenant's progress from an earlier run. Its count only stands if the step is the same.
-fn resumed(saved: Snapshot?, id: Id, step: Step) -> Progress {
-  some(snapshot) = saved else return Progress {}
-  earlier = snapshot.tenants.get(id) else return Progress {}
-  if snapshot.step == step { return earlier }
-  Progress { ..earlier, total: earlier.done, is_counted: false }
+// Returns the tenants' progress from an earlier run. Its counts only stand if the step is the same.
+fn resumed(saved: Snapshot?, step: Step) -> Map<Id, Progress> {
+  var tenants = Map<Id, Progress>()
+  some(snapshot) = saved else return tenants
+  for number, earlier in snapshot.tenants {
+    id = Id.of(number) else continue
+    uncounted = Progress { ..earlier, total: earlier.done, is_counted: false }
+    tenants[id] = if snapshot.step == step { earlier } else { uncounted }
+  }
+
+  tenants
 }
 
 fn Worker.snapshot(self) -> Snapshot {
-  tenants = Map.of_pairs(@jobs.map((id, job) => (Int(id), job.progress)))
+  var tenants = Map.of_pairs(@jobs.map((id, job) => (Int(id), job.progress)))
+  for id, earlier in @inherited { _ = tenants.get_or_insert(id, earlier) }
   Snapshot { step: @step, turns_per_second: @rate, tenants }
 }
 
