@@ -142,6 +142,7 @@ fn Worker.rest_and_work(edit self, settings: Settings) {
   var scanning = Chore.new(scan_period, 0s), saving = Chore.new(save_period, save_period)
   var reporting = Chore.new(settings.report_period, settings.report_period)
   loop {
+    // Each batch needs this, and each look at the shelves keeps it.
     invariant @has_everyone_in_rota()
 
     began = Clock.monotonic()
@@ -212,6 +213,8 @@ fn Worker.work(edit self, turns: Size) {
   for taken in 0..turns {
     // A tenant only leaves the rota when it has no work for a turn.
     invariant @has_everyone_in_rota()
+
+    // Each turn so far was one pick, and made at most one removal or cut.
     invariant deletion_count() <= taken
     invariant Rota.next.calls.size == taken and Job.take_turn.calls.size == taken
 
