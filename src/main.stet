@@ -137,6 +137,9 @@ fn restore(root: Path, name: TenantName, options: Restore) -> u8 {
     terms.name == name and if options.number is some(number) { number.parse_digits(10) == id }
   }
 
+  // Otherwise it's left to the rule about the last to leave.
+  claim if options.number is none { Trash.restore_numbered never called }
+
   bin = Trash.open_or_create(root)
   if options.number is some(number) {
     id = trash.id_from_digits(number) else fail trash.Refusal.no_such_number(number)
