@@ -92,9 +92,13 @@ something, commands that race each other or the worker, slow and full disks, lin
 that appears during a deletion), read-only folders, files that arrive late, the counts and the
 forecast, a stop signal at each file call, when `status` warns, and that `--until-idle` ends. Equal
 shares are tested with tenants that fall due midway, shrink a huge file or come back from being
-stuck. On a real disk, by the scripts in test/: odd names, very deep trees, sparse files, many
-tenants, a low limit on open files and 100,000 files. Mounts, and permissions that stop a user other
-than root, have only been simulated.
+stuck. That a restart doesn't make the forecast more hopeful is tested with a signal and a kill, in
+mid-count, with a stuck tenant, and with files that the new worker can't read at first.
+
+On a real disk, by the scripts in test/: odd names, very deep trees, sparse files, many tenants, a
+low limit on open files and 100,000 files. slow/restart.py restarts a slow worker there, which takes
+eight minutes, so it's run by hand. Mounts, and permissions that stop a user other than root, have
+only been simulated.
 
 ## What's checked at run time
 The ranges of the options, and the form of each saved file, are checked as they're read. The program
