@@ -6,12 +6,16 @@
 2. A file with another hard link is never shrunk. Counting its links just before each cut is enough.
 3. Deletions never exceed the budget for an interval. The budget counts turns, and a turn removes
    one entry or cuts one step off one file.
-4. Every tenant that is due gets a turn in each round, except that a stuck one sits out for a minute.
+4. Every tenant that is due gets a turn in each round, except that a stuck one sits out for a minute,
+   and a held one until it's released.
 5. Nothing outside a departed tenant's folder is deleted, wherever its links and mounts lead.
 6. A crash or a power cut loses no tenant: it's in use, or it's still on its way to being deleted.
 7. `restore` brings back only the tenant that was numbered or, with no number, the last of that name
    to leave.
 8. A restart with the same options doesn't make the forecast more hopeful.
+9. Once a hold has succeeded, the worker removes, cuts, moves and unlocks nothing of that tenant until
+   its last hold is released. That's so in the middle of a batch, and after a kill or a power cut.
+10. If `hold` doesn't say that deletion had begun, the tenant is whole.
 
 ## Other rules
 - A name can be retired again while its last owner is still in the trash. `restore` never replaces a
@@ -67,3 +71,32 @@
 - A tenant whose saved terms can't be read is reported, and is neither deleted nor restored.
 - A folder stays open only while a long listing of it is being read. Near the limit on open files,
   such a folder is listed in part, and the rest goes in later passes. No tenant loses a turn.
+
+## Holds and new promises
+- A label is 1 to 64 ASCII letters, digits and hyphens, and doesn't begin with a hyphen. Any other
+  exits with 2. Case matters. Repeating a hold changes nothing, and releasing one that isn't there
+  exits with 1.
+- `hold`, `release` and `promise` refuse a deleted or restored tenant. Without `--number`, they need
+  exactly one departed tenant to have the name, deleted ones included, and every departed tenant's
+  terms to be readable. A refusal gives `--number N` for each known one of that name that isn't deleted.
+- Deletion has begun once the worker has moved the tenant for deletion, even if nothing is gone yet.
+- `hold` waits for a turn that the worker has already begun on that tenant, and for no other. So it's
+  kept waiting by one very slow removal or cut, or by a worker that's suspended in that turn. If that
+  turn was the tenant's last, the hold is refused.
+- A `hold` that fails or is killed may have taken effect, but promises nothing until it's repeated.
+  `hold`, `release` and `promise` each save a file, so they fail on a full disk.
+- A held tenant gets no turns, not even to be counted, and isn't moved when it falls due. It has no
+  expected end, and the others' forecasts leave it out. The worker prints only warnings about it.
+- A held tenant doesn't keep `--until-idle` going or make it fail, even if it's stuck or its terms
+  are damaged. Nor does it cause the warning that no worker is running. An obstacle's warning stays.
+- A held tenant's promise is always at risk. The reason is "it's on hold", unless the time has passed
+  or the cooling-off period ends later.
+- After its last release, a tenant comes back at the worker's next look, at the end of the round and
+  with its progress. One that's stuck still sits out the rest of its minute.
+- Neither a hold nor a new promise changes the cooling-off period. `restore` ends the tenant's holds,
+  and names each in a warning. The name's next owner has none.
+- A tenant whose holds can't be read is reported and treated as held, and `status` exits with 1. It
+  can still be restored or given a new promise, but `hold` and `release` refuse it. It counts as work
+  left, so the forecast's rate isn't reset.
+- A running worker goes by a new promise from its next report. If it can't read the terms then, it
+  says so, and goes by the last promise that it read. `promise` itself gives no warnings.
