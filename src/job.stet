@@ -30,8 +30,11 @@ pub type Job {
 }
   claim if @phase is :erasing(eraser) { eraser.top == "{@id}" and eraser.step == @step }
   claim every pub method {
-    @id == old @id and @terms == old @terms and @step == old @step
+    @id == old @id
+      and @terms == Terms { ..old @terms, promised_by: @terms.promised_by }
+      and @step == old @step
   }
+  claim every pub method except [set_promise] { @terms == old @terms }
   claim every pub method except [keep_erasing] {
     if old @is_cooling() { @is_cooling() }
   }
@@ -68,6 +71,8 @@ pub fn Job.wants_turns(self) -> Bool {
 pub fn Job.is_retrying(self) -> Bool {
   @progress.is_stuck and (@is_cooling() or not @is_first_pass)
 }
+
+pub fn Job.set_promise(edit self, promised_by: Moment?) { @terms.promised_by = promised_by }
 
 // Records why a due tenant couldn't be moved to the deleting shelf, or that nothing is in its way.
 pub fn Job.set_holdup(edit self, take failure: Text?) {

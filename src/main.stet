@@ -10,7 +10,7 @@ import ./outlook
 import ./pace
 import ./report { say, show_time, warn }
 import ./shrink
-import ./terms { Promise, TenantName, Terms, is_on_calendar }
+import ./terms { NewPromise, Promise, TenantName, Terms, is_on_calendar }
 import ./trash { Trash }
 import ./worker
 
@@ -45,7 +45,14 @@ claim never uses Trash.condemn_if_due except [worker.Worker.condemn_if_due]
 
 // A rename that replaces, or a write that truncates, could lose a file too.
 claim never uses Fs.rename except [io.Folder.rename_new, io.Folder.save]
-claim never uses io.Folder.save except [Trash.retire, Trash.finish, Trash.save_snapshot]
+
+claim never uses io.Folder.save except [
+  Trash.retire,
+  Trash.set_promise,
+  Trash.finish,
+  Trash.save_snapshot,
+]
+
 claim never uses Fs.write except [io.Folder.save, pace.probe]
 
 // A tenant that may still be restored keeps its modes.
@@ -64,8 +71,10 @@ data Gently {
 type Command =
   | retire(tenant: TenantName, Retire)    // take a tenant's folder out of use
   | restore(tenant: TenantName, Restore)  // put it back, during its cooling-off period
-  | run(Run)                              // delete the tenants that are due, until it's stopped
-  | status                                // show their progress, and any promise that's at risk
+  // replace its promise, or end it with none
+  | promise(tenant: TenantName, date: NewPromise, Which)
+  | run(Run)  // delete the tenants that are due, until it's stopped
+  | status    // show their progress, and any promise that's at risk
 
 data Retire {
   cool_off: CoolOff = 168h,  // how long it can still be restored
@@ -74,6 +83,10 @@ data Retire {
 
 data Restore {
   number: Number?,  // which tenant of that name, as status shows it. By default, the last to leave
+}
+
+data Which {
+  number: Number?,  // which tenant of that name, as status shows it, if there's more than one
 }
 
 data Run {
@@ -95,6 +108,11 @@ fn is_counting_number(text: Str) -> Bool {
   text.bytes.all(byte => byte.is_digit()) and text.bytes.any(byte => byte != '0')
 }
 
+fn id_of(number: Number?) -> trash.Id? {
+  digits = try number
+  trash.id_from_digits(digits) else fail trash.Refusal.no_such_number(digits)
+}
+
 Gently is cli.Cli { root as "ROOT", command as "COMMAND" }
 
 Retire is cli.Cli {
@@ -102,6 +120,7 @@ Retire is cli.Cli {
 }
 
 Restore is cli.Cli { number as "--number N" }
+Which is cli.Cli { number as "--number N" }
 
 Run is cli.Cli {
   budget as "--budget TURNS"
@@ -141,14 +160,19 @@ fn restore(root: Path, name: TenantName, options: Restore) -> u8 {
   claim if options.number is none { Trash.restore_numbered never called }
 
   bin = Trash.open_or_create(root)
-  if options.number is some(number) {
-    id = trash.id_from_digits(number) else fail trash.Refusal.no_such_number(number)
-    bin.restore_numbered(name, id)
-  } else {
-    bin.restore(name)
-  }
+  if id_of(options.number) is some(id) { bin.restore_numbered(name, id) } else { bin.restore(name) }
 
   say("{name} is restored")
+  0
+}
+
+fn promise(root: Path, name: TenantName, date: NewPromise, which: Which) -> u8 {
+  Trash.open_or_create(root).set_promise(name, id_of(which.number), date.by)
+  match date.by {
+    some(by) => say("{name} is promised by {show_time(by)}")
+    none => say("{name} has no promise")
+  }
+
   0
 }
 
@@ -207,6 +231,7 @@ fn main() -> u8 {
     match command {
       :retire(name, options) => retire(root.path(), name, options)
       :restore(name, options) => restore(root.path(), name, options)
+      :promise(name, date, which) => promise(root.path(), name, date, which)
       :run(options) => run(root.path(), options)
       :status => status(root.path())
     }

@@ -467,6 +467,7 @@ table Concurrent | arguments: Str {
   retire_bolt    | "srv retire bolt"
   restore_bolt   | "srv restore bolt"
   restore_first  | "srv restore bolt --number 1"
+  promise_bolt   | "srv promise bolt 2099-01-01"
   status         | "srv status"
 }
 
@@ -1479,5 +1480,158 @@ test "a tenant whose terms are gone keeps no other from its restore by number" w
     expect outcome.exit_code == 1 and outcome.stderr.contains("srv/.gently/terms/2")
     _ = gently("restore acme --number 1")
     expect has_acme_at("srv/acme")
+  })
+}
+
+test "a promise can be replaced or ended, and the cooling-off period stays" with scenarios {
+  with_tenants(() => {
+    _ = gently("retire acme {each("", "--promise 2027-04-01")}")
+    row = "1       acme    cooling until 2027-03-08T09:00:00Z  "
+    move_clock(1h)
+    expect gently("promise acme 2027-03-02") == "acme is promised by 2027-03-02T23:59:59Z\n"
+    expect show_status().contains("{row}2027-03-02T23:59:59Z")
+    expect show_status().ends_with("its cooling-off period ends later\n")
+
+    for wrong in ["", "soon", "None", "2027-02-30", "none --number 0"] {
+      expect run_command("srv promise acme {wrong}").exit_code == 2
+    }
+
+    expect gently("promise acme none") == "acme has no promise\n"
+    expect show_status().contains("{row}- ") and not show_status().contains("warning")
+    _ = gently("restore acme")
+    expect has_acme_at("srv/acme")
+  })
+}
+
+test "a running worker goes by a new promise from its next report" with scenarios {
+  with_empty_root(() => {
+    retire_new("big", 200, "--cool-off 0s --promise 2027-03-01T09:05:00Z")
+    worker = start_command("srv run --budget 1 --report-every 10s")
+    wait(15s)
+    _ = gently("promise big 2027-03-01T09:01:00Z")
+    expect worker.stderr() == ""
+    wait(6s)
+    warning = "gently: warning: big is promised by 2027-03-01T09:01:00Z, which looks out of reach: "
+      + "there's too much work for the current pace\n"
+    expect worker.stderr() == warning
+
+    _ = gently("promise big {each("none", "2027-03-02")}")
+    wait(1m)
+    expect worker.stderr() == warning
+
+    // It also reports as it stops.
+    _ = gently("promise big 2027-01-01")
+    stop(worker, is_killed: false)
+    expect worker.stderr().ends_with("that time has passed\n")
+  })
+}
+
+test "a worker that can't read a promise again says so, and goes by the last" with scenarios {
+  with_tenants(() => {
+    _ = gently("retire acme --cool-off 1h")
+    worker = start_command("srv run --report-every 10s")
+    wait(5s)
+    _ = gently("promise acme 2027-03-01T09:01:00Z")
+    wait(10s)
+    damage("srv/.gently/terms/1", each(Damage.all))
+    wait(1m)
+    expect worker.stderr().count("acme may have a new promise, which can't be read") == 1
+    expect worker.stderr().ends_with("that time has passed\n")
+  })
+}
+
+test "whatever fails, a tenant has its old promise or its new one" with scenarios {
+  with_tenants(() => {
+    _ = gently("retire acme --promise 2027-04-01")
+    check_all_or_nothing("srv promise acme 2027-05-01", reads: ["srv status"])
+  })
+}
+
+// Returns the numbers that a command about acme accepts with --number.
+fn remaining_acmes(departures: [Departure]) -> List<Int> {
+  List.filled_by(departures.size, at => at + 1).filter(number => {
+    one = departures[number - 1]
+    one.name == :acme and one.damage is none and one.shelf is :cooling | :deleting
+  })
+}
+
+fn is_acme_alone(departures: [Departure]) -> Bool {
+  departed = departures.filter(one => one.shelf != :terms)
+  departed.all(one => one.damage is none) and departed.count(one => one.name == :acme) == 1
+}
+
+// The commands that choose a tenant in the same way, and the shelf on which each saves a file.
+table Choosing | arguments: Str            | shelf: Str {
+  promise      | "promise acme 2099-06-30" | "terms"
+}
+
+// Runs the command on a new machine, and returns what it printed on standard error.
+fn check_choice(departures: [Departure], command: Choosing, option: Str, expected: Int?) -> Text {
+  var message = ""
+  with_empty_root(() => {
+    plant_all(departures)
+    before = main_host().edit_disk(disk => copy disk.files)
+    outcome = run_command("srv {command.arguments} {option}")
+    message = outcome.stderr
+    changed = main_host().edit_disk(disk => {
+      disk.files.filter_map((path, now) => if before.get(path) == now { none } else { copy path })
+    })
+
+    if expected is some(number) {
+      expect outcome.exit_code == 0 and changed == ["srv/.gently/{command.shelf}/{number}"]
+    } else {
+      expect outcome.exit_code == 1 and outcome.stdout == "" and changed == []
+    }
+  })
+
+  message
+}
+
+fn check_choices(departures: [Departure], command: Choosing) {
+  remaining = remaining_acmes(departures)
+  expected = if is_acme_alone(departures) { remaining.first() } else { none }
+  message = check_choice(departures, command, "", expected)
+  for number in 1..=departures.size + 1 {
+    expect message.contains("--number {number}") == (remaining.has(number) and expected is none)
+
+    chosen = if remaining.has(number) { some(number) } else { none }
+    _ = check_choice(departures, command, "--number {number}", chosen)
+  }
+}
+
+test "a command takes the numbered tenant or the only one of that name, or changes nothing" (
+  departures: [Departure; 3],
+  command: Choosing,
+) with scenarios {
+  check_choices(departures, command)
+}
+
+test "whatever became of another tenant, a command is right about one that's cooling off"
+    with scenarios {
+  other = Departure {
+    name: each(Name.all),
+    shelf: each(trash.Shelf.all),
+    is_due: true,
+    damage: each(none, :junk, :gone, :unreadable),
+  }
+
+  check_choices(each([cooling_acme, other], [other, cooling_acme]), each(Choosing.all))
+}
+
+test "a command that can't choose a tenant says why" with scenarios {
+  with_empty_root(() => {
+    plant(1, "acme", :deleted, past)
+    plant(2, "acme", :deleting, past)
+    plant(3, "bolt", :terms, future)
+    plant(4, "cog", :deleted, past)
+    expect_refusal(
+      "promise acme none",
+      "more than one departed tenant is named acme. For one that's not deleted, add --number 2",
+    )
+
+    expect_refusal("promise bolt none", "no departed tenant is named bolt")
+    expect_refusal("promise bolt none --number 3", "tenant number 3 is no longer in the trash")
+    expect_refusal("promise bolt none --number 2", "tenant number 2 is named acme")
+    expect_refusal("promise cog none", "tenant number 4 has been deleted")
   })
 }

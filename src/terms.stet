@@ -38,6 +38,22 @@ pub Promise is FromText {
   }
 }
 
+// What replaces a promise: another, or the word "none".
+pub data NewPromise { by: Moment? }
+
+pub NewPromise is Shown {
+  fn text(self) -> Text { @by.map(by => time.format(by)) else "none" }
+}
+
+pub NewPromise is FromText {
+  misfit = "must be none, a date or a time, such as 2027-06-04 or 2027-06-04T08:00:00Z"
+
+  fn read(text: Str) -> NewPromise? {
+    if text == "none" { return NewPromise { by: none } }
+    NewPromise { by: (try Promise.read(text)).by }
+  }
+}
+
 test "a tenant is due from the very end of its cooling-off period" {
   start = Moment.epoch()
   terms = Terms { name: "acme", retired_at: start, cooling_ends: start + 1h, promised_by: none }

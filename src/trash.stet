@@ -1,7 +1,7 @@
 // The folder ROOT/.gently, which holds departed tenants. Each has a number, so a name can be used
 // again while its last owner is still being deleted.
 //
-//   terms/7     what was agreed, which never changes
+//   terms/7     what was agreed, of which only the promise can change
 //   cooling/7   the tenant's folder, untouched
 //   deleting/7  what's left of it, once it's due
 //   deleted/7   a receipt, which counts only when the folder is gone
@@ -45,6 +45,11 @@ pub type Refusal =
   | no_such_number(Text)
   | has_another_name(Id, name: Text)
   | no_longer_cooling(Id)
+  | none_departed(Text)
+  | name_is_shared(Text, remaining: List<Id>)
+  | name_may_be_shared(Text, Id, why: Text, remaining: List<Id>)
+  | is_deleted(Id)
+  | is_restored(Id)
   | name_in_use(Text)
   | worker_is_running
   | damaged(Text, why: Text)
@@ -55,11 +60,17 @@ pub Refusal is Shown {
       :no_such_tenant(name) => "there's no tenant named {name}"
       :not_a_folder(name) => "{name} is a file or a link, and not a tenant's folder"
       :not_cooling(name) => "no tenant named {name} is in its cooling-off period"
-      :last_is_too_late(name, id, others) => "the last tenant named {name} to leave, number {id}, is no longer cooling off{offer(others)}"
-      :last_is_unknown(name, id, why, others) => "tenant number {id} may be the last named {name} to leave, and its terms can't be read: {why}{offer(others)}"
+      :last_is_too_late(name, id, others) => "the last tenant named {name} to leave, number {id}, is no longer cooling off{offer("still cooling off", others)}"
+      :last_is_unknown(name, id, why, others) => "tenant number {id} may be the last named {name} to leave, and its terms can't be read: {why}{offer("still cooling off", others)}"
       :no_such_number(number) => "there's no tenant number {number}, or its terms are gone"
       :has_another_name(id, name) => "tenant number {id} is named {name}"
       :no_longer_cooling(id) => "tenant number {id} is no longer cooling off"
+      :none_departed(name) => "no departed tenant is named {name}"
+      :name_is_shared(name, remaining) =>
+        "more than one departed tenant is named {name}{offer("not deleted", remaining)}"
+      :name_may_be_shared(name, id, why, remaining) => "tenant number {id} may be named {name}, and its terms can't be read: {why}{offer("not deleted", remaining)}"
+      :is_deleted(id) => "tenant number {id} has been deleted"
+      :is_restored(id) => "tenant number {id} is no longer in the trash"
       :name_in_use(name) => "the name {name} is in use again, so move that folder away first"
       :worker_is_running => "another worker is running there"
       :damaged(path, why) => "{path} is damaged: {why}"
@@ -67,10 +78,10 @@ pub Refusal is Shown {
   }
 }
 
-fn offer(still_cooling: [Id]) -> Text {
-  if still_cooling.is_empty() { return "" }
-  options = still_cooling.map(id => "--number {id}").join(" or ")
-  ". For one that's still cooling off, add {options}"
+fn offer(stage: Str, ids: [Id]) -> Text {
+  if ids.is_empty() { return "" }
+  options = ids.map(id => "--number {id}").join(" or ")
+  ". For one that's {stage}, add {options}"
 }
 
 pub type Trash { root: io.Folder, pub readonly home: io.Folder }
@@ -313,9 +324,14 @@ pub fn Trash.restore_numbered(self, name: TenantName, id: Id) {
   claim never uses files except [io.Folder.lock, Trash.terms, Trash.put_back]
 
   _lock = @home.lock()
+  terms = @named_terms(name, id)
+  if not @put_back(id, terms, Clock.now()) { fail Refusal.no_longer_cooling(id) }
+}
+
+fn Trash.named_terms(self, name: TenantName, id: Id) -> Terms {
   terms = @terms(id) catch io.Error { reason: :missing, .. } { fail Refusal.no_such_number("{id}") }
   if terms.name != name { fail Refusal.has_another_name(id, terms.name) }
-  if not @put_back(id, terms, Clock.now()) { fail Refusal.no_longer_cooling(id) }
+  terms
 }
 
 // Returns false if it's too late.
@@ -338,6 +354,45 @@ fn Trash.put_back(self, id: Id, terms: Terms, now: Moment) -> Bool {
   }
 
   true
+}
+
+// Returns the tenant that a command is about, whose folder has to be in the trash still.
+fn Trash.choose(self, name: TenantName, number: Id?) -> (Id, Terms) {
+  id = number else @only_one_named(name)
+  terms = @named_terms(name, id)
+
+  // This is the order in which a tenant moves, so one that moves meanwhile isn't missed.
+  if @is_on(:cooling, id) or @is_on(:deleting, id) { return (id, terms) }
+  if @is_on(:deleted, id) { fail Refusal.is_deleted(id) }
+  fail Refusal.is_restored(id)
+}
+
+fn Trash.is_on(self, shelf: Shelf, id: Id) -> Bool { @home.exists(shelf.path(id)) }
+
+// It's refused if another departed tenant has the name, or may have.
+fn Trash.only_one_named(self, name: TenantName) -> Id {
+  remaining = Set.of(@ids(:cooling) + @ids(:deleting))
+  departed = remaining.union(Set.of(@ids(:deleted))).keys().sorted()
+  var named = List<Id>(), unknown: (Id, Text)? = none
+  for id in departed {
+    terms = @terms(id) catch e {
+      unknown = (id, "{e}")
+      continue
+    }
+
+    if terms.name == name { named.push(id) }
+  }
+
+  offered = named.filter(id => remaining.has(id))
+  if unknown is some((id, why)) { fail Refusal.name_may_be_shared(name, id, why, offered) }
+  if named.size > 1 { fail Refusal.name_is_shared(name, offered) }
+  named.first() else fail Refusal.none_departed(name)
+}
+
+pub fn Trash.set_promise(self, name: TenantName, number: Id?, promised_by: Moment?) {
+  _lock = @home.lock()
+  (id, terms) = @choose(name, number)
+  @home.save(Shelf.terms.path(id), json.encode(Terms { ..terms, promised_by }))
 }
 
 // Moves a tenant past the point of no return, if it's due. A restore renames the same folder, so

@@ -46,6 +46,7 @@ type Worker {
   scan_failures: Warnings = Warnings {},
   probe_failures: Warnings = Warnings {},
   save_failures: Warnings = Warnings {},
+  promise_failures: Warnings = Warnings {},
   promises_at_risk: Warnings = Warnings {},
   saved: Snapshot?,
   inherited: Map<Id, Progress>,  // from an earlier run, for the tenants that have no job yet
@@ -116,8 +117,11 @@ pub fn run(trash: Trash, settings: Settings) -> Bool {
   }
 
   worker.rest_and_work(settings)
-  worker.report()
-  as_cleanup(() => worker.save_progress())
+  as_cleanup(() => {
+    worker.save_progress()
+    worker.report()
+  })
+
   worker.scan_failures.standing.is_empty()
     and not worker.jobs.any((_, job) => job.progress.is_stuck)
 }
@@ -375,7 +379,21 @@ fn Worker.save_progress(edit self) {
   @saved = snapshot
 }
 
+// A promise can be replaced at any time. If one can't be read, the last that was read stands.
+fn Worker.read_promises(edit self) {
+  var failures = Set<Text>()
+  for id, edit job in @jobs {
+    job.set_promise(@trash.terms(id).promised_by) catch e {
+      if tasks.is_canceled() { return }
+      _ = failures.add("{job.terms.name} may have a new promise, which can't be read: {e}")
+    }
+  }
+
+  @promise_failures.update(failures)
+}
+
 fn Worker.report(edit self) {
+  @read_promises()
   now = Clock.now()
   outlooks = outlook.assess(@jobs.map((_, job) => job.tenant()), @snapshot(), now)
   @promises_at_risk.update(Set.of(report.promise_warnings(outlooks, now)))
