@@ -3,6 +3,7 @@ import io
 import tasks
 import ./census { Census }
 import ./eraser { Eraser, deletion_count }
+import ./holds { Holds, is_held, never_held }
 import ./progress { Progress, Receipt, Tally }
 import ./report { obstacle_warning, say, show_tally, warn }
 import ./shrink { Step }
@@ -22,6 +23,7 @@ pub type Job {
   pub readonly terms: Terms,
   pub readonly progress: Progress,
   pub readonly step: Step,
+  pub readonly holds: Holds? = never_held,  // as last read, or none if they couldn't be
   phase: Phase = :cooling,
   census: Census? = none,
   found: Tally = Tally {},  // what was done before the census began, and what it has found
@@ -52,14 +54,16 @@ pub fn Job.new(id: Id, take terms: Terms, step: Step, take progress: Progress) -
 
 pub fn Job.is_cooling(self) -> Bool { @phase is :cooling }
 pub fn Job.is_finished(self) -> Bool { @phase is :finished }
+pub fn Job.is_held(self) -> Bool { is_held(@holds) }
 
 pub fn Job.tenant(self) -> Tenant {
   Tenant { id: @id, terms: @terms, stage: if @is_cooling() { :cooling } else { :deleting } }
 }
 
 pub fn Job.wants_turns(self) -> Bool {
-  claim if @phase is :erasing(_) { result }
+  claim if @phase is :erasing(_) { result != @is_held() }
 
+  if @is_held() { return false }
   match @phase {
     :cooling => @census is not none
     :erasing(_) => true
@@ -74,6 +78,18 @@ pub fn Job.is_retrying(self) -> Bool {
 
 pub fn Job.set_promise(edit self, promised_by: Moment?) { @terms.promised_by = promised_by }
 
+// Returns true only if it has found that the tenant has no hold.
+pub fn Job.read_holds(edit self, trash: Trash) -> Bool {
+  @holds = trash.holds(@id) catch e {
+    if tasks.is_canceled() { return false }
+    if @holds is not none { warn(report.unreadable_holds(@terms, "{e}")) }
+    @holds = none
+    return false
+  }
+
+  not @is_held()
+}
+
 // Records why a due tenant couldn't be moved to the deleting shelf, or that nothing is in its way.
 pub fn Job.set_holdup(edit self, take failure: Text?) {
   @progress.is_stuck = failure is not none
@@ -86,13 +102,13 @@ pub fn Job.keep_erasing(edit self) {
 
   match @phase {
     :cooling => {
-      say("{@terms.name} is due, and is being deleted")
+      if not @is_held() { say("{@terms.name} is due, and is being deleted") }
       @phase = :erasing(Eraser.new("{@id}", @step))
 
       // A count that's under way may have missed entries while the folder was changing shelves.
       if not @progress.is_counted { @begin_count() }
     }
-    :stuck(until) => if Clock.monotonic() >= until { @begin_another_pass() }
+    :stuck(until) => if Clock.monotonic() >= until and not @is_held() { @begin_another_pass() }
     :erasing(_) | :finished => {}
   }
 }

@@ -5,6 +5,7 @@ import cli
 import io
 import sockets
 import ./eraser
+import ./holds { Label }
 import ./job
 import ./outlook
 import ./pace
@@ -49,6 +50,7 @@ claim never uses Fs.rename except [io.Folder.rename_new, io.Folder.save]
 claim never uses io.Folder.save except [
   Trash.retire,
   Trash.set_promise,
+  Trash.save_holds,
   Trash.finish,
   Trash.save_snapshot,
 ]
@@ -79,6 +81,7 @@ type Command =
 data Retire {
   cool_off: CoolOff = 168h,  // how long it can still be restored
   promise: Promise?,         // when it has to be gone
+  hold: Label?,              // keep it until this hold is released
 }
 
 data Restore {
@@ -116,7 +119,7 @@ fn id_of(number: Number?) -> trash.Id? {
 Gently is cli.Cli { root as "ROOT", command as "COMMAND" }
 
 Retire is cli.Cli {
-  cool_off as "--cool-off DURATION", promise as "--promise DATE"
+  cool_off as "--cool-off DURATION", promise as "--promise DATE", hold as "--hold LABEL"
 }
 
 Restore is cli.Cli { number as "--number N" }
@@ -131,8 +134,9 @@ Run is cli.Cli {
 
 fn retire(root: Path, name: TenantName, options: Retire) -> u8 {
   // The tenant that was named gets the whole period that was asked for, counted from now.
-  claim before Trash.retire(_, terms) {
+  claim before Trash.retire(_, terms, hold) {
     last Clock.now returned now
+      and hold == options.hold
       and terms.name == name
       and terms.cooling_ends == now + options.cool_off
   }
@@ -144,8 +148,9 @@ fn retire(root: Path, name: TenantName, options: Retire) -> u8 {
   }
 
   terms = Terms { name, retired_at: now, cooling_ends, promised_by: options.promise?.by }
-  Trash.open_or_create(root).retire(terms)
+  Trash.open_or_create(root).retire(terms, options.hold)
   say("{name} is retired, and can be restored until {show_time(cooling_ends)}")
+  if options.hold is not none { say("{name} is on hold") }
   if outlook.cools_off_too_late(terms) { warn(report.promise_warning(terms, :cools_off_too_late)) }
   0
 }

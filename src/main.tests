@@ -1635,3 +1635,81 @@ test "a command that can't choose a tenant says why" with scenarios {
     expect_refusal("promise cog none", "tenant number 4 has been deleted")
   })
 }
+
+test "a tenant that's retired on hold is neither counted, moved nor deleted" with scenarios {
+  with_tenants(() => {
+    worker = start_command("srv run --report-every 1s")
+    expect gently("retire acme --cool-off 0s --hold case-17")
+      == "acme is retired, and can be restored until 2027-03-01T09:00:00Z\nacme is on hold\n"
+    _ = gently("retire bolt --cool-off 0s")
+    wait(1m)
+    stop(worker, is_killed: each(false, true))
+    expect not worker.stdout().contains("acme") and worker.stderr() == ""
+
+    expect gently("run --until-idle") == "" and show_status().contains("not counted yet")
+    expect has_acme_at("srv/.gently/cooling/1") and left_of(2) == 0
+  })
+}
+
+test "a tenant isn't retired with a label that's wrong" with scenarios {
+  with_tenants(() => {
+    label = each("", "-a", "a_b", "é", "x".repeat(65))
+    expect run_command("srv retire acme --hold={label}").exit_code == 2 and has_acme_at("srv/acme")
+  })
+}
+
+test "whatever fails, a tenant that's retired on hold is never in the trash without it"
+    with scenarios {
+  with_tenants(() => {
+    _ = simulate(() => run_command("srv retire acme --cool-off 0s --hold case-17"))
+    power_loss()
+    expect gently("run --until-idle") == ""
+    expect has_acme_at("srv/acme") != has_acme_at("srv/.gently/cooling/1")
+  })
+}
+
+test "a worker never sees a tenant that's retired on hold without its hold" with scenarios {
+  with_tenants(() => {
+    operation = each(1..=130)
+    (_, race) = sim.pause_at_file_operation(
+      operation,
+      1m,
+      () => gently("retire acme --cool-off 0s --hold case-17"),
+      _ => gently("run --until-idle"),
+    )
+
+    if operation == 130 { expect race is none }  // So no operation was left out.
+    expect has_acme_at("srv/.gently/cooling/1")
+  })
+}
+
+test "a held tenant whose terms are damaged is reported, and doesn't fail --until-idle"
+    with scenarios {
+  with_tenants(() => {
+    _ = gently("retire acme --cool-off 0s --hold case-17")
+    damage("srv/.gently/terms/1", each(Damage.all))
+    outcome = run_command("srv run --until-idle")
+    expect outcome.exit_code == 0 and outcome.stderr.contains("srv/.gently/terms/1")
+  })
+}
+
+// Leaves the first tenant's holds unreadable, in each way.
+fn damage_holds() {
+  match each("", "junk", "\{}", `{"labels":["a b"],"releases":0}`, "denied") {
+    "denied" => damage("srv/.gently/holds/1", :unreadable)
+    contents => write_file("srv/.gently/holds/1", contents)
+  }
+}
+
+test "a tenant whose holds can't be read is kept and reported once, and stops no other deletion"
+    with scenarios {
+  with_tenants(() => {
+    _ = gently("retire acme --cool-off 0s --hold case-17")
+    retire_new("big", 5)
+    damage_holds()
+    outcome = run_command("srv run --budget 1 --until-idle")
+    expect outcome.exit_code == 0 and outcome.stderr.lines().size == 1
+    expect outcome.stderr.contains("acme is treated as held, since its holds can't be read")
+    expect has_acme_at("srv/.gently/cooling/1") and left_of(2) == 0
+  })
+}

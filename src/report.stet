@@ -76,6 +76,10 @@ pub fn obstacle_warning(terms: Terms, obstacle: Str) -> Text {
   "{terms.name} can't be deleted completely: {obstacle}"
 }
 
+pub fn unreadable_holds(terms: Terms, failure: Str) -> Text {
+  "{terms.name} is treated as held, since its holds can't be read: {failure}"
+}
+
 pub fn promise_warnings(outlooks: [Outlook], now: Moment) -> List<Text> {
   outlooks.filter_map(outlook => promise_warning(outlook.tenant.terms, try outlook.risk(now)))
 }

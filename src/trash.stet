@@ -5,6 +5,7 @@
 //   cooling/7   the tenant's folder, untouched
 //   deleting/7  what's left of it, once it's due
 //   deleted/7   a receipt, which counts only when the folder is gone
+//   holds/7     its holds, if it has ever had any, which count only while the folder is here
 //   progress    the worker's latest counts
 //   probe       what the worker writes to time the disk
 //
@@ -13,10 +14,16 @@
 import io
 import json { Json }
 import system
+import ./holds { Holds, Label, never_held }
 import ./progress { Receipt, Snapshot }
 import ./terms { TenantName, Terms, trash_name }
 
 const snapshot_name = "progress"
+
+// It isn't made with the shelves, so that no damage to it can stop a restore.
+const holds_name = "holds"
+
+fn holds_path(id: Id) -> Text { "{holds_name}/{id}" }
 
 pub type Id = Int where 1 <= it <= 1 << 53
 
@@ -113,7 +120,13 @@ pub fn Trash.ids(self, shelf: Shelf) -> List<Id> {
     identical(folder, @home) and path == shelf.name
   }
 
-  names = @home.list_names(shelf.name) catch io.Error { reason: :missing, .. } { [] }
+  @ids_in(shelf.name)
+}
+
+pub fn Trash.ever_held(self) -> List<Id> { @ids_in(holds_name) }
+
+fn Trash.ids_in(self, folder: Str) -> List<Id> {
+  names = @home.list_names(folder) catch io.Error { reason: :missing, .. } { [] }
   names.filter_map(name => parse_id(name)).sorted()
 }
 
@@ -159,6 +172,15 @@ pub fn Trash.terms(self, id: Id) -> Terms {
   claim before io.Folder.read(_, path, _) { path == "terms/{id}" }
 
   @load<Terms>(Shelf.terms.path(id))
+}
+
+pub fn Trash.holds(self, id: Id) -> Holds {
+  @load<Holds>(holds_path(id)) catch io.Error { reason: :missing, .. } { never_held }
+}
+
+fn Trash.save_holds(self, id: Id, holds: Holds) {
+  @home.make_folders(holds_name)
+  @home.save(holds_path(id), json.encode(holds))
 }
 
 // Returns none if no worker has saved one.
@@ -208,7 +230,7 @@ spec fn has_saved(folder: io.Folder, path: Str, contents: Str) -> Bool {
 }
 
 // Renames a tenant's folder out of use.
-pub fn Trash.retire(self, terms: Terms) {
+pub fn Trash.retire(self, terms: Terms, hold: Label?) {
   // A folder only enters the trash once its terms are safely on the disk, under the same number.
   claim before io.Folder.rename_new(_, from, to, durable, _) {
     last Trash.unused_id returned id
@@ -223,6 +245,7 @@ pub fn Trash.retire(self, terms: Terms) {
   id = @unused_id()
 
   @home.save(Shelf.terms.path(id), json.encode(terms))
+  if hold is some(label) { @save_holds(id, Holds { labels: [label], releases: 0 }) }
   @root.rename_new(terms.name, Shelf.cooling.path(id), into: @home)
 }
 
@@ -239,7 +262,7 @@ fn Trash.unused_id(self) -> Id {
     }
   }
 
-  var highest = 0
+  var highest: Int = @ever_held().last() else 0
   for shelf in Shelf.all { highest = max(highest, @ids(shelf).last() else 0) }
   Id.of(highest + 1) else fail Refusal.damaged(@home.name, "it has a number that's too large")
 }

@@ -2,6 +2,7 @@
 import io
 import tasks
 import ./forecast { Rate }
+import ./holds { is_held, never_held }
 import ./job { Job, Shelves }
 import ./outlook
 import ./pace { Budget, Pace }
@@ -49,8 +50,9 @@ type Worker {
   promise_failures: Warnings = Warnings {},
   promises_at_risk: Warnings = Warnings {},
   saved: Snapshot?,
-  inherited: Map<Id, Progress>,  // from an earlier run, for the tenants that have no job yet
-  has_scanned: Bool = false,     // Until then it has nothing new to save.
+  inherited: Map<Id, Progress>,   // from an earlier run, for the tenants that have no job yet
+  has_scanned: Bool = false,      // Until then it has nothing new to save.
+  has_missed_work: Bool = false,  // Its last look failed, other than for tenants that are held.
 }
   claim every id, job in @jobs { job.id == id and job.step == @step }
 
@@ -122,8 +124,8 @@ pub fn run(trash: Trash, settings: Settings) -> Bool {
     worker.report()
   })
 
-  worker.scan_failures.standing.is_empty()
-    and not worker.jobs.any((_, job) => job.progress.is_stuck)
+  not worker.has_missed_work
+    and not worker.jobs.any((_, job) => job.progress.is_stuck and not job.is_held())
 }
 
 fn Worker.rest_and_work(edit self, settings: Settings) {
@@ -192,9 +194,10 @@ fn Worker.measure_rate(edit self, elapsed: Duration, settings: Settings) {
 }
 
 // With no work left to time, the forecast assumes the whole budget. A tenant that this worker
-// hasn't been able to look at yet may have work left.
+// hasn't been able to look at yet, or whose holds it can't read, may have work left.
 fn Worker.reset_rate_if_idle(edit self, settings: Settings) {
-  if @rota.members.is_empty() and @inherited.is_empty() { @rate = settings.full_rate() }
+  if not @rota.members.is_empty() or not @inherited.is_empty() { return }
+  if @jobs.all((_, job) => job.holds is not none) { @rate = settings.full_rate() }
 }
 
 fn Worker.work(edit self, turns: Size) {
@@ -231,6 +234,9 @@ fn Worker.work(edit self, turns: Size) {
   }
 }
 
+// What went wrong in a look at the shelves, and with which tenant, if it was just one.
+data Failure { message: Text, id: Id? }
+
 // Brings the jobs and the rota into line with the shelves. One tenant's failure doesn't hold up the
 // others.
 fn Worker.scan(edit self) {
@@ -238,22 +244,26 @@ fn Worker.scan(edit self) {
 
   // The round goes on: nobody who stays loses a turn in it, or gets a second.
   claim every id in old @rota.members {
-    if @jobs.has(id) {
+    if @is_unheld(id) {
       @rota.is_waiting(id) == (old @rota).is_waiting(id)
         and @rota.has_served(id) == (old @rota).has_served(id)
     }
   }
 
-  var failures = Set<Text>()
-  @scan_shelves(edit failures) catch e { _ = failures.add("{e}") }
-  if not tasks.is_canceled() { @scan_failures.update(failures) }
+  @read_holds()
+  var failures = List<Failure>()
+  @scan_shelves(edit failures) catch e { failures.push(Failure { message: "{e}", id: none }) }
+  if not tasks.is_canceled() {
+    @scan_failures.update(Set.of(failures.map(failure => failure.message)))
+    @has_missed_work = not failures.all(failure => failure.id is some(id) and @is_held_now(id))
+  }
 
   for at, id in copy @rota.members {
     invariant every member in @rota.members {
       @jobs.has(member) or (old @rota.members)[at..].has(member)
     }
 
-    if not @jobs.has(id) { @rota.leave(id) }
+    if not @is_unheld(id) { @rota.leave(id) }
   }
 
   for id, job in @jobs {
@@ -261,11 +271,27 @@ fn Worker.scan(edit self) {
   }
 }
 
+fn Worker.is_unheld(self, id: Id) -> Bool { @jobs.get(id) is some(job) and not job.is_held() }
+
+// It asks the trash, since a tenant whose terms can't be read has no job.
+fn Worker.is_held_now(self, id: Id) -> Bool {
+  is_held(@trash.holds(id) catch _ { return true })
+}
+
+// Most tenants have never been held, so a listing saves reading each one's holds. If it fails, all
+// are read, and each job reports its own failure.
+fn Worker.read_holds(edit self) {
+  listed = Set.of(@trash.ever_held() catch _ { @jobs.keys() })
+  for id, edit job in @jobs {
+    if listed.has(id) or job.holds != never_held { _ = job.read_holds(@trash) }
+  }
+}
+
 spec fn has_synced_since_listing() -> Bool {
   after Trash.ids returned _ { Trash.sync_condemned returned _ }
 }
 
-fn Worker.scan_shelves(edit self, edit failures: Set<Text>) {
+fn Worker.scan_shelves(edit self, edit failures: List<Failure>) {
   // A tenant's deletion only begins once it has been seen on the deleting shelf, and its move there
   // has then been made durable.
   claim before Job.keep_erasing(job) {
@@ -299,7 +325,7 @@ fn Worker.scan_shelves(edit self, edit failures: Set<Text>) {
       }
     }
 
-    @condemn_if_due(id) catch e { _ = failures.add("{e}") }
+    @condemn_if_due(id) catch e { failures.push(Failure { message: "{e}", id }) }
   }
 
   condemned = @trash.ids(:deleting)
@@ -312,7 +338,7 @@ fn Worker.scan_shelves(edit self, edit failures: Set<Text>) {
     invariant has_synced_since_listing()
       or every each in condemned { @jobs.get(each) is some(job) and not job.is_cooling() }
 
-    @job(id).keep_erasing() catch e { _ = failures.add("{e}") }
+    @job(id).keep_erasing() catch e { failures.push(Failure { message: "{e}", id }) }
   }
 
   present = Set.of(cooling + condemned)
@@ -330,6 +356,7 @@ fn Worker.condemn_if_due(edit self, id: Id) {
 
   claim before Trash.condemn_if_due(_, _, _, now) { last Clock.now returned time and time == now }
 
+  if @job(id).is_held() { return }
   terms = @job(id).terms
   @trash.condemn_if_due(id, terms, Clock.now()) catch e {
     @job(id).set_holdup("{e}")
@@ -341,10 +368,11 @@ fn Worker.condemn_if_due(edit self, id: Id) {
 
 // Returns the tenant's job, which is made when the tenant is first seen.
 fn Worker.job(edit self, id: Id) -> edit Job fails io.Error | trash.Refusal {
-  @jobs.get_or_insert_by(
-    id,
-    () => Job.new(id, @trash.terms(id), @step, @inherited.get(id) else Progress {}),
-  )
+  @jobs.get_or_insert_by(id, () => {
+    var job = Job.new(id, @trash.terms(id), @step, @inherited.get(id) else Progress {})
+    _ = job.read_holds(@trash)
+    job
+  })
 }
 
 // Returns the tenants' progress from an earlier run. Its counts only stand if the step is the same.
@@ -361,7 +389,13 @@ fn resumed(saved: Snapshot?, step: Step) -> Map<Id, Progress> {
 }
 
 fn Worker.snapshot(self) -> Snapshot {
-  var tenants = Map.of_pairs(@jobs.map((id, job) => (Int(id), job.progress)))
+  var tenants = Map<Int, Progress>()
+  for id, job in @jobs {
+    // One that was held before its first turn isn't being counted, so status mustn't say that it
+    // is.
+    if not job.is_held() or job.progress != Progress {} { tenants[id] = job.progress }
+  }
+
   for id, earlier in @inherited { _ = tenants.get_or_insert(id, earlier) }
   Snapshot { step: @step, turns_per_second: @rate, tenants }
 }

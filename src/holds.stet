@@ -1,0 +1,26 @@
+// The matters, such as a lawsuit or an audit, for which a departed tenant's files have to be kept.
+import json { Json }
+
+pub type Label = Text
+  where is_label(it), "has to be 1 to 64 letters, digits and hyphens, and can't begin with a hyphen"
+
+fn is_label(text: Str) -> Bool {
+  1 <= text.size <= 64
+    and not text.starts_with("-")
+    and text.bytes.all(byte => byte is 'a'..='z' | 'A'..='Z' | '0'..='9' | '-')
+}
+
+// The count of releases lets a reader tell that a hold has come and gone since it last looked.
+pub data Holds { labels: List<Label>, releases: Size }
+
+pub Holds is Json { is_saved = true }
+
+pub const never_held = Holds { labels: [], releases: 0 }
+
+// None stands for holds that couldn't be read.
+pub fn is_held(holds: Holds?) -> Bool { holds?.labels.is_empty() != true }
+
+test "a label is 1 to 64 ASCII letters, digits and hyphens, and doesn't begin with a hyphen" {
+  expect is_label(each("a", "7", "Case-17", "a--", "x".repeat(64)))
+  expect not is_label(each("", "-", "-a", "a b", "a_b", "a.b", "a/b", "é", "a\n", "x".repeat(65)))
+}
