@@ -8,7 +8,7 @@ import ./progress { Progress, Receipt, Tally }
 import ./report { obstacle_warning, say, show_tally, warn }
 import ./shrink { Step }
 import ./terms { Terms }
-import ./trash { Id, Tenant, Trash }
+import ./trash { Id, Stage, Tenant, Trash }
 
 // How long a tenant sits out after a whole pass in which nothing could be removed.
 const retry_delay = 1m
@@ -57,7 +57,8 @@ pub fn Job.is_finished(self) -> Bool { @phase is :finished }
 pub fn Job.is_held(self) -> Bool { is_held(@holds) }
 
 pub fn Job.tenant(self) -> Tenant {
-  Tenant { id: @id, terms: @terms, stage: if @is_cooling() { :cooling } else { :deleting } }
+  stage: Stage = if @is_cooling() { :cooling } else { :deleting }
+  Tenant { id: @id, terms: @terms, stage, holds: @holds }
 }
 
 pub fn Job.wants_turns(self) -> Bool {

@@ -1234,7 +1234,7 @@ test "a promise that's out of reach stays so through a restart" with scenarios {
 fn time_to_finish() -> Duration {
   now = Moment.epoch()
   terms = Terms { name: "big", retired_at: now, cooling_ends: now, promised_by: none }
-  tenant = trash.Tenant { id: 1, terms, stage: :deleting }
+  tenant = trash.Tenant { id: 1, terms, stage: :deleting, holds: holds.never_held }
   outlooks = outlook.assess([tenant], saved_snapshot(), now)
   (outlooks[0].expected_by else now) - now
 }
@@ -1711,5 +1711,47 @@ test "a tenant whose holds can't be read is kept and reported once, and stops no
     expect outcome.exit_code == 0 and outcome.stderr.lines().size == 1
     expect outcome.stderr.contains("acme is treated as held, since its holds can't be read")
     expect has_acme_at("srv/.gently/cooling/1") and left_of(2) == 0
+  })
+}
+
+test "status shows a hold, which isn't work that a worker is missing" with scenarios {
+  with_tenants(() => {
+    _ = gently("retire acme --cool-off 1h --hold Z")
+    _ = gently("retire bolt --cool-off 0s --hold A")
+    expect show_status().lines() == [
+      "NUMBER  TENANT  STAGE                                     PROMISED BY  PROGRESS",
+      "1       acme    cooling until 2027-03-01T10:00:00Z, held  -            not counted yet",
+      "2       bolt    due, held                                 -            not counted yet",
+      "hold: 1 acme: Z",
+      "hold: 2 bolt: A",
+    ]
+  })
+}
+
+test "a held tenant's promise is at risk, and the old reasons come first" with scenarios {
+  with_tenants(() => {
+    (date, reason) = each(
+      ("2099-01-01", "it's on hold"),
+      ("2027-03-02", "its cooling-off period ends later"),
+      ("2027-01-01", "that time has passed"),
+    )
+
+    _ = gently("retire acme --hold case-17")
+    _ = gently("promise acme {date}")
+    warning = "warning: acme is promised by {date}T23:59:59Z, which looks out of reach: {reason}\n"
+    expect show_status().ends_with("\nhold: 1 acme: case-17\n{warning}")
+    expect run_command("srv run --until-idle")
+      == CommandResult { exit_code: 0, stderr: "gently: {warning}" }
+  })
+}
+
+test "status reports holds that it can't read, and shows the tenant as held" with scenarios {
+  with_tenants(() => {
+    _ = gently("retire acme --cool-off 0s --hold case-17")
+    damage_holds()
+    _ = gently("promise acme 2099-01-01")
+    outcome = run_command("srv status")
+    expect outcome.exit_code == 1 and outcome.stderr.contains("srv/.gently/holds/1")
+    expect outcome.stdout.contains("due, held") and outcome.stdout.ends_with("it's on hold\n")
   })
 }

@@ -4,7 +4,7 @@ import ./progress { Progress, Snapshot }
 import ./terms { Terms }
 import ./trash { Tenant }
 
-pub type Risk = overdue | cools_off_too_late | stuck | too_slow
+pub type Risk = overdue | cools_off_too_late | held | stuck | too_slow
 
 // Progress is none until a worker has seen the tenant. While it's being counted, `expected_by` only
 // covers what has been found so far.
@@ -16,7 +16,7 @@ pub fn assess(tenants: [Tenant], snapshot: Snapshot?, now: Moment) -> List<Outlo
   for index, tenant in tenants {
     progress = if tenant.stage is :deleted(_) { none } else { saved.tenants.get(tenant.id) }
     outlooks.push(Outlook { tenant, progress })
-    if progress is some(known) and not known.is_stuck {
+    if progress is some(known) and not known.is_stuck and not tenant.is_held() {
       wait = if tenant.stage is :cooling { max(tenant.terms.cooling_ends - now, 0s) } else { 0s }
       demands.push(Demand { wait, turns: max(known.total.turns - known.done.turns, 1) })
       owners.push(index)
@@ -32,15 +32,16 @@ pub fn assess(tenants: [Tenant], snapshot: Snapshot?, now: Moment) -> List<Outlo
 
 // Returns why the tenant's promised date looks out of reach, or none if it doesn't.
 pub fn Outlook.risk(self, now: Moment) -> Risk? {
-  // A promise is never broken in silence, whatever the forecast says.
+  // A promise is never broken in silence, whatever the forecast says, or left to a hold.
   claim if @tenant.stage is not :deleted(_) and @tenant.terms.promised_by is some(promised) {
-    if now > promised { result is not none }
+    if now > promised or @tenant.is_held() { result is not none }
   }
 
   if @tenant.stage is :deleted(_) { return none }
   promised = try @tenant.terms.promised_by
   if now > promised { return :overdue }
   if @tenant.stage is :cooling and cools_off_too_late(@tenant.terms) { return :cools_off_too_late }
+  if @tenant.is_held() { return :held }
   if @progress?.is_stuck == true { return :stuck }
   if (try @expected_by) > promised { :too_slow } else { none }
 }

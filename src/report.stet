@@ -62,6 +62,7 @@ pub fn show_outlook(outlook: Outlook) -> Text {
 table explain(risk: Risk) -> Str {
   :overdue            => "that time has passed"
   :cools_off_too_late => "its cooling-off period ends later"
+  :held               => "it's on hold"
   :stuck              => "what's left can't be removed"
   :too_slow           => "there's too much work for the current pace"
 }
@@ -105,11 +106,18 @@ pub fn format_status(outlooks: [Outlook], warnings: [Text], now: Moment) -> Text
   for outlook in outlooks {
     tenant = outlook.tenant
     promise = tenant.terms.promised_by.map(by => show_time(by)) else "-"
-    stage = show_stage(tenant, now)
+    stage = "{show_stage(tenant, now)}{if tenant.is_held() { ", held" } else { "" }}"
     rows.push(["{tenant.id}", tenant.terms.name, stage, promise, show_outlook(outlook)])
   }
 
   var status = unicode.format_table(rows, [])
+  for outlook in outlooks {
+    Tenant { id, terms, holds, .. } = outlook.tenant
+    for label in holds?.labels.sorted() else [] {
+      status.add("hold: {id} {printf.replace_control_chars(terms.name)}: {label}\n")
+    }
+  }
+
   for warning in warnings {
     status.add("warning: {printf.replace_control_chars(warning)}\n")
   }

@@ -14,7 +14,7 @@
 import io
 import json { Json }
 import system
-import ./holds { Holds, Label, never_held }
+import ./holds { Holds, Label, is_held, never_held }
 import ./progress { Receipt, Snapshot }
 import ./terms { TenantName, Terms, trash_name }
 
@@ -33,9 +33,14 @@ pub type Shelf = terms | cooling | deleting | deleted
 pub fn Shelf.path(self, id: Id) -> Text { "{@name}/{id}" }
 
 pub type Stage = cooling | deleting | deleted(Receipt)
-pub data Tenant { id: Id, terms: Terms, stage: Stage }
+
+// Its holds are none if they can't be read.
+pub data Tenant { id: Id, terms: Terms, stage: Stage, holds: Holds? }
+
+pub fn Tenant.is_held(self) -> Bool { is_held(@holds) }
 
 pub fn Tenant.is_owed_work(self, now: Moment) -> Bool {
+  if @is_held() { return false }
   match @stage {
     :cooling => @terms.is_due(now)
     :deleting => true
@@ -197,7 +202,7 @@ fn Trash.load<T: Json + Owned>(self, path: Str) -> T {
   json.decode_saved<T>(saved) catch e { fail Refusal.damaged(@home.name_of(path), "{e}") }
 }
 
-// Lists every departed tenant, oldest first. One that can't be read is passed to `on_failure`.
+// Lists every departed tenant, oldest first. What can't be read is passed to `on_failure`.
 pub fn Trash.tenants(self, on_failure: fn(LogLine)) -> List<Tenant> {
   var tenants = List<Tenant>(), seen = Set<Id>()
 
@@ -205,7 +210,16 @@ pub fn Trash.tenants(self, on_failure: fn(LogLine)) -> List<Tenant> {
   for shelf in [Shelf.cooling, Shelf.deleting, Shelf.deleted] {
     for id in @ids(shelf) {
       if not seen.add(id) { continue }
-      tenants.push(Tenant { id, terms: @terms(id), stage: @stage(shelf, id) }) catch e {
+      holds: Holds? = if shelf is :deleted {
+        never_held
+      } else {
+        @holds(id) catch e {
+          on_failure("tenant number {id} is treated as held, since its holds can't be read: {e}")
+          none
+        }
+      }
+
+      tenants.push(Tenant { id, terms: @terms(id), stage: @stage(shelf, id), holds }) catch e {
         on_failure("{e}")
       }
     }

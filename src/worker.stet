@@ -435,7 +435,7 @@ fn Worker.report(edit self) {
 
   say("pace: {@pace.turns} of {@pace.budget} turns in each interval")
   for each in outlooks {
-    if each.tenant.stage is :deleting {
+    if each.tenant.stage is :deleting and not each.tenant.is_held() {
       say("{each.tenant.terms.name}: {report.show_outlook(each)}")
     }
   }
