@@ -17,6 +17,16 @@ pub Holds is Json { is_saved = true }
 
 pub const never_held = Holds { labels: [], releases: 0 }
 
+pub fn Holds.add(edit self, label: Label) { @labels.push_unique(label) }
+
+// Returns false if there's no such hold.
+pub fn Holds.release(edit self, label: Label) -> Bool {
+  if not @labels.has(label) { return false }
+  @labels.retain(other => other != label)
+  @releases += 1
+  true
+}
+
 // None stands for holds that couldn't be read.
 pub fn is_held(holds: Holds?) -> Bool { holds?.labels.is_empty() != true }
 

@@ -81,7 +81,14 @@ pub fn Job.set_promise(edit self, promised_by: Moment?) { @terms.promised_by = p
 
 // Returns true only if it has found that the tenant has no hold.
 pub fn Job.read_holds(edit self, trash: Trash) -> Bool {
-  @holds = trash.holds(@id) catch e {
+  {
+    holds = trash.holds(@id)
+
+    // A release that was killed may not be durable, and a power cut mustn't bring back a hold on a
+    // tenant that has been half deleted since.
+    if holds.labels.is_empty() and @holds != holds { trash.sync_holds() }
+    @holds = holds
+  } catch e {
     if tasks.is_canceled() { return false }
     if @holds is not none { warn(report.unreadable_holds(@terms, "{e}")) }
     @holds = none
@@ -89,6 +96,19 @@ pub fn Job.read_holds(edit self, trash: Trash) -> Bool {
   }
 
   not @is_held()
+}
+
+pub fn Job.condemn_if_due(edit self, trash: Trash, now: Moment) {
+  if @is_held() or not @terms.is_due(now) { return }
+  trash.set_busy(@id, true)
+  if @read_holds(trash) {
+    trash.condemn_if_due(@id, @terms, now) catch e {
+      trash.set_busy(@id, false)
+      fail e
+    }
+  }
+
+  trash.set_busy(@id, false)
 }
 
 // Records why a due tenant couldn't be moved to the deleting shelf, or that nothing is in its way.
@@ -136,8 +156,33 @@ pub fn Job.take_turn(edit self, trash: Trash, shelves: Shelves) {
   claim if old @phase is :erasing(_) { Eraser.take_turn called }
   claim deletion_count() <= 1
 
-  @count(if @is_cooling() { shelves.cooling } else { shelves.deleting })
-  @erase(trash, shelves.deleting)
+  if @is_cooling() {
+    if @read_holds(trash) { @count(shelves.cooling) }
+    return
+  }
+
+  // This prints once the mark has gone, or a full pipe could keep `hold` waiting.
+  @erase_unless_held(trash, shelves.deleting) catch e { @meet_obstacle("{e}") }
+  if @is_finished() {
+    say("{@terms.name} is deleted: {show_tally(@removed_with_top())}")
+  }
+}
+
+fn Job.erase_unless_held(edit self, trash: Trash, deleting: io.Folder) {
+  trash.set_busy(@id, true) catch e {
+    @sit_out()
+    fail e
+  }
+
+  if @read_holds(trash) {
+    @count(deleting)
+    @erase(trash, deleting) catch e {
+      trash.set_busy(@id, false)
+      fail e
+    }
+  }
+
+  trash.set_busy(@id, false)
 }
 
 fn Job.count(edit self, shelf: io.Folder) {
@@ -157,16 +202,15 @@ fn Job.count(edit self, shelf: io.Folder) {
 fn Job.erase(edit self, trash: Trash, deleting: io.Folder) {
   :erasing(eraser) = edit @phase else return
   @progress.done.add(Tally { turns: 1 })
-  outcome = eraser.take_turn(deleting) catch e { return @meet_obstacle("{e}") }
-  match outcome {
+  match eraser.take_turn(deleting) {
     :removed(bytes) => @advance(Tally { entries: 1, bytes })
     :cut(bytes) => @advance(Tally { bytes })
     :moved_on => {}
     :ended(was_fruitless) => if was_fruitless { @sit_out() } else { @begin_another_pass() }
     :emptied => @finish(trash) catch e {
       if tasks.is_canceled() { return }
-      @meet_obstacle("{e}")
       @sit_out()
+      fail e
     }
   }
 }
@@ -193,10 +237,13 @@ fn Job.sit_out(edit self) {
   @progress.is_stuck = true
 }
 
-fn Job.finish(edit self, trash: Trash) {
+fn Job.removed_with_top(self) -> Tally {
   var removed = @progress.done
   removed.add(Tally { entries: 1 })
-  if not trash.finish(@id, Receipt { deleted_at: Clock.now(), removed }) { return @sit_out() }
-  say("{@terms.name} is deleted: {show_tally(removed)}")
-  @phase = :finished
+  removed
+}
+
+fn Job.finish(edit self, trash: Trash) {
+  receipt = Receipt { deleted_at: Clock.now(), removed: @removed_with_top() }
+  if trash.finish(@id, receipt) { @phase = :finished } else { @sit_out() }
 }

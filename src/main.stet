@@ -42,7 +42,7 @@ claim never uses io.Folder.rename_new except [
 ]
 
 claim never uses Trash.put_back except [Trash.restore, Trash.restore_numbered]
-claim never uses Trash.condemn_if_due except [worker.Worker.condemn_if_due]
+claim never uses Trash.condemn_if_due except [job.Job.condemn_if_due]
 
 // A rename that replaces, or a write that truncates, could lose a file too.
 claim never uses Fs.rename except [io.Folder.rename_new, io.Folder.save]
@@ -71,9 +71,11 @@ data Gently {
 }
 
 type Command =
-  | retire(tenant: TenantName, Retire)    // take a tenant's folder out of use
-  | restore(tenant: TenantName, Restore)  // put it back, during its cooling-off period
+  | retire(tenant: TenantName, Retire)                // take a tenant's folder out of use
+  | restore(tenant: TenantName, Restore)              // put it back, during its cooling-off period
   // replace its promise, or end it with none
+  | hold(tenant: TenantName, label: Label, Which)     // keep its files, for the matter LABEL
+  | release(tenant: TenantName, label: Label, Which)  // lift that hold
   | promise(tenant: TenantName, date: NewPromise, Which)
   | run(Run)  // delete the tenants that are due, until it's stopped
   | status    // show their progress, and any promise that's at risk
@@ -171,6 +173,18 @@ fn restore(root: Path, name: TenantName, options: Restore) -> u8 {
   0
 }
 
+fn hold(root: Path, name: TenantName, label: Label, which: Which) -> u8 {
+  had_begun = Trash.open_or_create(root).hold(name, id_of(which.number), label)
+  say(if had_begun { "{name} is on hold, but its deletion had begun" } else { "{name} is on hold" })
+  0
+}
+
+fn release(root: Path, name: TenantName, label: Label, which: Which) -> u8 {
+  left = Trash.open_or_create(root).release(name, id_of(which.number), label)
+  say(if left.labels.is_empty() { "{name} is released" } else { "{name} is still on hold" })
+  0
+}
+
 fn promise(root: Path, name: TenantName, date: NewPromise, which: Which) -> u8 {
   Trash.open_or_create(root).set_promise(name, id_of(which.number), date.by)
   match date.by {
@@ -236,6 +250,8 @@ fn main() -> u8 {
     match command {
       :retire(name, options) => retire(root.path(), name, options)
       :restore(name, options) => restore(root.path(), name, options)
+      :hold(name, label, which) => hold(root.path(), name, label, which)
+      :release(name, label, which) => release(root.path(), name, label, which)
       :promise(name, date, which) => promise(root.path(), name, date, which)
       :run(options) => run(root.path(), options)
       :status => status(root.path())

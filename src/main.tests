@@ -467,16 +467,19 @@ table Concurrent | arguments: Str {
   retire_bolt    | "srv retire bolt"
   restore_bolt   | "srv restore bolt"
   restore_first  | "srv restore bolt --number 1"
+  hold_bolt      | "srv hold bolt audit"
+  release_bolt   | "srv release bolt audit"
   promise_bolt   | "srv promise bolt 2099-01-01"
   status         | "srv status"
 }
 
 test "two commands at once act as if one ran after the other" with scenarios {
+  set_time_limit(120s)
   sim.set_max_delay(0ms)  // The commands print the time, so every order has to take as long.
   first = each(Concurrent.all)
   second = each(Concurrent.all)
   with_tenants(() => {
-    if each(false, true) { _ = gently("retire bolt") }
+    if each(none, "", "--hold audit") is some(hold) { _ = gently("retire bolt {hold}") }
     check_concurrent(first.arguments, second.arguments, reads: ["srv status"])
   })
 }
@@ -1563,6 +1566,8 @@ fn is_acme_alone(departures: [Departure]) -> Bool {
 // The commands that choose a tenant in the same way, and the shelf on which each saves a file.
 table Choosing | arguments: Str            | shelf: Str {
   promise      | "promise acme 2099-06-30" | "terms"
+  hold         | "hold acme new"           | "holds"
+  release      | "release acme old"        | "holds"
 }
 
 // Runs the command on a new machine, and returns what it printed on standard error.
@@ -1570,6 +1575,10 @@ fn check_choice(departures: [Departure], command: Choosing, option: Str, expecte
   var message = ""
   with_empty_root(() => {
     plant_all(departures)
+    for number in 1..=departures.size {
+      write_file("srv/.gently/holds/{number}", `{"labels":["old"],"releases":0}`)
+    }
+
     before = main_host().edit_disk(disk => copy disk.files)
     outcome = run_command("srv {command.arguments} {option}")
     message = outcome.stderr
@@ -1753,5 +1762,92 @@ test "status reports holds that it can't read, and shows the tenant as held" wit
     outcome = run_command("srv status")
     expect outcome.exit_code == 1 and outcome.stderr.contains("srv/.gently/holds/1")
     expect outcome.stdout.contains("due, held") and outcome.stdout.ends_with("it's on hold\n")
+  })
+}
+
+test "tenants that are due or being deleted can be held, released and promised anew"
+    with scenarios {
+  with_empty_root(() => {
+    plant(1, "acme", :deleted, past)
+    plant(2, "acme", :cooling, past)
+    plant(3, "bolt", :deleting, past)
+    _ = gently("promise acme 2098-01-31 --number 2")
+    expect_refusal(
+      "hold acme case-17",
+      "more than one departed tenant is named acme. For one that's not deleted, add --number 2",
+    )
+
+    expect gently("hold acme case-17 --number 2") == "acme is on hold\n"
+    expect gently("hold bolt case-17") == "bolt is on hold, but its deletion had begun\n"
+    expect gently("hold bolt audit") == "bolt is on hold, but its deletion had begun\n"
+    expect show_status().lines() == [
+      "NUMBER  TENANT  STAGE                            PROMISED BY           PROGRESS",
+      "1       acme    deleted at 2026-06-08T00:10:00Z  -                     removed 2 entries, 4.0 KiB",
+      "2       acme    due, held                        2098-01-31T23:59:59Z  not counted yet",
+      "3       bolt    deleting, held                   -                     not counted yet",
+      "hold: 2 acme: case-17",
+      "hold: 3 bolt: audit",
+      "hold: 3 bolt: case-17",
+      "warning: acme is promised by 2098-01-31T23:59:59Z, which looks out of reach: it's on hold",
+    ]
+
+    outcome = run_command("srv run --until-idle --interval 10ms")
+    expect outcome.exit_code == 0 and outcome.stdout == "" and left_of(2) == 1 and left_of(3) == 1
+    expect gently("release bolt case-17") == "bolt is still on hold\n"
+    expect gently("promise acme 2099-06-30 --number 2")
+      == "acme is promised by 2099-06-30T23:59:59Z\n"
+  })
+}
+
+test "a tenant is kept until its last hold is released, and repeating one changes nothing"
+    with scenarios {
+  with_tenants(() => {
+    _ = gently("retire acme --cool-off 0s")
+    expect_refusal("release acme a", "acme has no hold named a")
+    for command in ["hold acme a_b", "release acme a_b", "hold acme -3", "hold acme"] {
+      expect run_command("srv {command}").exit_code == 2
+    }
+
+    for label in ["a", "B", "9", "a", "10"] { _ = gently("hold acme {label}") }
+    labels = show_status().lines().filter_map(line => copy try line.strip_prefix("hold: 1 acme: "))
+    expect labels == ["10", "9", "B", "a"]
+    expect_refusal("release acme A", "acme has no hold named A")
+
+    _ = start_command("srv run")
+    for label in ["a", "9", "10"] {
+      expect gently("release acme {label}") == "acme is still on hold\n"
+      expect_refusal("release acme {label}", "acme has no hold named {label}")
+      wait(5s)
+    }
+
+    expect has_acme_at("srv/.gently/cooling/1")
+    expect gently("release acme B") == "acme is released\n"
+    wait(2s)
+    expect left_of(1) == 0
+  })
+}
+
+test "holds that can't be read are never overwritten" with scenarios {
+  with_tenants(() => {
+    _ = gently("retire acme --hold case-17")
+    damage_holds()
+    before = read_file("srv/.gently/holds/1")
+    expect run_command("srv {each("hold", "release")} acme case-17").exit_code == 1
+    expect read_file("srv/.gently/holds/1") == before
+  })
+}
+
+test "whatever fails, a hold is placed completely or not at all" with scenarios {
+  with_tenants(() => {
+    _ = gently("retire acme {each("", "--hold case-17")}")
+    check_all_or_nothing("srv hold acme audit", reads: ["srv status"])
+  })
+}
+
+test "whatever fails, a release lifts that hold or none" with scenarios {
+  with_tenants(() => {
+    _ = gently("retire acme --hold case-17")
+    _ = gently("hold acme audit")
+    check_all_or_nothing("srv release acme audit", reads: ["srv status"])
   })
 }

@@ -11,9 +11,14 @@
 //
 // A tenant's stage is where its folder is, so one rename changes it, and a crash can't leave it
 // between two. Terms that have no folder and no receipt mean nothing.
+//
+// To change a tenant, the worker marks it as busy, and then reads its holds. `hold` saves the hold,
+// and then waits until the tenant isn't marked. So either the worker sees the hold, or `hold` waits
+// for that one change, and the worker itself never waits.
 import io
 import json { Json }
 import system
+import tasks
 import ./holds { Holds, Label, is_held, never_held }
 import ./progress { Receipt, Snapshot }
 import ./terms { TenantName, Terms, trash_name }
@@ -62,6 +67,7 @@ pub type Refusal =
   | name_may_be_shared(Text, Id, why: Text, remaining: List<Id>)
   | is_deleted(Id)
   | is_restored(Id)
+  | no_such_hold(Text, label: Text)
   | name_in_use(Text)
   | worker_is_running
   | damaged(Text, why: Text)
@@ -83,6 +89,7 @@ pub Refusal is Shown {
       :name_may_be_shared(name, id, why, remaining) => "tenant number {id} may be named {name}, and its terms can't be read: {why}{offer("not deleted", remaining)}"
       :is_deleted(id) => "tenant number {id} has been deleted"
       :is_restored(id) => "tenant number {id} is no longer in the trash"
+      :no_such_hold(name, label) => "{name} has no hold named {label}"
       :name_in_use(name) => "the name {name} is in use again, so move that folder away first"
       :worker_is_running => "another worker is running there"
       :damaged(path, why) => "{path} is damaged: {why}"
@@ -182,6 +189,8 @@ pub fn Trash.terms(self, id: Id) -> Terms {
 pub fn Trash.holds(self, id: Id) -> Holds {
   @load<Holds>(holds_path(id)) catch io.Error { reason: :missing, .. } { never_held }
 }
+
+pub fn Trash.sync_holds(self) { @home.sync(holds_name) }
 
 fn Trash.save_holds(self, id: Id, holds: Holds) {
   @home.make_folders(holds_name)
@@ -430,6 +439,57 @@ pub fn Trash.set_promise(self, name: TenantName, number: Id?, promised_by: Momen
   _lock = @home.lock()
   (id, terms) = @choose(name, number)
   @home.save(Shelf.terms.path(id), json.encode(Terms { ..terms, promised_by }))
+}
+
+// Returns whether the tenant's deletion had begun. From then on, the worker leaves it as it is.
+pub fn Trash.hold(self, name: TenantName, number: Id?, label: Label) -> Bool {
+  lock = @home.lock()
+  (id, _) = @choose(name, number)
+  var holds = @holds(id)
+  if holds.labels.has(label) {
+    @sync_holds()  // The run that saved it may have been killed before that.
+  } else {
+    holds.add(label)
+    @save_holds(id, holds)
+  }
+
+  _ = take lock  // A slow turn mustn't hold up another tenant's restore.
+  while @is_busy(id) {
+    if tasks.sleep(1ms) is not :woke { fail @home.error("", :canceled) }
+  }
+
+  if @is_on(:deleting, id) { return true }
+  if @is_on(:deleted, id) { fail Refusal.is_deleted(id) }  // That was its last turn.
+  false
+}
+
+// Returns the holds that remain.
+pub fn Trash.release(self, name: TenantName, number: Id?, label: Label) -> Holds {
+  _lock = @home.lock()
+  (id, _) = @choose(name, number)
+  var holds = @holds(id)
+  if not holds.release(label) {
+    @sync_holds()  // A run that released it may have been killed before that.
+    fail Refusal.no_such_hold(name, label)
+  }
+
+  @save_holds(id, holds)
+  holds
+}
+
+// The mark is a lock on the byte of the trash's folder that has the tenant's number. It needs no
+// space on the disk, ends with the worker, and is independent of the lock that commands take.
+pub fn Trash.set_busy(self, id: Id, is_busy: Bool) {
+  mode: system.Lock = if is_busy { :shared } else { :unlock }
+  if Disk.lock(@home.handle, id, 1, mode) is :failed(reason) { fail @home.error("", reason) }
+}
+
+fn Trash.is_busy(self, id: Id) -> Bool {
+  match Disk.is_locked(@home.handle, id, 1) {
+    :locked => true
+    :unlocked => false
+    :failed(reason) => fail @home.error("", reason)
+  }
 }
 
 // Moves a tenant past the point of no return, if it's due. A restore renames the same folder, so

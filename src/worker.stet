@@ -142,7 +142,7 @@ fn Worker.rest_and_work(edit self, settings: Settings) {
 
   // A round carries on from one batch to the next.
   claim never uses Rota.new
-  claim never uses Rota.leave except [Worker.scan, Worker.work]
+  claim never uses Rota.leave except [Worker.update_rota, Worker.work]
   claim never uses Rota.next except [Worker.work]
 
   var scanning = Chore.new(scan_period, 0s), saving = Chore.new(save_period, save_period)
@@ -242,20 +242,26 @@ data Failure { message: Text, id: Id? }
 fn Worker.scan(edit self) {
   claim @has_everyone_in_rota()
 
-  // The round goes on: nobody who stays loses a turn in it, or gets a second.
-  claim every id in old @rota.members {
-    if @is_unheld(id) {
-      @rota.is_waiting(id) == (old @rota).is_waiting(id)
-        and @rota.has_served(id) == (old @rota).has_served(id)
-    }
-  }
-
   @read_holds()
   var failures = List<Failure>()
   @scan_shelves(edit failures) catch e { failures.push(Failure { message: "{e}", id: none }) }
   if not tasks.is_canceled() {
     @scan_failures.update(Set.of(failures.map(failure => failure.message)))
     @has_missed_work = not failures.all(failure => failure.id is some(id) and @is_held_now(id))
+  }
+
+  @update_rota()
+}
+
+fn Worker.update_rota(edit self) {
+  claim @has_everyone_in_rota()
+
+  // The round goes on: nobody who stays loses a turn in it, or gets a second.
+  claim every id in old @rota.members {
+    if @is_unheld(id) {
+      @rota.is_waiting(id) == (old @rota).is_waiting(id)
+        and @rota.has_served(id) == (old @rota).has_served(id)
+    }
   }
 
   for at, id in copy @rota.members {
@@ -356,14 +362,14 @@ fn Worker.condemn_if_due(edit self, id: Id) {
 
   claim before Trash.condemn_if_due(_, _, _, now) { last Clock.now returned time and time == now }
 
-  if @job(id).is_held() { return }
-  terms = @job(id).terms
-  @trash.condemn_if_due(id, terms, Clock.now()) catch e {
-    @job(id).set_holdup("{e}")
+  trash = @trash
+  edit job = @job(id)
+  job.condemn_if_due(trash, Clock.now()) catch e {
+    job.set_holdup("{e}")
     fail e
   }
 
-  @job(id).set_holdup(none)
+  if not job.is_held() { job.set_holdup(none) }
 }
 
 // Returns the tenant's job, which is made when the tenant is first seen.
@@ -428,6 +434,9 @@ fn Worker.read_promises(edit self) {
 
 fn Worker.report(edit self) {
   @read_promises()
+  @read_holds()
+  @update_rota()
+
   now = Clock.now()
   outlooks = outlook.assess(@jobs.map((_, job) => job.tenant()), @snapshot(), now)
   @promises_at_risk.update(Set.of(report.promise_warnings(outlooks, now)))
