@@ -1,5 +1,6 @@
 // These tests run the real main on a simulated machine, whose clock starts at 2027-03-01T09:00:00Z.
 import file_details
+import io
 import json
 import sim
 import ./progress
@@ -1849,5 +1850,273 @@ test "whatever fails, a release lifts that hold or none" with scenarios {
     _ = gently("retire acme --hold case-17")
     _ = gently("hold acme audit")
     check_all_or_nothing("srv release acme audit", reads: ["srv status"])
+  })
+}
+
+// Each path of the first tenant, on either shelf, with its size and its mode.
+fn first_tenant() -> Map<Text, (Int, Int)> {
+  main_host().edit_disk(disk => {
+    var entries = Map<Text, (Int, Int)>()
+    for path in disk.files.keys() + disk.folders.keys() {
+      if not ["cooling", "deleting"].any(shelf => path.starts_with("srv/.gently/{shelf}/1")) {
+        continue
+      }
+
+      with Fs, Disk, FileInfo, FileControl = edit disk {
+        found = file_details.metadata_in(io.Folder.open_to_read("."), path) else continue
+        entries[path] = (if found.kind is :file { found.size } else { 0 }, found.mode)
+      }
+    }
+
+    entries
+  })
+}
+
+// The worker has to move it, unlock a folder, cut a file and remove four entries.
+fn retire_varied() {
+  write_file("srv/big/huge", List.filled(3 * 4096, u8(1)))
+  write_file("srv/big/locked/small", "x")
+  main_host().edit_disk(disk => {
+    with Fs, Disk, FileInfo, FileControl = edit disk {
+      file_details.set_metadata(io.Folder.open_to_edit("srv"), "big/locked", mode: 0o500)
+    }
+  })
+
+  _ = gently("retire big --cool-off 0s")
+}
+
+const varied_run = "srv run --budget 1000 --step-kib 4 --until-idle"
+
+test "wherever the worker is, nothing changes once a hold has succeeded" with scenarios {
+  set_time_limit(120s)
+  with_empty_root(() => {
+    retire_varied()
+    whole = first_tenant()
+    operation = each(1..=260)
+    (worker, race) = sim.pause_at_file_operation(
+      operation,
+      1m,
+      () => run_command(varied_run),
+      _ => {
+        hold = start_command("srv hold big case-17")
+        (hold, hold.wait_for_exit(1s) is not none, first_tenant())
+      },
+    )
+
+    if operation == 260 { expect race is none }  // So no operation was left out.
+    (hold, had_answered, at_pause) = race else return
+    expect worker.exit_code == 0 and worker.stderr == ""
+    if hold.wait_for_exit(1s) != 0 {
+      expect hold.stderr() == "gently: tenant number 1 has been deleted\n"
+      expect first_tenant().is_empty() and at_pause.size <= 1
+      return
+    }
+
+    // If it had to wait, that was for one turn, which changes one entry or moves the whole tenant.
+    held = first_tenant()
+    if had_answered { expect held == at_pause }
+    if at_pause != whole {
+      expect at_pause.count((path, entry) => held.get(path) != entry) <= 1
+    }
+
+    expect (hold.stdout() == "big is on hold\n") == (held == whole)
+    expect gently("run --until-idle") == "" and first_tenant() == held
+
+    _ = gently("release big case-17")
+    expect gently("run --until-idle").contains("big is deleted")
+  })
+}
+
+test "wherever a hold is when the worker begins, it's right about whether the tenant is whole"
+    with scenarios {
+  with_empty_root(() => {
+    retire_new("big", 20)
+    budget = each(1, 500)  // So the tenant is half deleted, or gone.
+    operation = each(1..=100)
+    (hold, race) = sim.pause_at_file_operation(
+      operation,
+      1m,
+      () => run_command("srv hold big case-17"),
+      _ => {
+        _ = start_command("srv run --budget {budget}")
+        wait(10s)
+      },
+    )
+
+    if operation == 100 { expect race is none }  // So no operation was left out.
+    left = left_of(1)
+    expect hold.stdout == match left {
+      20 => "big is on hold\n"
+      0 => ""
+      else => "big is on hold, but its deletion had begun\n"
+    }
+
+    wait(1m)
+    expect left_of(1) == left and hold.exit_code == if left == 0 { 1 } else { 0 }
+  })
+}
+
+test "a hold doesn't wait for another tenant's turn, or for the worker's rest" with scenarios {
+  with_empty_root(() => {
+    retire_new("big", 20)
+    retire_new("hung", 20)
+    _ = start_command("srv run --budget 4 --interval 1h")
+    wait(2h + 1m)
+    if each(false, true) {
+      expect main_host().edit_disk(disk => disk.stall("srv/.gently/deleting/2"))
+      wait(1h)
+    }
+
+    expect start_command("srv hold big case-17").wait_for_exit(2s) == 0
+    _ = main_host().edit_disk(disk => disk.stall(none))
+  })
+}
+
+test "a hold that waits for a turn stops no restore" with scenarios {
+  with_tenants(() => {
+    retire_new("hung", 20)
+    _ = gently("retire acme")
+    _ = start_command("srv run --budget 2")
+    wait(3s + 500ms)
+    expect main_host().edit_disk(disk => disk.stall("srv/.gently/deleting/1"))
+    wait(2s)
+    hold = start_command("srv hold hung case-17")
+    wait(1s)
+    expect start_command("srv restore acme").wait_for_exit(1s) == 0 and hold.exit_code() is none
+
+    _ = main_host().edit_disk(disk => disk.stall(none))
+    expect hold.wait_for_exit(1s) == 0
+  })
+}
+
+test "a hold outlasts a kill and a power cut" with scenarios {
+  with_empty_root(() => {
+    retire_new("big", 20)
+    worker = start_command("srv run --budget 4")
+    wait(each(500ms, 3s + 500ms))
+    is_whole = gently("hold big case-17") == "big is on hold\n"
+    left = left_of(1)
+    cut_power(worker, each(0..12))
+    expect left_of(1) >= left and (left == 20) == is_whole
+
+    held = first_tenant()
+    expect gently("run --until-idle") == "" and first_tenant() == held
+  })
+}
+
+test "whatever fails, a worker changes nothing of a held tenant" with scenarios {
+  with_empty_root(() => {
+    plant(1, "acme", each(:cooling, :deleting), past)
+    _ = gently("hold acme case-17")
+    retire_new("other", 1)
+    held = first_tenant()
+    _ = simulate(() => run_command("srv run --until-idle"))
+    expect first_tenant() == held and left_of(1) == 1
+  })
+}
+
+test "a power cut never brings back a hold on a tenant that has been half deleted since"
+    with scenarios {
+  with_empty_root(() => {
+    retire_new("big", 20)
+    worker = start_command("srv run --budget 4 --interval 10s")
+    wait(each(5s, 25s))
+    _ = gently("hold big case-17")
+    wait(each(0s, 10s))  // So the worker has seen the hold, or never will.
+    left = left_of(1)
+    operation = each(1..=80)
+    (_, killing) = sim.pause_at_file_operation(
+      operation,
+      1m,
+      () => run_command("srv release big case-17"),
+      caller => sim.kill(caller),
+    )
+
+    if operation == 80 { expect killing is none }  // So no operation was left out.
+    wait(30s)
+    was_released = left_of(1) < left
+    expect show_status().contains("held") != was_released
+    cut_power(worker, 0)
+    expect show_status().contains("held") != was_released
+  })
+}
+
+test "the others share a held tenant's turns, and it comes back with its progress" with scenarios {
+  sim.set_max_delay(0ms)  // It counts batches by the clock, so they mustn't take any time.
+  with_empty_root(() => {
+    for name in ["held", "one", "two"] { retire_new(name, 150) }
+    worker = start_command("srv run --budget 6 --report-every 1s")
+    wait(10s + 500ms)
+    _ = gently("hold held case-17")
+    printed = worker.stdout().size
+    before = [1, 2, 3].map(id => left_of(id))
+    wait(10s)
+    expect [1, 2, 3].map(id => left_of(id)) == [before[0], before[1] - 30, before[2] - 30]
+    expect not worker.stdout()[printed..].contains("held") and worker.stderr() == ""
+
+    row = show_status().lines()[1]
+    expect row.contains("removed {150 - before[0]} entries") and not row.contains("expected")
+
+    _ = gently("release held case-17")
+    wait(5s)
+    expect [1, 2, 3].map(id => left_of(id)) == [before[0] - 10, before[1] - 40, before[2] - 40]
+    wait(2m)
+    expect worker.stdout().contains("held is deleted: 151 entries")
+  })
+}
+
+test "the others' forecasts leave a held tenant out" with scenarios {
+  with_empty_root(() => {
+    retire_new("big", 200, "--cool-off 0s --promise 2027-03-01T09:02:30Z")
+    retire_new("other", 200)
+    _ = start_command("srv run --budget 2")
+    wait(20s)
+    expect show_status().contains("too much work")
+    _ = gently("hold other case-17")
+    expect not show_status().contains("warning")
+    _ = gently("release other case-17")
+    expect show_status().contains("too much work")
+  })
+}
+
+test "a worker that's stopped before its next look reports no progress of a held tenant"
+    with scenarios {
+  with_empty_root(() => {
+    retire_new("big", 20, "--cool-off 0s --promise 2099-01-01")
+    worker = start_command("srv run --budget 1 --interval 1h")
+    wait(2h + 1m)
+    _ = gently("hold big case-17")
+    printed = worker.stdout()
+    stop(worker, is_killed: false)
+    expect worker.stdout() == printed and worker.stderr().ends_with("it's on hold\n")
+  })
+}
+
+test "a stuck tenant that's held doesn't fail --until-idle, until it's released" with scenarios {
+  with_empty_root(() => {
+    retire_stuck(1, 3)
+    expect run_command("srv run --until-idle").exit_code == 1
+    _ = gently("hold stuck1 case-17")
+    expect gently("run --until-idle") == ""
+    _ = gently("release stuck1 case-17")
+    expect run_command("srv run --until-idle").exit_code == 1
+  })
+}
+
+test "holds that can't be read for a while don't make the forecast more hopeful" with scenarios {
+  with_empty_root(() => {
+    stop(start_behind_schedule(), is_killed: false)
+    _ = gently("hold big case-17")
+    _ = gently("release big case-17")
+    damage("srv/.gently/{each("holds", "holds/1")}", :unreadable)
+    left = left_of(1)
+    _ = start_command(slow_run)
+    wait(10s)
+    expect left_of(1) == left
+
+    main_host().edit_disk(disk => { disk.denied = [] })
+    expect show_status().contains("there's too much work for the current pace")
+    wait(2s)
+    expect left_of(1) < left
   })
 }
