@@ -167,9 +167,22 @@ fn restore(root: Path, name: TenantName, options: Restore) -> u8 {
   claim if options.number is none { Trash.restore_numbered never called }
 
   bin = Trash.open_or_create(root)
-  if id_of(options.number) is some(id) { bin.restore_numbered(name, id) } else { bin.restore(name) }
+  id = if id_of(options.number) is some(numbered) {
+    bin.restore_numbered(name, numbered)
+    numbered
+  } else {
+    bin.restore(name)
+  }
 
   say("{name} is restored")
+
+  // Its holds ended as it left the trash, since its number is never used again.
+  ended = bin.holds(id) catch e {
+    warn("any holds on {name} have ended, and they can't be read: {e}")
+    return 0
+  }
+
+  for label in ended.labels.sorted() { warn("the hold {label} on {name} has ended") }
   0
 }
 

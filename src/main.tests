@@ -2120,3 +2120,47 @@ test "holds that can't be read for a while don't make the forecast more hopeful"
     expect left_of(1) < left
   })
 }
+
+test "a restore ends a tenant's holds and names them, and the name's next owner has none"
+    with scenarios {
+  with_tenants(() => {
+    _ = gently("retire acme --hold case-17")
+    for command in ["hold acme audit", "hold acme old", "release acme old"] { _ = gently(command) }
+    expect run_command("srv restore acme {each("", "--number 1")}") == CommandResult {
+      exit_code: 0,
+      stdout: "acme is restored\n",
+      stderr: "gently: warning: the hold audit on acme has ended\n"
+        + "gently: warning: the hold case-17 on acme has ended\n",
+    }
+
+    expect has_acme_at("srv/acme")
+    if each(false, true) { damage("srv/.gently/terms/1", :gone) }
+    _ = gently("retire acme --cool-off 0s")
+    expect not show_status().contains("hold")
+    expect gently("run --until-idle").contains("acme is deleted")
+  })
+}
+
+test "a hold neither lengthens nor shortens the cooling-off period" with scenarios {
+  with_tenants(() => {
+    _ = gently("retire acme --cool-off 1h --hold case-17")
+    _ = gently("retire bolt --cool-off 1h --hold case-17")
+    _ = gently("release bolt case-17")
+    move_clock(59m)
+    _ = gently("run --until-idle")
+    _ = gently("restore bolt")
+    move_clock(1m)
+    expect_too_late("acme", 1)
+    expect show_status().ends_with("\nhold: 1 acme: case-17\n")
+  })
+}
+
+test "holds that can't be read stop no restore" with scenarios {
+  with_tenants(() => {
+    _ = gently("retire acme --hold case-17")
+    if each(false, true) { damage_holds() } else { damage("srv/.gently/holds", :unreadable) }
+    outcome = run_command("srv restore acme {each("", "--number 1")}")
+    expect outcome.exit_code == 0 and has_acme_at("srv/acme")
+    expect outcome.stderr.contains("any holds on acme have ended, and they can't be read")
+  })
+}

@@ -311,8 +311,8 @@ spec fn has_other_name(id: Id, name: Str) -> Bool {
 }
 
 // Renames back the folder of the last tenant of this name to leave, and never an earlier one's,
-// which may be another customer's.
-pub fn Trash.restore(self, name: TenantName) {
+// which may be another customer's. Returns its number.
+pub fn Trash.restore(self, name: TenantName) -> Id {
   // A tenant is judged by its own terms, which have the name that was asked for, and by the clock.
   claim before Trash.put_back(_, id, terms, now) {
     has_just_read(id, terms, now) and terms.name == name
@@ -338,7 +338,7 @@ pub fn Trash.restore(self, name: TenantName) {
     }
 
     if terms.name != name { continue }
-    if @put_back(id, terms, Clock.now()) { return }
+    if @put_back(id, terms, Clock.now()) { return id }
     fail Refusal.last_is_too_late(name, id, @still_cooling(name, cooling, id))
   }
 
