@@ -79,8 +79,28 @@ pub fn Job.is_retrying(self) -> Bool {
 
 pub fn Job.set_promise(edit self, promised_by: Moment?) { @terms.promised_by = promised_by }
 
+spec fn has_found_no_hold(id: Id) -> Bool {
+  last Trash.holds(_, asked) returned found and asked == id and found.labels.is_empty()
+}
+
+// Whether the tenant is marked as busy, and has been found to have no hold since it was marked.
+spec fn is_cleared(id: Id) -> Bool {
+  last Trash.set_busy(_, marked, is_busy) returned _
+    and marked == id
+    and is_busy
+    and after Trash.set_busy returned _ { has_found_no_hold(id) }
+}
+
 // Returns true only if it has found that the tenant has no hold.
 pub fn Job.read_holds(edit self, trash: Trash) -> Bool {
+  claim Trash.holds called
+  claim result == (has_found_no_hold(@id) and Trash.sync_holds never failed _)
+
+  // A release is durable before the worker goes by it.
+  claim if not @is_held() and @holds != old @holds {
+    after Trash.holds returned _ { Trash.sync_holds returned _ }
+  }
+
   {
     holds = trash.holds(@id)
 
@@ -99,6 +119,16 @@ pub fn Job.read_holds(edit self, trash: Trash) -> Bool {
 }
 
 pub fn Job.condemn_if_due(edit self, trash: Trash, now: Moment) {
+  claim Trash.condemn_if_due.calls.size <= 1
+  claim before Trash.condemn_if_due(_, id, terms, time) {
+    id == old @id and terms == old @terms and time == now and is_cleared(id)
+  }
+
+  // Only a hold keeps a due tenant where it is.
+  claim if succeeds and now >= @terms.cooling_ends and not old @is_held() {
+    Trash.condemn_if_due returned _ or Job.read_holds returned false
+  }
+
   if @is_held() or not @terms.is_due(now) { return }
   trash.set_busy(@id, true)
   if @read_holds(trash) {
@@ -153,8 +183,18 @@ pub fn Job.take_turn(edit self, trash: Trash, shelves: Shelves) {
   claim if old @is_cooling() { Eraser.take_turn never called }
 
   // A turn is one step through the tree, with at most one removal or cut.
-  claim if old @phase is :erasing(_) { Eraser.take_turn called }
+  claim if old @phase is :erasing(_) {
+    Eraser.take_turn called or Job.read_holds returned false or Trash.set_busy failed _
+  }
+
   claim deletion_count() <= 1
+
+  // Nothing of a held tenant is changed, not even its empty top folder.
+  claim before Eraser.take_turn(eraser, folder) {
+    eraser.top == "{old @id}" and identical(folder, shelves.deleting) and is_cleared(old @id)
+  }
+
+  claim before Trash.finish(_, id, _) { id == old @id and is_cleared(old @id) }
 
   if @is_cooling() {
     if @read_holds(trash) { @count(shelves.cooling) }
@@ -169,6 +209,8 @@ pub fn Job.take_turn(edit self, trash: Trash, shelves: Shelves) {
 }
 
 fn Job.erase_unless_held(edit self, trash: Trash, deleting: io.Folder) {
+  claim before Job.erase(job, _, _) { job.id == old @id and is_cleared(old @id) }
+
   trash.set_busy(@id, true) catch e {
     @sit_out()
     fail e
@@ -200,6 +242,10 @@ fn Job.count(edit self, shelf: io.Folder) {
 }
 
 fn Job.erase(edit self, trash: Trash, deleting: io.Folder) {
+  claim before Trash.finish(_, id, _) {
+    id == old @id and Trash.set_busy never called and Trash.holds never called
+  }
+
   :erasing(eraser) = edit @phase else return
   @progress.done.add(Tally { turns: 1 })
   match eraser.take_turn(deleting) {

@@ -43,6 +43,7 @@ claim never uses io.Folder.rename_new except [
 
 claim never uses Trash.put_back except [Trash.restore, Trash.restore_numbered]
 claim never uses Trash.condemn_if_due except [job.Job.condemn_if_due]
+claim never uses job.Job.condemn_if_due except [worker.Worker.condemn_if_due]
 
 // A rename that replaces, or a write that truncates, could lose a file too.
 claim never uses Fs.rename except [io.Folder.rename_new, io.Folder.save]
@@ -63,6 +64,10 @@ claim never uses FileControl.chmod_in except [eraser.Eraser.take_turn]
 // Only a look at the shelves can begin a deletion.
 claim never uses job.Job.keep_erasing except [worker.Worker.scan_shelves]
 claim never uses eraser.Eraser.take_turn except [job.Job.take_turn]
+
+// A job's claims about holds rely on these.
+claim never uses Trash.finish except [job.Job.take_turn]
+claim never uses Trash.save_holds except [Trash.retire, Trash.hold, Trash.release]
 
 // Deletes departed tenants' folders in the background, in fair turns.
 data Gently {

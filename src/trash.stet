@@ -187,12 +187,26 @@ pub fn Trash.terms(self, id: Id) -> Terms {
 }
 
 pub fn Trash.holds(self, id: Id) -> Holds {
+  claim before io.Folder.read(_, path, _) { path == "holds/{id}" }
+
+  // A file that's there but can't be read is never taken for no holds.
+  claim if succeeds {
+    Trash.load<Holds> returned result
+      or any io.Folder.read failed problem { problem.reason is :missing }
+  }
+
   @load<Holds>(holds_path(id)) catch io.Error { reason: :missing, .. } { never_held }
 }
 
-pub fn Trash.sync_holds(self) { @home.sync(holds_name) }
+pub fn Trash.sync_holds(self) {
+  claim if succeeds { has_synced(@home, "holds") }
+
+  @home.sync(holds_name)
+}
 
 fn Trash.save_holds(self, id: Id, holds: Holds) {
+  claim if succeeds { has_saved(@home, "holds/{id}", json.encode(holds)) }
+
   @home.make_folders(holds_name)
   @home.save(holds_path(id), json.encode(holds))
 }
@@ -252,6 +266,10 @@ spec fn has_saved(folder: io.Folder, path: Str, contents: Str) -> Bool {
   }
 }
 
+spec fn has_saved_hold(id: Id, label: Label) -> Bool {
+  any Trash.save_holds(_, tenant, holds) returned _ { tenant == id and holds.labels.has(label) }
+}
+
 // Renames a tenant's folder out of use.
 pub fn Trash.retire(self, terms: Terms, hold: Label?) {
   // A folder only enters the trash once its terms are safely on the disk, under the same number.
@@ -261,6 +279,11 @@ pub fn Trash.retire(self, terms: Terms, hold: Label?) {
       and from == terms.name
       and to == "cooling/{id}"
       and durable
+  }
+
+  // So is its hold, or the worker could take it first.
+  claim before io.Folder.rename_new(_, _, _, _, _) {
+    last Trash.unused_id returned id and if hold is some(label) { has_saved_hold(id, label) }
   }
 
   _lock = @home.lock()  // Two runs mustn't pick the same number.
@@ -404,6 +427,21 @@ fn Trash.put_back(self, id: Id, terms: Terms, now: Moment) -> Bool {
 
 // Returns the tenant that a command is about, whose folder has to be in the trash still.
 fn Trash.choose(self, name: TenantName, number: Id?) -> (Id, Terms) {
+  claim if succeeds {
+    last Trash.terms(_, asked) returned loaded
+      and asked == result.0
+      and loaded == result.1
+      and loaded.name == name
+  }
+
+  claim if succeeds {
+    if number is some(given) {
+      result.0 == given
+    } else {
+      last Trash.only_one_named returned only and only == result.0
+    }
+  }
+
   id = number else @only_one_named(name)
   terms = @named_terms(name, id)
 
@@ -413,14 +451,35 @@ fn Trash.choose(self, name: TenantName, number: Id?) -> (Id, Terms) {
   fail Refusal.is_restored(id)
 }
 
-fn Trash.is_on(self, shelf: Shelf, id: Id) -> Bool { @home.exists(shelf.path(id)) }
+fn Trash.is_on(self, shelf: Shelf, id: Id) -> Bool {
+  claim if succeeds { io.Folder.exists(_, "{shelf.name}/{id}") returned result }
+
+  @home.exists(shelf.path(id))
+}
+
+// Whether the shelf was listed, and each tenant on it but `id` has another name.
+spec fn has_ruled_out_others(shelf: Shelf, id: Id, name: Str) -> Bool {
+  any Trash.ids(_, asked) returned listed {
+    asked == shelf and every other in listed { other == id or has_other_name(other, name) }
+  }
+}
 
 // It's refused if another departed tenant has the name, or may have.
 fn Trash.only_one_named(self, name: TenantName) -> Id {
+  claim if succeeds {
+    has_ruled_out_others(:cooling, result, name)
+      and has_ruled_out_others(:deleting, result, name)
+      and has_ruled_out_others(:deleted, result, name)
+  }
+
   remaining = Set.of(@ids(:cooling) + @ids(:deleting))
   departed = remaining.union(Set.of(@ids(:deleted))).keys().sorted()
   var named = List<Id>(), unknown: (Id, Text)? = none
-  for id in departed {
+  for at, id in departed {
+    invariant if unknown is none {
+      every seen in departed[..at] { named.has(seen) or has_other_name(seen, name) }
+    }
+
     terms = @terms(id) catch e {
       unknown = (id, "{e}")
       continue
@@ -436,13 +495,53 @@ fn Trash.only_one_named(self, name: TenantName) -> Id {
 }
 
 pub fn Trash.set_promise(self, name: TenantName, number: Id?, promised_by: Moment?) {
+  // Nothing changes but the chosen tenant's promise.
+  claim before io.Folder.save(_, path, saved, _, _) {
+    last Trash.choose returned (id, terms)
+      and path == "terms/{id}"
+      and saved == json.encode(Terms { ..terms, promised_by })
+  }
+
   _lock = @home.lock()
   (id, terms) = @choose(name, number)
   @home.save(Shelf.terms.path(id), json.encode(Terms { ..terms, promised_by }))
 }
 
+spec fn has_durable_hold(id: Id, label: Label) -> Bool {
+  has_saved_hold(id, label)
+    or (last Trash.holds(_, asked) returned found
+      and asked == id
+      and found.labels.has(label)
+      and after Trash.holds returned _ { Trash.sync_holds returned _ })
+}
+
 // Returns whether the tenant's deletion had begun. From then on, the worker leaves it as it is.
 pub fn Trash.hold(self, name: TenantName, number: Id?, label: Label) -> Bool {
+  // It adds this hold to the chosen tenant's, and drops none.
+  claim before Trash.save_holds(_, id, saved) {
+    last Trash.choose returned (chosen, _)
+      and chosen == id
+      and last Trash.holds(_, asked) returned found
+      and asked == id
+      and every other: Label {
+        saved.labels.has(other) == (found.labels.has(other) or other == label)
+      }
+  }
+
+  // The hold is on the disk before it looks for the worker's mark.
+  claim before Trash.is_busy(_, id) {
+    last Trash.choose returned (chosen, _) and chosen == id and has_durable_hold(id, label)
+  }
+
+  // It only answers once the mark has gone, and goes by where the tenant is after that.
+  claim if succeeds {
+    last Trash.is_busy(_, id) returned false
+      and after Trash.is_busy returned _ {
+        Trash.is_on(_, :deleting, id) returned result
+          and (result or Trash.is_on(_, :deleted, id) returned false)
+      }
+  }
+
   lock = @home.lock()
   (id, _) = @choose(name, number)
   var holds = @holds(id)
@@ -465,6 +564,17 @@ pub fn Trash.hold(self, name: TenantName, number: Id?, label: Label) -> Bool {
 
 // Returns the holds that remain.
 pub fn Trash.release(self, name: TenantName, number: Id?, label: Label) -> Holds {
+  // It lifts this hold of the chosen tenant, and no other.
+  claim before Trash.save_holds(_, id, saved) {
+    last Trash.choose returned (chosen, _)
+      and chosen == id
+      and last Trash.holds(_, asked) returned found
+      and asked == id
+      and every other: Label {
+        saved.labels.has(other) == (found.labels.has(other) and other != label)
+      }
+  }
+
   _lock = @home.lock()
   (id, _) = @choose(name, number)
   var holds = @holds(id)
@@ -480,11 +590,21 @@ pub fn Trash.release(self, name: TenantName, number: Id?, label: Label) -> Holds
 // The mark is a lock on the byte of the trash's folder that has the tenant's number. It needs no
 // space on the disk, ends with the worker, and is independent of the lock that commands take.
 pub fn Trash.set_busy(self, id: Id, is_busy: Bool) {
+  claim if succeeds { Disk.lock returned :done }
+  claim before Disk.lock(folder, at, count, mode) {
+    identical(folder, @home.handle) and at == id and count == 1 and (mode is :unlock) != is_busy
+  }
+
   mode: system.Lock = if is_busy { :shared } else { :unlock }
   if Disk.lock(@home.handle, id, 1, mode) is :failed(reason) { fail @home.error("", reason) }
 }
 
 fn Trash.is_busy(self, id: Id) -> Bool {
+  claim if succeeds { result == not Disk.is_locked returned :unlocked }
+  claim before Disk.is_locked(folder, at, count) {
+    identical(folder, @home.handle) and at == id and count == 1
+  }
+
   match Disk.is_locked(@home.handle, id, 1) {
     :locked => true
     :unlocked => false

@@ -312,7 +312,7 @@ fn Worker.scan_shelves(edit self, edit failures: List<Failure>) {
   claim if succeeds and failures.is_empty() {
     after Trash.ids(_, shelf) returned listed {
       if shelf == :cooling {
-        every id in listed { Trash.condemn_if_due(id: id) returned _ }
+        every id in listed { Worker.condemn_if_due(id: id) returned _ }
       }
     }
   }
@@ -327,7 +327,7 @@ fn Worker.scan_shelves(edit self, edit failures: List<Failure>) {
   for at, id in cooling {
     invariant if failures.is_empty() {
       after Trash.ids returned _ {
-        every each in cooling[..at] { Trash.condemn_if_due(id: each) returned _ }
+        every each in cooling[..at] { Worker.condemn_if_due(id: each) returned _ }
       }
     }
 
@@ -357,10 +357,12 @@ fn Worker.condemn_if_due(edit self, id: Id) {
   // A tenant is judged by its own job's terms, and by the clock as it is now.
   claim Trash.condemn_if_due.calls.size <= 1
   claim if succeeds {
-    @jobs.get(id) is some(job) and Trash.condemn_if_due(_, id, job.terms) returned _
+    @jobs.has(id) and any Job.condemn_if_due(job, _, _) returned _ { job.id == id }
   }
 
-  claim before Trash.condemn_if_due(_, _, _, now) { last Clock.now returned time and time == now }
+  claim before Job.condemn_if_due(job, _, now) {
+    job.id == id and last Clock.now returned time and time == now
+  }
 
   trash = @trash
   edit job = @job(id)
@@ -433,6 +435,8 @@ fn Worker.read_promises(edit self) {
 }
 
 fn Worker.report(edit self) {
+  claim @has_everyone_in_rota()
+
   @read_promises()
   @read_holds()
   @update_rota()
