@@ -76,14 +76,13 @@ data Gently {
 }
 
 type Command =
-  | retire(tenant: TenantName, Retire)                // take a tenant's folder out of use
-  | restore(tenant: TenantName, Restore)              // put it back, during its cooling-off period
-  // replace its promise, or end it with none
-  | hold(tenant: TenantName, label: Label, Which)     // keep its files, for the matter LABEL
+  | retire(tenant: TenantName, Retire)  // take a tenant's folder out of use
+  | restore(tenant: TenantName, Restore)  // put it back, during its cooling-off period
+  | hold(tenant: TenantName, label: Label, Which)  // keep its files, for the matter LABEL
   | release(tenant: TenantName, label: Label, Which)  // lift that hold
-  | promise(tenant: TenantName, date: NewPromise, Which)
+  | promise(tenant: TenantName, date: NewPromise, Which)  // replace its promise, or give none
   | run(Run)  // delete the tenants that are due, until it's stopped
-  | status    // show their progress, and any promise that's at risk
+  | status  // show their progress, and any promise that's at risk
 
 data Retire {
   cool_off: CoolOff = 168h,  // how long it can still be restored

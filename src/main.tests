@@ -2164,3 +2164,19 @@ test "holds that can't be read stop no restore" with scenarios {
     expect outcome.stderr.contains("any holds on acme have ended, and they can't be read")
   })
 }
+
+test "a worker that runs out of time for its last report reports no failure" with scenarios {
+  with_tenants(() => {
+    _ = gently("retire acme --promise 2099-01-01")
+    _ = gently("retire bolt --hold case-17")
+    worker = start_command("srv run")
+    wait(10s + 500ms)
+    expect main_host().edit_disk(disk => disk.stall("srv/.gently/{each("terms", "holds")}"))
+    worker.signal(:term)
+    wait(5s + 500ms)  // A cleanup has five seconds.
+    _ = main_host().edit_disk(disk => disk.stall(none))
+
+    // A simulated call takes up to a whole second to notice that its stall has ended.
+    expect worker.wait_for_exit(2s) == 143 and worker.stderr() == ""
+  })
+}
