@@ -16,10 +16,16 @@ is ROOT, the folder that has a folder for each tenant.
 
 | Command | What it does |
 |-|-|
-| `retire TENANT` | Renames the folder into ROOT/.gently. `--cool-off` is 7 days by default. `--promise` is a time, or a date, which means the end of that day in UTC |
-| `restore TENANT` | Renames it back, until its cooling-off period ends. That's the last tenant of that name to leave, and never an earlier one, unless `--number N` picks one by its number in `status` |
+| `retire TENANT` | Renames the folder into ROOT/.gently. `--cool-off` is 7 days by default. `--promise` is a time, or a date, which means the end of that day in UTC. With `--hold LABEL`, it's held from the start |
+| `restore TENANT` | Renames it back, until its cooling-off period ends. That's the last tenant of that name to leave, and never an earlier one, unless `--number N` picks one by its number in `status`. It ends the tenant's holds |
+| `hold TENANT LABEL` | Keeps a tenant that's cooling off, due or being deleted, and says so if its deletion had begun. LABEL names the matter, in up to 64 letters, digits and hyphens. A tenant can have several holds |
+| `release TENANT LABEL` | Lifts that hold. The deletion carries on after the last |
+| `promise TENANT DATE` | Replaces the promise, or ends it if DATE is `none` |
 | `run` | The worker, to be left running as a service. It prints progress, and warns on standard error. It can be stopped or killed at any time, and carries on when it's started again |
-| `status` | Shows each tenant's number, stage, progress and expected end, and any warnings |
+| `status` | Shows each tenant's number, stage, progress and expected end, and any holds and warnings |
+
+`hold`, `release` and `promise` need `--number N` if another departed tenant, even a deleted one, has
+the same name or may have.
 
 The worker rests for an interval, times a 4 KiB write to the disk, and then hands out a batch of
 turns. In a turn, a tenant has one entry removed, or one step cut off a huge file. A slow write
@@ -32,11 +38,22 @@ halves the batch, and a quick one adds a sixteenth of the budget.
 | `--step-kib` | 4096 | what a turn cuts off a huge file. A sparse or preallocated one can lose more |
 | `--slow-probe` | 50ms | a write that takes longer means that the disk is busy. Set it a few times above your disk's quiet time, or the pace stays at one turn an interval |
 | `--report-every` | 1m | the time between reports, and between the worker's checks of the promises |
-| `--until-idle` | | stop when there's nothing to do but retry tenants that are stuck |
+| `--until-idle` | | stop when there's nothing to do but retry tenants that are stuck, or wait for held ones |
 
 The exit code is 1 for a refusal or a failure, 2 for a wrong command line, and 3 if `status` has a
 warning. If a command's messages can't be written, it may exit with 101 after doing its work, and a
 closed pipe stops the worker. NOTES.md has the finer rules.
+
+### A held tenant's files
+They can be read in ROOT/.gently/cooling/N, where N is the tenant's number in `status`. If its
+deletion had begun, what's left is in ROOT/.gently/deleting/N. There a huge file may have lost its
+end, a very deep folder may have moved to the top, and a locked entry may have its owner's rights.
+Only the trash's owner can enter it.
+
+Its holds are in ROOT/.gently/holds/N. If that file is damaged, the tenant stays held until it's
+mended or removed. To start afresh, stop the worker, remove the file, and place the holds again.
+
+A worker from before holds were added ignores them, so restart it after you upgrade.
 
 ## What's proved
 The proofs are about which file calls the program makes, with what, and in what order. They take on
@@ -45,14 +62,26 @@ folder. `stet prove --list-claims` lists the claims.
 
 - **Cooling off.** `retire` sets the period's end to the time now plus `--cool-off`. A tenant is
   judged by the terms read under its own number, and by the clock. The rename that restores it is
-  tried exactly if the period hasn't ended, and the one that hands it over for deletion exactly if it
-  has. Counting a tree changes no file, and only erasing one changes a mode. That terms read back as
-  they were saved is only tested.
+  tried exactly if the period hasn't ended, and the one that hands it over for deletion only if it
+  has. `promise` saves the terms that it read, with nothing changed but the promise. Counting a tree
+  changes no file, and only erasing one changes a mode. That terms read back as they were saved is
+  only tested.
 - **The right customer.** `restore` only brings back a tenant whose terms have the name that was
   given. With `--number`, it's the tenant with that number, and no other's terms are read. Without,
   each tenant with a higher number that was listed as cooling, being deleted or deleted has had its
   terms read, and has another name. That the listings miss nobody, that a restore by name goes ahead
   when it should, and the numbers that a refusal offers are only tested.
+- **Holds.** The worker only moves a tenant, takes a turn at erasing it or removes its top while it
+  has the tenant marked as busy, and has found no hold on it since setting that mark. Holds that
+  can't be read are never taken for none, and a release is synced before the worker goes by it.
+  `hold` syncs its hold, and only succeeds once it has then seen the mark gone. It says that deletion
+  had begun exactly if the tenant is then among those handed over. `retire --hold` syncs the hold
+  before the folder enters the trash. `hold` and `release` save the labels that they read, with just
+  that one added or lifted. That one process sees another's mark, that holds read back as they were
+  saved, what a crash leaves, and how soon `hold` answers are only tested.
+- **The right tenant for a hold or a promise.** It has the name that was given, and the number if
+  one was. Otherwise each other tenant that was listed has had its terms read, and has another name.
+  That the command goes ahead when it should, and the numbers that a refusal offers, are only tested.
 - **No half-deleted restore.** Only what's been handed over is erased, and not until both the folder
   that it left and the one that it entered have been synced. That a tenant then stays handed over
   through a power cut is only tested.
@@ -67,12 +96,13 @@ folder. `stet prove --list-claims` lists the claims.
   files of its own saves. It takes the worker's lock first. That it keeps the lock, and so that only
   one worker runs, is only tested.
 - **Fair turns.** When the worker looks at the trash, and meets no failure, it hands over every due
-  tenant that it lists, and begins deleting all that it lists as handed over. Every tenant whose
-  deletion has begun is in the rota, unless it's stuck or gone. The rota picks every member once
-  before it begins a new round, a round carries on between batches, and members that come or go cost
-  no other its turn. Whoever is picked gets that one turn, with at most one removal or cut. How often
-  the worker looks, that it uses its whole batch, when a tenant counts as stuck, that it comes back,
-  and that a tree is emptied in the end are only tested.
+  tenant that it lists and doesn't find held, and begins deleting all that it lists as handed over.
+  Every tenant whose deletion has begun is in the rota, unless it's stuck, held or gone. The rota
+  picks every member once before it begins a new round, a round carries on between batches, and
+  members that come or go cost no other its turn. Whoever is picked gets that one turn, with at most
+  one removal or cut, unless it turns out to be held or can't be marked. How often the worker looks,
+  that it uses its whole batch, when a tenant counts as stuck, that a stuck or released one comes
+  back, and that a tree is emptied in the end are only tested.
 - **Nothing outside the tenant.** Each entry that a turn removes, cuts, moves or unlocks is found by
   a path under that tenant's number. The folder that an entry is removed from, or the file that's cut,
   has passed the check for mounts in the same turn. The only other removal, saves apart, is of a
@@ -83,8 +113,8 @@ folder. `stet prove --list-claims` lists the claims.
   receipt has been saved and synced. What a crash then leaves is only tested.
 - **The pace** stays between one turn and the budget. It at least halves for a busy disk, down to
   one, and rises for a quiet one. Telling which it is by the probe is only tested.
-- **A promise** that has passed is always judged at risk until the tenant is gone. Printing the
-  warning is only tested.
+- **A promise** that has passed, or whose tenant is held, is always judged at risk until the tenant
+  is gone. Printing the warning, and that a running worker goes by a new promise, are only tested.
 
 ## What's only tested
 On a simulated machine: kills, power cuts and disk errors during each command that changes
@@ -93,12 +123,13 @@ that appears during a deletion), read-only folders, files that arrive late, the 
 forecast, a stop signal at each file call, when `status` warns, and that `--until-idle` ends. Equal
 shares are tested with tenants that fall due midway, shrink a huge file or come back from being
 stuck. That a restart doesn't make the forecast more hopeful is tested with a signal and a kill, in
-mid-count, with a stuck tenant, and with files that the new worker can't read at first.
+mid-count, with a stuck tenant, and with files that the new worker can't read at first. A hold is
+tested at each of the worker's file calls, and the worker at each of the hold's.
 
 On a real disk, by the scripts in test/: odd names, very deep trees, sparse files, many tenants, a
-low limit on open files and 100,000 files. slow/restart.py restarts a slow worker there, which takes
-eight minutes, so it's run by hand. Mounts, and permissions that stop a user other than root, have
-only been simulated.
+low limit on open files, 100,000 files, and holds against a worker that's flat out or suspended.
+slow/restart.py restarts a slow worker there, which takes eight minutes, so it's run by hand. Mounts,
+and permissions that stop a user other than root, have only been simulated.
 
 ## What's checked at run time
 The ranges of the options, and the form of each saved file, are checked as they're read. The program
