@@ -74,11 +74,11 @@ folder. `stet prove --list-claims` lists the claims.
 - **Holds.** The worker only moves a tenant, takes a turn at erasing it or removes its top while it
   has the tenant marked as busy, and has found no hold on it since setting that mark. Holds that
   can't be read are never taken for none, and a release is synced before the worker goes by it.
-  `hold` syncs its hold, and only succeeds once it has then seen the mark gone. It says that deletion
+  `hold` syncs its hold, and only succeeds once it has then seen the mark gone. It finds that deletion
   had begun exactly if the tenant is then among those handed over. `retire --hold` syncs the hold
   before the folder enters the trash. `hold` and `release` save the labels that they read, with just
   that one added or lifted. That one process sees another's mark, that holds read back as they were
-  saved, what a crash leaves, and how soon `hold` answers are only tested.
+  saved, what a crash leaves, and what `hold` prints and how soon are only tested.
 - **The right tenant for a hold or a promise.** It has the name that was given, and the number if
   one was. Otherwise each other tenant that was listed has had its terms read, and has another name.
   That the command goes ahead when it should, and the numbers that a refusal offers, are only tested.

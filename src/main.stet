@@ -190,19 +190,34 @@ fn restore(root: Path, name: TenantName, options: Restore) -> u8 {
   0
 }
 
+spec fn is_as_asked(tenant: TenantName, id: trash.Id?, name: TenantName, which: Which) -> Bool {
+  tenant == name
+    and if which.number is some(number) {
+      id is some(given) and number.parse_digits(10) == given
+    } else {
+      id is none
+    }
+}
+
 fn hold(root: Path, name: TenantName, label: Label, which: Which) -> u8 {
+  claim before Trash.choose(_, tenant, id) { is_as_asked(tenant, id, name, which) }
+
   had_begun = Trash.open_or_create(root).hold(name, id_of(which.number), label)
   say(if had_begun { "{name} is on hold, but its deletion had begun" } else { "{name} is on hold" })
   0
 }
 
 fn release(root: Path, name: TenantName, label: Label, which: Which) -> u8 {
+  claim before Trash.choose(_, tenant, id) { is_as_asked(tenant, id, name, which) }
+
   left = Trash.open_or_create(root).release(name, id_of(which.number), label)
   say(if left.labels.is_empty() { "{name} is released" } else { "{name} is still on hold" })
   0
 }
 
 fn promise(root: Path, name: TenantName, date: NewPromise, which: Which) -> u8 {
+  claim before Trash.choose(_, tenant, id) { is_as_asked(tenant, id, name, which) }
+
   Trash.open_or_create(root).set_promise(name, id_of(which.number), date.by)
   match date.by {
     some(by) => say("{name} is promised by {show_time(by)}")
