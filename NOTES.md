@@ -11,18 +11,20 @@
 5. Nothing outside a departed tenant's folder is deleted, wherever its links and mounts lead.
 6. A crash or a power cut loses no tenant: it's in use, or it's still on its way to being deleted.
 7. `restore` brings back only the tenant that was numbered or, with no number, the last of that name
-   to leave.
+   to leave. Forgetting that one never makes an earlier one the last.
 8. A restart with the same options doesn't make the forecast more hopeful.
 9. Once a hold has succeeded, the worker removes, cuts, moves and unlocks nothing of that tenant until
    its last hold is released. That's so in the middle of a batch, and after a kill or a power cut.
 10. If `hold` doesn't say that deletion had begun, the tenant is whole.
+11. `forget` removes nothing of a tenant that isn't deleted.
+12. No number is ever given to a second tenant.
 
 ## Other rules
 - A name can be retired again while its last owner is still in the trash. `restore` never replaces a
   folder that has the name now.
 - The last of a name to leave is the one with the highest number that's cooling off, due, being
-  deleted or deleted. One that has been restored doesn't count, nor does a deleted one whose receipt
-  has been removed by hand.
+  deleted, deleted or forgotten. One that has been restored doesn't count, nor does a deleted one
+  whose receipt has been removed by hand.
 - `restore NAME` is refused if that tenant can't be restored, or if a later one's terms are damaged,
   gone or unreadable. Both refusals give `--number N` for each tenant of that name that's known to be
   still cooling off.
@@ -100,3 +102,18 @@
   left, so the forecast's rate isn't reset.
 - A running worker goes by a new promise from its next report. If it can't read the terms then, it
   says so, and goes by the last promise that it read. `promise` itself gives no warnings.
+
+## Forgetting
+- All that stays of a forgotten tenant is its number, as the name of an empty file. Saving that can
+  fail on a full disk, and then nobody is forgotten.
+- A restored tenant isn't deleted, so its terms and old holds stay. That's so even if the same
+  customer left again under another number, which has been forgotten.
+- A tenant that's cooling off still needs `restore --number` once a later one of its name has been
+  forgotten. So does one whose terms couldn't be read when any later tenant was forgotten.
+- A tenant loses its row first, and its name last. Once it has lost its row, the next `forget`
+  finishes it and prints its line, whatever the DATE.
+- The lines are printed at the end, when all is safely removed. So a `forget` that's stopped just
+  before that may have forgotten tenants that no run prints.
+- A forgotten tenant's totals are taken out of the worker's saved progress too. If that file is
+  damaged, `forget` only warns, and leaves it for a worker to replace.
+- Any other file of the tenant's that can't be removed is reported, and the exit code is 1.
