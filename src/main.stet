@@ -5,6 +5,7 @@ import cli
 import io
 import sockets
 import ./eraser
+import ./forgetting
 import ./holds { Label }
 import ./job
 import ./outlook
@@ -15,8 +16,11 @@ import ./terms { NewPromise, Promise, TenantName, Terms, is_on_calendar }
 import ./trash { Trash }
 import ./worker
 
-// Nothing is removed outside a batch of turns, or shrunk without a count of its links.
-claim never uses Fs.remove except [worker.Worker.work, io.Folder.save]
+// Nothing is forgotten unless that's the command.
+claim never uses forgetting.forget except [forget]
+
+// Nothing else is removed outside a batch of turns, or shrunk without a count of its links.
+claim never uses Fs.remove except [worker.Worker.work, io.Folder.save, forgetting.forget]
 claim never uses Disk.resize except [shrink.cut]
 claim never uses shrink.cut except [worker.Worker.work]
 claim never uses worker.Worker.work except [worker.Worker.rest_and_work]
@@ -31,7 +35,7 @@ claim never uses Fs.remove except [
 claim never uses Disk.resize except [io.File.resize]
 
 // The claims on these functions cover each removal and rename, so there mustn't be another.
-claim never uses io.Folder.remove except [eraser.Eraser.take_turn]
+claim never uses io.Folder.remove except [eraser.Eraser.take_turn, forgetting.forget]
 claim never uses io.Folder.remove_folder_if_empty except [eraser.Eraser.take_turn, Trash.finish]
 
 claim never uses io.Folder.rename_new except [
@@ -54,6 +58,7 @@ claim never uses io.Folder.save except [
   Trash.save_holds,
   Trash.finish,
   Trash.save_snapshot,
+  Trash.set_flags,
 ]
 
 claim never uses Fs.write except [io.Folder.save, pace.probe]
@@ -83,6 +88,7 @@ type Command =
   | promise(tenant: TenantName, date: NewPromise, Which)  // replace its promise, or give none
   | run(Run)  // delete the tenants that are due, until it's stopped
   | status  // show their progress, and any promise that's at risk
+  | forget(date: Promise)  // remove the details of the tenants that were deleted by DATE
 
 data Retire {
   cool_off: CoolOff = 168h,  // how long it can still be restored
@@ -276,6 +282,18 @@ fn status(root: Path) -> u8 {
   if not is_complete { 1 } else if warnings.is_empty() { 0 } else { 3 }
 }
 
+fn forget(root: Path, cutoff: Moment) -> u8 {
+  var is_complete = true
+  forgotten = forgetting.forget(Trash.open_or_create(root), cutoff, problem => {
+    Log.line("gently: {problem}")
+    is_complete = false
+  })
+
+  for former in forgotten { say("{former.name}, number {former.id}, is forgotten") }
+  if forgotten.is_empty() { say("No tenant was forgotten.") }
+  if is_complete { 0 } else { 1 }
+}
+
 fn main() -> u8 {
   Gently { root, command } = cli.read<Gently>("gently") catch e { return cli.report(e) }
   {
@@ -287,6 +305,7 @@ fn main() -> u8 {
       :promise(name, date, which) => promise(root.path(), name, date, which)
       :run(options) => run(root.path(), options)
       :status => status(root.path())
+      :forget(date) => forget(root.path(), date.by)
     }
   } catch e {
     io.report(1, "gently: {e}")

@@ -1576,9 +1576,7 @@ fn check_choice(departures: [Departure], command: Choosing, option: Str, expecte
   var message = ""
   with_empty_root(() => {
     plant_all(departures)
-    for number in 1..=departures.size {
-      write_file("srv/.gently/holds/{number}", `{"labels":["old"],"releases":0}`)
-    }
+    for number in 1..=departures.size { plant_hold(number) }
 
     before = main_host().edit_disk(disk => copy disk.files)
     outcome = run_command("srv {command.arguments} {option}")
@@ -2178,5 +2176,143 @@ test "a worker that runs out of time for its last report reports no failure" wit
 
     // A simulated call takes up to a whole second to notice that its stall has ended.
     expect worker.wait_for_exit(2s) == 143 and worker.stderr() == ""
+  })
+}
+
+fn plant_deleted(id: Int, name: Str, deleted_at: Str) {
+  plant(id, name, :terms, "2026-01-08T00:00:00Z")
+  write_file(
+    "srv/.gently/deleted/{id}",
+    `{"deleted_at":"` + deleted_at + `","removed":{"entries":2,"bytes":4096,"turns":3}}`,
+  )
+}
+
+fn plant_hold(id: Int) {
+  write_file("srv/.gently/holds/{id}", `{"labels":["old"],"releases":0}`)
+}
+
+fn all_files() -> Map<Text, List<u8>> { main_host().edit_disk(disk => copy disk.files) }
+
+const forget_all = "forget 2099-01-01"
+const nobody_forgotten = "No tenant was forgotten.\n"
+
+test "forget takes the tenants that were deleted by then, and the others keep their numbers"
+    with scenarios {
+  with_empty_root(() => {
+    plant_deleted(1, "acme", "2026-03-31T23:59:59.750Z")
+    plant_deleted(2, "bolt", "2026-01-09T00:10:00Z")
+    plant_deleted(3, "cog", "2026-04-01T00:00:00Z")
+    plant(4, "acme", :cooling, "2026-02-08T00:00:00Z")
+    plant(5, "dot", :deleting, "2026-02-09T00:00:00Z")
+    expect gently("forget 2026-01-09T00:09:59Z") == nobody_forgotten
+    expect gently("forget 2026-03-31")
+      == "acme, number 1, is forgotten\nbolt, number 2, is forgotten\n"
+    expect gently("hold acme audit") == "acme is on hold\n"
+    expect show_status().lines() == [
+      "NUMBER  TENANT  STAGE                            PROMISED BY  PROGRESS",
+      "3       cog     deleted at 2026-04-01T00:00:00Z  -            removed 2 entries, 4.0 KiB",
+      "4       acme    due, held                        -            not counted yet",
+      "5       dot     deleting                         -            not counted yet",
+      "hold: 4 acme: audit",
+      "warning: a tenant is due, and no worker is running",
+    ]
+
+    for wrong in ["none", "soon", "2026-02-30", "", "2099-01-01 --number 3"] {
+      outcome = run_command("srv forget {wrong}")
+      expect outcome.exit_code == 2 and outcome.stdout == ""
+    }
+
+    expect gently(forget_all) == "cog, number 3, is forgotten\n"
+    for command in ["hold cog audit", "release cog audit", "promise cog none", "restore cog"] {
+      expect_refusal("{command} --number 3", "there's no tenant number 3, or its terms are gone")
+    }
+  })
+}
+
+test "once everyone is forgotten the trash looks empty, but no number is used again"
+    with scenarios {
+  with_tenants(() => {
+    expect gently(forget_all) == nobody_forgotten
+
+    // Ten is the first number that sorts before another as text.
+    for number in 1..=10 { retire_new("old{number}", 1) }
+    _ = gently("run --until-idle")
+    expect gently(forget_all)
+      == List.filled_by(10, at => "old{at + 1}, number {at + 1}, is forgotten\n").join("")
+    expect show_status() == "No tenant has been retired.\n"
+    expect gently(forget_all) == nobody_forgotten
+
+    _ = gently("retire acme")
+    expect has_acme_at("srv/.gently/cooling/11")
+  })
+}
+
+test "a deleted tenant whose terms or receipt can't be read is reported and kept" with scenarios {
+  with_empty_root(() => {
+    plant(1, "acme", :deleted, past)
+    plant_hold(1)
+    damaged = "srv/.gently/{each("terms", "deleted")}/1"
+    how = each(Damage.all)
+    if how is :gone and damaged.contains("deleted") { return }  // It then counts as restored.
+    damage(damaged, how)
+    var expected = all_files()
+    expected["srv/.gently/forgotten/2"] = []
+
+    plant(2, "bolt", :deleted, past)
+    for printed in ["bolt, number 2, is forgotten\n", nobody_forgotten] {
+      outcome = run_command("srv forget 2026-12-31")
+      expect outcome.exit_code == 1 and outcome.stdout == printed
+      expect outcome.stderr.contains(damaged) and all_files() == expected
+    }
+  })
+}
+
+test "a tenant that has a receipt isn't forgotten while its folder is still there" with scenarios {
+  with_empty_root(() => {
+    plant(1, "acme", :deleted, past)
+    plant(1, "acme", each(:cooling, :deleting), past)
+    before = all_files()
+    expect gently(forget_all) == nobody_forgotten and all_files() == before
+  })
+}
+
+test "a file that can't be removed holds up no other tenant, and goes in a later run"
+    with scenarios {
+  with_empty_root(() => {
+    plant(1, "acme", :deleted, past)
+    plant(2, "bolt", :deleted, past)
+    plant_hold(1)
+    damage("srv/.gently/holds/1", :unreadable)
+    outcome = run_command("srv {forget_all}")
+    expect outcome.exit_code == 1 and outcome.stdout == "bolt, number 2, is forgotten\n"
+    expect outcome.stderr.contains("srv/.gently/holds/1")
+
+    main_host().edit_disk(disk => { disk.denied = [] })
+    expect gently("forget 2000-01-01") == "acme, number 1, is forgotten\n"
+    expect all_files().all((_, contents) => contents.is_empty())
+  })
+}
+
+test "forget removes all that's saved of the deleted tenants that it can read, and nothing else" (
+  departures: [Departure; 4],
+) with scenarios {
+  with_empty_root(() => {
+    plant_all(departures)
+    for number in 1..=departures.size { plant_hold(number) }
+    var kept = all_files(), printed = ""
+    for at, one in departures {
+      if one.shelf != :deleted or one.damage is not none { continue }
+      kept.retain((path, _) => not path.ends_with("/{at + 1}"))
+      printed.add("{one.name.name}, number {at + 1}, is forgotten\n")
+    }
+
+    outcome = run_command("srv {forget_all}")
+    has_damage = departures.any(one => one.shelf == :deleted and one.damage is not none)
+    expect outcome.exit_code == if has_damage { 1 } else { 0 }
+    expect outcome.stdout == if printed == "" { nobody_forgotten } else { printed }
+
+    var left = all_files()
+    left.retain((_, contents) => not contents.is_empty())
+    expect left == kept
   })
 }

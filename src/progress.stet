@@ -43,3 +43,8 @@ pub Snapshot is Json { is_saved = true }
 pub data Receipt { deleted_at: Moment, removed: Tally }
 
 pub Receipt is Json { is_saved = true }
+
+// It goes by the time that `status` shows, which is in whole seconds.
+pub fn Receipt.is_at_or_before(self, cutoff: Moment) -> Bool {
+  @deleted_at.round_down(1s) <= cutoff
+}

@@ -1,13 +1,14 @@
 // The folder ROOT/.gently, which holds departed tenants. Each has a number, so a name can be used
 // again while its last owner is still being deleted.
 //
-//   terms/7     what was agreed, of which only the promise can change
-//   cooling/7   the tenant's folder, untouched
-//   deleting/7  what's left of it, once it's due
-//   deleted/7   a receipt, which counts only when the folder is gone
-//   holds/7     its holds, if it has ever had any, which count only while the folder is here
-//   progress    the worker's latest counts
-//   probe       what the worker writes to time the disk
+//   terms/7       what was agreed, of which only the promise can change
+//   cooling/7     the tenant's folder, untouched
+//   deleting/7    what's left of it, once it's due
+//   deleted/7     a receipt, which counts only when the folder is gone
+//   holds/7       its holds, if it has ever had any, which count only while the folder is here
+//   forgotten/7   an empty file, which keeps the number in use once the others have been removed
+//   progress      the worker's latest counts
+//   probe         what the worker writes to time the disk
 //
 // A tenant's stage is where its folder is, so one rename changes it, and a crash can't leave it
 // between two. Terms that have no folder and no receipt mean nothing.
@@ -26,7 +27,7 @@ import ./terms { TenantName, Terms, trash_name }
 const snapshot_name = "progress"
 
 // It isn't made with the shelves, so that no damage to it can stop a restore.
-const holds_name = "holds"
+pub const holds_name = "holds"
 
 fn holds_path(id: Id) -> Text { "{holds_name}/{id}" }
 
@@ -36,6 +37,12 @@ pub type Id = Int where 1 <= it <= 1 << 53
 pub type Shelf = terms | cooling | deleting | deleted
 
 pub fn Shelf.path(self, id: Id) -> Text { "{@name}/{id}" }
+
+// A fact about a tenant, kept as an empty file so that there's nothing in it to damage. Its folder
+// is only made when it's needed, so that an older trash still opens on a full disk.
+pub type Flag = | forgotten
+
+fn Flag.path(self, id: Id) -> Text { "{@name}/{id}" }
 
 pub type Stage = cooling | deleting | deleted(Receipt)
 
@@ -137,14 +144,26 @@ pub fn Trash.ids(self, shelf: Shelf) -> List<Id> {
 
 pub fn Trash.ever_held(self) -> List<Id> { @ids_in(holds_name) }
 
+pub fn Trash.flagged(self, flag: Flag) -> List<Id> { @ids_in(flag.name) }
+
+pub fn Trash.set_flags(self, flag: Flag, ids: [Id]) {
+  if ids.is_empty() { return }
+  @home.make_folders(flag.name)
+  for id in ids { @home.save(flag.path(id), "", durable: false) }
+  @home.sync(flag.name)
+}
+
 fn Trash.ids_in(self, folder: Str) -> List<Id> {
-  names = @home.list_names(folder) catch io.Error { reason: :missing, .. } { [] }
-  names.filter_map(name => parse_id(name)).sorted()
+  @names_in(folder).filter_map(name => parse_id(name)).sorted()
+}
+
+pub fn Trash.names_in(self, folder: Str) -> List<Text> {
+  @home.list_names(folder) catch io.Error { reason: :missing, .. } { [] }
 }
 
 pub fn id_from_digits(digits: Str) -> Id? { Id.of(try digits.parse_digits(10)) }
 
-fn parse_id(name: Str) -> Id? {
+pub fn parse_id(name: Str) -> Id? {
   id = try id_from_digits(name)
   if "{id}" == name { id } else { none }
 }
@@ -185,6 +204,8 @@ pub fn Trash.terms(self, id: Id) -> Terms {
 
   @load<Terms>(Shelf.terms.path(id))
 }
+
+pub fn Trash.receipt(self, id: Id) -> Receipt { @load<Receipt>(Shelf.deleted.path(id)) }
 
 pub fn Trash.holds(self, id: Id) -> Holds {
   claim before io.Folder.read(_, path, _) { path == "holds/{id}" }
@@ -255,7 +276,7 @@ fn Trash.stage(self, shelf: Shelf, id: Id) -> Stage {
   match shelf {
     :cooling => :cooling
     :deleting => :deleting
-    :deleted => :deleted(@load<Receipt>(shelf.path(id)))
+    :deleted => :deleted(@receipt(id))
     :terms => panic("terms aren't a stage")
   }
 }
@@ -301,7 +322,8 @@ fn Trash.check_is_tenant(self, name: TenantName) {
 }
 
 fn Trash.unused_id(self) -> Id {
-  // Terms are never removed, so no number is used twice. The worker relies on that to keep them.
+  // Terms are only removed once their tenant is flagged as forgotten, so no number is used twice.
+  // The worker relies on that to keep them.
   claim if succeeds {
     any Trash.ids(_, shelf) returned listed {
       shelf == :terms and every id in listed { id < result }
@@ -310,6 +332,9 @@ fn Trash.unused_id(self) -> Id {
 
   var highest: Int = @ever_held().last() else 0
   for shelf in Shelf.all { highest = max(highest, @ids(shelf).last() else 0) }
+
+  // These come after the terms, so a tenant that's forgotten meanwhile isn't missed.
+  highest = max(highest, @flagged(:forgotten).last() else 0)
   Id.of(highest + 1) else fail Refusal.damaged(@home.name, "it has a number that's too large")
 }
 

@@ -1,0 +1,86 @@
+// Removes what the trash still knows of tenants that were deleted long ago.
+//
+// A tenant is flagged first, which keeps its number in use. It's forgotten once its receipt has
+// gone too, since nothing lists it then. Its other files go after that, and its terms last, so that
+// a run which finishes another's work still has the name to print. Each of these steps is taken for
+// all the tenants and then synced, so the syncs are few, however many tenants there are.
+import ./terms { TenantName }
+import ./trash { Id, Shelf, Trash, holds_name, parse_id }
+
+pub data Former { id: Id, name: TenantName }
+
+// Returns those that it has forgotten, oldest first. One tenant's failure is passed to
+// `on_failure`, and doesn't hold up the others.
+pub fn forget(trash: Trash, cutoff: Moment, on_failure: fn(LogLine)) -> List<Former> {
+  chosen = deleted_by(trash, cutoff, on_failure)
+
+  // A worker may have removed a tenant's top, and not made that durable.
+  trash.home.sync(Shelf.deleting.name)
+  trash.set_flags(:forgotten, chosen.map(former => former.id))
+  for former in chosen {
+    trash.home.remove(Shelf.deleted.path(former.id), durable: false) catch e { on_failure("{e}") }
+  }
+
+  trash.home.sync(Shelf.deleted.name)
+  clear_up(trash, on_failure)
+}
+
+// Leaves out the tenants whose folders are still in the trash.
+fn only_gone(trash: Trash, ids: [Id]) -> List<Id> {
+  // This is the order in which a tenant moves, so one that moves meanwhile isn't missed.
+  remaining = Set.of(trash.ids(:cooling) + trash.ids(:deleting))
+  ids.filter(id => not remaining.has(id))
+}
+
+fn deleted_by(trash: Trash, cutoff: Moment, on_failure: fn(LogLine)) -> List<Former> {
+  var chosen = List<Former>()
+  for id in only_gone(trash, trash.ids(:deleted)) {
+    (terms, receipt) = (trash.terms(id), trash.receipt(id)) catch e {
+      on_failure("tenant number {id} is kept: {e}")
+      continue
+    }
+
+    if receipt.is_at_or_before(cutoff) { chosen.push(Former { id, name: terms.name }) }
+  }
+
+  chosen
+}
+
+// Removes what's left of each forgotten tenant, whichever run forgot it.
+fn clear_up(trash: Trash, on_failure: fn(LogLine)) -> List<Former> {
+  flagged = Set.of(only_gone(trash, trash.flagged(:forgotten)))
+  var forgotten = flagged.difference(Set.of(trash.ids(:deleted)))
+  sweep(trash, holds_name, edit forgotten, on_failure)
+  remove_terms(trash, forgotten, on_failure)
+}
+
+// Removes these tenants' files from a folder. A tenant is dropped from `ids` if one of them stays.
+fn sweep(trash: Trash, folder: Str, edit ids: Set<Id>, on_failure: fn(LogLine)) {
+  for name in trash.names_in(folder) {
+    id = parse_id(name) else continue
+    if not ids.has(id) { continue }
+    trash.home.remove("{folder}/{name}", durable: false) catch e {
+      on_failure("{e}")
+      _ = ids.swap_remove(id)
+    }
+  }
+
+  trash.home.sync(folder)
+}
+
+fn remove_terms(trash: Trash, ids: Set<Id>, on_failure: fn(LogLine)) -> List<Former> {
+  var removed = List<Former>()
+  for id in trash.ids(:terms) {
+    if not ids.has(id) { continue }
+    {
+      name = trash.terms(id).name
+      trash.home.remove(Shelf.terms.path(id), durable: false)
+      removed.push(Former { id, name })
+    } catch e {
+      on_failure("{e}")
+    }
+  }
+
+  trash.home.sync(Shelf.terms.name)
+  removed
+}
