@@ -5,7 +5,7 @@
 // a run which finishes another's work still has the name to print. Each of these steps is taken for
 // all the tenants and then synced, so the syncs are few, however many tenants there are.
 import ./terms { TenantName }
-import ./trash { Id, Shelf, Trash, holds_name, parse_id }
+import ./trash { Flag, Id, Shelf, Trash, holds_name, parse_id }
 
 pub data Former { id: Id, name: TenantName }
 
@@ -16,6 +16,7 @@ pub fn forget(trash: Trash, cutoff: Moment, on_failure: fn(LogLine)) -> List<For
 
   // A worker may have removed a tenant's top, and not made that durable.
   trash.home.sync(Shelf.deleting.name)
+  trash.set_flags(:superseded, superseded_by(trash, chosen))
   trash.set_flags(:forgotten, chosen.map(former => former.id))
   for former in chosen {
     trash.home.remove(Shelf.deleted.path(former.id), durable: false) catch e { on_failure("{e}") }
@@ -46,11 +47,26 @@ fn deleted_by(trash: Trash, cutoff: Moment, on_failure: fn(LogLine)) -> List<For
   chosen
 }
 
+// Returns the tenants that `restore NAME` could mistake for the last of their name to leave, once
+// these have been forgotten. One whose terms can't be read may have any name.
+fn superseded_by(trash: Trash, chosen: [Former]) -> List<Id> {
+  highest = chosen.last()?.id else return []
+  last_named = Map.of(chosen, former => (former.name, former.id))
+  trash.ids(:cooling).filter(id => {
+    if id >= highest { return false }
+    terms = trash.terms(id) catch _ { return true }
+    last_named.get(terms.name) is some(later) and id < later
+  })
+}
+
 // Removes what's left of each forgotten tenant, whichever run forgot it.
 fn clear_up(trash: Trash, on_failure: fn(LogLine)) -> List<Former> {
   flagged = Set.of(only_gone(trash, trash.flagged(:forgotten)))
   var forgotten = flagged.difference(Set.of(trash.ids(:deleted)))
-  sweep(trash, holds_name, edit forgotten, on_failure)
+  for folder in [holds_name, Flag.superseded.name] {
+    sweep(trash, folder, edit forgotten, on_failure)
+  }
+
   remove_terms(trash, forgotten, on_failure)
 }
 

@@ -420,9 +420,9 @@ fn run_with_failing_call(arguments: Str, after_calls: Int) -> CommandResult? {
 test "whichever file call fails, a restore takes the last owner or nobody" with scenarios {
   with_tenants(() => {
     retire_two_owners_of_acme()
-    call = each(0..=50)
+    call = each(0..=60)
     outcome = run_with_failing_call("restore acme", call) else return
-    expect call < 50  // So no call was left out.
+    expect call < 60  // So no call was left out.
 
     expect has_acme_at("srv/.gently/cooling/1")
     if outcome.exit_code == 0 { expect read_file("srv/acme/new") == "second owner" }
@@ -2314,5 +2314,68 @@ test "forget removes all that's saved of the deleted tenants that it can read, a
     var left = all_files()
     left.retain((_, contents) => not contents.is_empty())
     expect left == kept
+  })
+}
+
+test "forgetting the last tenant of a name doesn't let a restore take an earlier one"
+    with scenarios {
+  with_empty_root(() => {
+    plant(1, "acme", :cooling, future)
+    plant(2, "acme", :deleted, past)
+    plant(3, "acme", :cooling, future)
+    plant(4, "acme", :deleted, past)
+    _ = gently(forget_all)
+    refusal = "a tenant that has been forgotten may be the last named acme to leave. "
+      + "For one that's still cooling off, add --number 1"
+    expect_refusal("restore acme", "{refusal} or --number 3")
+    _ = gently("restore acme --number 3")
+    expect_refusal("restore acme", refusal)
+
+    _ = gently("retire acme")
+    _ = gently("restore acme")
+    expect read_file("srv/acme/who") == "tenant 3"
+  })
+}
+
+test "forget doesn't change whom a restore takes" with scenarios {
+  departures = List.filled_by(4, _ => {
+    Departure { ..cooling_acme, name: each(Name.all), shelf: each(:cooling, :deleted) }
+  })
+
+  with_empty_root(() => {
+    plant_all(departures)
+    _ = gently(forget_all)
+    _ = run_command("srv restore acme")
+    expect read_file("srv/acme/who") == number_to_restore(departures).map(id => "tenant {id}")
+  })
+}
+
+test "a tenant whose name was unreadable when a later one was forgotten is only restored by number"
+    with scenarios {
+  with_empty_root(() => {
+    plant(1, "acme", :cooling, future)
+    plant(2, "acme", :deleted, past)
+    plant(3, "bolt", :cooling, future)
+    for id in [1, 3] { damage("srv/.gently/terms/{id}", :unreadable) }
+    expect gently(forget_all) == "acme, number 2, is forgotten\n"
+
+    main_host().edit_disk(disk => { disk.denied = [] })
+    _ = gently("restore bolt")
+    if each(false, true) {
+      for flag in ["superseded/1", "forgotten"] { damage("srv/.gently/{flag}", :unreadable) }
+    }
+
+    expect run_command("srv restore acme").exit_code == 1
+    _ = gently("restore acme --number 1")
+  })
+}
+
+test "only its number is left of a tenant that's forgotten after a later one of its name"
+    with scenarios {
+  with_empty_root(() => {
+    plant(1, "acme", :cooling, past)
+    plant(2, "acme", :deleted, past)
+    for command in [forget_all, "run --until-idle", forget_all] { _ = gently(command) }
+    expect all_files().keys().filter(path => path.ends_with("/1")) == ["srv/.gently/forgotten/1"]
   })
 }

@@ -7,6 +7,7 @@
 //   deleted/7     a receipt, which counts only when the folder is gone
 //   holds/7       its holds, if it has ever had any, which count only while the folder is here
 //   forgotten/7   an empty file, which keeps the number in use once the others have been removed
+//   superseded/7  an empty file, if a later tenant that may have had its name has been forgotten
 //   progress      the worker's latest counts
 //   probe         what the worker writes to time the disk
 //
@@ -40,7 +41,7 @@ pub fn Shelf.path(self, id: Id) -> Text { "{@name}/{id}" }
 
 // A fact about a tenant, kept as an empty file so that there's nothing in it to damage. Its folder
 // is only made when it's needed, so that an older trash still opens on a full disk.
-pub type Flag = | forgotten
+pub type Flag = forgotten | superseded
 
 fn Flag.path(self, id: Id) -> Text { "{@name}/{id}" }
 
@@ -66,6 +67,7 @@ pub type Refusal =
   | not_cooling(Text)
   | last_is_too_late(Text, Id, still_cooling: List<Id>)
   | last_is_unknown(Text, Id, why: Text, still_cooling: List<Id>)
+  | last_is_forgotten(Text, still_cooling: List<Id>)
   | no_such_number(Text)
   | has_another_name(Id, name: Text)
   | no_longer_cooling(Id)
@@ -87,6 +89,7 @@ pub Refusal is Shown {
       :not_cooling(name) => "no tenant named {name} is in its cooling-off period"
       :last_is_too_late(name, id, others) => "the last tenant named {name} to leave, number {id}, is no longer cooling off{offer("still cooling off", others)}"
       :last_is_unknown(name, id, why, others) => "tenant number {id} may be the last named {name} to leave, and its terms can't be read: {why}{offer("still cooling off", others)}"
+      :last_is_forgotten(name, others) => "a tenant that has been forgotten may be the last named {name} to leave{offer("still cooling off", others)}"
       :no_such_number(number) => "there's no tenant number {number}, or its terms are gone"
       :has_another_name(id, name) => "tenant number {id} is named {name}"
       :no_longer_cooling(id) => "tenant number {id} is no longer cooling off"
@@ -145,6 +148,8 @@ pub fn Trash.ids(self, shelf: Shelf) -> List<Id> {
 pub fn Trash.ever_held(self) -> List<Id> { @ids_in(holds_name) }
 
 pub fn Trash.flagged(self, flag: Flag) -> List<Id> { @ids_in(flag.name) }
+
+fn Trash.has_flag(self, flag: Flag, id: Id) -> Bool { @home.exists(flag.path(id)) }
 
 pub fn Trash.set_flags(self, flag: Flag, ids: [Id]) {
   if ids.is_empty() { return }
@@ -386,6 +391,10 @@ pub fn Trash.restore(self, name: TenantName) -> Id {
     }
 
     if terms.name != name { continue }
+    if @has_flag(:superseded, id) {
+      fail Refusal.last_is_forgotten(name, @still_cooling(name, cooling, id + 1))
+    }
+
     if @put_back(id, terms, Clock.now()) { return id }
     fail Refusal.last_is_too_late(name, id, @still_cooling(name, cooling, id))
   }
@@ -394,7 +403,7 @@ pub fn Trash.restore(self, name: TenantName) -> Id {
 }
 
 // Returns those that left before `later`, and are known to have the name and still be cooling off.
-fn Trash.still_cooling(self, name: TenantName, cooling: [Id], later: Id) -> List<Id> {
+fn Trash.still_cooling(self, name: TenantName, cooling: [Id], later: Int) -> List<Id> {
   cooling.filter(id => {
     if id >= later { return false }
     terms = @terms(id) catch _ { return false }
