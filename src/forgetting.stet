@@ -12,6 +12,8 @@ pub data Former { id: Id, name: TenantName }
 // Returns those that it has forgotten, oldest first. One tenant's failure is passed to
 // `on_failure`, and doesn't hold up the others.
 pub fn forget(trash: Trash, cutoff: Moment, on_failure: fn(LogLine)) -> List<Former> {
+  // Two runs take turns. The lock that other commands take would keep a hold or a restore waiting.
+  _lock = trash.open_shelf(:deleted).lock()
   chosen = deleted_by(trash, cutoff, on_failure)
 
   // A worker may have removed a tenant's top, and not made that durable.
@@ -23,6 +25,9 @@ pub fn forget(trash: Trash, cutoff: Moment, on_failure: fn(LogLine)) -> List<For
   }
 
   trash.home.sync(Shelf.deleted.name)
+
+  // A command that's under way may still read or save their files, but no later one will.
+  trash.wait_for_commands()
   clear_up(trash, on_failure)
 }
 

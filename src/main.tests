@@ -2379,3 +2379,89 @@ test "only its number is left of a tenant that's forgotten after a later one of 
     expect all_files().keys().filter(path => path.ends_with("/1")) == ["srv/.gently/forgotten/1"]
   })
 }
+
+test "forget and another command at once act as if one ran after the other" with scenarios {
+  set_time_limit(120s)
+  sim.set_max_delay(0ms)  // The commands print the time, so every order has to take as long.
+  other = each(Concurrent.all.map(command => Text(command.arguments)) + ["srv {forget_all}"])
+  with_tenants(() => {
+    _ = gently("retire bolt --hold audit")
+    plant(2, each("bolt", "cog"), :deleted, past)
+    (first, second) = each((other, "srv {forget_all}"), ("srv {forget_all}", other))
+    check_concurrent(first, second, reads: ["srv status"])
+  })
+}
+
+test "a hold never calls a tenant whole that's deleted and forgotten meanwhile" with scenarios {
+  with_empty_root(() => {
+    plant(1, "acme", :deleting, past)
+    operation = each(1..=100)
+    (hold, race) = sim.pause_at_file_operation(
+      operation,
+      1m,
+      () => run_command("srv hold acme case-17"),
+      _ => {
+        // This stands for a last turn that had begun before the hold, since a pause stops a worker
+        // too.
+        plant(1, "acme", :deleted, past)
+        main_host().edit_disk(disk => {
+          _ = disk.files.swap_remove("srv/.gently/deleting/1/who")
+          _ = disk.folders.swap_remove("srv/.gently/deleting/1")
+        })
+
+        _ = start_command("srv {forget_all}")
+        wait(1s)
+      },
+    )
+
+    if operation == 100 { expect race is none }  // So no operation was left out.
+    if hold.exit_code == 0 {
+      expect hold.stdout == "acme is on hold, but its deletion had begun\n"
+    } else {
+      expect hold.exit_code == 1 and hold.stdout == ""
+    }
+  })
+}
+
+test "a command that chose a tenant before its deletion saves nothing of it after it's forgotten"
+    with scenarios {
+  with_empty_root(() => {
+    retire_new("acme", 1)
+    command = each(Choosing.promise, Choosing.hold)
+    operation = each(1..=100)
+    (_, race) = sim.pause_at_file_operation(
+      operation,
+      1m,
+      () => run_command("srv {command.arguments}"),
+      _ => {
+        _ = gently("run --until-idle")
+        forget = start_command("srv {forget_all}")
+        wait(1s)
+        forget
+      },
+    )
+
+    if operation == 100 { expect race is none }  // So no operation was left out.
+    forget = race else return
+    expect forget.wait_for_exit(1s) == 0
+    if left_of(1) == 1 { return }  // The hold came in time.
+    expect read_file("srv/.gently/terms/1") is none and read_file("srv/.gently/holds/1") is none
+  })
+}
+
+test "forget doesn't wait for a worker's turn, or disturb the worker" with scenarios {
+  with_empty_root(() => {
+    retire_new("hung", 20)
+    retire_new("acme", 1)
+    worker = start_command("srv run --budget 2 --until-idle")
+    wait(4s + 500ms)
+    expect main_host().edit_disk(disk => disk.stall("srv/.gently/deleting/1"))
+    wait(2s)
+    forget = start_command("srv {forget_all}")
+    expect forget.wait_for_exit(1s) == 0 and forget.stdout() == "acme, number 2, is forgotten\n"
+
+    _ = main_host().edit_disk(disk => disk.stall(none))
+    expect worker.wait_for_exit(1m) == 0 and worker.stderr() == ""
+    expect show_status().contains("hung    deleted at")
+  })
+}

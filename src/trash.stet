@@ -195,6 +195,9 @@ pub fn Trash.lock_for_worker(self) -> io.Lock {
   }
 }
 
+// Waits until any command that has the trash locked is done with it.
+pub fn Trash.wait_for_commands(self) { _lock = @home.lock() }
+
 pub fn Trash.is_worker_running(self) -> Bool {
   _lock = @open_shelf(:deleting).lock(wait: 0s, shared: true) catch e {
     if e.reason is not :busy | :missing { fail e }
@@ -269,12 +272,16 @@ pub fn Trash.tenants(self, on_failure: fn(LogLine)) -> List<Tenant> {
       }
 
       tenants.push(Tenant { id, terms: @terms(id), stage: @stage(shelf, id), holds }) catch e {
-        on_failure("{e}")
+        if not @is_known_forgotten(id) { on_failure("{e}") }  // It may be, since it was listed.
       }
     }
   }
 
   tenants.sorted_by(tenant => tenant.id)
+}
+
+fn Trash.is_known_forgotten(self, id: Id) -> Bool {
+  (not @is_on(:deleted, id) and @has_flag(:forgotten, id)) catch _ { false }
 }
 
 fn Trash.stage(self, shelf: Shelf, id: Id) -> Stage {
@@ -592,7 +599,9 @@ pub fn Trash.hold(self, name: TenantName, number: Id?, label: Label) -> Bool {
   }
 
   if @is_on(:deleting, id) { return true }
-  if @is_on(:deleted, id) { fail Refusal.is_deleted(id) }  // That was its last turn.
+
+  // That may have been its last turn. A receipt only goes once its tenant has been flagged.
+  if @is_on(:deleted, id) or @has_flag(:forgotten, id) { fail Refusal.is_deleted(id) }
   false
 }
 
