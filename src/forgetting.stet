@@ -4,6 +4,7 @@
 // gone too, since nothing lists it then. Its other files go after that, and its terms last, so that
 // a run which finishes another's work still has the name to print. Each of these steps is taken for
 // all the tenants and then synced, so the syncs are few, however many tenants there are.
+import file_trees
 import ./terms { TenantName }
 import ./trash { Flag, Id, Shelf, Trash, holds_name, parse_id }
 
@@ -68,19 +69,29 @@ fn superseded_by(trash: Trash, chosen: [Former]) -> List<Id> {
 fn clear_up(trash: Trash, on_failure: fn(LogLine)) -> List<Former> {
   flagged = Set.of(only_gone(trash, trash.flagged(:forgotten)))
   var forgotten = flagged.difference(Set.of(trash.ids(:deleted)))
-  for folder in [holds_name, Flag.superseded.name] {
+  for folder in [Shelf.deleted.name, holds_name, Flag.superseded.name, Shelf.terms.name] {
     sweep(trash, folder, edit forgotten, on_failure)
   }
 
   remove_terms(trash, forgotten, on_failure)
 }
 
-// Removes these tenants' files from a folder. A tenant is dropped from `ids` if one of them stays.
+// A save of the file 7 that was killed leaves one such as .7.af63ac4c.saving~, with the same
+// details.
+fn owner_of(file_name: Str) -> Id? {
+  parse_id(
+    if file_trees.is_unfinished(file_name) { try file_name.split('.').get(1) } else { file_name }
+  )
+}
+
+// Removes these tenants' files from a folder, except for their terms. A tenant is dropped from
+// `ids` if one of them stays.
 fn sweep(trash: Trash, folder: Str, edit ids: Set<Id>, on_failure: fn(LogLine)) {
   for name in trash.names_in(folder) {
-    id = parse_id(name) else continue
-    if not ids.has(id) { continue }
-    trash.home.remove("{folder}/{name}", durable: false) catch e {
+    id = owner_of(name) else continue
+    path = "{folder}/{name}"
+    if not ids.has(id) or path == Shelf.terms.path(id) { continue }
+    trash.home.remove(path, durable: false) catch e {
       on_failure("{e}")
       _ = ids.swap_remove(id)
     }

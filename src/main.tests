@@ -2465,3 +2465,83 @@ test "forget doesn't wait for a worker's turn, or disturb the worker" with scena
     expect show_status().contains("hung    deleted at")
   })
 }
+
+// Returns false if the command ended before that file operation.
+fn kill_at(operation: Int, arguments: Str) -> Bool {
+  (_, killing) = sim.pause_at_file_operation(
+    operation,
+    1m,
+    () => run_command("srv {arguments}"),
+    caller => sim.kill(caller),
+  )
+
+  killing is not none
+}
+
+fn files_with_details() -> List<Text> {
+  all_files()
+    .filter_map((path, contents) => if contents.is_empty() { none } else { copy path })
+    .sorted()
+}
+
+test "whatever fails, a tenant is forgotten or not at all, and a second run finishes the job"
+    with scenarios {
+  with_empty_root(() => {
+    plant(1, "acme", :deleted, past)
+    plant_hold(1)
+    check_all_or_nothing("srv {forget_all}", reads: ["srv status"])
+  })
+}
+
+test "wherever forget is cut short, no number is reused and no earlier tenant is restored"
+    with scenarios {
+  set_time_limit(120s)
+  with_empty_root(() => {
+    plant(1, "acme", :cooling, future)
+    for id in [2, 3] {
+      plant(id, "acme", :deleted, past)
+      plant_hold(id)
+    }
+
+    operation = each(1..=260)
+    if not kill_at(operation, forget_all) { return }
+    expect operation < 260  // So no operation was left out.
+    if each(none, 0, operation) is some(seed) { main_host().edit_disk(disk => disk.restart(seed)) }
+
+    expect run_command("srv restore acme").exit_code == 1
+    retire_new("new", 1)
+    expect show_status().contains("\n4       new ")
+
+    _ = gently(forget_all)
+    power_loss()
+    kept = ["cooling/1/who", "cooling/4/0", "terms/1", "terms/4"]
+    expect files_with_details() == kept.map(path => "srv/.gently/{path}")
+  })
+}
+
+test "a power cut never brings back the folder of a tenant that has been forgotten" with scenarios {
+  with_empty_root(() => {
+    retire_new("acme", 1)
+    operation = each(1..=160)
+    if not kill_at(operation, "run --until-idle") { return }
+    expect operation < 160  // So no operation was left out.
+
+    is_forgotten = gently(forget_all) != nobody_forgotten
+    main_host().edit_disk(disk => disk.restart(0))
+    expect show_status().contains("acme") != is_forgotten
+  })
+}
+
+test "forget removes what a killed save left of a tenant" with scenarios {
+  with_empty_root(() => {
+    retire_new("acme", 1)
+    operation = each(1..=100)
+    if not kill_at(operation, each(Choosing.promise, Choosing.hold).arguments) { return }
+    expect operation < 100  // So no operation was left out.
+
+    _ = run_command("srv release acme new")
+    _ = gently("run --until-idle")
+    expect gently(forget_all) == "acme, number 1, is forgotten\n"
+    expect files_with_details() == ["srv/.gently/probe", "srv/.gently/progress"]
+  })
+}
