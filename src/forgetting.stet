@@ -5,8 +5,9 @@
 // a run which finishes another's work still has the name to print. Each of these steps is taken for
 // all the tenants and then synced, so the syncs are few, however many tenants there are.
 import file_trees
+import ./report { warn }
 import ./terms { TenantName }
-import ./trash { Flag, Id, Shelf, Trash, holds_name, parse_id }
+import ./trash { Flag, Id, Refusal, Shelf, Trash, holds_name, parse_id }
 
 pub data Former { id: Id, name: TenantName }
 
@@ -73,7 +74,15 @@ fn clear_up(trash: Trash, on_failure: fn(LogLine)) -> List<Former> {
     sweep(trash, folder, edit forgotten, on_failure)
   }
 
+  drop_progress(trash, forgotten) catch e { on_failure("{e}") }
   remove_terms(trash, forgotten, on_failure)
+}
+
+fn drop_progress(trash: Trash, ids: Set<Id>) {
+  if ids.is_empty() { return }
+  trash.drop_from_snapshot(ids) catch Refusal(damage) {
+    warn("the saved progress is left for a worker to replace: {damage}")
+  }
 }
 
 // A save of the file 7 that was killed leaves one such as .7.af63ac4c.saving~, with the same

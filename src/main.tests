@@ -2545,3 +2545,68 @@ test "forget removes what a killed save left of a tenant" with scenarios {
     expect files_with_details() == ["srv/.gently/probe", "srv/.gently/progress"]
   })
 }
+
+// The worker has deleted the first tenant since it last saved its progress, and is still busy.
+fn start_with_stale_progress() -> HostProcess {
+  retire_new("acme", 5)
+  retire_new("big", 50)
+  worker = start_command("srv run --budget 2")
+  wait(8s + 500ms)
+  expect worker.stdout().contains("acme is deleted") and saved_snapshot().tenants.has(1)
+  worker
+}
+
+test "a forgotten tenant's totals go from the saved progress, and the others' stay" with scenarios {
+  with_empty_root(() => {
+    worker = start_with_stale_progress()
+    if each(false, true) { stop(worker, is_killed: true) }
+    var expected = saved_snapshot()
+    _ = expected.tenants.swap_remove(1)
+    _ = gently(forget_all)
+    expect saved_snapshot() == expected
+    wait(10s)
+    expect saved_snapshot().tenants.keys() == [2] and worker.stderr() == ""
+  })
+}
+
+test "whatever fails, a forget that succeeds has taken the totals out of the progress for good"
+    with scenarios {
+  with_empty_root(() => {
+    stop(start_with_stale_progress(), is_killed: true)
+    if simulate(() => run_command("srv {forget_all}")).exit_code != 0 { _ = gently(forget_all) }
+    power_loss()
+    expect saved_snapshot().tenants.keys() == [2]
+  })
+}
+
+test "forget never undoes a worker's save, or holds up its turns" with scenarios {
+  set_time_limit(120s)
+  with_empty_root(() => {
+    stop(start_with_stale_progress(), is_killed: true)
+    operation = each(1..=200)
+    (forget, race) = sim.pause_at_file_operation(
+      operation,
+      1m,
+      () => run_command("srv {forget_all}"),
+      _ => {
+        expect run_command("srv run --until-idle").exit_code == 0 and left_of(2) == 0
+        copy saved_snapshot().tenants.get(2)
+      },
+    )
+
+    if operation == 200 { expect race is none }  // So no operation was left out.
+    expect forget.exit_code == 0 and not saved_snapshot().tenants.has(1)
+    if race is some(saved) { expect saved_snapshot().tenants.get(2) == saved }
+  })
+}
+
+test "damaged progress or holds keep nobody from being forgotten" with scenarios {
+  with_empty_root(() => {
+    plant(1, "acme", :deleted, past)
+    for path in ["progress", "holds/1"] { damage("srv/.gently/{path}", :junk) }
+    outcome = run_command("srv {forget_all}")
+    expect outcome.exit_code == 0 and outcome.stdout == "acme, number 1, is forgotten\n"
+    expect outcome.stderr.contains("srv/.gently/progress is damaged")
+    expect files_with_details() == ["srv/.gently/progress"]
+  })
+}

@@ -412,7 +412,7 @@ fn Worker.snapshot(self) -> Snapshot {
 fn Worker.save_progress(edit self) {
   snapshot = @snapshot()
   if not @has_scanned or @saved == snapshot { return }
-  @trash.save_snapshot(snapshot) catch e {
+  @trash.replace_snapshot(snapshot) catch e {
     if e.reason is :canceled { return }  // It's saved again as the worker stops.
     return @save_failures.update(Set.of(["the progress couldn't be saved: {e}"]))
   }
