@@ -5,28 +5,51 @@
 // a run which finishes another's work still has the name to print. Each of these steps is taken for
 // all the tenants and then synced, so the syncs are few, however many tenants there are.
 import file_trees
+import io
 import ./report { warn }
 import ./terms { TenantName }
-import ./trash { Flag, Id, Refusal, Shelf, Trash, holds_name, parse_id }
+import ./trash { Flag, Id, Refusal, Shelf, Trash, has_synced, holds_name, parse_id }
 
 pub data Former { id: Id, name: TenantName }
+
+spec fn was_missing_from(shelf: Shelf, id: Id) -> Bool {
+  any Trash.ids(_, asked) returned listed { asked == shelf and not listed.has(id) }
+}
+
+spec fn was_gone(id: Id) -> Bool {
+  was_missing_from(:cooling, id) and was_missing_from(:deleting, id)
+}
+
+spec fn was_deleted_by(cutoff: Moment, id: Id) -> Bool {
+  was_gone(id)
+    and Trash.terms(_, id) returned _
+    and any Trash.receipt(_, asked) returned receipt {
+      asked == id and receipt.deleted_at.round_down(1s) <= cutoff
+    }
+}
+
+spec fn was_forgotten(id: Id) -> Bool {
+  was_gone(id)
+    and was_missing_from(:deleted, id)
+    and any Trash.flagged(_, flag) returned listed { flag == :forgotten and listed.has(id) }
+}
 
 // Returns those that it has forgotten, oldest first. One tenant's failure is passed to
 // `on_failure`, and doesn't hold up the others.
 pub fn forget(trash: Trash, cutoff: Moment, on_failure: fn(LogLine)) -> List<Former> {
+  // Only a tenant that was deleted by then loses its receipt.
+  claim before remove_receipts(_, ids, _) {
+    every id in ids { was_deleted_by(cutoff, id) }
+  }
+
+  // The claims on these functions cover each removal, so there mustn't be another.
+  claim never uses io.Folder.remove except [remove_receipts, clear_up]
+
   // Two runs take turns. The lock that other commands take would keep a hold or a restore waiting.
   _lock = trash.open_shelf(:deleted).lock()
   chosen = deleted_by(trash, cutoff, on_failure)
-
-  // A worker may have removed a tenant's top, and not made that durable.
-  trash.home.sync(Shelf.deleting.name)
   trash.set_flags(:superseded, superseded_by(trash, chosen))
-  trash.set_flags(:forgotten, chosen.map(former => former.id))
-  for former in chosen {
-    trash.home.remove(Shelf.deleted.path(former.id), durable: false) catch e { on_failure("{e}") }
-  }
-
-  trash.home.sync(Shelf.deleted.name)
+  remove_receipts(trash, chosen.map(former => former.id), on_failure)
 
   // A command that's under way may still read or save their files, but no later one will.
   trash.wait_for_commands()
@@ -35,12 +58,20 @@ pub fn forget(trash: Trash, cutoff: Moment, on_failure: fn(LogLine)) -> List<For
 
 // Leaves out the tenants whose folders are still in the trash.
 fn only_gone(trash: Trash, ids: [Id]) -> List<Id> {
+  claim if succeeds {
+    every id in result { ids.has(id) and was_gone(id) }
+  }
+
   // This is the order in which a tenant moves, so one that moves meanwhile isn't missed.
   remaining = Set.of(trash.ids(:cooling) + trash.ids(:deleting))
   ids.filter(id => not remaining.has(id))
 }
 
 fn deleted_by(trash: Trash, cutoff: Moment, on_failure: fn(LogLine)) -> List<Former> {
+  claim if succeeds {
+    every former in result { was_deleted_by(cutoff, former.id) }
+  }
+
   var chosen = List<Former>()
   for id in only_gone(trash, trash.ids(:deleted)) {
     (terms, receipt) = (trash.terms(id), trash.receipt(id)) catch e {
@@ -66,8 +97,36 @@ fn superseded_by(trash: Trash, chosen: [Former]) -> List<Id> {
   })
 }
 
+fn remove_receipts(trash: Trash, ids: [Id], on_failure: fn(LogLine)) {
+  // The number is safely kept in use first.
+  claim before io.Folder.remove(_, path, _) {
+    Trash.set_flags(_, :forgotten, ids) returned _
+      and has_synced(trash.home, "deleting")
+      and any id in ids { path == "deleted/{id}" }
+  }
+
+  // A worker may have removed a tenant's top, and not made that durable.
+  trash.home.sync(Shelf.deleting.name)
+  trash.set_flags(:forgotten, ids)
+  for id in ids {
+    trash.home.remove(Shelf.deleted.path(id), durable: false) catch e { on_failure("{e}") }
+  }
+
+  trash.home.sync(Shelf.deleted.name)
+}
+
 // Removes what's left of each forgotten tenant, whichever run forgot it.
 fn clear_up(trash: Trash, on_failure: fn(LogLine)) -> List<Former> {
+  claim before sweep(_, _, ids, _) {
+    every id in ids { was_forgotten(id) }
+  }
+
+  claim before remove_terms(_, ids, _) {
+    every id in ids { was_forgotten(id) }
+  }
+
+  claim never uses io.Folder.remove except [sweep, remove_terms]
+
   flagged = Set.of(only_gone(trash, trash.flagged(:forgotten)))
   var forgotten = flagged.difference(Set.of(trash.ids(:deleted)))
   for folder in [Shelf.deleted.name, holds_name, Flag.superseded.name, Shelf.terms.name] {
@@ -96,6 +155,11 @@ fn owner_of(file_name: Str) -> Id? {
 // Removes these tenants' files from a folder, except for their terms. A tenant is dropped from
 // `ids` if one of them stays.
 fn sweep(trash: Trash, folder: Str, edit ids: Set<Id>, on_failure: fn(LogLine)) {
+  claim every id in ids { (old ids).has(id) }
+  claim before io.Folder.remove(_, path, _) {
+    last owner_of(name) returned some(id) and (old ids).has(id) and path == "{folder}/{name}"
+  }
+
   for name in trash.names_in(folder) {
     id = owner_of(name) else continue
     path = "{folder}/{name}"
@@ -110,6 +174,10 @@ fn sweep(trash: Trash, folder: Str, edit ids: Set<Id>, on_failure: fn(LogLine)) 
 }
 
 fn remove_terms(trash: Trash, ids: Set<Id>, on_failure: fn(LogLine)) -> List<Former> {
+  claim before io.Folder.remove(_, path, _) {
+    any id in ids { path == "terms/{id}" }
+  }
+
   var removed = List<Former>()
   for id in trash.ids(:terms) {
     if not ids.has(id) { continue }

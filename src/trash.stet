@@ -152,6 +152,11 @@ pub fn Trash.flagged(self, flag: Flag) -> List<Id> { @ids_in(flag.name) }
 fn Trash.has_flag(self, flag: Flag, id: Id) -> Bool { @home.exists(flag.path(id)) }
 
 pub fn Trash.set_flags(self, flag: Flag, ids: [Id]) {
+  claim if succeeds {
+    every id in ids { io.Folder.save(path: "{flag.name}/{id}") returned _ }
+      and after io.Folder.save returned _ { has_synced(@home, flag.name) }
+  }
+
   if ids.is_empty() { return }
   @home.make_folders(flag.name)
   for id in ids { @home.save(flag.path(id), "", durable: false) }
@@ -362,10 +367,17 @@ fn Trash.unused_id(self) -> Id {
     }
   }
 
+  // The flags are listed after the terms, so a tenant that's forgotten meanwhile isn't missed.
+  claim if succeeds {
+    after Trash.ids returned _ {
+      any Trash.flagged(_, flag) returned listed {
+        flag == :forgotten and every id in listed { id < result }
+      }
+    }
+  }
+
   var highest: Int = @ever_held().last() else 0
   for shelf in Shelf.all { highest = max(highest, @ids(shelf).last() else 0) }
-
-  // These come after the terms, so a tenant that's forgotten meanwhile isn't missed.
   highest = max(highest, @flagged(:forgotten).last() else 0)
   Id.of(highest + 1) else fail Refusal.damaged(@home.name, "it has a number that's too large")
 }
@@ -403,6 +415,7 @@ pub fn Trash.restore(self, name: TenantName) -> Id {
     has_ruled_out_later(:cooling, id, name)
       and has_ruled_out_later(:deleting, id, name)
       and has_ruled_out_later(:deleted, id, name)
+      and Trash.has_flag(_, :superseded, id) returned false
   }
 
   _lock = @home.lock()
@@ -599,7 +612,9 @@ pub fn Trash.hold(self, name: TenantName, number: Id?, label: Label) -> Bool {
     last Trash.is_busy(_, id) returned false
       and after Trash.is_busy returned _ {
         Trash.is_on(_, :deleting, id) returned result
-          and (result or Trash.is_on(_, :deleted, id) returned false)
+          and (result
+            or (Trash.is_on(_, :deleted, id) returned false
+              and Trash.has_flag(_, :forgotten, id) returned false))
       }
   }
 
@@ -689,7 +704,7 @@ pub fn Trash.condemn_if_due(self, id: Id, terms: Terms, now: Moment) {
   }
 }
 
-spec fn has_synced(folder: io.Folder, path: Str) -> Bool {
+pub spec fn has_synced(folder: io.Folder, path: Str) -> Bool {
   any io.Folder.sync(synced, below) returned _ { identical(synced, folder) and below == path }
 }
 

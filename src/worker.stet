@@ -135,7 +135,7 @@ fn Worker.rest_and_work(edit self, settings: Settings) {
   // Each batch is within the budget, and has a whole interval's rest of its own just before it.
   claim before Worker.work(_, turns) {
     turns <= settings.budget
-      and Timer.sleep.calls.size == Worker.work.calls.size + 1
+      and after Worker.work returned _ { Timer.sleep called }
       and last Timer.sleep(time) returned :woke
       and time == settings.interval
   }
