@@ -115,5 +115,6 @@
 - The lines are printed at the end, when all is safely removed. So a `forget` that's stopped just
   before that may have forgotten tenants that no run prints.
 - A forgotten tenant's totals are taken out of the worker's saved progress too. If that file is
-  damaged, `forget` only warns, and leaves it for a worker to replace.
+  damaged, `forget` only warns, and leaves it for a worker to replace. A worker waits up to a second
+  for `forget` to save it, and otherwise warns and skips that save of its own.
 - Any other file of the tenant's that can't be removed is reported, and the exit code is 1.

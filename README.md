@@ -13,6 +13,7 @@ is ROOT, the folder that has a folder for each tenant.
     gently srv run --until-idle
     gently srv status
     gently srv restore acme
+    gently srv forget 2099-01-01
 
 | Command | What it does |
 |-|-|
@@ -23,9 +24,11 @@ is ROOT, the folder that has a folder for each tenant.
 | `promise TENANT DATE` | Replaces the promise, or ends it if DATE is `none` |
 | `run` | The worker, to be left running as a service. It prints progress, and warns on standard error. It can be stopped or killed at any time, and carries on when it's started again |
 | `status` | Shows each tenant's number, stage, progress and expected end, and any holds and warnings |
+| `forget DATE` | Removes the name, dates, totals and old holds of each tenant that was deleted at or before DATE, which is written as for `--promise`. Its number is never used again. If it's cut short, run it again |
 
 `hold`, `release` and `promise` need `--number N` if another departed tenant, even a deleted one, has
-the same name or may have.
+the same name or may have. A forgotten one doesn't count for those, but `restore` still needs
+`--number N` if the last of that name to leave has been forgotten.
 
 The worker rests for an interval, times a 4 KiB write to the disk, and then hands out a batch of
 turns. In a turn, a tenant has one entry removed, or one step cut off a huge file. A slow write
@@ -53,7 +56,8 @@ Only the trash's owner can enter it.
 Its holds are in ROOT/.gently/holds/N. If that file is damaged, the tenant stays held until it's
 mended or removed. To start afresh, stop the worker, remove the file, and place the holds again.
 
-A worker from before holds were added ignores them, so restart it after you upgrade.
+A worker from before holds were added ignores them, so restart it after you upgrade. Once you've
+used `forget`, don't go back to a version without it, which could use a forgotten number again.
 
 ## What's proved
 The proofs are about which file calls the program makes, with what, and in what order. They take on
@@ -69,8 +73,9 @@ folder. `stet prove --list-claims` lists the claims.
 - **The right customer.** `restore` only brings back a tenant whose terms have the name that was
   given. With `--number`, it's the tenant with that number, and no other's terms are read. Without,
   each tenant with a higher number that was listed as cooling, being deleted or deleted has had its
-  terms read, and has another name. That the listings miss nobody, that a restore by name goes ahead
-  when it should, and the numbers that a refusal offers are only tested.
+  terms read, and has another name. Nor has `forget` flagged the tenant for having had a later one of
+  its name. That it flags the right ones, that the listings miss nobody, that a restore by name goes
+  ahead when it should, and the numbers that a refusal offers are only tested.
 - **Holds.** The worker only moves a tenant, takes a turn at erasing it or removes its top while it
   has the tenant marked as busy, and has found no hold on it since setting that mark. Holds that
   can't be read are never taken for none, and a release is synced before the worker goes by it.
@@ -105,12 +110,19 @@ folder. `stet prove --list-claims` lists the claims.
   back, and that a tree is emptied in the end are only tested.
 - **Nothing outside the tenant.** Each entry that a turn removes, cuts, moves or unlocks is found by
   a path under that tenant's number. The folder that an entry is removed from, or the file that's cut,
-  has passed the check for mounts in the same turn. The only other removal, saves apart, is of a
-  tenant's empty top folder. That the check tells mounts apart is only tested, and a small file that's
-  mounted in a tree is only kept by Linux's refusal to remove it, which isn't tested.
+  has passed the check for mounts in the same turn. The only other removal, apart from saves and
+  `forget`, is of a tenant's empty top folder. That the check tells mounts apart is only tested, and a
+  small file that's mounted in a tree is only kept by Linux's refusal to remove it, which isn't tested.
 - **No lost tenant.** A folder is only renamed into the trash after its terms have been saved and
   synced, under a number above all the terms that were listed. Its top is only removed after its
   receipt has been saved and synced. What a crash then leaves is only tested.
+- **Forgetting.** Only `forget` forgets. It only removes files that go by the number of a tenant that
+  it has listed as neither cooling nor being deleted. A receipt only goes if it and the terms were
+  read, its time in whole seconds is at or before DATE, and the number has been saved as forgotten and
+  synced. Any other file only goes if the number was listed as forgotten, with no receipt. `retire`
+  picks a number above all that it lists as forgotten. Telling whose a file is by its name, that
+  everyone who should be forgotten is, that the others keep their saved progress, what's printed and
+  what a crash leaves are only tested.
 - **The pace** stays between one turn and the budget. It at least halves for a busy disk, down to
   one, and rises for a quiet one. Telling which it is by the probe is only tested.
 - **A promise** that has passed, or whose tenant is held, is always judged at risk until the tenant
@@ -124,12 +136,13 @@ forecast, a stop signal at each file call, when `status` warns, and that `--unti
 shares are tested with tenants that fall due midway, shrink a huge file or come back from being
 stuck. That a restart doesn't make the forecast more hopeful is tested with a signal and a kill, in
 mid-count, with a stuck tenant, and with files that the new worker can't read at first. A hold is
-tested at each of the worker's file calls, and the worker at each of the hold's.
+tested at each of the worker's file calls, and the worker at each of the hold's. `forget` is killed at
+each of its file calls, and raced against each other command.
 
 On a real disk, by the scripts in test/: odd names, very deep trees, sparse files, many tenants, a
-low limit on open files, 100,000 files, and holds against a worker that's flat out or suspended.
-slow/restart.py restarts a slow worker there, which takes eight minutes, so it's run by hand. Mounts,
-and permissions that stop a user other than root, have only been simulated.
+low limit on open files, 100,000 files, holds against a worker that's flat out or suspended, and
+forgetting 10,000 tenants. slow/restart.py restarts a slow worker there, which takes eight minutes, so
+it's run by hand. Mounts, and permissions that stop a user other than root, have only been simulated.
 
 ## What's checked at run time
 The ranges of the options, and the form of each saved file, are checked as they're read. The program
