@@ -64,32 +64,35 @@ The proofs are about which file calls the program makes, with what, and in what 
 trust what Linux and Stet's library then do, such as that a path can't follow a link or leave its
 folder. `stet prove --list-claims` lists the claims.
 
-- **Cooling off.** `retire` sets the period's end to the time now plus `--cool-off`. A tenant is
-  judged by the terms read under its own number, and by the clock. The rename that restores it is
-  tried exactly if the period hasn't ended, and the one that hands it over for deletion only if it
-  has. `promise` saves the terms that it read, with nothing changed but the promise. Counting a tree
-  changes no file, and only erasing one changes a mode. That terms read back as they were saved is
-  only tested.
-- **The right customer.** `restore` only brings back a tenant whose terms have the name that was
-  given. With `--number`, it's the tenant with that number, and no other's terms are read. Without,
-  each tenant with a higher number that was listed as cooling, being deleted or deleted has had its
-  terms read, and has another name. Nor has `forget` flagged the tenant for having had a later one of
-  its name. That it flags the right ones, that the listings miss nobody, that a restore by name goes
-  ahead when it should, and the numbers that a refusal offers are only tested.
-- **Holds.** The worker only moves a tenant, takes a turn at erasing it or removes its top while it
-  has the tenant marked as busy, and has found no hold on it since setting that mark. Holds that
-  can't be read are never taken for none, and a release is synced before the worker goes by it.
-  `hold` syncs its hold, and only succeeds once it has then seen the mark gone. It finds that deletion
-  had begun exactly if the tenant is then among those handed over. `retire --hold` syncs the hold
-  before the folder enters the trash. `hold` and `release` save the labels that they read, with just
-  that one added or lifted. That one process sees another's mark, that holds read back as they were
-  saved, what a crash leaves, and what `hold` prints and how soon are only tested.
+A tenant's *terms* are its saved name and dates. The worker *hands over* a due tenant by moving it
+from .gently/cooling to .gently/deleting, and saves a *receipt* when it has been emptied.
+
+The rules below all rely on four things that are only tested: that the command line is read rightly,
+that a listing of the trash misses no tenant, that what was saved is found and read back unchanged,
+and what a kill or a power cut leaves.
+
+- **Cooling off.** `retire` sets the period's end to the time now plus `--cool-off`. Going by that
+  tenant's terms and the clock, a restore is tried exactly if the period hasn't ended, and the tenant
+  is only handed over if it has. A worker reads the period's end just once, when it first sees the
+  tenant. `promise` changes nothing in the terms but the promise. Counting a tree changes no file, and
+  only deleting one changes a mode.
+- **The right customer.** `restore` only brings back a tenant that has the name that was given. With
+  `--number`, it's the tenant with that number, and no other's terms are read. Without, every later
+  tenant that's cooling off, being deleted or deleted has been found to have another name, and no note
+  was found from `forget` that a later one had this name. That `forget` leaves the right notes, that a
+  restore by name goes ahead when it should, and the numbers that a refusal offers are only tested.
+- **Holds.** Before the worker hands a tenant over or deletes any of it, it marks the tenant as busy,
+  and then finds that it has no hold. `hold` syncs its hold to the disk, and only succeeds once it has
+  then seen the tenant unmarked. It finds that deletion had begun exactly if the tenant has been
+  handed over by then. `retire --hold` syncs the hold before the folder enters the trash, and a release
+  is synced before the worker goes by it. `hold` and `release` add or lift just the one label. Holds
+  that can't be read are never taken for none, unless their file is gone. That one process sees
+  another's mark, and what `hold` prints and how soon, are only tested.
 - **The right tenant for a hold or a promise.** It has the name that was given, and the number if
-  one was. Otherwise each other tenant that was listed has had its terms read, and has another name.
-  That the command goes ahead when it should, and the numbers that a refusal offers, are only tested.
-- **No half-deleted restore.** Only what's been handed over is erased, and not until both the folder
-  that it left and the one that it entered have been synced. That a tenant then stays handed over
-  through a power cut is only tested.
+  one was. With no number, every other departed tenant has been found to have another name. That the
+  command goes ahead when it should, and the numbers that a refusal offers, are only tested.
+- **No half-deleted restore.** Nothing is deleted from a tenant until it has been handed over, and
+  that move has been synced to the disk.
 - **Hard links.** A file is only ever cut just after that open file was seen to have one link. Linux
   can't count and cut in one call, so a link that's made between the two would see that one cut.
   That takes someone who can enter the trash, or still has the file or its folder open.
@@ -100,33 +103,36 @@ folder. `stet prove --list-claims` lists the claims.
   a whole `--interval` before each batch. It makes none outside a batch, apart from the temporary
   files of its own saves. It takes the worker's lock first. That it keeps the lock, and so that only
   one worker runs, is only tested.
-- **Fair turns.** When the worker looks at the trash, and meets no failure, it hands over every due
-  tenant that it lists and doesn't find held, and begins deleting all that it lists as handed over.
-  Every tenant whose deletion has begun is in the rota, unless it's stuck, held or gone. The rota
-  picks every member once before it begins a new round, a round carries on between batches, and
-  members that come or go cost no other its turn. Whoever is picked gets that one turn, with at most
-  one removal or cut, unless it turns out to be held or can't be marked. How often the worker looks,
-  that it uses its whole batch, when a tenant counts as stuck, that a stuck or released one comes
-  back, and that a tree is emptied in the end are only tested.
+- **Fair turns.** When the worker looks at the trash and meets no failure, it hands over every due
+  tenant that it doesn't find held. Each tenant that has been handed over then takes part in the
+  rounds, unless it's stuck, held or gone. Everyone who takes part is picked once before a new round
+  begins, even across batches and as others come and go. Whoever is picked gets one turn, with at most
+  one removal or cut, unless it turns out to be held or can't be marked as busy. These are only tested:
+  that one tenant's failure holds up no other, how often the worker looks, that it uses its whole
+  batch, when a tenant counts as stuck, that a stuck or released one comes back, and that a tree is
+  emptied in the end.
 - **Nothing outside the tenant.** Each entry that a turn removes, cuts, moves or unlocks is found by
-  a path under that tenant's number. The folder that an entry is removed from, or the file that's cut,
-  has passed the check for mounts in the same turn. The only other removal, apart from saves and
-  `forget`, is of a tenant's empty top folder. That the check tells mounts apart is only tested, and a
-  small file that's mounted in a tree is only kept by Linux's refusal to remove it, which isn't tested.
-- **No lost tenant.** A folder is only renamed into the trash after its terms have been saved and
-  synced, under a number above all the terms that were listed. Its top is only removed after its
-  receipt has been saved and synced. What a crash then leaves is only tested.
-- **Forgetting.** Only `forget` forgets. It only removes files that go by the number of a tenant that
-  it has listed as neither cooling nor being deleted. A receipt only goes if it and the terms were
-  read, its time in whole seconds is at or before DATE, and the number has been saved as forgotten and
-  synced. Any other file only goes if the number was listed as forgotten, with no receipt. `retire`
-  picks a number above all that it lists as forgotten. Telling whose a file is by its name, that
-  everyone who should be forgotten is, that the others keep their saved progress, what's printed and
-  what a crash leaves are only tested.
-- **The pace** stays between one turn and the budget. It at least halves for a busy disk, down to
-  one, and rises for a quiet one. Telling which it is by the probe is only tested.
-- **A promise** that has passed, or whose tenant is held, is always judged at risk until the tenant
-  is gone. Printing the warning, and that a running worker goes by a new promise, are only tested.
+  a path under that tenant's number. The only other removal, apart from saves and `forget`, is of a
+  tenant's empty top folder. The folder that an entry is removed from, or the file that's cut, has
+  passed a check for mounts in the same turn. That the check tells mounts apart, and that a mount keeps
+  its mode, are only tested. A small file that's mounted in a tree is only kept by Linux's refusal to
+  remove it, which isn't tested.
+- **No lost tenant.** A folder only enters the trash after its terms have been saved and synced, under
+  a number above those of all the other terms. Its top folder is only removed after its receipt has
+  been saved and synced.
+- **Forgetting.** Only `forget` forgets, and it only removes the files of tenants that it has found
+  neither cooling off nor being deleted. A tenant's receipt goes first, and only if it and the terms
+  could be read, its time in whole seconds is at or before the cutoff, and its number has been saved as
+  forgotten and synced. `retire` picks a number above all the forgotten ones. These are only tested:
+  that the cutoff is DATE, telling whose a file is by its name, that everyone who should be forgotten
+  is, that the others keep their saved progress, and what's printed.
+- **The pace** stays between one turn and the budget. When it's told that the disk is busy, it at
+  least halves, down to one, and otherwise it rises. That the probe tells which it is, and that the
+  worker keeps to the pace, are only tested. So it isn't proved that a busy disk slows the work.
+- **A promise** is always judged at risk if its time has passed or its tenant is held, until the
+  tenant is gone. These are only tested: that the date you give is the one that's saved, that `status`
+  and the worker judge each tenant by its latest promise and holds, and that they print the warning.
+  Nothing is proved of the forecast, which gives the warning that the pace is too slow.
 
 ## What's only tested
 On a simulated machine: kills, power cuts and disk errors during each command that changes
