@@ -1659,6 +1659,29 @@ test "a tenant that's retired on hold is neither counted, moved nor deleted" wit
   })
 }
 
+test "a tenant that's retired with two holds is kept when one is released" with scenarios {
+  with_tenants(() => {
+    expect gently("retire acme --cool-off 0s --hold lawsuit --hold audit")
+      == "acme is retired, and can be restored until 2027-03-01T09:00:00Z\nacme is on hold\n"
+    answer = gently("release acme audit")
+    _ = gently("run --until-idle")
+    expect has_acme_at("srv/.gently/cooling/1") and answer == "acme is still on hold\n"
+  })
+}
+
+test "a later option doesn't hide an earlier one" with scenarios {
+  with_tenants(() => {
+    (options, blamed) = each(
+      ("--cool-off 30d --cool-off 0s", "--cool-off"),
+      ("--hold law_suit --hold audit", "--hold"),
+    )
+
+    outcome = run_command("srv retire acme {options}")
+    expect outcome.exit_code == 2 and outcome.stdout == "" and outcome.stderr.contains(blamed)
+    expect show_status() == "No tenant has been retired.\n"
+  })
+}
+
 test "a tenant isn't retired with a label that's wrong" with scenarios {
   with_tenants(() => {
     label = each("", "-a", "a_b", "é", "x".repeat(65))
