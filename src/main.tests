@@ -1682,6 +1682,62 @@ test "a later option doesn't hide an earlier one" with scenarios {
   })
 }
 
+type Matter = audit | lawsuit | tax
+type HoldCommand = hold | release
+
+fn expect_holds(standing: Set<Matter>) {
+  labels = show_status().lines().filter_map(line => copy try line.strip_prefix("hold: 1 acme: "))
+  expect labels == Matter.all.filter(matter => standing.has(matter)).map(matter => "{matter.name}")
+}
+
+test "every hold that a command was given stands until it's released" (
+  given: List<Matter>,
+  later: [(HoldCommand, Matter); 4],
+) with scenarios {
+  with_tenants(() => {
+    options = given.map(matter => "--hold {matter.name}").join(" ")
+    printed = gently("retire acme --cool-off 0s {options}")
+    expect printed.count("acme is on hold") == min(given.size, 1)
+
+    var standing = Set.of(given)
+    expect_holds(standing)
+    for (command, matter) in later {
+      if command is :hold { _ = standing.add(matter) }
+      is_accepted = command is :hold or standing.swap_remove(matter)
+      expect (run_command("srv {command.name} acme {matter.name}").exit_code == 0) == is_accepted
+      expect_holds(standing)
+    }
+
+    _ = gently("run --until-idle")
+    expect left_of(1) == if standing.is_empty() { 0 } else { 2 }
+  })
+}
+
+test "any option but --hold is refused if it's given twice, and nothing is done" with scenarios {
+  (command, option, value) = each(
+    ("retire bolt", "--cool-off", "1h"),
+    ("retire bolt", "--promise", "2099-01-01"),
+    ("restore acme", "--number", "1"),
+    ("hold acme lawsuit", "--number", "1"),
+    ("release acme audit", "--number", "1"),
+    ("promise acme 2099-01-01", "--number", "1"),
+    ("run --until-idle", "--budget", "5"),
+    ("run --until-idle", "--interval", "2s"),
+    ("run --until-idle", "--step-kib", "8"),
+    ("run --until-idle", "--slow-probe", "1s"),
+    ("run --until-idle", "--report-every", "1s"),
+    ("run", "--until-idle", ""),
+  )
+
+  with_tenants(() => {
+    _ = gently("retire acme --hold audit")
+    before = all_files()
+    outcome = run_command("srv {command} {option} {value} {option} {value}")
+    expect outcome.exit_code == 2 and outcome.stderr.contains("{option} was given twice")
+    expect outcome.stdout == "" and all_files() == before
+  })
+}
+
 test "a tenant isn't retired with a label that's wrong" with scenarios {
   with_tenants(() => {
     label = each("", "-a", "a_b", "é", "x".repeat(65))
