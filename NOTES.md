@@ -18,6 +18,8 @@
 10. If `hold` doesn't say that deletion had begun, the tenant is whole.
 11. `forget` removes nothing of a tenant that isn't deleted.
 12. No number is ever given to a second tenant.
+13. Every hold that a successful command was given stands until it's released or the tenant is
+    restored.
 
 ## Other rules
 - A name can be retired again while its last owner is still in the trash. `restore` never replaces a

@@ -17,7 +17,7 @@ is ROOT, the folder that has a folder for each tenant.
 
 | Command | What it does |
 |-|-|
-| `retire TENANT` | Renames the folder into ROOT/.gently. `--cool-off` is 7 days by default. `--promise` is a time, or a date, which means the end of that day in UTC. With `--hold LABEL`, it's held from the start |
+| `retire TENANT` | Renames the folder into ROOT/.gently. `--cool-off` is 7 days by default. `--promise` is a time, or a date, which means the end of that day in UTC. Each `--hold LABEL` places that hold from the start |
 | `restore TENANT` | Renames it back, until its cooling-off period ends. That's the last tenant of that name to leave, and never an earlier one, unless `--number N` picks one by its number in `status`. It ends the tenant's holds |
 | `hold TENANT LABEL` | Keeps a tenant that's cooling off, due or being deleted, and says so if its deletion had begun. LABEL names the matter, in up to 64 letters, digits and hyphens. A tenant can have several holds |
 | `release TENANT LABEL` | Lifts that hold. The deletion carries on after the last |
@@ -42,6 +42,8 @@ halves the batch, and a quick one adds a sixteenth of the budget.
 | `--slow-probe` | 50ms | a write that takes longer means that the disk is busy. Set it a few times above your disk's quiet time, or the pace stays at one turn an interval |
 | `--report-every` | 1m | the time between reports, and between the worker's checks of the promises |
 | `--until-idle` | | stop when there's nothing to do but retry tenants that are stuck, or wait for held ones |
+
+Only `--hold` may be given twice, and a repeated label counts once.
 
 The exit code is 1 for a refusal or a failure, 2 for a wrong command line, and 3 if `status` has a
 warning. If a command's messages can't be written, it may exit with 101 after doing its work, and a
@@ -84,7 +86,7 @@ and what a kill or a power cut leaves.
 - **Holds.** Before the worker hands a tenant over or deletes any of it, it marks the tenant as busy,
   and then finds that it has no hold. `hold` syncs its hold to the disk, and only succeeds once it has
   then seen the tenant unmarked. It finds that deletion had begun exactly if the tenant has been
-  handed over by then. `retire --hold` syncs the hold before the folder enters the trash, and a release
+  handed over by then. `retire` syncs each `--hold` before the folder enters the trash, and a release
   is synced before the worker goes by it. `hold` and `release` add or lift just the one label. Holds
   that can't be read are never taken for none, unless their file is gone. That one process sees
   another's mark, and what `hold` prints and how soon, are only tested.

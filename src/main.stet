@@ -93,7 +93,7 @@ type Command =
 data Retire {
   cool_off: CoolOff = 168h,  // how long it can still be restored
   promise: Promise?,         // when it has to be gone
-  hold: Label?,              // keep it until this hold is released
+  holds: List<Label>,        // keep it until this hold is released
 }
 
 data Restore {
@@ -131,7 +131,7 @@ fn id_of(number: Number?) -> trash.Id? {
 Gently is cli.Cli { root as "ROOT", command as "COMMAND" }
 
 Retire is cli.Cli {
-  cool_off as "--cool-off DURATION", promise as "--promise DATE", hold as "--hold LABEL"
+  cool_off as "--cool-off DURATION", promise as "--promise DATE", holds as "--hold LABEL"
 }
 
 Restore is cli.Cli { number as "--number N" }
@@ -146,9 +146,9 @@ Run is cli.Cli {
 
 fn retire(root: Path, name: TenantName, options: Retire) -> u8 {
   // The tenant that was named gets the whole period that was asked for, counted from now.
-  claim before Trash.retire(_, terms, hold) {
+  claim before Trash.retire(_, terms, labels) {
     last Clock.now returned now
-      and hold == options.hold
+      and labels == options.holds
       and terms.name == name
       and terms.cooling_ends == now + options.cool_off
   }
@@ -160,9 +160,9 @@ fn retire(root: Path, name: TenantName, options: Retire) -> u8 {
   }
 
   terms = Terms { name, retired_at: now, cooling_ends, promised_by: options.promise?.by }
-  Trash.open_or_create(root).retire(terms, options.hold)
+  Trash.open_or_create(root).retire(terms, options.holds)
   say("{name} is retired, and can be restored until {show_time(cooling_ends)}")
-  if options.hold is not none { say("{name} is on hold") }
+  if not options.holds.is_empty() { say("{name} is on hold") }
   if outlook.cools_off_too_late(terms) { warn(report.promise_warning(terms, :cools_off_too_late)) }
   0
 }
@@ -240,6 +240,11 @@ fn run(root: Path, options: Run) -> u8 {
     given.budget == options.budget and given.interval == options.interval
   }
 
+  // `reject_repeats` only covers the options that take a value.
+  if Env.args().count(argument => argument == "--until-idle") > 1 {
+    return cli.report(cli.invalid("gently", "--until-idle was given twice"))
+  }
+
   settings = worker.Settings {
     budget: options.budget,
     interval: options.interval,
@@ -295,7 +300,10 @@ fn forget(root: Path, cutoff: Moment) -> u8 {
 }
 
 fn main() -> u8 {
-  Gently { root, command } = cli.read<Gently>("gently") catch e { return cli.report(e) }
+  Gently { root, command } = cli.read<Gently>("gently", reject_repeats: true) catch e {
+    return cli.report(e)
+  }
+
   {
     match command {
       :retire(name, options) => retire(root.path(), name, options)

@@ -329,7 +329,7 @@ spec fn has_saved_hold(id: Id, label: Label) -> Bool {
 }
 
 // Renames a tenant's folder out of use.
-pub fn Trash.retire(self, terms: Terms, hold: Label?) {
+pub fn Trash.retire(self, terms: Terms, labels: [Label]) {
   // A folder only enters the trash once its terms are safely on the disk, under the same number.
   claim before io.Folder.rename_new(_, from, to, durable, _) {
     last Trash.unused_id returned id
@@ -339,9 +339,9 @@ pub fn Trash.retire(self, terms: Terms, hold: Label?) {
       and durable
   }
 
-  // So is its hold, or the worker could take it first.
+  // So is each of its holds, or the worker could take it first.
   claim before io.Folder.rename_new(_, _, _, _, _) {
-    last Trash.unused_id returned id and if hold is some(label) { has_saved_hold(id, label) }
+    last Trash.unused_id returned id and every label in labels { has_saved_hold(id, label) }
   }
 
   _lock = @home.lock()  // Two runs mustn't pick the same number.
@@ -349,7 +349,10 @@ pub fn Trash.retire(self, terms: Terms, hold: Label?) {
   id = @unused_id()
 
   @home.save(Shelf.terms.path(id), json.encode(terms))
-  if hold is some(label) { @save_holds(id, Holds { labels: [label], releases: 0 }) }
+  if not labels.is_empty() {
+    @save_holds(id, Holds { labels: Set.of(labels).keys(), releases: 0 })
+  }
+
   @root.rename_new(terms.name, Shelf.cooling.path(id), into: @home)
 }
 
