@@ -1475,6 +1475,57 @@ test "a tenant whose terms are damaged is never deleted, and is in nobody's way"
   })
 }
 
+const first_terms = "srv/.gently/terms/1"
+
+fn saved_terms() -> Text {
+  read_file(first_terms) else panic("a tenant has been retired")
+}
+
+fn edit_cooling_end(cooling_ends: Moment) {
+  terms = json.decode_saved<Terms>(saved_terms())
+  write_file(first_terms, json.encode(Terms { ..terms, cooling_ends }))
+}
+
+fn mend_terms(whole: Str) {
+  main_host().edit_disk(disk => { disk.denied = [] })
+  write_file(first_terms, whole)
+}
+
+test "a running worker keeps a tenant whose terms were cut short, until they're mended"
+    with scenarios {
+  with_tenants(() => {
+    _ = gently("retire acme --cool-off 6s")
+    _ = gently("retire bolt --cool-off 6s")
+    worker = start_command("srv run")
+    wait(2s + 500ms)
+    whole = saved_terms()
+    write_file(first_terms, whole.first_bytes(10))
+    wait(20s)
+    expect has_acme_at("srv/.gently/cooling/1") and left_of(2) == 0
+    expect worker.stderr().count("{first_terms} is damaged") == 1
+
+    mend_terms(whole)
+    wait(2s)
+    expect worker.stdout().contains("acme is deleted")
+  })
+}
+
+test "a running worker goes by a period that was lengthened by hand, or put back" with scenarios {
+  with_tenants(() => {
+    _ = gently("retire acme --cool-off 6s")
+    worker = start_command("srv run")
+    wait(2s + 500ms)
+    agreed = saved_terms()
+    edit_cooling_end(Clock.now() + 71 * 365 * 24h)
+    wait(20s)
+    expect has_acme_at("srv/.gently/cooling/1") and show_status().contains("cooling until 2098")
+
+    mend_terms(agreed)
+    wait(2s)
+    expect worker.stdout().contains("acme is deleted") and worker.stderr() == ""
+  })
+}
+
 test "a tenant whose terms are gone keeps no other from its restore by number" with scenarios {
   with_tenants(() => {
     _ = gently("retire acme")
