@@ -1526,6 +1526,32 @@ test "a running worker goes by a period that was lengthened by hand, or put back
   })
 }
 
+type Batches = Int where 0 <= it <= 8
+
+test "whenever its terms become unreadable, a tenant loses nothing until they're mended" (
+  how: Damage,
+  batches: Batches,
+  is_quick: Bool,
+) with scenarios {
+  sim.set_max_delay(0ms)  // So the damage comes between two batches.
+  with_empty_root(() => {
+    interval = if is_quick { 100ms } else { 2s }  // A look at the trash is a second after the last.
+    retire_new("big", 30, "--cool-off {interval * each(0, 3)}")
+    retire_new("other", 30)
+    worker = start_command("srv run --budget 4 --interval {interval}")
+    wait(interval * batches + interval / 2)
+    (whole, left) = (saved_terms(), first_tenant())
+    damage(first_terms, how)
+    wait(interval * 20)
+    expect first_tenant() == left and left_of(2) == 0
+    expect worker.stderr().count(first_terms) == 1
+
+    mend_terms(whole)
+    wait(interval * 25)
+    expect worker.stdout().contains("big is deleted: 31 entries")
+  })
+}
+
 test "a tenant whose terms are gone keeps no other from its restore by number" with scenarios {
   with_tenants(() => {
     _ = gently("retire acme")

@@ -214,6 +214,13 @@ fn Worker.work(edit self, turns: Size) {
       and Rota.next.calls.size == Job.take_turn.calls.size + 1
   }
 
+  // A tenant only loses anything in a batch in which its terms have been read.
+  claim before Eraser.take_turn(_, _) {
+    last Rota.next returned some(chosen) and Trash.terms(_, chosen) returned _
+  }
+
+  claim before Trash.finish(_, id, _) { Trash.terms(_, id) returned _ }
+
   // Nobody is dropped but the tenant that has just had its turn.
   claim before Rota.leave(_, id) { last Rota.next returned some(chosen) and id == chosen }
 
@@ -354,6 +361,11 @@ fn Worker.scan_shelves(edit self, edit failures: List<Failure>) {
 }
 
 fn Worker.condemn_if_due(edit self, id: Id) {
+  // A deletion only begins by the terms that are saved now, however long the worker has run.
+  claim before Trash.condemn_if_due(_, moved, terms, _) {
+    last Trash.terms(_, asked) returned saved and asked == moved and saved == terms
+  }
+
   // A tenant is judged by its own job's terms, and by the clock as it is now.
   claim Trash.condemn_if_due.calls.size <= 1
   claim if succeeds {
