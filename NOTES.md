@@ -7,7 +7,7 @@
 3. Deletions never exceed the budget for an interval. The budget counts turns, and a turn removes
    one entry or cuts one step off one file.
 4. Every tenant that is due gets a turn in each round, except that a stuck one sits out for a minute,
-   and a held one until it's released.
+   a held one until it's released, and one whose terms can't be read until they're mended.
 5. Nothing outside a departed tenant's folder is deleted, wherever its links and mounts lead.
 6. A crash or a power cut loses no tenant: it's in use, or it's still on its way to being deleted.
 7. `restore` brings back only the tenant that was numbered or, with no number, the last of that name
@@ -20,6 +20,8 @@
 12. No number is ever given to a second tenant.
 13. Every hold that a successful command was given stands until it's released or the tenant is
     restored.
+14. No deletion begins unless the tenant's saved terms say that it's due, however long the worker
+    has run.
 
 ## Other rules
 - A name can be retired again while its last owner is still in the trash. `restore` never replaces a
@@ -72,7 +74,13 @@
   the new worker can't read keeps its saved progress, and counts as work left.
 - A worker that can't read the saved progress says so, and begins as if there were none.
 - A promise is optional, and never shortens a cooling-off period or earns more turns.
-- A tenant whose saved terms can't be read is reported, and is neither deleted nor restored.
+- A tenant whose saved terms can't be read is reported, and is neither deleted nor restored. It gets
+  no turns after the batch that's under way, not even to be counted, and the others' forecasts leave
+  it out. `--until-idle` doesn't wait for it, and exits with 1. Once they're mended, it comes back
+  with its progress at the worker's next look.
+- The worker reads a tenant's terms just before it moves it for deletion, in each batch that gives it
+  a turn, and for each report. So a period that's shortened by hand counts from the next report.
+  Lengthening one doesn't stop a deletion that has begun.
 - A folder stays open only while a long listing of it is being read. Near the limit on open files,
   such a folder is listed in part, and the rest goes in later passes. No tenant loses a turn.
 

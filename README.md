@@ -75,9 +75,10 @@ and what a kill or a power cut leaves.
 
 - **Cooling off.** `retire` sets the period's end to the time now plus `--cool-off`. Going by that
   tenant's terms and the clock, a restore is tried exactly if the period hasn't ended, and the tenant
-  is only handed over if it has. A worker reads the period's end just once, when it first sees the
-  tenant. `promise` changes nothing in the terms but the promise. Counting a tree changes no file, and
-  only deleting one changes a mode.
+  is only handed over if it has. The worker reads the terms afresh for that, and a tenant only loses
+  anything in a batch in which its terms have been read. That the worker reports unreadable terms, and
+  carries on once they're mended, is only tested. `promise` changes nothing in the terms but the
+  promise. Counting a tree changes no file, and only deleting one changes a mode.
 - **The right customer.** `restore` only brings back a tenant that has the name that was given. With
   `--number`, it's the tenant with that number, and no other's terms are read. Without, every later
   tenant that's cooling off, being deleted or deleted has been found to have another name, and no note
@@ -105,11 +106,13 @@ and what a kill or a power cut leaves.
   a whole `--interval` before each batch. It makes none outside a batch, apart from the temporary
   files of its own saves. It takes the worker's lock first. That it keeps the lock, and so that only
   one worker runs, is only tested.
-- **Fair turns.** When the worker looks at the trash and meets no failure, it hands over every due
-  tenant that it doesn't find held. Each tenant that has been handed over then takes part in the
-  rounds, unless it's stuck, held or gone. Everyone who takes part is picked once before a new round
+- **Fair turns.** When the worker looks at the trash and meets no failure, it hands over every
+  tenant that's due, both by the terms that it last read and by those saved now, and that it doesn't
+  find held. Each tenant that has been handed over then takes part in the rounds, unless it's stuck,
+  held or gone, or its terms can't be read. Everyone who takes part is picked once before a new round
   begins, even across batches and as others come and go. Whoever is picked gets one turn, with at most
-  one removal or cut, unless it turns out to be held or can't be marked as busy. These are only tested:
+  one removal or cut, unless it turns out to be held, its terms can't be read, or it can't be marked
+  as busy. These are only tested:
   that one tenant's failure holds up no other, how often the worker looks, that it uses its whole
   batch, when a tenant counts as stuck, that a stuck or released one comes back, and that a tree is
   emptied in the end.

@@ -20,10 +20,12 @@ pub data Shelves { cooling: io.Folder, deleting: io.Folder }
 
 pub type Job {
   pub readonly id: Id,
-  pub readonly terms: Terms,
+  pub readonly terms: Terms,  // as last read
+  pub readonly has_unreadable_terms: Bool = false,
   pub readonly progress: Progress,
   pub readonly step: Step,
   pub readonly holds: Holds? = never_held,  // as last read, or none if they couldn't be
+  earliest_end: Moment,  // of its cooling-off period, in any terms that have been read
   phase: Phase = :cooling,
   census: Census? = none,
   found: Tally = Tally {},  // what was done before the census began, and what it has found
@@ -31,12 +33,11 @@ pub type Job {
   is_first_pass: Bool = true,  // So any obstacle in its progress may be an earlier run's.
 }
   claim if @phase is :erasing(eraser) { eraser.top == "{@id}" and eraser.step == @step }
-  claim every pub method {
-    @id == old @id
-      and @terms == Terms { ..old @terms, promised_by: @terms.promised_by }
-      and @step == old @step
+  claim @earliest_end <= @terms.cooling_ends
+  claim every pub method { @id == old @id and @step == old @step }
+  claim every pub method except [set_terms, read_terms, condemn_if_due, take_turn] {
+    @terms == old @terms
   }
-  claim every pub method except [set_promise] { @terms == old @terms }
   claim every pub method except [keep_erasing] {
     if old @is_cooling() { @is_cooling() }
   }
@@ -47,7 +48,7 @@ pub fn Job.new(id: Id, take terms: Terms, step: Step, take progress: Progress) -
   // A restart forgets nothing that status has been told.
   claim result.progress == progress
 
-  var job = Job { id, terms, step, progress }
+  var job = Job { id, earliest_end: terms.cooling_ends, terms, step, progress }
   if not job.progress.is_counted { job.begin_count() }
   job
 }
@@ -55,6 +56,7 @@ pub fn Job.new(id: Id, take terms: Terms, step: Step, take progress: Progress) -
 pub fn Job.is_cooling(self) -> Bool { @phase is :cooling }
 pub fn Job.is_finished(self) -> Bool { @phase is :finished }
 pub fn Job.is_held(self) -> Bool { is_held(@holds) }
+pub fn Job.is_paused(self) -> Bool { @is_held() or @has_unreadable_terms }
 
 pub fn Job.tenant(self) -> Tenant {
   stage: Stage = if @is_cooling() { :cooling } else { :deleting }
@@ -62,9 +64,9 @@ pub fn Job.tenant(self) -> Tenant {
 }
 
 pub fn Job.wants_turns(self) -> Bool {
-  claim if @phase is :erasing(_) { result != @is_held() }
+  claim if @phase is :erasing(_) { result != @is_paused() }
 
-  if @is_held() { return false }
+  if @is_paused() { return false }
   match @phase {
     :cooling => @census is not none
     :erasing(_) => true
@@ -77,7 +79,26 @@ pub fn Job.is_retrying(self) -> Bool {
   @progress.is_stuck and (@is_cooling() or not @is_first_pass)
 }
 
-pub fn Job.set_promise(edit self, promised_by: Moment?) { @terms.promised_by = promised_by }
+pub fn Job.set_terms(edit self, take terms: Terms) {
+  @earliest_end = min(@earliest_end, terms.cooling_ends)
+  @terms = terms
+}
+
+// Returns false if they can't be read, which pauses the job until they can.
+pub fn Job.read_terms(edit self, trash: Trash) -> Bool {
+  claim if result { Trash.terms(_, @id) returned _ } else { Trash.terms failed _ }
+
+  terms = trash.terms(@id) catch e {
+    if tasks.is_canceled() { return false }
+    if not @has_unreadable_terms { warn(report.unreadable_terms(@terms, "{e}")) }
+    @has_unreadable_terms = true
+    return false
+  }
+
+  @set_terms(terms)
+  @has_unreadable_terms = false
+  true
+}
 
 spec fn has_found_no_hold(id: Id) -> Bool {
   last Trash.holds(_, asked) returned found and asked == id and found.labels.is_empty()
@@ -121,17 +142,24 @@ pub fn Job.read_holds(edit self, trash: Trash) -> Bool {
 pub fn Job.condemn_if_due(edit self, trash: Trash, now: Moment) {
   claim Trash.condemn_if_due.calls.size <= 1
   claim before Trash.condemn_if_due(_, id, terms, time) {
-    id == old @id and terms == old @terms and time == now and is_cleared(id)
+    id == old @id
+      and time == now
+      and is_cleared(id)
+      and last Trash.terms(_, asked) returned saved
+      and asked == id
+      and saved == terms
   }
 
-  // Only a hold keeps a due tenant where it is.
+  // Only a hold, or terms that can't be read, keep a due tenant where it is.
   claim if succeeds and now >= @terms.cooling_ends and not old @is_held() {
-    Trash.condemn_if_due returned _ or Job.read_holds returned false
+    Trash.condemn_if_due returned _ or Job.read_holds returned false or Trash.terms failed _
   }
 
-  if @is_held() or not @terms.is_due(now) { return }
+  // Most tenants can't be due yet, which saves reading their terms at each look. A period that was
+  // lengthened by hand may be put back, so this goes by the earliest end.
+  if @is_held() or now < @earliest_end { return }
   trash.set_busy(@id, true)
-  if @read_holds(trash) {
+  if @read_holds(trash) and @read_terms(trash) {
     trash.condemn_if_due(@id, @terms, now) catch e {
       trash.set_busy(@id, false)
       fail e
@@ -177,14 +205,22 @@ fn Job.begin_count(edit self) {
   @progress.is_counted = false
 }
 
+spec fn has_read_terms(checked: Set<Id>, id: Id) -> Bool {
+  checked.has(id) or Trash.terms(_, id) returned _
+}
+
 // Counts a little, until the count is complete, and deals with one entry if the tenant is due.
-pub fn Job.take_turn(edit self, trash: Trash, shelves: Shelves) {
+// `checked` has the tenants whose terms have been read in this batch.
+pub fn Job.take_turn(edit self, trash: Trash, shelves: Shelves, edit checked: Set<Id>) {
   // Nothing is deleted until `keep_erasing` has been called.
   claim if old @is_cooling() { Eraser.take_turn never called }
 
   // A turn is one step through the tree, with at most one removal or cut.
   claim if old @phase is :erasing(_) {
-    Eraser.take_turn called or Job.read_holds returned false or Trash.set_busy failed _
+    Eraser.take_turn called
+      or Job.read_holds returned false
+      or Trash.set_busy failed _
+      or Trash.terms failed _
   }
 
   claim deletion_count() <= 1
@@ -195,6 +231,16 @@ pub fn Job.take_turn(edit self, trash: Trash, shelves: Shelves) {
   }
 
   claim before Trash.finish(_, id, _) { id == old @id and is_cleared(old @id) }
+
+  // Nor is anything of a tenant whose terms haven't been read in this batch.
+  claim before Eraser.take_turn(_, _) { has_read_terms(old checked, old @id) }
+  claim before Trash.finish(_, id, _) { has_read_terms(old checked, id) }
+  claim every id in checked { has_read_terms(old checked, id) }
+
+  if not checked.has(@id) {
+    if not @read_terms(trash) { return }
+    _ = checked.add(@id)
+  }
 
   if @is_cooling() {
     if @read_holds(trash) { @count(shelves.cooling) }

@@ -1552,6 +1552,47 @@ test "whenever its terms become unreadable, a tenant loses nothing until they're
   })
 }
 
+test "terms that are damaged during a deletion end --until-idle, and the forecast stands"
+    with scenarios {
+  with_empty_root(() => {
+    stop(start_behind_schedule(), is_killed: false)
+    worker = start_command("{slow_run} --until-idle")
+    wait(3s + 500ms)
+    whole = saved_terms()
+    damage(first_terms, each(Damage.all))
+    expect worker.wait_for_exit(3s) == 1
+    expect worker.stderr().contains("big is left as it is, since its terms can't be read")
+
+    mend_terms(whole)
+    expect show_status().contains("there's too much work for the current pace")
+  })
+}
+
+test "the worker's reports leave out a tenant that has lost its turns to damaged terms"
+    with scenarios {
+  with_empty_root(() => {
+    retire_new("other", 200)
+    retire_new("big", 200, "--cool-off 0s --promise 2027-03-01T09:02:30Z")
+    worker = start_command("srv run --budget 2 --report-every 30s")
+    wait(20s)
+    damage(first_terms, :junk)
+    wait(1m)
+    expect worker.stdout().contains("big: ") and not worker.stdout().contains("other: ")
+    expect not worker.stderr().contains("out of reach")
+  })
+}
+
+test "a worker goes by a period that was shortened by hand from its next report" with scenarios {
+  with_tenants(() => {
+    _ = gently("retire acme")
+    worker = start_command("srv run --report-every 10s")
+    wait(5s)
+    edit_cooling_end(Clock.now())
+    wait(7s)
+    expect worker.stdout().contains("acme is deleted")
+  })
+}
+
 test "a tenant whose terms are gone keeps no other from its restore by number" with scenarios {
   with_tenants(() => {
     _ = gently("retire acme")

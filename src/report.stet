@@ -77,6 +77,10 @@ pub fn obstacle_warning(terms: Terms, obstacle: Str) -> Text {
   "{terms.name} can't be deleted completely: {obstacle}"
 }
 
+pub fn unreadable_terms(terms: Terms, failure: Str) -> Text {
+  "{terms.name} is left as it is, since its terms can't be read: {failure}"
+}
+
 pub fn unreadable_holds(terms: Terms, failure: Str) -> Text {
   "{terms.name} is treated as held, since its holds can't be read: {failure}"
 }

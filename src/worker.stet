@@ -124,8 +124,9 @@ pub fn run(trash: Trash, settings: Settings) -> Bool {
     worker.report()
   })
 
-  not worker.has_missed_work
-    and not worker.jobs.any((_, job) => job.progress.is_stuck and not job.is_held())
+  not worker.has_missed_work and worker.jobs.all((_, job) => {
+    job.is_held() or not (job.progress.is_stuck or job.has_unreadable_terms)
+  })
 }
 
 fn Worker.rest_and_work(edit self, settings: Settings) {
@@ -194,10 +195,12 @@ fn Worker.measure_rate(edit self, elapsed: Duration, settings: Settings) {
 }
 
 // With no work left to time, the forecast assumes the whole budget. A tenant that this worker
-// hasn't been able to look at yet, or whose holds it can't read, may have work left.
+// hasn't been able to look at yet, or whose terms or holds it can't read, may have work left.
 fn Worker.reset_rate_if_idle(edit self, settings: Settings) {
   if not @rota.members.is_empty() or not @inherited.is_empty() { return }
-  if @jobs.all((_, job) => job.holds is not none) { @rate = settings.full_rate() }
+  if @jobs.all((_, job) => job.holds is not none and not job.has_unreadable_terms) {
+    @rate = settings.full_rate()
+  }
 }
 
 fn Worker.work(edit self, turns: Size) {
@@ -208,7 +211,7 @@ fn Worker.work(edit self, turns: Size) {
   // Whoever the rota picks gets that one turn.
   claim if not @rota.members.is_empty() { Job.take_turn.calls.size == Rota.next.calls.size }
 
-  claim before Job.take_turn(job, _, _) {
+  claim before Job.take_turn(job, _, _, _) {
     last Rota.next returned some(chosen)
       and job.id == chosen
       and Rota.next.calls.size == Job.take_turn.calls.size + 1
@@ -224,6 +227,7 @@ fn Worker.work(edit self, turns: Size) {
   // Nobody is dropped but the tenant that has just had its turn.
   claim before Rota.leave(_, id) { last Rota.next returned some(chosen) and id == chosen }
 
+  var checked = Set<Id>()
   for taken in 0..turns {
     // A tenant only leaves the rota when it has no work for a turn.
     invariant @has_everyone_in_rota()
@@ -232,10 +236,13 @@ fn Worker.work(edit self, turns: Size) {
     invariant deletion_count() <= taken
     invariant Rota.next.calls.size == taken and Job.take_turn.calls.size == taken
 
+    // So a tenant's later turns needn't read its terms again.
+    invariant every tenant in checked { Trash.terms(_, tenant) returned _ }
+
     if not tasks.yield_now() { return }
     id = @rota.next() else return
     edit job = @jobs.get(id) else panic("every member of the rota has a job")
-    job.take_turn(@trash, @shelves)
+    job.take_turn(@trash, @shelves, edit checked)
     if not job.wants_turns() { @rota.leave(id) }
     if job.is_finished() { _ = @jobs.swap_remove(id) }
   }
@@ -250,6 +257,10 @@ fn Worker.scan(edit self) {
   claim @has_everyone_in_rota()
 
   @read_holds()
+  for _, edit job in @jobs {
+    if job.has_unreadable_terms { _ = job.read_terms(@trash) }
+  }
+
   var failures = List<Failure>()
   @scan_shelves(edit failures) catch e { failures.push(Failure { message: "{e}", id: none }) }
   if not tasks.is_canceled() {
@@ -286,7 +297,7 @@ fn Worker.update_rota(edit self) {
 
 fn Worker.is_unheld(self, id: Id) -> Bool { @jobs.get(id) is some(job) and not job.is_held() }
 
-// It asks the trash, since a tenant whose terms can't be read has no job.
+// It asks the trash, since a tenant whose terms can't be read may have no job.
 fn Worker.is_held_now(self, id: Id) -> Bool {
   is_held(@trash.holds(id) catch _ { return true })
 }
@@ -383,7 +394,7 @@ fn Worker.condemn_if_due(edit self, id: Id) {
     fail e
   }
 
-  if not job.is_held() { job.set_holdup(none) }
+  if not job.is_paused() { job.set_holdup(none) }
 }
 
 // Returns the tenant's job, which is made when the tenant is first seen.
@@ -437,7 +448,7 @@ fn Worker.save_progress(edit self) {
 fn Worker.read_promises(edit self) {
   var failures = Set<Text>()
   for id, edit job in @jobs {
-    job.set_promise(@trash.terms(id).promised_by) catch e {
+    job.set_terms(@trash.terms(id)) catch e {
       if tasks.is_canceled() { return }
       _ = failures.add("{job.terms.name} may have a new promise, which can't be read: {e}")
     }
@@ -453,14 +464,20 @@ fn Worker.report(edit self) {
   @read_holds()
   @update_rota()
 
+  // As in `status`, a tenant whose terms can't be read is left out of the forecast.
+  var snapshot = @snapshot()
+  for id, job in @jobs {
+    if job.has_unreadable_terms { _ = snapshot.tenants.swap_remove(id) }
+  }
+
   now = Clock.now()
-  outlooks = outlook.assess(@jobs.map((_, job) => job.tenant()), @snapshot(), now)
+  outlooks = outlook.assess(@jobs.map((_, job) => job.tenant()), snapshot, now)
   @promises_at_risk.update(Set.of(report.promise_warnings(outlooks, now)))
   if @rota.members.is_empty() { return }
 
   say("pace: {@pace.turns} of {@pace.budget} turns in each interval")
   for each in outlooks {
-    if each.tenant.stage is :deleting and not each.tenant.is_held() {
+    if each.tenant.stage is :deleting and each.progress is not none and not each.tenant.is_held() {
       say("{each.tenant.terms.name}: {report.show_outlook(each)}")
     }
   }
