@@ -696,6 +696,32 @@ test "a huge file loses the step that was asked for in each turn" with scenarios
   })
 }
 
+// Writes as a program does that was started with `> PATH`, and has got as far as `at`.
+fn write_line_at(path: Str, at: Size) {
+  main_host().edit_disk(disk => if disk.files.has(path) {
+    with Fs, Disk, FileInfo, FileControl = edit disk {
+      io.Folder.open_to_edit(".").open_to_write(path, create: false).write_at(at, "tick\n")
+    }
+  })
+}
+
+test "a tenant is deleted as soon, though a program still writes to its huge log" with scenarios {
+  with_empty_root(() => {
+    length = 40 * 4096
+    write_file("srv/acme/app.log", List.filled(length, u8(1)))
+    retire_new("acme", 10)
+    worker = start_command("srv run --budget 4 --step-kib 4 --until-idle")
+
+    // It's 52 turns' work, and the first two batches are short.
+    for line in 0..29 {
+      wait(500ms)
+      write_line_at("srv/.gently/deleting/1/app.log", length + 5 * line)
+    }
+
+    expect left_of(1) == 0 and worker.stdout().contains("acme is deleted: 12 entries")
+  })
+}
+
 test "a worker that's stopped as it saves a receipt doesn't call the tenant stuck" with scenarios {
   with_tenants(() => {
     retire_new("big", 1)
