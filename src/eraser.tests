@@ -151,6 +151,48 @@ test "a huge file shrinks by one step in each turn, even if it's read-only" {
   expect sizes == [13_000, 8904, 4808, 712]
 }
 
+// Where a leftover program writes: after `>`, after `>>`, or as a database may.
+type Writer = at_own_offset | at_end | far_ahead
+type Steps = Int where 2 <= it <= 12
+type WriteSize = Int where 0 <= it <= 3 * 4096
+
+test "whatever is written to a huge file, it goes in steps, and in no more turns" (
+  steps: Steps,
+  writes: [(Writer, WriteSize); 12],
+) {
+  put("shelf/1/log", List.filled(steps * 4096, u8(1)))
+  log = io.open_to_write("shelf/1/log")
+  var offset: Size = steps * 4096, cuts = 0
+  failures = erase(() => if Fs.files.get("shelf/1/log") is some(contents) {
+    expect cuts < steps and contents.count(byte => byte == 1) == (steps - cuts) * 4096
+
+    if cuts > 0 {
+      (writer, size) = writes[cuts]
+      if writer is :far_ahead { offset += 5 * 4096 }
+      log.write_at(if writer is :at_end { log.size() } else { offset }, List.filled(size, u8(2)))
+      offset += size
+    }
+
+    cuts += 1
+  })
+
+  expect failures.is_empty() and cuts == steps and io.list_names("shelf/1").is_empty()
+}
+
+test "a huge file that's replaced or shortened as it shrinks goes in steps from its new length" {
+  put("shelf/1/log", zeros(13_000))
+  is_replaced = each(false, true)
+  var sizes = List<Int>()
+  _ = erase(() => if io.stat("shelf/1/log") is some(found) {
+    sizes.push(found.size)
+    if sizes.size == 2 and is_replaced { io.save("shelf/1/log", zeros(15_000)) }
+    if sizes.size == 2 and not is_replaced { io.open_to_write("shelf/1/log").resize(5000) }
+  })
+
+  expected: List<Int> = if is_replaced { [10_904, 6808, 2712] } else { [904] }
+  expect sizes[2..] == expected
+}
+
 test "a file with another hard link isn't shrunk, and keeps its mode" {
   put("live/huge", zeros(13_000))
   file_details.chmod("live/huge", 0o444)
