@@ -22,6 +22,7 @@
     restored.
 14. No deletion begins unless the tenant's saved terms say that it's due, however long the worker
     has run.
+15. A program that still writes to a huge file can't keep it from being deleted.
 
 ## Other rules
 - A name can be retired again while its last owner is still in the trash. `restore` never replaces a
@@ -36,6 +37,8 @@
 - The machine's clock ends a cooling-off period, so setting it forward ends one early. Setting it
   back never makes a tenant restorable once its deletion has begun.
 - A file is huge if both its length and the disk space that it holds are more than one step.
+- Whatever has been written past a file's last cut goes in its next turn, along with the step, and
+  doesn't count toward its being huge. Another file that has taken its name is cut from its own end.
 - A huge file that can't be opened for writing is left, reported and tried again.
 - A sparse or preallocated file may free more than a step at once. A huge file that's over 99.9%
   holes is halved in each turn until it isn't, and space that's reserved past a file's end goes in

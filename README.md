@@ -38,7 +38,7 @@ halves the batch, and a quick one adds a sixteenth of the budget.
 |-|-|-|
 | `--budget` | 500 | the most turns in an interval |
 | `--interval` | 1s | the rest between two batches |
-| `--step-kib` | 4096 | what a turn cuts off a huge file. A sparse or preallocated one can lose more |
+| `--step-kib` | 4096 | what a turn cuts off a huge file. A sparse or preallocated one can lose more, and so can one that has been written to since its last cut |
 | `--slow-probe` | 50ms | a write that takes longer means that the disk is busy. Set it a few times above your disk's quiet time, or the pace stays at one turn an interval |
 | `--report-every` | 1m | the time between reports, and between the worker's checks of the promises |
 | `--until-idle` | | stop when there's nothing to do but retry tenants that are stuck, or wait for held ones |
@@ -99,9 +99,11 @@ and what a kill or a power cut leaves.
 - **Hard links.** A file is only ever cut just after that open file was seen to have one link. Linux
   can't count and cut in one call, so a link that's made between the two would see that one cut.
   That takes someone who can enter the trash, or still has the file or its folder open.
-- **Steps.** Each cut takes exactly `--step-kib` off the length that was just seen, but a file that's
-  over 99.9% holes or longer than 4 EiB may be halved. A file that was seen to be huge, with one link,
-  isn't removed whole, unless a second look found that it no longer is.
+- **Steps.** Each cut takes exactly `--step-kib` off the length that was just seen, or off the length
+  that's remembered from the file's last cut, if that's shorter. But a file that's over 99.9% holes or
+  longer than 4 EiB may be halved. A file that's huge by that length, with one link, isn't removed
+  whole, unless a second look found that it no longer is. That the right cut is remembered, and so
+  that a writer can't keep a file from being deleted, is only tested.
 - **The budget.** A worker makes no more removals and cuts in a batch than `--budget`, and sleeps for
   a whole `--interval` before each batch. It makes none outside a batch, apart from the temporary
   files of its own saves. It takes the worker's lock first. That it keeps the lock, and so that only

@@ -6,7 +6,7 @@ import file_details
 import io
 import system
 import unix
-import ./shrink { Step }
+import ./shrink { Cut, Step }
 import ./walk { Mounted, Walk, is_in_tree }
 
 // What a turn did.
@@ -21,6 +21,7 @@ pub type Outcome =
 pub type Eraser {
   pub readonly top: Text,
   pub readonly step: Step,
+  last_cut: Cut? = none,
   walk: Walk,
   shrinking: Text? = none,
   has_changed_tree: Bool = false,
@@ -59,7 +60,7 @@ pub fn Eraser.take_turn(edit self, shelf: io.Folder) -> Outcome {
   claim if succeeds and result is :emptied { deletion_count() == 0 }
 
   // Each cut is by this eraser's step.
-  claim before shrink.cut(_, step) { step == old @step }
+  claim before shrink.cut(_, step, _) { step == old @step }
 
   // Whatever it changes is found from the shelf, by a path in this tenant's tree.
   claim before io.Folder.remove(parent, name, _) { is_found_in_tree(shelf, old @top, parent, name) }
@@ -112,10 +113,12 @@ fn Eraser.visit(edit self, shelf: io.Folder, path: Str) -> Outcome {
   proved require is_in_tree(@top, path)
 
   // A huge file isn't removed whole, unless `cut` has just found that it no longer needs shrinking.
+  // What has been written past its last cut goes with it.
   claim before io.Folder.remove(_, _, _) {
     last file_details.metadata_in(_, examined) returned some(seen)
       and examined == path
-      and (not shrink.needs_shrinking(seen, old @step) or shrink.cut returned none)
+      and (not shrink.needs_shrinking(shrink.without_growth(seen, old @last_cut), old @step)
+        or shrink.cut returned none)
   }
 
   found = file_details.metadata_in(shelf, path) else return :moved_on
@@ -124,14 +127,16 @@ fn Eraser.visit(edit self, shelf: io.Folder, path: Str) -> Outcome {
     return :moved_on
   }
 
-  is_huge = shrink.next_length(found, @step) is not none
-  if is_huge and shrink.cut(open_to_shrink(shelf, path, found), @step) is some(bytes) {
+  is_huge = shrink.next_length(shrink.without_growth(found, @last_cut), @step) is not none
+  if is_huge
+      and shrink.cut(open_to_shrink(shelf, path, found), @step, edit @last_cut) is some(bytes) {
     @shrinking = path
     return :cut(bytes)
   }
 
   (parent, name) = walk.open_parent(shelf, path) else return :moved_on
   parent.remove(name, durable: false)
+  if @last_cut?.was_made_in(found) == true { @last_cut = none }  // Its inode may be used again.
   :removed(shrink.bytes_held(found))
 }
 

@@ -235,7 +235,7 @@ fn promise(root: Path, name: TenantName, date: NewPromise, which: Which) -> u8 {
 
 fn run(root: Path, options: Run) -> u8 {
   // The worker keeps to the step, the budget and the interval that the command line gave.
-  claim before shrink.cut(_, step) { step == options.step_kib * 1024 }
+  claim before shrink.cut(_, step, _) { step == options.step_kib * 1024 }
   claim before worker.run(_, given) {
     given.budget == options.budget and given.interval == options.interval
   }

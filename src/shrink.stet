@@ -43,9 +43,24 @@ fn is_nearly_all_holes(found: unix.Metadata) -> Bool {
   found.size / 1024 / 512 > found.blocks or found.size > max_length
 }
 
+// The length that a file was cut to.
+pub data Cut { device: Int, inode: Int, length: Int }
+
+pub fn Cut.was_made_in(self, found: unix.Metadata) -> Bool {
+  found.device == @device and found.inode == @inode
+}
+
+// Leaves out what has been written past the file's last cut. A program that still has the file open
+// can put all its length back with one write, so cuts from the new end would get nowhere.
+pub fn without_growth(found: unix.Metadata, last_cut: Cut?) -> unix.Metadata {
+  some(made) = last_cut else return found
+  if not made.was_made_in(found) { return found }
+  unix.Metadata { ..found, size: min(found.size, made.length) }
+}
+
 // Cuts the end off a huge file, and returns the bytes that came free. Returns none, and does
-// nothing, if the file is small or has another name.
-pub fn cut(file: io.File, step: Step) -> Size? {
+// nothing, if the file is small or has another name. Growth since `last_cut` doesn't count.
+pub fn cut(file: io.File, step: Step, edit last_cut: Cut?) -> Size? {
   // The links are counted on the open file, and again for each cut, as one may have been added.
   claim before io.File.resize(resized, length) {
     last file_details.metadata_of<io.File>(examined) returned seen
@@ -54,21 +69,37 @@ pub fn cut(file: io.File, step: Step) -> Size? {
       and length < seen.size
   }
 
-  // A cut takes exactly one step off, but a file that's over 99.9% holes or 4 EiB may be halved.
+  // A cut goes one step below the file's length or its last cut, whichever is shorter. So no writer
+  // can undo one.
   claim before io.File.resize(_, length) {
     last file_details.metadata_of<io.File> returned seen
-      and (length == seen.size - step
-        or (seen.size > min(seen.blocks * 512 * 1024, 1 << 62) and length == seen.size / 2))
+      and if old last_cut is some(made) and made.was_made_in(seen) {
+        is_one_step(min(seen.size, made.length), length, seen.blocks, step)
+      } else {
+        is_one_step(seen.size, length, seen.blocks, step)
+      }
+  }
+
+  // The next cut is told of this one.
+  claim if succeeds and result is not none {
+    last_cut is some(made) and io.File.resize(_, made.length) returned _
   }
 
   // It only declines if the file isn't huge, or has another name.
   claim if succeeds and result is none {
     io.File.resize never called
       and last file_details.metadata_of<io.File> returned seen
-      and not needs_shrinking(seen, step)
+      and not needs_shrinking(without_growth(seen, old last_cut), step)
   }
 
   found = file_details.metadata_of(file)
-  file.resize(try next_length(found, step))
+  length = try next_length(without_growth(found, last_cut), step)
+  file.resize(length)
+  last_cut = Cut { device: found.device, inode: found.inode, length }
   max(found.blocks - file_details.metadata_of(file).blocks, 0) * 512
+}
+
+// A step is exact, but a file that's over 99.9% holes or 4 EiB may be halved.
+spec fn is_one_step(from: Int, to: Int, blocks: Int, step: Int) -> Bool {
+  to == from - step or (from > min(blocks * 512 * 1024, 1 << 62) and to == from / 2)
 }

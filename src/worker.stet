@@ -85,7 +85,7 @@ pub fn run(trash: Trash, settings: Settings) -> Bool {
     Trash.lock_for_worker returned _ and given == settings
   }
 
-  claim before shrink.cut(_, step) { step == settings.step }
+  claim before shrink.cut(_, step, _) { step == settings.step }
 
   // Only what's on the deleting shelf is erased.
   claim before Eraser.take_turn(_, folder) {
