@@ -39,6 +39,7 @@
 - A file is huge if both its length and the disk space that it holds are more than one step.
 - Whatever has been written past a file's last cut goes in its next turn, along with the step, and
   doesn't count toward its being huge. Another file that has taken its name is cut from its own end.
+  A tenant's last cut is saved with its progress, so a restart carries on from there.
 - A huge file that can't be opened for writing is left, reported and tried again.
 - A sparse or preallocated file may free more than a step at once. A huge file that's over 99.9%
   holes is halved in each turn until it isn't, and space that's reserved past a file's end goes in

@@ -21,7 +21,7 @@ pub type Outcome =
 pub type Eraser {
   pub readonly top: Text,
   pub readonly step: Step,
-  last_cut: Cut? = none,
+  pub readonly last_cut: Cut?,
   walk: Walk,
   shrinking: Text? = none,
   has_changed_tree: Bool = false,
@@ -29,7 +29,9 @@ pub type Eraser {
   claim @walk.is_in_tree(@top)
   claim if @shrinking is some(path) { is_in_tree(@top, path) }
 
-pub fn Eraser.new(top: Str, step: Step) -> Eraser { Eraser { top, step, walk: Walk.new(top) } }
+pub fn Eraser.new(top: Str, step: Step, last_cut: Cut? = none) -> Eraser {
+  Eraser { top, step, last_cut, walk: Walk.new(top) }
+}
 
 // The removals and cuts so far, which are what the budget limits.
 pub spec fn deletion_count() -> Int {

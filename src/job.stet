@@ -182,7 +182,7 @@ pub fn Job.keep_erasing(edit self) {
   match @phase {
     :cooling => {
       if not @is_held() { say("{@terms.name} is due, and is being deleted") }
-      @phase = :erasing(Eraser.new("{@id}", @step))
+      @phase = :erasing(Eraser.new("{@id}", @step, @progress.last_cut))
 
       // A count that's under way may have missed entries while the folder was changing shelves.
       if not @progress.is_counted { @begin_count() }
@@ -193,7 +193,7 @@ pub fn Job.keep_erasing(edit self) {
 }
 
 fn Job.begin_another_pass(edit self) {
-  @phase = :erasing(Eraser.new("{@id}", @step))
+  @phase = :erasing(Eraser.new("{@id}", @step, @progress.last_cut))
   @has_pass_failed = false
   @is_first_pass = false
   @begin_count()
@@ -294,7 +294,9 @@ fn Job.erase(edit self, trash: Trash, deleting: io.Folder) {
 
   :erasing(eraser) = edit @phase else return
   @progress.done.add(Tally { turns: 1 })
-  match eraser.take_turn(deleting) {
+  outcome = eraser.take_turn(deleting)
+  @progress.last_cut = eraser.last_cut
+  match outcome {
     :removed(bytes) => @advance(Tally { entries: 1, bytes })
     :cut(bytes) => @advance(Tally { bytes })
     :moved_on => {}

@@ -722,6 +722,42 @@ test "a tenant is deleted as soon, though a program still writes to its huge log
   })
 }
 
+test "a log that's still written to goes, however often the worker is restarted" with scenarios {
+  with_empty_root(() => {
+    length = 40 * 4096
+    write_file("srv/acme/app.log", List.filled(length, u8(1)))
+    _ = gently("retire acme --cool-off 0s")
+    is_killed = each(false, true)
+
+    // It's 42 turns' work, and each worker saves its progress after ten.
+    for line in 0..5 {
+      worker = start_command("srv run --budget 2 --step-kib 4")
+      wait(6s + 500ms)
+      stop(worker, is_killed)
+      write_line_at("srv/.gently/deleting/1/app.log", length + 5 * line)
+    }
+
+    expect show_status().contains("acme    deleted")
+  })
+}
+
+test "cuts that a power cut has undone are made again one at a time" with scenarios {
+  with_empty_root(() => {
+    write_file("srv/big/huge", List.filled(40 * 4096, u8(1)))
+    _ = gently("retire big --cool-off 0s")
+    command = "srv run --budget 2 --step-kib 4"
+    worker = start_command(command)
+    wait(6s + 500ms)
+    cut_power(worker, each(0..12))
+    length = size_of("srv/.gently/deleting/1/huge") else panic("it's only half cut")
+
+    // The first turn opens the tenant's folder.
+    _ = start_command(command)
+    wait(1s + 500ms)
+    expect size_of("srv/.gently/deleting/1/huge") == length - 4096
+  })
+}
+
 test "a worker that's stopped as it saves a receipt doesn't call the tenant stuck" with scenarios {
   with_tenants(() => {
     retire_new("big", 1)

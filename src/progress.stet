@@ -1,6 +1,7 @@
-// How far a tenant's deletion has got. It's only for reports, and never decides what's deleted.
+// How far a tenant's deletion has got. It never decides what's deleted.
 import json { Json }
 import ./forecast { Rate }
+import ./shrink { Cut }
 
 // Clones share their blocks, so a tree's files can add up to more than any disk holds.
 const max_tally = 1 << 56
@@ -28,6 +29,7 @@ pub data Progress {
   is_counted: Bool = false,
   obstacle: Text? = none,  // the latest reason that something was left
   is_stuck: Bool = false,
+  last_cut: Cut? = none,  // where a later pass or run carries on with a huge file
 }
 
 // What the worker saves, for `status` and for its own next run.

@@ -1,6 +1,7 @@
 // Shrinks a huge file in steps, since freeing it all at once can stall the disk for seconds.
 import file_details
 import io
+import system
 import unix
 
 // The bytes that one turn cuts off a huge file.
@@ -43,11 +44,12 @@ fn is_nearly_all_holes(found: unix.Metadata) -> Bool {
   found.size / 1024 / 512 > found.blocks or found.size > max_length
 }
 
-// The length that a file was cut to.
-pub data Cut { device: Int, inode: Int, length: Int }
+// The length that a file was cut to, and the time of its last change just afterward.
+pub data Cut { device: Int, inode: Int, length: Int, changed: system.FileTime }
 
+// A power cut can undo a cut, and then the file's time goes back too.
 pub fn Cut.was_made_in(self, found: unix.Metadata) -> Bool {
-  found.device == @device and found.inode == @inode
+  found.device == @device and found.inode == @inode and found.changed >= @changed
 }
 
 // Leaves out what has been written past the file's last cut. A program that still has the file open
@@ -95,8 +97,9 @@ pub fn cut(file: io.File, step: Step, edit last_cut: Cut?) -> Size? {
   found = file_details.metadata_of(file)
   length = try next_length(without_growth(found, last_cut), step)
   file.resize(length)
-  last_cut = Cut { device: found.device, inode: found.inode, length }
-  max(found.blocks - file_details.metadata_of(file).blocks, 0) * 512
+  left = file_details.metadata_of(file)
+  last_cut = Cut { device: left.device, inode: left.inode, length, changed: left.changed }
+  max(found.blocks - left.blocks, 0) * 512
 }
 
 // A step is exact, but a file that's over 99.9% holes or 4 EiB may be halved.
