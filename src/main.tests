@@ -2336,6 +2336,53 @@ test "the others' forecasts leave a held tenant out" with scenarios {
   })
 }
 
+// Leaves the first tenant with this progress, and bolt in the middle of its count.
+fn plant_beside_count(rate: F64, first: progress.Progress) {
+  plant(2, "bolt", :cooling, "2199-01-01T00:00:00Z")
+  counting = progress.Progress { total: progress.Tally { entries: 160, turns: 161 } }
+  tenants = Map.of_pairs([(1, first), (2, counting)])
+  snapshot = progress.Snapshot { step: 4 << 20, turns_per_second: rate, tenants }
+  write_file("srv/.gently/progress", json.encode(snapshot))
+}
+
+test "a tenant that's being counted takes its share in the forecast, unless it's held"
+    with scenarios {
+  with_empty_root(() => {
+    plant(1, "acme", :deleting, past)
+    plant_beside_count(0.01, progress.Progress {
+      done: progress.Tally { entries: 100, turns: 101 },
+      total: progress.Tally { entries: 15_000_100, turns: 15_000_101 },
+    })
+
+    _ = gently("promise acme 2098-12-31")
+    expect show_status().contains("there's too much work for the current pace")
+    _ = gently("hold bolt lawsuit")
+    expect not show_status().contains("out of reach")
+  })
+}
+
+test "a count takes no share from a tenant that's still cooling off" with scenarios {
+  with_empty_root(() => {
+    plant(1, "acme", :cooling, future)
+    total = progress.Tally { entries: 10_249, turns: 10_250 }
+    plant_beside_count(500.0, progress.Progress { total, is_counted: true })
+    _ = gently("promise acme 2099-01-01T00:00:30Z")
+    expect gently("status").contains("10,249 entries, 0 B; expected 2099-01-01T00:00:20Z")
+  })
+}
+
+test "a promise is at risk while stuck tenants are being tried again" with scenarios {
+  with_empty_root(() => {
+    for id in 1..=3 { retire_stuck(id, 100) }
+    expect run_command("srv run --until-idle").exit_code == 1
+    retire_new("acme", 50, "--cool-off 0s --promise {show_time(Clock.now() + 150s)}")
+    worker = start_command("srv run --budget 1 --report-every 5s")
+    wait(30s)
+    expect show_status().contains("there's too much work for the current pace")
+    expect worker.stderr().contains("there's too much work for the current pace")
+  })
+}
+
 test "a worker that's stopped before its next look reports no progress of a held tenant"
     with scenarios {
   with_empty_root(() => {
