@@ -2383,6 +2383,54 @@ test "a promise is at risk while stuck tenants are being tried again" with scena
   })
 }
 
+fn row_of(name: Str) -> Text {
+  show_status().lines().first_where(line => line.contains(name)) else panic("it has been retired")
+}
+
+// Returns the time that follows these words in the tenant's row.
+fn time_in_row(name: Str, words: Str) -> Moment {
+  rest =
+    row_of(name).cut_text("{words} ").1.map(text => copy text) else panic("it has no such time")
+  Promise.read(rest.first_bytes(20))?.by else panic("it's shown in whole seconds")
+}
+
+type Others = Int where 0 <= it <= 2
+
+test "whoever else takes turns, a tenant is gone when status expected" (
+  counting: Others,
+  retried: Others,
+  sitting_out: Others,
+  is_held: Bool,
+) with scenarios {
+  set_time_limit(120s)
+  sim.set_max_delay(0ms)  // So the worker keeps to one turn a second.
+  with_empty_root(() => {
+    // The counts and the long retries outlast acme. A short retry takes four turns in a minute.
+    for id in 1..=retried + sitting_out {
+      retire_stuck(id, if id <= retried { 25 } else { 1 })
+    }
+
+    if retried + sitting_out > 0 { expect run_command("srv run --until-idle").exit_code == 1 }
+    for index in 0..counting { retire_new("cooling{index}", 25 * 16, "") }
+    retire_new("acme", 20)
+
+    _ = start_command("srv run --budget 1")
+    four_rounds = 4 * (1 + counting + retried + sitting_out)
+    wait(four_rounds.round_up(5) * 1s + 500ms)  // It has just saved its progress.
+    if is_held {
+      for id in 1..=retried { _ = gently("hold stuck{id} audit") }
+      for index in 0..counting { _ = gently("hold cooling{index} audit") }
+    }
+
+    expected = time_in_row("acme", "expected")
+    wait(2m)
+
+    // Each other tenant can be a turn ahead or behind, and one that sits out may come back once.
+    slack = 1s * (1 + counting + retried + 4 * sitting_out)
+    expect (time_in_row("acme", "deleted at") - expected).abs() <= slack
+  })
+}
+
 test "a worker that's stopped before its next look reports no progress of a held tenant"
     with scenarios {
   with_empty_root(() => {
