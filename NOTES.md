@@ -69,6 +69,10 @@
 - Progress is saved every 5 seconds. After a kill, the totals leave out what was removed since.
 - A forecast uses the rate of about the last minute, or the whole budget while the worker is idle.
   It allows for tenants that fall due later. Until a count is complete, it only covers what's found.
+- In a forecast, a cooling tenant that's being counted, or a stuck one that's being tried again, keeps
+  one equal share until the others that are now due or being deleted are gone. One that's held or
+  sitting out takes none. That goes by the progress as last saved, so one that's "not counted yet"
+  takes none either.
 - A worker that starts with work left begins its forecast from the rate that the last one saved, or
   from its own whole budget if that's lower or none was saved. So a much faster pace takes minutes to
   show.

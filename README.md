@@ -49,6 +49,11 @@ The exit code is 1 for a refusal or a failure, 2 for a wrong command line, and 3
 warning. If a command's messages can't be written, it may exit with 101 after doing its work, and a
 closed pipe stops the worker. NOTES.md has the finer rules.
 
+### The forecast
+Nobody knows how long a count or a retry will last. So a cooling tenant that's being counted, or a
+stuck one that's being tried again, is assumed to keep its share of the turns until the tenants that
+are now being deleted are gone. A forecast can be too gloomy meanwhile.
+
 ### A held tenant's files
 They can be read in ROOT/.gently/cooling/N, where N is the tenant's number in `status`. If its
 deletion had begun, what's left is in ROOT/.gently/deleting/N. There a huge file may have lost its

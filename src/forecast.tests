@@ -7,6 +7,18 @@ test "tenants slow each other only while both are due" {
   expect times_to_finish([large, Demand { ..late, wait: 30s }], 10.0) == [105s, 40s]
 }
 
+test "a count or a retry keeps one share until the tenants that are due now are gone" {
+  due = Demand { wait: 0s, turns: 100 }
+  late = Demand { wait: 10s, turns: 100 }
+  counting = Demand { wait: 1h, turns: 10, is_counted: false }
+  expect times_to_finish([due, counting], 10.0, retries: 2) == [40s, 1h + 1s]
+  expect times_to_finish([late, counting], 10.0, retries: 2) == [20s, 1h + 1s]
+  expect times_to_finish([due, late], 10.0, retries: 3) == [47s + 500ms, 50s]
+
+  // One that falls due meanwhile gets no second share, and keeps its own beyond what's been found.
+  expect times_to_finish([due, Demand { ..counting, wait: 5s }], 10.0) == [20s, 7s]
+}
+
 test "work that would outlast the calendar takes forever" {
   expect times_to_finish([Demand { wait: 0s, turns: 1 << 56 }], 0.001) == [forever]
 }

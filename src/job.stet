@@ -66,12 +66,19 @@ pub fn Job.tenant(self) -> Tenant {
 pub fn Job.wants_turns(self) -> Bool {
   claim if @phase is :erasing(_) { result != @is_paused() }
 
-  if @is_paused() { return false }
+  not @is_paused() and @has_work()
+}
+
+fn Job.has_work(self) -> Bool {
   match @phase {
     :cooling => @census is not none
     :erasing(_) => true
     :stuck(_) | :finished => false
   }
+}
+
+pub fn Job.progress_to_save(self) -> Progress {
+  Progress { ..@progress, is_being_retried: @progress.is_stuck and @has_work() }
 }
 
 // What stopped an earlier run may be gone, so a first pass is never just a retry.

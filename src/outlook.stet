@@ -13,17 +13,22 @@ pub data Outlook { tenant: Tenant, progress: Progress?, expected_by: Moment? = n
 pub fn assess(tenants: [Tenant], snapshot: Snapshot?, now: Moment) -> List<Outlook> {
   some(saved) = snapshot else return tenants.map(tenant => Outlook { tenant, progress: none })
   var outlooks = List<Outlook>(), demands = List<Demand>(), owners = List<Size>()
+  var retries: Size = 0
   for index, tenant in tenants {
     progress = if tenant.stage is :deleted(_) { none } else { saved.tenants.get(tenant.id) }
     outlooks.push(Outlook { tenant, progress })
-    if progress is some(known) and not known.is_stuck and not tenant.is_held() {
+    some(known) = progress else continue
+    if tenant.is_held() { continue }
+    if known.is_being_retried { retries += 1 }
+    if not known.is_stuck {
       wait = if tenant.stage is :cooling { max(tenant.terms.cooling_ends - now, 0s) } else { 0s }
-      demands.push(Demand { wait, turns: max(known.total.turns - known.done.turns, 1) })
+      turns = max(known.total.turns - known.done.turns, 1)
+      demands.push(Demand { wait, turns, is_counted: known.is_counted })
       owners.push(index)
     }
   }
 
-  for index, time in forecast.times_to_finish(demands, saved.turns_per_second) {
+  for index, time in forecast.times_to_finish(demands, saved.turns_per_second, retries) {
     outlooks[owners[index]].expected_by = now + time
   }
 

@@ -29,7 +29,8 @@ pub data Progress {
   is_counted: Bool = false,
   obstacle: Text? = none,  // the latest reason that something was left
   is_stuck: Bool = false,
-  last_cut: Cut? = none,  // where a later pass or run carries on with a huge file
+  is_being_retried: Bool = false,  // It was stuck, but not sitting out, when this was saved.
+  last_cut: Cut? = none,           // where a later pass or run carries on with a huge file
 }
 
 // What the worker saves, for `status` and for its own next run.

@@ -424,7 +424,7 @@ fn Worker.snapshot(self) -> Snapshot {
   for id, job in @jobs {
     // One that was held before its first turn isn't being counted, so status mustn't say that it
     // is.
-    if not job.is_held() or job.progress != Progress {} { tenants[id] = job.progress }
+    if not job.is_held() or job.progress != Progress {} { tenants[id] = job.progress_to_save() }
   }
 
   for id, earlier in @inherited { _ = tenants.get_or_insert(id, earlier) }
