@@ -2431,6 +2431,22 @@ test "whoever else takes turns, a tenant is gone when status expected" (
   })
 }
 
+test "entries that couldn't be removed are 0%, and put a promise at risk at once" with scenarios {
+  with_empty_root(() => {
+    retire_stuck(1, 100)
+    _ = start_command("srv run --budget 1")
+    wait(1m)
+    expect show_status().contains(" 0%: removed 0 entries, 0 B of 101 entries")
+
+    main_host().edit_disk(disk => { disk.denied = [] })
+    _ = gently("promise stuck1 {show_time(Clock.now() + 70s)}")
+    for _ in 0..13 {
+      expect show_status().contains("there's too much work for the current pace")
+      wait(5s)
+    }
+  })
+}
+
 test "a worker that's stopped before its next look reports no progress of a held tenant"
     with scenarios {
   with_empty_root(() => {
