@@ -2447,6 +2447,52 @@ test "entries that couldn't be removed are 0%, and put a promise at risk at once
   })
 }
 
+data Leaf { outer: Name?, inner: Name?, is_locked: Bool }
+type Turns = Int where 0 <= it <= 60
+
+test "whatever can't be removed, and whenever it's mended, the work left is what's on the disk" (
+  leaves: [Leaf; 8],
+  mended_at: Turns,
+) with scenarios {
+  sim.set_max_delay(0ms)  // So each look comes after one more turn, and its save.
+  with_empty_root(() => {
+    top = "srv/.gently/deleting/1"
+    for index, leaf in leaves {
+      path = [leaf.outer, leaf.inner].filter_map(folder => "{try folder}/").join("") + "{index}"
+      write_file("srv/big/{path}", "x")
+      if leaf.is_locked {
+        main_host().edit_disk(disk => disk.denied.push("{top}/{path}"))
+      }
+    }
+
+    // It may be counted before it's locked.
+    _ = gently("retire big --cool-off {each("0s", "14s")}")
+    _ = start_command("srv run --budget 1 --interval 5s")
+    wait(12s)
+    for turn in 0..120 {
+      if turn == mended_at {
+        main_host().edit_disk(disk => { disk.denied = [] })
+      }
+
+      folders =
+        main_host().edit_disk(disk => disk.folders.count((path, _) => path.starts_with(top)))
+      if folders == 0 and left_of(1) == 0 { break }
+
+      // A folder takes two turns, of which the first may have been taken already.
+      saved = saved_snapshot().tenants.get(1) else panic("it isn't deleted yet")
+      turns_left = saved.total.turns - saved.done.turns
+      if folders > 0 {
+        expect left_of(1) + folders <= turns_left <= left_of(1) + 2 * folders
+      }
+
+      expect saved.done.turns <= 2 * saved.done.entries + 3
+      wait(5s)
+    }
+
+    expect show_status().contains("deleted at")
+  })
+}
+
 test "a worker that's stopped before its next look reports no progress of a held tenant"
     with scenarios {
   with_empty_root(() => {
