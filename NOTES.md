@@ -54,7 +54,8 @@
   holds for any stretch of that length, and across restarts. Only one worker can run in a ROOT.
 - A tenant that falls due joins the round when the worker next looks at the trash, which it does
   before a batch, at most once a second. A worker that's restarted begins a new round.
-- Opening a folder takes a turn, and so does an entry that can't be removed.
+- Opening a folder takes a turn, and so does an entry that can't be removed. Such an entry is still
+  work left, in the percentage and the forecast, and so are the folders above it.
 - A tenant whose whole pass removed nothing is stuck. It sits out for a minute, and is tried again.
   It comes back at the end of the round that's under way, even if that's the round that it left.
   One that's due and can't be moved for deletion is stuck too, and is tried at each look.

@@ -25,7 +25,7 @@ pub fn Census.take_turn(edit self, shelf: io.Folder, edit total: Tally) -> Bool 
   claim never uses files except [files.read]
 
   for _ in 0..looks_per_turn {
-    // What can't be read goes uncounted. The Eraser reports it, if it can't get in either.
+    // What can't be listed goes uncounted. The Eraser reports it, if it can't get in either.
     visit = @walk.next() catch _ { continue }
     match visit {
       none => return true
@@ -38,7 +38,12 @@ pub fn Census.take_turn(edit self, shelf: io.Folder, edit total: Tally) -> Bool 
 }
 
 fn Census.count(edit self, shelf: io.Folder, path: Str, edit total: Tally) {
-  found = file_details.metadata_in(shelf, path) else return
+  // An entry that can't be looked at is still there to remove.
+  seen = file_details.metadata_in(shelf, path) catch _ {
+    return total.add(Tally { entries: 1, turns: 1 })
+  }
+
+  found = seen else return
   if found.kind is not :folder {
     file = @when_erased(found)
     turns = shrink.turns_to_remove(file, @step)

@@ -19,7 +19,7 @@ fn count_and_erase(counts_first: Bool) -> (Tally, Tally) {
     match eraser.take_turn(shelf) {
       :removed(bytes) => done.add(Tally { entries: 1, bytes })
       :cut(bytes) => done.add(Tally { bytes })
-      :moved_on => {}
+      :moved_on | :left_folder => {}
       :emptied | :ended(_) => break
     }
   }

@@ -14,6 +14,7 @@ pub type Outcome =
   | removed(bytes: Size)
   | cut(bytes: Size)
   | moved_on
+  | left_folder                 // It isn't empty, so it stays.
   | emptied                     // Only the top folder is left.
   | ended(was_fruitless: Bool)  // Something is left, which takes another pass.
 
@@ -32,6 +33,9 @@ pub type Eraser {
 pub fn Eraser.new(top: Str, step: Step, last_cut: Cut? = none) -> Eraser {
   Eraser { top, step, last_cut, walk: Walk.new(top) }
 }
+
+// How many folders it's in.
+pub fn Eraser.depth(self) -> Size { @walk.depth() }
 
 // The removals and cuts so far, which are what the budget limits.
 pub spec fn deletion_count() -> Int {
@@ -201,9 +205,9 @@ fn allow_owner(shelf: io.Folder, path: Str, found: unix.Metadata, rights: Int) -
 
 fn Eraser.leave(self, shelf: io.Folder, path: Str) -> Outcome {
   if path == @top {
-    return if walk.next_names(shelf.subfolder(path)).is_empty() { :emptied } else { :moved_on }
+    return if walk.next_names(shelf.subfolder(path)).is_empty() { :emptied } else { :left_folder }
   }
 
   (parent, name) = walk.open_parent(shelf, path) else return :moved_on
-  if parent.remove_folder_if_empty(name, durable: false) { :removed(0) } else { :moved_on }
+  if parent.remove_folder_if_empty(name, durable: false) { :removed(0) } else { :left_folder }
 }

@@ -29,6 +29,8 @@ pub type Job {
   phase: Phase = :cooling,
   census: Census? = none,
   found: Tally = Tally {},  // what was done before the census began, and what it has found
+  openings: Size = 0,  // the turns in its progress that opened folders which the eraser is still in
+  lost_turns: Size = 0,  // those taken back out of its progress since the census began
   has_pass_failed: Bool = false,
   is_first_pass: Bool = true,  // So any obstacle in its progress may be an earlier run's.
 }
@@ -209,6 +211,7 @@ fn Job.begin_another_pass(edit self) {
 fn Job.begin_count(edit self) {
   @census = Census.new("{@id}", @step)
   @found = @progress.done
+  @lost_turns = 0
   @progress.is_counted = false
 }
 
@@ -282,7 +285,8 @@ fn Job.erase_unless_held(edit self, trash: Trash, deleting: io.Folder) {
 
 fn Job.count(edit self, shelf: io.Folder) {
   // A count falls short if the tree has grown since, or had parts that it couldn't reach.
-  if @progress.is_counted and @progress.done.turns > @progress.total.turns { @begin_count() }
+  taken = @progress.done.turns + @lost_turns
+  if @progress.is_counted and taken > @progress.total.turns { @begin_count() }
   some(census) = edit @census else return
   if census.take_turn(shelf, edit @found) {
     @census = none
@@ -301,19 +305,35 @@ fn Job.erase(edit self, trash: Trash, deleting: io.Folder) {
 
   :erasing(eraser) = edit @phase else return
   @progress.done.add(Tally { turns: 1 })
-  outcome = eraser.take_turn(deleting)
+  depth = eraser.depth()
+  outcome = eraser.take_turn(deleting) catch e {
+    @take_back_turn()
+    fail e
+  }
+
+  @openings = max(@openings + eraser.depth() - depth, 0)  // It may leave one that was taken back.
   @progress.last_cut = eraser.last_cut
+  if outcome is :left_folder | :ended(_) { @take_back_turn() }
   match outcome {
     :removed(bytes) => @advance(Tally { entries: 1, bytes })
     :cut(bytes) => @advance(Tally { bytes })
-    :moved_on => {}
+    :moved_on | :left_folder => {}
     :ended(was_fruitless) => if was_fruitless { @sit_out() } else { @begin_another_pass() }
     :emptied => @finish(trash) catch e {
+      @take_back_turn()
       if tasks.is_canceled() { return }
       @sit_out()
       fail e
     }
   }
+}
+
+// A turn that leaves an entry behind will have to be taken again, and so will those that opened the
+// folders above it.
+fn Job.take_back_turn(edit self) {
+  turns = 1 + replace(edit @openings, 0)
+  @progress.done.turns -= turns
+  @lost_turns += turns
 }
 
 fn Job.advance(edit self, removed: Tally) {
@@ -346,5 +366,10 @@ fn Job.removed_with_top(self) -> Tally {
 
 fn Job.finish(edit self, trash: Trash) {
   receipt = Receipt { deleted_at: Clock.now(), removed: @removed_with_top() }
-  if trash.finish(@id, receipt) { @phase = :finished } else { @sit_out() }
+  if trash.finish(@id, receipt) {
+    @phase = :finished
+  } else {
+    @take_back_turn()
+    @sit_out()
+  }
 }

@@ -23,7 +23,7 @@ pub fn Tally.at_least(self, other: Tally) -> Tally {
 }
 
 pub data Progress {
-  done: Tally = Tally {},
+  done: Tally = Tally {},  // It leaves out the turns that will have to be taken again.
   // the whole job, or the most that any count has found until one is complete
   total: Tally = Tally {},
   is_counted: Bool = false,

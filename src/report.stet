@@ -6,7 +6,7 @@ import unicode
 import ./outlook { Outlook, Risk }
 import ./progress { Progress, Tally }
 import ./terms { Terms, is_on_calendar }
-import ./trash { Tenant }
+import ./trash { Stage, Tenant }
 
 // Prints one line. Control characters, which a name may have, are escaped.
 pub fn say(message: Str) { Console.line(system.unquoted_line(message)) }
@@ -36,10 +36,11 @@ fn show_stage(tenant: Tenant, now: Moment) -> Text {
   }
 }
 
-fn show_progress(progress: Progress) -> Text {
+fn show_progress(progress: Progress, stage: Stage) -> Text {
   Progress { done, total, .. } = progress
   found = show_tally(total)
-  if done.turns == 0 {
+  has_failed = stage is :deleting and (progress.is_stuck or progress.obstacle is not none)
+  if done.turns == 0 and not has_failed {
     return if progress.is_counted { found } else { "counting: {found} so far" }
   }
 
@@ -54,9 +55,10 @@ fn show_progress(progress: Progress) -> Text {
 pub fn show_outlook(outlook: Outlook) -> Text {
   if outlook.tenant.stage is :deleted(receipt) { return "removed {show_tally(receipt.removed)}" }
   some(progress) = outlook.progress else return "not counted yet"
-  some(by) = outlook.expected_by else return show_progress(progress)
-  if not progress.is_counted { return show_progress(progress) }
-  "{show_progress(progress)}; expected {if is_on_calendar(by) { show_time(by) } else { "never" }}"
+  shown = show_progress(progress, outlook.tenant.stage)
+  some(by) = outlook.expected_by else return shown
+  if not progress.is_counted { return shown }
+  "{shown}; expected {if is_on_calendar(by) { show_time(by) } else { "never" }}"
 }
 
 table explain(risk: Risk) -> Str {

@@ -49,6 +49,8 @@ pub fn Walk.next(edit self) -> Visit? {
   :entry(path)
 }
 
+pub fn Walk.depth(self) -> Size { @levels.size }
+
 pub fn Walk.has_room_for(self, path: Str) -> Bool {
   @levels.size < max_levels and path.size <= max_folder_path_bytes
 }
