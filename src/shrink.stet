@@ -55,6 +55,11 @@ pub fn Cut.was_made_in(self, found: unix.Metadata) -> Bool {
 // Leaves out what has been written past the file's last cut. A program that still has the file open
 // can put all its length back with one write, so cuts from the new end would get nowhere.
 pub fn without_growth(found: unix.Metadata, last_cut: Cut?) -> unix.Metadata {
+  // The claims about what's removed whole go by this, so it mustn't hide anything else.
+  claim result == unix.Metadata { ..found, size: result.size }
+  claim result.size == found.size
+    or (last_cut is some(made) and made.was_made_in(found) and result.size == made.length)
+
   some(made) = last_cut else return found
   if not made.was_made_in(found) { return found }
   unix.Metadata { ..found, size: min(found.size, made.length) }
