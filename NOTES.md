@@ -1,5 +1,9 @@
 # Notes
 
+## Open questions
+- Should lengthening a period by hand stop a deletion that has begun? It doesn't, since the tenant
+  can no longer be restored whole. `hold` stops one.
+
 ## Rules that must always hold
 1. A tenant can be restored whole until its cooling-off period ends, whatever has happened to any
    other. A half-deleted one never is.
@@ -89,7 +93,6 @@
   with its progress at the worker's next look.
 - The worker reads a tenant's terms just before it moves it for deletion, in each batch that gives it
   a turn, and for each report. So a period that's shortened by hand counts from the next report.
-  Lengthening one doesn't stop a deletion that has begun.
 - A folder stays open only while a long listing of it is being read. Near the limit on open files,
   such a folder is listed in part, and the rest goes in later passes. No tenant loses a turn.
 

@@ -66,6 +66,28 @@ mended or removed. To start afresh, stop the worker, remove the file, and place 
 A worker from before holds were added ignores them, so restart it after you upgrade. Once you've
 used `forget`, don't go back to a version without it, which could use a forgotten number again.
 
+### Finishing a stuck tenant by hand
+Empty its folder, ROOT/.gently/deleting/N. Leave the folder itself, and remove nothing else from the
+trash. The worker finishes the tenant at its next try. If you remove the folder too, the tenant loses
+its row, `forget` never removes its name, and `restore NAME` can bring back an earlier customer.
+
+## Limits
+- Don't tidy empty files or folders out of ROOT/.gently. Numbers could be used again, and a running
+  worker can find every new tenant stuck.
+- A tenant that has a trash of its own is deleted with all that's in it, even what's held there.
+- A huge file is shrunk even if a program is still reading it. Space that's reserved past a file's
+  end goes in one turn.
+- One file call that hangs, as under a file server's lease, holds up every tenant. `status` doesn't
+  warn of that, or of a suspended worker.
+- A forecast can take five minutes to notice a busy disk. A count can be short and still be shown as
+  complete, as for a very deep tree, or a huge file that's linked with another departed tenant's.
+- Failed removals that an older version counted as progress stay in that tenant's percentage, and in
+  its forecast until it's counted again.
+- A missed promise isn't reported once the tenant is gone.
+- `forget` leaves the name and holds of a tenant that was restored, or whose `retire` failed, and
+  can't forget one whose terms are damaged. If it's killed, it may have forgotten tenants that it never
+  prints. A worker that was killed as it saved can leave totals, without names, in .gently/.progress.*.
+
 ## What's proved
 The proofs are about which file calls the program makes, with what, and in what order. They take on
 trust what Linux and Stet's library then do, such as that a path can't follow a link or leave its
@@ -113,16 +135,15 @@ and what a kill or a power cut leaves.
   a whole `--interval` before each batch. It makes none outside a batch, apart from the temporary
   files of its own saves. It takes the worker's lock first. That it keeps the lock, and so that only
   one worker runs, is only tested.
-- **Fair turns.** When the worker looks at the trash and meets no failure, it hands over every
-  tenant that's due, both by the terms that it last read and by those saved now, and that it doesn't
-  find held. Each tenant that has been handed over then takes part in the rounds, unless it's stuck,
-  held or gone, or its terms can't be read. Everyone who takes part is picked once before a new round
-  begins, even across batches and as others come and go. Whoever is picked gets one turn, with at most
-  one removal or cut, unless it turns out to be held, its terms can't be read, or it can't be marked
-  as busy. These are only tested:
-  that one tenant's failure holds up no other, how often the worker looks, that it uses its whole
-  batch, when a tenant counts as stuck, that a stuck or released one comes back, and that a tree is
-  emptied in the end.
+- **Fair turns.** When the worker looks at the trash and meets no failure, it hands over every tenant
+  that's due, both by the terms that it last read and by those saved now, and that it doesn't find
+  held. Each tenant that has been handed over then takes part in the rounds, unless it's stuck, held
+  or gone, or its terms can't be read. Everyone who takes part is picked once before a new round
+  begins, even across batches and as others come and go. Whoever is picked gets one turn, with at
+  most one removal or cut, unless it turns out to be held, its terms can't be read, or it can't be
+  marked as busy. These are only tested: that one tenant's failure holds up no other, how often the
+  worker looks, that it uses its whole batch, when a tenant counts as stuck, that a stuck or released
+  one comes back, and that a tree is emptied in the end.
 - **Nothing outside the tenant.** Each entry that a turn removes, cuts, moves or unlocks is found by
   a path under that tenant's number. The only other removal, apart from saves and `forget`, is of a
   tenant's empty top folder. The folder that an entry is removed from, or the file that's cut, has
@@ -155,12 +176,15 @@ shares are tested with tenants that fall due midway, shrink a huge file or come 
 stuck. That a restart doesn't make the forecast more hopeful is tested with a signal and a kill, in
 mid-count, with a stuck tenant, and with files that the new worker can't read at first. A hold is
 tested at each of the worker's file calls, and the worker at each of the hold's. `forget` is killed at
-each of its file calls, and raced against each other command.
+each of its file calls, and raced against each other command. Drawn cases cover the holds that commands
+are given, terms that are damaged between two batches, writes to a file that's being shrunk, the
+forecast beside counts and retries, and the work left when entries can't be removed.
 
 On a real disk, by the scripts in test/: odd names, very deep trees, sparse files, many tenants, a
-low limit on open files, 100,000 files, holds against a worker that's flat out or suspended, and
-forgetting 10,000 tenants. slow/restart.py restarts a slow worker there, which takes eight minutes, so
-it's run by hand. Mounts, and permissions that stop a user other than root, have only been simulated.
+low limit on open files, 100,000 files, holds against a worker that's flat out or suspended, a log
+that's still written to, and forgetting 10,000 tenants. slow/restart.py restarts a slow worker there,
+which takes eight minutes, so it's run by hand. Mounts, and permissions that stop a user other than
+root, have only been simulated.
 
 ## What's checked at run time
 The ranges of the options, and the form of each saved file, are checked as they're read. The program
