@@ -1,15 +1,14 @@
 # Notes
 
 ## Open questions
-- Should lengthening a period by hand stop a deletion that has begun? It doesn't, since the tenant
-  can no longer be restored whole. `hold` stops one.
+There are none.
 
 ## Rules that must always hold
 1. A tenant can be restored whole until its cooling-off period ends, whatever has happened to any
    other. A half-deleted one never is.
 2. A file with another hard link is never shrunk. Counting its links just before each cut is enough.
-3. Deletions never exceed the budget for an interval. The budget counts turns, and a turn removes
-   one entry or cuts one step off one file.
+3. Deletions never exceed the budget in any stretch of one interval, even across restarts. The budget
+   counts turns, and a turn removes one entry or cuts one step off one file.
 4. Every tenant that is due gets a turn in each round, except that a stuck one sits out for a minute,
    a held one until it's released, and one whose terms can't be read until they're mended.
 5. Nothing outside a departed tenant's folder is deleted, wherever its links and mounts lead.
@@ -29,114 +28,106 @@
 15. A program that still writes to a huge file can't keep it from being deleted.
 
 ## Other rules
+
+### Choosing a tenant
 - A name can be retired again while its last owner is still in the trash. `restore` never replaces a
   folder that has the name now.
-- The last of a name to leave is the one with the highest number that's cooling off, due, being
-  deleted, deleted or forgotten. One that has been restored doesn't count, nor does a deleted one
-  whose receipt has been removed by hand.
-- `restore NAME` is refused if that tenant can't be restored, or if a later one's terms are damaged,
-  gone or unreadable. Both refusals give `--number N` for each tenant of that name that's known to be
-  still cooling off.
-- `--number` takes digits alone, and any number from 1 up that no tenant has is refused with exit 1.
-- The machine's clock ends a cooling-off period, so setting it forward ends one early. Setting it
-  back never makes a tenant restorable once its deletion has begun.
-- A file is huge if both its length and the disk space that it holds are more than one step.
+- The last of a name to leave has the highest number, not counting any that was restored, or whose
+  receipt was removed by hand.
+- `restore NAME` is refused if that tenant can't be restored, if a later one's terms can't be read, or
+  if its own couldn't be when any later tenant was forgotten.
+- `hold`, `release` and `promise` refuse a deleted or restored tenant.
+- A command that can't choose by name offers `--number N` for each tenant of that name that it's known
+  to accept. N is digits alone, and any number from 1 up that no tenant has is refused with exit 1.
+
+### Terms and the clock
+- The machine's clock ends a cooling-off period, so setting it forward ends one early.
+- A deletion has begun once the worker has handed the tenant over, even if nothing is gone yet. From
+  then on only `hold` stops it. Lengthening the period by hand doesn't, nor does setting the clock back.
+- A running worker goes by a new promise, or a period that was shortened by hand, from its next report.
+- A promise earns no more turns, and `promise` gives no warning of one that's out of reach.
+- A tenant whose terms are damaged, gone or unreadable is reported, and is neither deleted nor
+  restored. It gets no turns after the batch that's under way, not even to be counted. `--until-idle`
+  doesn't wait for it, and exits with 1. A report that can't read them says so, and goes by the last
+  promise that was read. The tenant keeps its progress, even through a restart, and comes back at the
+  worker's next look once they're mended.
+
+### Turns
+- The worker looks at the trash before a batch, at most once a second. A tenant that has fallen due,
+  been released or sat out its minute then joins the end of the round that's under way, even if that's
+  the round that it left. A worker that's restarted begins a new round.
+- Opening a folder takes a turn, and so does an entry that can't be removed.
+- A probe that fails counts as a slow one.
+- A tenant is stuck if a whole pass removed nothing. It sits out for a minute, even if it's held and
+  released meanwhile, and is tried again. One that's due and can't be handed over is stuck too, and is
+  tried at each look. A tenant stays stuck through a restart, though the new worker tries it at once.
+  `status` warns of its obstacle until a later pass removes something before it has met one.
+
+### Files and folders
+- A file is huge if both its length and the disk space that it holds are more than one step. One that
+  can't be opened for writing is left, reported and tried again.
 - Whatever has been written past a file's last cut goes in its next turn, along with the step, and
-  doesn't count toward its being huge. Another file that has taken its name is cut from its own end.
-  A tenant's last cut is saved with its progress, so a restart carries on from there.
-- A huge file that can't be opened for writing is left, reported and tried again.
-- A sparse or preallocated file may free more than a step at once. A huge file that's over 99.9%
-  holes is halved in each turn until it isn't, and space that's reserved past a file's end goes in
-  one turn.
+  doesn't count toward its being huge. That's so after a restart too. Another file that has taken its
+  name is cut from its own end.
 - Symbolic links are removed and never followed. Whatever is mounted in a tree is left and reported,
   even if it's mounted after the deletion has begun.
 - An entry that its owner locked is given the owner's rights. If it still can't be opened, or turns
   out to be a mount, its mode is put back, unless the worker is killed just then.
 - A folder that's more than 64 levels or 3,000 bytes of path deep is first moved to the top of its
   tree, under a name that begins with deep-.
-- The worker rests for a whole interval before each batch of turns, even its first. So the budget
-  holds for any stretch of that length, and across restarts. Only one worker can run in a ROOT.
-- A tenant that falls due joins the round when the worker next looks at the trash, which it does
-  before a batch, at most once a second. A worker that's restarted begins a new round.
-- Opening a folder takes a turn, and so does an entry that can't be removed. Such an entry is still
-  work left, in the percentage and the forecast, and so are the folders above it.
-- A tenant whose whole pass removed nothing is stuck. It sits out for a minute, and is tried again.
-  It comes back at the end of the round that's under way, even if that's the round that it left.
-  One that's due and can't be moved for deletion is stuck too, and is tried at each look.
-- `status` warns of an obstacle until a later pass removes something before it has met one.
-- A probe that fails counts as a slow one. The pace never falls below one turn in an interval.
+- Near the limit on open files, a long folder is listed in part, and the rest goes in later passes. No
+  tenant loses a turn.
+
+### Counts and progress
 - A tenant is counted in turns of its own while it cools off, 16 entries at a time, within the same
   budget. One that's due before its count is complete is counted and deleted in the same turns.
-- A count leaves out what's in a folder that's locked, too deep or listed in part. The tree is
-  counted again once its deletion has taken more turns than were counted.
-- Sizes are the disk space that comes free, so a file with another hard link counts as 0 bytes. But
-  a huge one whose names are all in the tree is counted once, in full.
-- Progress is saved every 5 seconds. After a kill, the totals leave out what was removed since.
-- A forecast uses the rate of about the last minute, or the whole budget while the worker is idle.
-  It allows for tenants that fall due later. Until a count is complete, it only covers what's found.
-- In a forecast, a cooling tenant that's being counted, or a stuck one that's being tried again, keeps
-  one equal share until the others that are now due or being deleted are gone. One that's held or
-  sitting out takes none. That goes by the progress as last saved, so one that's "not counted yet"
-  takes none either.
-- A worker that starts with work left begins its forecast from the rate that the last one saved, or
-  from its own whole budget if that's lower or none was saved. So a much faster pace takes minutes to
-  show.
+- A count leaves out what's in a folder that's locked, too deep or listed in part. The tree is counted
+  again once its deletion has taken more turns than were counted.
 - A count that begins again, as after a restart, doesn't lower the total until it's complete, unless
   the step has changed.
-- A tenant stays stuck through a restart, though the new worker tries it at once. One whose terms
-  the new worker can't read keeps its saved progress, and counts as work left.
-- A worker that can't read the saved progress says so, and begins as if there were none.
-- A promise is optional, and never shortens a cooling-off period or earns more turns.
-- A tenant whose saved terms can't be read is reported, and is neither deleted nor restored. It gets
-  no turns after the batch that's under way, not even to be counted, and the others' forecasts leave
-  it out. `--until-idle` doesn't wait for it, and exits with 1. Once they're mended, it comes back
-  with its progress at the worker's next look.
-- The worker reads a tenant's terms just before it moves it for deletion, in each batch that gives it
-  a turn, and for each report. So a period that's shortened by hand counts from the next report.
-- A folder stays open only while a long listing of it is being read. Near the limit on open files,
-  such a folder is listed in part, and the rest goes in later passes. No tenant loses a turn.
+- An entry that can't be removed is still work left, in the percentage and the forecast, and so are
+  the folders above it.
+- Sizes are the disk space that comes free, so a file with another hard link counts as 0 bytes. But
+  a huge one whose names are all in the tree is counted once, in full.
+- Progress is saved every 5 seconds. After a kill, the totals leave out what was removed since. A
+  worker that can't read the saved progress says so, and begins as if there were none.
 
-## Holds and new promises
-- A label is 1 to 64 ASCII letters, digits and hyphens, and doesn't begin with a hyphen. Any other
-  exits with 2. Case matters. Repeating a hold changes nothing, and releasing one that isn't there
-  exits with 1.
-- `hold`, `release` and `promise` refuse a deleted or restored tenant. Without `--number`, they need
-  exactly one departed tenant to have the name, deleted ones included, and every departed tenant's
-  terms to be readable. A refusal gives `--number N` for each known one of that name that isn't deleted.
-- Deletion has begun once the worker has moved the tenant for deletion, even if nothing is gone yet.
+### The forecast
+- It uses the rate of about the last minute, or the whole budget while the worker has no work left.
+  A tenant whose terms or holds can't be read counts as work left.
+- A worker that starts with work left begins from the rate that the last one saved, or from its own
+  whole budget if that's lower or none was saved. So a much faster pace takes minutes to show.
+- Until a tenant's count is complete, its forecast only covers what has been found.
+- Each tenant takes one equal share of the turns from when it's due. A cooling one that's being
+  counted, or a stuck one that's being tried again, keeps a share until those that are now due or being
+  deleted are gone. One that's held or sitting out, or whose terms can't be read, takes none and has no
+  expected end. That goes by the progress as last saved, so one that's "not counted yet" takes none.
+
+### Holds
+- A label is ASCII, and doesn't begin with a hyphen. A wrong one exits with 2. Case matters. Repeating
+  a hold changes nothing, and releasing one that isn't there exits with 1.
 - `hold` waits for a turn that the worker has already begun on that tenant, and for no other. So it's
   kept waiting by one very slow removal or cut, or by a worker that's suspended in that turn. If that
   turn was the tenant's last, the hold is refused.
 - A `hold` that fails or is killed may have taken effect, but promises nothing until it's repeated.
-  `hold`, `release` and `promise` each save a file, so they fail on a full disk.
-- A held tenant gets no turns, not even to be counted, and isn't moved when it falls due. It has no
-  expected end, and the others' forecasts leave it out. The worker prints only warnings about it.
-- A held tenant doesn't keep `--until-idle` going or make it fail, even if it's stuck or its terms
-  are damaged. Nor does it cause the warning that no worker is running. An obstacle's warning stays.
-- A held tenant's promise is always at risk. The reason is "it's on hold", unless the time has passed
-  or the cooling-off period ends later.
-- After its last release, a tenant comes back at the worker's next look, at the end of the round and
-  with its progress. One that's stuck still sits out the rest of its minute.
-- Neither a hold nor a new promise changes the cooling-off period. `restore` ends the tenant's holds,
-  and names each in a warning. The name's next owner has none.
-- A tenant whose holds can't be read is reported and treated as held, and `status` exits with 1. It
-  can still be restored or given a new promise, but `hold` and `release` refuse it. It counts as work
-  left, so the forecast's rate isn't reset.
-- A running worker goes by a new promise from its next report. If it can't read the terms then, it
-  says so, and goes by the last promise that it read. `promise` itself gives no warnings.
+- A held tenant keeps its progress, and isn't even counted. The worker prints only warnings about it.
+  It doesn't make `--until-idle` fail, even if it's stuck or its terms are damaged, or cause the warning
+  that no worker is running.
+- The warning for a held tenant's promise says "it's on hold", unless the time has passed or the
+  cooling-off period ends later.
+- `restore` names each hold that it ends in a warning. The name's next owner has none.
+- If a tenant's holds can't be read, that's reported, and `status` exits with 1. `hold` and `release`
+  refuse it, but `restore` and `promise` don't.
 
-## Forgetting
-- All that stays of a forgotten tenant is its number, as the name of an empty file. Saving that can
-  fail on a full disk, and then nobody is forgotten.
-- A restored tenant isn't deleted, so its terms and old holds stay. That's so even if the same
-  customer left again under another number, which has been forgotten.
-- A tenant that's cooling off still needs `restore --number` once a later one of its name has been
-  forgotten. So does one whose terms couldn't be read when any later tenant was forgotten.
+### Forgetting
+- All that stays of a forgotten tenant is its number, as the name of an empty file.
 - A tenant loses its row first, and its name last. Once it has lost its row, the next `forget`
-  finishes it and prints its line, whatever the DATE.
-- The lines are printed at the end, when all is safely removed. So a `forget` that's stopped just
-  before that may have forgotten tenants that no run prints.
-- A forgotten tenant's totals are taken out of the worker's saved progress too. If that file is
-  damaged, `forget` only warns, and leaves it for a worker to replace. A worker waits up to a second
-  for `forget` to save it, and otherwise warns and skips that save of its own.
+  finishes it and prints its line, whatever the DATE. The lines are printed at the end.
+- A forgotten tenant's totals are taken out of the saved progress too. If that file is damaged,
+  `forget` only warns, and leaves it for a worker to replace. A worker waits up to a second for
+  `forget` to save it, and otherwise warns and skips that save of its own.
 - Any other file of the tenant's that can't be removed is reported, and the exit code is 1.
+
+### A full disk
+- `hold`, `release`, `promise` and `forget` each save a file, so they can fail on a full disk. Then
+  nobody is forgotten.
