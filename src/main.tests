@@ -3,10 +3,24 @@ import file_details
 import io
 import json
 import sim
-import ./progress
 import server/scenarios {
   CommandResult, HostProcess, check_all_or_nothing, check_concurrent, main_host, move_clock,
   power_loss, read_file, run_command, set_disk_fault, start_command, wait, write_file,
+}
+import ./progress
+import ./scenarios/helpers/commands {
+  cut_power, expect_refusal, expect_too_late, forget_all, gently, show_status, stop,
+}
+import ./scenarios/helpers/departures {
+  Choosing, Departure, Name, cooling_acme, number_to_restore, plant_all,
+}
+import ./scenarios/helpers/disk {
+  Damage, all_files, damage, files_below, first_tenant, has_acme_at, left_of, saved_snapshot,
+}
+import ./scenarios/helpers/interruptions { kill_at, run_with_failing_call }
+import ./scenarios/helpers/tenants {
+  future, past, plant, plant_deleted, plant_hold, retire_new, retire_stuck, slow_run,
+  start_behind_schedule,
 }
 
 fn with_tenants(scene: fn()) {
@@ -20,29 +34,7 @@ fn with_tenants(scene: fn()) {
   scenarios.run(main, autostart: false, files: files, scene)
 }
 
-// Runs a command that has to succeed, and returns what it printed.
-fn gently(arguments: Str) -> Text {
-  outcome = run_command("srv {arguments}")
-  expect outcome.stderr == "" and outcome.exit_code == 0
-  outcome.stdout
-}
-
-fn show_status() -> Text {
-  outcome = run_command("srv status")
-  expect outcome.stderr == ""
-  expect outcome.exit_code == if outcome.stdout.contains("\nwarning: ") { 3 } else { 0 }
-  outcome.stdout
-}
-
-fn expect_refusal(arguments: Str, message: Str) {
-  expected = CommandResult { exit_code: 1, stderr: "gently: {message}\n" }
-  expect run_command("srv {arguments}") == expected
-}
-
-fn expect_too_late(name: Str, number: Int) {
-  message = "the last tenant named {name} to leave, number {number}, is no longer cooling off"
-  expect_refusal("restore {name}", message)
-}
+fn with_empty_root(scene: fn()) { scenarios.run(main, autostart: false, scene) }
 
 test "a retired tenant is out of use, and is due when its cooling-off period ends" with scenarios {
   with_tenants(() => {
@@ -76,10 +68,6 @@ test "only a folder in ROOT can be retired" with scenarios {
 
     expect show_status() == "No tenant has been retired.\n"
   })
-}
-
-fn has_acme_at(folder: Str) -> Bool {
-  read_file("{folder}/a") == "one" and read_file("{folder}/docs/b") == "two"
 }
 
 test "whatever fails, a tenant is whole, and is either in use or retired" with scenarios {
@@ -170,16 +158,6 @@ test "--number is refused unless that tenant has the name and is cooling off" wi
   })
 }
 
-type Damage = junk | gone | unreadable
-
-fn damage(path: Str, how: Damage) {
-  match how {
-    :junk => write_file(path, "junk\n")
-    :gone => _ = main_host().edit_disk(disk => disk.files.swap_remove(path))
-    :unreadable => main_host().edit_disk(disk => disk.denied.push(path))
-  }
-}
-
 test "no other tenant's files can stop a restore by number" with scenarios {
   with_tenants(() => {
     retire_new("early", 1)
@@ -196,32 +174,6 @@ test "no other tenant's files can stop a restore by number" with scenarios {
     expect gently("restore acme --number 2") == "acme is restored\n" and has_acme_at("srv/acme")
   })
 }
-
-// Lays out a tenant on a shelf, as an earlier run would have left it.
-fn plant(id: Int, name: Str, shelf: trash.Shelf, cooling_ends: Str) {
-  write_file(
-    "srv/.gently/terms/{id}",
-    `{"name":"`
-      + name
-      + `","retired_at":"2026-01-01T00:00:00Z","cooling_ends":"`
-      + cooling_ends
-      + `"}`,
-  )
-
-  match shelf {
-    :terms => {}  // It has been restored.
-    :cooling | :deleting => write_file("srv/.gently/{shelf.name}/{id}/who", "tenant {id}")
-    :deleted => write_file(
-      "srv/.gently/deleted/{id}",
-      `{"deleted_at":"2026-06-08T00:10:00Z","removed":{"entries":2,"bytes":4096,"turns":3}}`,
-    )
-  }
-}
-
-const past = "2026-06-08T00:00:00Z"
-const future = "2099-01-01T00:00:00Z"
-
-fn with_empty_root(scene: fn()) { scenarios.run(main, autostart: false, scene) }
 
 test "restore is refused if the last of that name is due, and the first can be numbered"
     with scenarios {
@@ -289,29 +241,6 @@ test "restore isn't stopped by an earlier tenant, a restored one or one of anoth
     expect gently("restore acme") == "acme is restored\n"
     expect read_file("srv/acme/who") == "tenant 2"
   })
-}
-
-type Name = acme | bolt
-
-// A tenant is only off the cooling shelf before its period ends if the clock has been set back.
-data Departure { name: Name, shelf: trash.Shelf, is_due: Bool, damage: Damage? }
-
-const cooling_acme = Departure { name: :acme, shelf: :cooling, is_due: false, damage: none }
-
-// Returns the number that `restore acme` has to restore, or none if it has to refuse.
-fn number_to_restore(departures: [Departure]) -> Int? {
-  at = try departures.find_last_where(
-    one => one.shelf != :terms and (one.name == :acme or one.damage is not none)
-  )
-  if departures[at] == cooling_acme { at + 1 } else { none }
-}
-
-fn plant_all(departures: [Departure]) {
-  write_file("srv/notes", "not a tenant")
-  for at, one in departures {
-    plant(at + 1, one.name.name, one.shelf, if one.is_due { past } else { future })
-    if one.damage is some(how) { damage("srv/.gently/terms/{at + 1}", how) }
-  }
 }
 
 // Runs the command on a new machine, and returns what it printed on standard error.
@@ -409,14 +338,6 @@ test "a restore that can't read the last owner's terms doesn't take an earlier o
   })
 }
 
-// Fails one file call of a command, after letting some through. Returns none if it made no more.
-fn run_with_failing_call(arguments: Str, after_calls: Int) -> CommandResult? {
-  main_host().edit_disk(disk => { disk.failing_calls = [after_calls] })
-  outcome = run_command("srv {arguments}")
-  unused = main_host().edit_disk(disk => replace(edit disk.failing_calls, []))
-  if unused.is_empty() { outcome } else { none }
-}
-
 test "whichever file call fails, a restore takes the last owner or nobody" with scenarios {
   with_tenants(() => {
     retire_two_owners_of_acme()
@@ -485,19 +406,6 @@ test "two commands at once act as if one ran after the other" with scenarios {
   })
 }
 
-fn files_below(folder: Str) -> Int {
-  main_host().edit_disk(disk => disk.files.count((path, _) => path.starts_with("{folder}/")))
-}
-
-fn left_of(id: Int) -> Int {
-  files_below("srv/.gently/cooling/{id}") + files_below("srv/.gently/deleting/{id}")
-}
-
-fn retire_new(name: Str, files: Int, options: Str = "--cool-off 0s") {
-  for index in 0..files { write_file("srv/{name}/{index}", "x") }
-  _ = gently("retire {name} {options}")
-}
-
 test "a tenant never inherits the terms of one that was restored or deleted" with scenarios {
   with_tenants(() => {
     // Ten is the first number that sorts before another as text.
@@ -546,13 +454,6 @@ test "a half-deleted tenant can't be restored, even if the clock goes back" with
     expect 0 < left_of(1) < 20
     expect_too_late("big", 1)
   })
-}
-
-// Each seed keeps a different part of what wasn't synced, and 0 keeps none of it.
-fn cut_power(worker: HostProcess, seed: Int) {
-  worker.signal(:kill)
-  _ = worker.wait_for_exit(1s)
-  main_host().edit_disk(disk => disk.restart(seed))
 }
 
 test "a power cut never puts a half-deleted tenant back among those cooling off" with scenarios {
@@ -869,14 +770,6 @@ test "once some obstacles are mended, status warns only if one is left" with sce
     wait(30s)
     expect show_status().contains("warning") == not still_blocked.is_empty()
   })
-}
-
-// Retires a tenant none of whose files can be removed. It has to be the `id`th to leave.
-fn retire_stuck(id: Int, files: Int, options: Str = "--cool-off 0s") {
-  retire_new("stuck{id}", files, options)
-  main_host().edit_disk(
-    disk => for index in 0..files { disk.denied.push("srv/.gently/deleting/{id}/{index}") }
-  )
 }
 
 test "--until-idle stops, even if two stuck tenants never sit out together" with scenarios {
@@ -1267,11 +1160,6 @@ test "a promise is at risk once the disk has been slow for a while" with scenari
   })
 }
 
-fn stop(worker: HostProcess, is_killed: Bool) {
-  worker.signal(if is_killed { :kill } else { :term })
-  expect worker.wait_for_exit(1s) == if is_killed { 137 } else { 143 }
-}
-
 // slow/restart.py has ten times the files and the pace, which would take minutes here.
 test "a promise that's out of reach stays so through a restart" with scenarios {
   with_empty_root(() => {
@@ -1345,11 +1233,6 @@ test "a count that a restart interrupts keeps what it had found" with scenarios 
   })
 }
 
-fn saved_snapshot() -> progress.Snapshot {
-  saved = read_file("srv/.gently/progress") else panic("the worker has saved its progress")
-  json.decode_saved<progress.Snapshot>(saved)
-}
-
 test "a forecast begins from the saved rate, or from the whole budget if that's lower"
     with scenarios {
   (saved, budget, expected) =
@@ -1397,18 +1280,6 @@ test "a stuck tenant's warnings last through a restart, and it's still tried at 
     expect gently("run --until-idle").contains("stuck1 is deleted")
   })
 }
-
-// It has 400 files, and is promised in 5 minutes. The worker that's returned manages one a second.
-fn start_behind_schedule() -> HostProcess {
-  retire_new("big", 400, "--cool-off 0s --promise 2027-03-01T09:05:00Z")
-  set_disk_fault(:slow(2us))
-  worker = start_command(slow_run)
-  wait(100s)
-  expect show_status().contains("looks out of reach")
-  worker
-}
-
-const slow_run = "srv run --budget 2 --slow-probe 1us"
 
 test "a worker that can't read a tenant's terms at first doesn't forget its forecast"
     with scenarios {
@@ -1742,13 +1613,6 @@ fn remaining_acmes(departures: [Departure]) -> List<Int> {
 fn is_acme_alone(departures: [Departure]) -> Bool {
   departed = departures.filter(one => one.shelf != :terms)
   departed.all(one => one.damage is none) and departed.count(one => one.name == :acme) == 1
-}
-
-// The commands that choose a tenant in the same way, and the shelf on which each saves a file.
-table Choosing | arguments: Str            | shelf: Str {
-  promise      | "promise acme 2099-06-30" | "terms"
-  hold         | "hold acme new"           | "holds"
-  release      | "release acme old"        | "holds"
 }
 
 // Runs the command on a new machine, and returns what it printed on standard error.
@@ -2110,25 +1974,6 @@ test "whatever fails, a release lifts that hold or none" with scenarios {
   })
 }
 
-// Each path of the first tenant, on either shelf, with its size and its mode.
-fn first_tenant() -> Map<Text, (Int, Int)> {
-  main_host().edit_disk(disk => {
-    var entries = Map<Text, (Int, Int)>()
-    for path in disk.files.keys() + disk.folders.keys() {
-      if not ["cooling", "deleting"].any(shelf => path.starts_with("srv/.gently/{shelf}/1")) {
-        continue
-      }
-
-      with Fs, Disk, FileInfo, FileControl = edit disk {
-        found = file_details.metadata_in(io.Folder.open_to_read("."), path) else continue
-        entries[path] = (if found.kind is :file { found.size } else { 0 }, found.mode)
-      }
-    }
-
-    entries
-  })
-}
-
 // The worker has to move it, unlock a folder, cut a file and remove four entries.
 fn retire_varied() {
   write_file("srv/big/huge", List.filled(3 * 4096, u8(1)))
@@ -2448,6 +2293,7 @@ test "entries that couldn't be removed are 0%, and put a promise at risk at once
 }
 
 data Leaf { outer: Name?, inner: Name?, is_locked: Bool }
+
 type Turns = Int where 0 <= it <= 60
 
 test "whatever can't be removed, and whenever it's mended, the work left is what's on the disk" (
@@ -2595,21 +2441,6 @@ test "a worker that runs out of time for its last report reports no failure" wit
   })
 }
 
-fn plant_deleted(id: Int, name: Str, deleted_at: Str) {
-  plant(id, name, :terms, "2026-01-08T00:00:00Z")
-  write_file(
-    "srv/.gently/deleted/{id}",
-    `{"deleted_at":"` + deleted_at + `","removed":{"entries":2,"bytes":4096,"turns":3}}`,
-  )
-}
-
-fn plant_hold(id: Int) {
-  write_file("srv/.gently/holds/{id}", `{"labels":["old"],"releases":0}`)
-}
-
-fn all_files() -> Map<Text, List<u8>> { main_host().edit_disk(disk => copy disk.files) }
-
-const forget_all = "forget 2099-01-01"
 const nobody_forgotten = "No tenant was forgotten.\n"
 
 test "forget takes the tenants that were deleted by then, and the others keep their numbers"
@@ -2880,18 +2711,6 @@ test "forget doesn't wait for a worker's turn, or disturb the worker" with scena
     expect worker.wait_for_exit(1m) == 0 and worker.stderr() == ""
     expect show_status().contains("hung    deleted at")
   })
-}
-
-// Returns false if the command ended before that file operation.
-fn kill_at(operation: Int, arguments: Str) -> Bool {
-  (_, killing) = sim.pause_at_file_operation(
-    operation,
-    1m,
-    () => run_command("srv {arguments}"),
-    caller => sim.kill(caller),
-  )
-
-  killing is not none
 }
 
 fn files_with_details() -> List<Text> {
