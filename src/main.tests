@@ -17,7 +17,7 @@ import ./scenarios/helpers/departures {
 import ./scenarios/helpers/disk {
   Damage, all_files, damage, files_below, first_tenant, has_acme_at, left_of, saved_snapshot,
 }
-import ./scenarios/helpers/interruptions { kill_at, run_with_failing_call }
+import ./scenarios/helpers/interruptions { kill_midway, race, with_failing_call }
 import ./scenarios/helpers/tenants {
   future, past, plant, plant_deleted, plant_hold, retire_new, retire_stuck, slow_run,
   start_behind_schedule,
@@ -302,18 +302,14 @@ test "a restore doesn't fall back to an earlier owner when the worker takes the 
     _ = gently("retire acme")
     retire_new("acme", 20, "--cool-off 5s")
     budget = each(1, 500)  // So the last owner is half deleted, or gone.
-    operation = each(1..=80)
-    (restore, race) = sim.pause_at_file_operation(
-      operation,
-      1m,
+    (restore, _) = race(
       () => run_command("srv restore acme"),
-      _ => {
+      () => {
         _ = start_command("srv run --budget {budget}")
         wait(10s)
       },
     )
 
-    if operation == 80 { expect race is none }  // So no operation was left out.
     expect has_acme_at("srv/.gently/cooling/1")
     expect files_below("srv/acme") == if restore.exit_code == 0 { 20 } else { 0 }
     if restore.exit_code != 0 {
@@ -341,10 +337,7 @@ test "a restore that can't read the last owner's terms doesn't take an earlier o
 test "whichever file call fails, a restore takes the last owner or nobody" with scenarios {
   with_tenants(() => {
     retire_two_owners_of_acme()
-    call = each(0..=60)
-    outcome = run_with_failing_call("restore acme", call) else return
-    expect call < 60  // So no call was left out.
-
+    outcome = with_failing_call(() => run_command("srv restore acme"))
     expect has_acme_at("srv/.gently/cooling/1")
     if outcome.exit_code == 0 { expect read_file("srv/acme/new") == "second owner" }
     expect not outcome.stderr.contains("no tenant named acme")
@@ -355,12 +348,9 @@ test "a restore takes the last owner, even if that one comes back and leaves mea
     with scenarios {
   with_tenants(() => {
     retire_two_owners_of_acme()
-    operation = each(1..=60)
-    (_, race) = sim.pause_at_file_operation(
-      operation,
-      1m,
+    (_, others) = race(
       () => run_command("srv restore acme"),
-      _ => {
+      () => {
         ["restore", "retire"].map(command => {
           other = start_command("srv {command} acme")
           wait(1s)
@@ -369,8 +359,7 @@ test "a restore takes the last owner, even if that one comes back and leaves mea
       },
     )
 
-    if operation == 60 { expect race is none }  // So no operation was left out.
-    for other in race else [] { expect other.wait_for_exit(1m) is not none }
+    for other in others else [] { expect other.wait_for_exit(1m) is not none }
     expect has_acme_at("srv/.gently/cooling/1")
   })
 }
@@ -677,10 +666,7 @@ test "wherever the worker is when it's told to stop, it reports no failure" with
   with_tenants(() => {
     retire_new("big", 1)
     worker = start_command("srv run --interval 5s")  // So it saves its progress after one batch.
-    operation = each(1..=150)
-    (_, stopping) =
-      sim.pause_at_file_operation(operation, 1m, () => wait(7s), _ => worker.signal(:term))
-    if operation == 150 { expect stopping is none }  // So no operation was left out.
+    (_, stopping) = race(() => wait(7s), () => worker.signal(:term))
     if stopping is none { worker.signal(:term) }
 
     expect worker.wait_for_exit(1s) == 143 and worker.stderr() == ""
@@ -828,15 +814,7 @@ test "a rename that was never synced isn't undone once another command has built
     is_restoring = each(false, true)
     if is_restoring { _ = gently("retire acme") }
     command = if is_restoring { "restore acme" } else { "retire acme" }
-    operation = each(1..=90)
-    (_, killing) = sim.pause_at_file_operation(
-      operation,
-      1m,
-      () => run_command("srv {command}"),
-      caller => sim.kill(caller),
-    )
-
-    if operation == 90 { expect killing is none }  // So no operation was left out.
+    _ = kill_midway(command)
 
     // The operator tries again, and it either succeeds or says that there's nothing left to do.
     _ = run_command("srv {command}")
@@ -851,15 +829,7 @@ test "a worker never half-deletes a tenant that a power cut can put back in use"
     for index in 0..20 { write_file("srv/big/{index}", "x") }
     worker = start_command("srv run --budget 4")
     wait(500ms)
-    operation = each(1..=90)
-    (_, killing) = sim.pause_at_file_operation(
-      operation,
-      1m,
-      () => run_command("srv retire big --cool-off 0s"),
-      caller => sim.kill(caller),
-    )
-
-    if operation == 90 { expect killing is none }
+    _ = kill_midway("retire big --cool-off 0s")
     wait(4s)
     was_retired = files_below("srv/big") == 0
     if was_retired { expect 0 < left_of(1) < 20 }
@@ -872,18 +842,14 @@ test "a restore that races the worker gets the whole tenant, or is refused" with
   with_tenants(() => {
     _ = gently("retire acme --cool-off 5s")
     command = each("srv restore acme", "srv restore acme --number 1")
-    operation = each(1..=60)
-    (restore, race) = sim.pause_at_file_operation(
-      operation,
-      1m,
+    (restore, _) = race(
       () => run_command(command),
-      _ => {
+      () => {
         wait(5s)
         _ = gently("run --until-idle")
       },
     )
 
-    if operation == 60 { expect race is none }  // So no operation was left out.
     expect has_acme_at("srv/acme") == (restore.exit_code == 0)
     if restore.exit_code != 0 { expect files_below("srv/acme") == 0 }
   })
@@ -892,20 +858,16 @@ test "a restore that races the worker gets the whole tenant, or is refused" with
 test "a worker that races a restore deletes the whole tenant, or none of it" with scenarios {
   with_tenants(() => {
     _ = gently("retire acme --cool-off 0s")
-    operation = each(1..=180)
-    (worker, race) = sim.pause_at_file_operation(
-      operation,
-      1m,
+    (worker, restore) = race(
       () => run_command("srv run --until-idle"),
-      _ => {
+      () => {
         move_clock(-1h)  // So the worker may have found it due, and the restore doesn't.
         run_command("srv restore acme")
       },
     )
 
-    if operation == 180 { expect race is none }  // So no operation was left out.
     expect worker.exit_code == 0 and worker.stderr == "" and left_of(1) == 0
-    if race?.exit_code == 0 {
+    if restore?.exit_code == 0 {
       expect has_acme_at("srv/acme")
     } else {
       expect files_below("srv/acme") == 0
@@ -916,13 +878,11 @@ test "a worker that races a restore deletes the whole tenant, or none of it" wit
 test "status misses no tenant that the worker moves meanwhile" with scenarios {
   with_tenants(() => {
     retire_new("big", 20)
-    operation = each(1..=40)
-    (shown, race) = sim.pause_at_file_operation(operation, 1m, show_status, _ => {
+    (shown, _) = race(show_status, () => {
       _ = start_command("srv run --budget {each(1, 500)}")
       wait(3s)
     })
 
-    if operation == 40 { expect race is none }  // So no operation was left out.
     expect shown.count("\n1       big ") == 1
   })
 }
@@ -942,17 +902,13 @@ test "files that arrive during a deletion go too, with no wait and no early rece
 test "a tenant isn't called deleted if a file arrives at the last moment" with scenarios {
   with_tenants(() => {
     retire_new("big", 1)
-    operation = each(1..=140)
-    (worker, race) = sim.pause_at_file_operation(
-      operation,
-      1m,
+    (worker, _) = race(
       () => run_command("srv run --until-idle"),
-      _ => main_host().edit_disk(disk => if disk.is_folder("srv/.gently/deleting/1") {
+      () => main_host().edit_disk(disk => if disk.is_folder("srv/.gently/deleting/1") {
         disk.write_file("srv/.gently/deleting/1/late", "x")
       }),
     )
 
-    if operation == 140 { expect race is none }  // So no operation was left out.
     is_gone = left_of(1) == 0
     expect worker.stdout.count("big is deleted") == if is_gone { 1 } else { 0 }
     expect show_status().contains("deleted at") == is_gone
@@ -1316,12 +1272,11 @@ test "whatever is out of a worker's reach as it restarts, a promise stays at ris
 test "whichever file call fails as a worker restarts, a promise stays at risk" with scenarios {
   with_empty_root(() => {
     stop(start_behind_schedule(), is_killed: false)
-    call = each(0..=70)
-    main_host().edit_disk(disk => { disk.failing_calls = [call] })
-    second = start_command(slow_run)
-    wait(1s + 500ms)
-    unused = main_host().edit_disk(disk => replace(edit disk.failing_calls, []))
-    if call == 70 { expect not unused.is_empty() }  // So no call was left out.
+    second = with_failing_call(() => {
+      worker = start_command(slow_run)
+      wait(1s + 500ms)
+      worker
+    })
 
     // Without the saved progress there's nothing to carry on from, and the worker says so.
     wait(10s)
@@ -1801,15 +1756,11 @@ test "whatever fails, a tenant that's retired on hold is never in the trash with
 
 test "a worker never sees a tenant that's retired on hold without its hold" with scenarios {
   with_tenants(() => {
-    operation = each(1..=130)
-    (_, race) = sim.pause_at_file_operation(
-      operation,
-      1m,
+    _ = race(
       () => gently("retire acme --cool-off 0s --hold case-17"),
-      _ => gently("run --until-idle"),
+      () => gently("run --until-idle"),
     )
 
-    if operation == 130 { expect race is none }  // So no operation was left out.
     expect has_acme_at("srv/.gently/cooling/1")
   })
 }
@@ -1994,19 +1945,15 @@ test "wherever the worker is, nothing changes once a hold has succeeded" with sc
   with_empty_root(() => {
     retire_varied()
     whole = first_tenant()
-    operation = each(1..=260)
-    (worker, race) = sim.pause_at_file_operation(
-      operation,
-      1m,
+    (worker, holding) = race(
       () => run_command(varied_run),
-      _ => {
+      () => {
         hold = start_command("srv hold big case-17")
         (hold, hold.wait_for_exit(1s) is not none, first_tenant())
       },
     )
 
-    if operation == 260 { expect race is none }  // So no operation was left out.
-    (hold, had_answered, at_pause) = race else return
+    (hold, had_answered, at_pause) = holding else return
     expect worker.exit_code == 0 and worker.stderr == ""
     if hold.wait_for_exit(1s) != 0 {
       expect hold.stderr() == "gently: tenant number 1 has been deleted\n"
@@ -2034,18 +1981,14 @@ test "wherever a hold is when the worker begins, it's right about whether the te
   with_empty_root(() => {
     retire_new("big", 20)
     budget = each(1, 500)  // So the tenant is half deleted, or gone.
-    operation = each(1..=100)
-    (hold, race) = sim.pause_at_file_operation(
-      operation,
-      1m,
+    (hold, _) = race(
       () => run_command("srv hold big case-17"),
-      _ => {
+      () => {
         _ = start_command("srv run --budget {budget}")
         wait(10s)
       },
     )
 
-    if operation == 100 { expect race is none }  // So no operation was left out.
     left = left_of(1)
     expect hold.stdout == match left {
       20 => "big is on hold\n"
@@ -2126,15 +2069,7 @@ test "a power cut never brings back a hold on a tenant that has been half delete
     _ = gently("hold big case-17")
     wait(each(0s, 10s))  // So the worker has seen the hold, or never will.
     left = left_of(1)
-    operation = each(1..=80)
-    (_, killing) = sim.pause_at_file_operation(
-      operation,
-      1m,
-      () => run_command("srv release big case-17"),
-      caller => sim.kill(caller),
-    )
-
-    if operation == 80 { expect killing is none }  // So no operation was left out.
+    _ = kill_midway("release big case-17")
     wait(30s)
     was_released = left_of(1) < left
     expect show_status().contains("held") != was_released
@@ -2642,12 +2577,9 @@ test "forget and another command at once act as if one ran after the other" with
 test "a hold never calls a tenant whole that's deleted and forgotten meanwhile" with scenarios {
   with_empty_root(() => {
     plant(1, "acme", :deleting, past)
-    operation = each(1..=100)
-    (hold, race) = sim.pause_at_file_operation(
-      operation,
-      1m,
+    (hold, _) = race(
       () => run_command("srv hold acme case-17"),
-      _ => {
+      () => {
         // This stands for a last turn that had begun before the hold, since a pause stops a worker
         // too.
         plant(1, "acme", :deleted, past)
@@ -2661,7 +2593,6 @@ test "a hold never calls a tenant whole that's deleted and forgotten meanwhile" 
       },
     )
 
-    if operation == 100 { expect race is none }  // So no operation was left out.
     if hold.exit_code == 0 {
       expect hold.stdout == "acme is on hold, but its deletion had begun\n"
     } else {
@@ -2675,12 +2606,9 @@ test "a command that chose a tenant before its deletion saves nothing of it afte
   with_empty_root(() => {
     retire_new("acme", 1)
     command = each(Choosing.promise, Choosing.hold)
-    operation = each(1..=100)
-    (_, race) = sim.pause_at_file_operation(
-      operation,
-      1m,
+    (_, started) = race(
       () => run_command("srv {command.arguments}"),
-      _ => {
+      () => {
         _ = gently("run --until-idle")
         forget = start_command("srv {forget_all}")
         wait(1s)
@@ -2688,8 +2616,7 @@ test "a command that chose a tenant before its deletion saves nothing of it afte
       },
     )
 
-    if operation == 100 { expect race is none }  // So no operation was left out.
-    forget = race else return
+    forget = started else return
     expect forget.wait_for_exit(1s) == 0
     if left_of(1) == 1 { return }  // The hold came in time.
     expect read_file("srv/.gently/terms/1") is none and read_file("srv/.gently/holds/1") is none
@@ -2738,9 +2665,7 @@ test "wherever forget is cut short, no number is reused and no earlier tenant is
       plant_hold(id)
     }
 
-    operation = each(1..=260)
-    if not kill_at(operation, forget_all) { return }
-    expect operation < 260  // So no operation was left out.
+    operation = kill_midway(forget_all) else return
     if each(none, 0, operation) is some(seed) { main_host().edit_disk(disk => disk.restart(seed)) }
 
     expect run_command("srv restore acme").exit_code == 1
@@ -2757,10 +2682,7 @@ test "wherever forget is cut short, no number is reused and no earlier tenant is
 test "a power cut never brings back the folder of a tenant that has been forgotten" with scenarios {
   with_empty_root(() => {
     retire_new("acme", 1)
-    operation = each(1..=160)
-    if not kill_at(operation, "run --until-idle") { return }
-    expect operation < 160  // So no operation was left out.
-
+    if kill_midway("run --until-idle") is none { return }
     is_forgotten = gently(forget_all) != nobody_forgotten
     main_host().edit_disk(disk => disk.restart(0))
     expect show_status().contains("acme") != is_forgotten
@@ -2770,10 +2692,7 @@ test "a power cut never brings back the folder of a tenant that has been forgott
 test "forget removes what a killed save left of a tenant" with scenarios {
   with_empty_root(() => {
     retire_new("acme", 1)
-    operation = each(1..=100)
-    if not kill_at(operation, each(Choosing.promise, Choosing.hold).arguments) { return }
-    expect operation < 100  // So no operation was left out.
-
+    if kill_midway(each(Choosing.promise, Choosing.hold).arguments) is none { return }
     _ = run_command("srv release acme new")
     _ = gently("run --until-idle")
     expect gently(forget_all) == "acme, number 1, is forgotten\n"
@@ -2818,20 +2737,16 @@ test "forget never undoes a worker's save, or holds up its turns" with scenarios
   set_time_limit(120s)
   with_empty_root(() => {
     stop(start_with_stale_progress(), is_killed: true)
-    operation = each(1..=200)
-    (forget, race) = sim.pause_at_file_operation(
-      operation,
-      1m,
+    (forget, workers_save) = race(
       () => run_command("srv {forget_all}"),
-      _ => {
+      () => {
         expect run_command("srv run --until-idle").exit_code == 0 and left_of(2) == 0
         copy saved_snapshot().tenants.get(2)
       },
     )
 
-    if operation == 200 { expect race is none }  // So no operation was left out.
     expect forget.exit_code == 0 and not saved_snapshot().tenants.has(1)
-    if race is some(saved) { expect saved_snapshot().tenants.get(2) == saved }
+    if workers_save is some(saved) { expect saved_snapshot().tenants.get(2) == saved }
   })
 }
 
