@@ -15,12 +15,13 @@ import ./scenarios/helpers/departures {
   Choosing, Departure, Name, cooling_acme, number_to_restore, plant_all,
 }
 import ./scenarios/helpers/disk {
-  Damage, all_files, damage, files_below, first_tenant, has_acme_at, left_of, saved_snapshot,
+  Damage, all_files, allow_everything, damage, deny, end_stall, files_below, first_tenant,
+  has_acme_at, left_of, lose_unsynced, saved_snapshot, stall, write_huge_file, write_small_files,
 }
 import ./scenarios/helpers/interruptions { kill_midway, race, with_failing_call }
 import ./scenarios/helpers/tenants {
-  future, past, plant, plant_deleted, plant_hold, retire_new, retire_stuck, slow_run,
-  start_behind_schedule,
+  future, past, plant, plant_deleted, plant_hold, plant_snapshot, retire_new, retire_stuck,
+  slow_run, start_behind_schedule,
 }
 
 fn with_tenants(scene: fn()) {
@@ -322,7 +323,7 @@ test "a restore that can't read the last owner's terms doesn't take an earlier o
     with scenarios {
   with_tenants(() => {
     retire_two_owners_of_acme()
-    main_host().edit_disk(disk => { disk.denied = ["srv/.gently/terms/2"] })
+    deny("srv/.gently/terms/2")
     outcome = run_command("srv restore acme")
     expect files_below("srv/acme") == 0
     expect outcome == CommandResult {
@@ -429,8 +430,8 @@ test "the worker leaves a tenant whole until it's due, and then deletes it" with
     expect process.stdout().contains("acme is deleted: 4 entries")
 
     expect_refusal("run", "another worker is running there")
-    process.signal(:term)
-    expect process.wait_for_exit(1s) == 143 and process.stderr() == ""
+    stop(process, is_killed: false)
+    expect process.stderr() == ""
   })
 }
 
@@ -517,13 +518,13 @@ test "shares stay equal as tenants fall due, shrink huge files and come back fro
     (steady, huge, late, stuck, cooling) = (0, 1, 2, 3, 4)
     work = 20 + 8 * budget  // It's enough that all four are being deleted together for a while.
     retire_new("steady", work)
-    write_file("srv/huge/file", List.filled(work * 4096, u8(1)))
+    write_huge_file("srv/huge/file", work * 4096)
     _ = gently("retire huge --cool-off 0s")
     retire_new("late", work, "--cool-off {due_at_batch * 5 - 1}s")
-    for index in 0..work { write_file("srv/stuck/docs/{index}", "x") }
+    write_small_files("srv/stuck/docs", work)
     _ = gently("retire stuck --cool-off 0s")
     retire_new("cooling", 40, "--cool-off 1h")  // Its count takes turns too.
-    main_host().edit_disk(disk => { disk.denied = ["srv/.gently/deleting/4/docs"] })
+    deny("srv/.gently/deleting/4/docs")
 
     worker = start_command("srv run --budget {budget} --interval 5s --step-kib 4")
     wait(2s)
@@ -532,7 +533,7 @@ test "shares stay equal as tenants fall due, shrink huge files and come back fro
       expect history.size < 200
       if stuck_at is none and show_status().contains("stuck, after") {
         stuck_at = history.size
-        main_host().edit_disk(disk => { disk.denied = [] })
+        allow_everything()
       }
 
       history.push([1, 2, 3, 4, 5].map(id => work_left(id)))
@@ -569,7 +570,7 @@ fn size_of(path: Str) -> Int? { main_host().edit_disk(disk => disk.files.get(pat
 test "a huge file loses the step that was asked for in each turn" with scenarios {
   with_tenants(() => {
     (option, step) = each(("--step-kib 4", 4096), ("--step-kib 7", 7168), ("", 4 << 20))
-    write_file("srv/big/huge", List.filled(2 * step + 1000, u8(1)))
+    write_huge_file("srv/big/huge", 2 * step + 1000)
     _ = gently("retire big --cool-off 0s")
     worker = start_command("srv run --budget 1 --interval 10s {option}")
     wait(5s)
@@ -598,7 +599,7 @@ fn write_line_at(path: Str, at: Size) {
 test "a tenant is deleted as soon, though a program still writes to its huge log" with scenarios {
   with_empty_root(() => {
     length = 40 * 4096
-    write_file("srv/acme/app.log", List.filled(length, u8(1)))
+    write_huge_file("srv/acme/app.log", length)
     retire_new("acme", 10)
     worker = start_command("srv run --budget 4 --step-kib 4 --until-idle")
 
@@ -615,7 +616,7 @@ test "a tenant is deleted as soon, though a program still writes to its huge log
 test "a log that's still written to goes, however often the worker is restarted" with scenarios {
   with_empty_root(() => {
     length = 40 * 4096
-    write_file("srv/acme/app.log", List.filled(length, u8(1)))
+    write_huge_file("srv/acme/app.log", length)
     _ = gently("retire acme --cool-off 0s")
     is_killed = each(false, true)
 
@@ -633,7 +634,7 @@ test "a log that's still written to goes, however often the worker is restarted"
 
 test "cuts that a power cut has undone are made again one at a time" with scenarios {
   with_empty_root(() => {
-    write_file("srv/big/huge", List.filled(40 * 4096, u8(1)))
+    write_huge_file("srv/big/huge", 40 * 4096)
     _ = gently("retire big --cool-off 0s")
     command = "srv run --budget 2 --step-kib 4"
     worker = start_command(command)
@@ -653,10 +654,10 @@ test "a worker that's stopped as it saves a receipt doesn't call the tenant stuc
     retire_new("big", 1)
     worker = start_command("srv run")
     wait(500ms)
-    expect main_host().edit_disk(disk => disk.stall("srv/.gently/deleted"))
+    stall("srv/.gently/deleted")
     wait(5s)
     worker.signal(:term)
-    _ = main_host().edit_disk(disk => disk.stall(none))
+    end_stall()
     expect worker.wait_for_exit(1s) == 143
     expect not show_status().contains("stuck") and worker.stderr() == ""
   })
@@ -693,7 +694,7 @@ test "a tenant that's stuck holds up no other, and is tried again" with scenario
   with_tenants(() => {
     _ = gently("retire acme --cool-off 0s --promise 2027-04-01")
     _ = gently("retire bolt --cool-off 0s")
-    main_host().edit_disk(disk => { disk.denied = ["srv/.gently/deleting/1/a"] })
+    deny("srv/.gently/deleting/1/a")
     outcome = run_command("srv run --until-idle")
     expect outcome.exit_code == 1 and outcome.stderr.contains("acme can't be deleted completely")
     expect left_of(1) == 1 and left_of(2) == 0
@@ -702,7 +703,7 @@ test "a tenant that's stuck holds up no other, and is tried again" with scenario
 
     _ = start_command("srv run")
     wait(10s)
-    main_host().edit_disk(disk => { disk.denied = [] })
+    allow_everything()
     wait(1m)
     expect left_of(1) == 0
   })
@@ -710,14 +711,14 @@ test "a tenant that's stuck holds up no other, and is tried again" with scenario
 
 test "an obstacle's warning ends once what it held up is being deleted" with scenarios {
   with_tenants(() => {
-    for index in 0..100 { write_file("srv/big/docs/{index}", "x") }
+    write_small_files("srv/big/docs", 100)
     _ = gently("retire big --cool-off 0s")
-    main_host().edit_disk(disk => { disk.denied = ["srv/.gently/deleting/1/docs"] })
+    deny("srv/.gently/deleting/1/docs")
     _ = start_command("srv run --budget 1")
     wait(20s)
     expect show_status().contains("warning: big can't be deleted completely")
 
-    main_host().edit_disk(disk => { disk.denied = [] })
+    allow_everything()
     wait(100s)
     expect 0 < left_of(1) < 100 and not show_status().contains("warning")
   })
@@ -725,16 +726,14 @@ test "an obstacle's warning ends once what it held up is being deleted" with sce
 
 test "once some obstacles are mended, status warns only if one is left" with scenarios {
   with_tenants(() => {
-    for folder in ["a", "b", "c"] {
-      for index in 0..20 { write_file("srv/big/{folder}/{index}", "x") }
-    }
+    for folder in ["a", "b", "c"] { write_small_files("srv/big/{folder}", 20) }
 
     _ = gently("retire big --cool-off 0s")
     top = "srv/.gently/deleting/1"
     blocked: List<Text> =
       each(["{top}/a"], ["{top}/c"], ["{top}/a", "{top}/b"], ["{top}/c", "{top}/a"])
     still_blocked = blocked[1..]
-    main_host().edit_disk(disk => { disk.denied = blocked })
+    for path in blocked { deny(path) }
     _ = start_command("srv run --budget 1")
     for _ in 0..100 {
       if show_status().contains("can't be deleted") { break }
@@ -743,7 +742,8 @@ test "once some obstacles are mended, status warns only if one is left" with sce
 
     // It's mended during the pass that met it, or after the tenant has become stuck.
     wait(each(0s, 70s))
-    main_host().edit_disk(disk => { disk.denied = still_blocked })
+    allow_everything()
+    for path in still_blocked { deny(path) }
     mended = blocked[0]
     for _ in 0..300 {
       if files_below(mended) <= 10 { break }
@@ -818,7 +818,7 @@ test "a rename that was never synced isn't undone once another command has built
 
     // The operator tries again, and it either succeeds or says that there's nothing left to do.
     _ = run_command("srv {command}")
-    main_host().edit_disk(disk => disk.restart(0))
+    lose_unsynced(0)
     expect has_acme_at("srv/acme") == is_restoring
     expect show_status().contains("acme") != is_restoring
   })
@@ -826,7 +826,7 @@ test "a rename that was never synced isn't undone once another command has built
 
 test "a worker never half-deletes a tenant that a power cut can put back in use" with scenarios {
   with_tenants(() => {
-    for index in 0..20 { write_file("srv/big/{index}", "x") }
+    write_small_files("srv/big", 20)
     worker = start_command("srv run --budget 4")
     wait(500ms)
     _ = kill_midway("retire big --cool-off 0s")
@@ -988,15 +988,13 @@ test "progress is reported, and carries on after a restart" with scenarios {
     ]
 
     wait(2s)
-    first.signal(:term)
-    expect first.wait_for_exit(1s) == 143
+    stop(first, is_killed: false)
     expect show_status().contains("24%: removed 23 entries")
 
     // A run that's stopped before it has looked at the shelves mustn't forget anything.
     second = start_command("srv run")
     wait(500ms)
-    second.signal(:term)
-    expect second.wait_for_exit(1s) == 143
+    stop(second, is_killed: false)
     expect gently("run --until-idle").contains("big is deleted: 99 entries, 49.0 KiB")
   })
 }
@@ -1015,7 +1013,7 @@ test "a tree that has grown since its count is counted again" with scenarios {
 
 test "a tenant is counted again if the step changes" with scenarios {
   with_tenants(() => {
-    write_file("srv/big/huge", List.filled(40 * 4096, u8(1)))
+    write_huge_file("srv/big/huge", 40 * 4096)
     _ = gently("retire big --cool-off 1h")
     _ = gently("run --until-idle")
     move_clock(1h)
@@ -1065,14 +1063,14 @@ test "no file but a tenant's own terms can keep its broken promise out of status
     _ = gently("retire bolt --cool-off 0s")
     _ = gently("run --until-idle")
     move_clock(24h)
-    others = main_host()
-      .edit_disk(disk => disk.files.keys())
+    others = all_files()
+      .keys()
       .filter(path => path.starts_with("srv/.gently/") and path != "srv/.gently/terms/1")
     expect others.size == 6
 
     path = others[each(0..6)]
     match each("", "\{}", "denied") {
-      "denied" => main_host().edit_disk(disk => { disk.denied = [path] })
+      "denied" => deny(path)
       contents => write_file(path, contents)
     }
 
@@ -1196,8 +1194,7 @@ test "a forecast begins from the saved rate, or from the whole budget if that's 
   with_empty_root(() => {
     retire_new("big", 100)
     if saved is some(rate) {
-      snapshot = progress.Snapshot { step: 4096, turns_per_second: rate, tenants: Map() }
-      write_file("srv/.gently/progress", json.encode(snapshot))
+      plant_snapshot(progress.Snapshot { step: 4096, turns_per_second: rate, tenants: Map() })
     }
 
     worker = start_command("srv run --budget {budget}")
@@ -1232,7 +1229,7 @@ test "a stuck tenant's warnings last through a restart, and it's still tried at 
     expect second.stderr().count("stuck1 can't be deleted completely") == 1
 
     stop(second, is_killed: false)
-    main_host().edit_disk(disk => { disk.denied = [] })
+    allow_everything()
     expect gently("run --until-idle").contains("stuck1 is deleted")
   })
 }
@@ -1241,10 +1238,10 @@ test "a worker that can't read a tenant's terms at first doesn't forget its fore
     with scenarios {
   with_empty_root(() => {
     stop(start_behind_schedule(), is_killed: false)
-    damage("srv/.gently/terms/1", :unreadable)
+    deny("srv/.gently/terms/1")
     _ = start_command(slow_run)
     wait(10s)
-    main_host().edit_disk(disk => { disk.denied = [] })
+    allow_everything()
     for _ in 0..3 {
       expect show_status().contains("there's too much work for the current pace")
       wait(5s)
@@ -1256,12 +1253,12 @@ test "whatever is out of a worker's reach as it restarts, a promise stays at ris
   with_empty_root(() => {
     first = start_behind_schedule()
     path = "srv/.gently/{each("terms", "terms/1", "cooling", "deleting", "deleting/1", "probe")}"
-    main_host().edit_disk(disk => { disk.denied = [path] })
+    deny(path)
     wait(each(0s, 20s))  // The last worker may have run into it too.
     stop(first, is_killed: each(false, true))
     _ = start_command(slow_run)
     wait(each(1s + 500ms, 7s))
-    main_host().edit_disk(disk => { disk.denied = [] })
+    allow_everything()
     for _ in 0..10 {
       expect show_status().contains("looks out of reach")
       wait(2s)
@@ -1290,7 +1287,7 @@ test "status warns of a due tenant that the worker can't move, until it can" wit
     _ = gently("retire acme --cool-off 10s --promise 2027-03-02")
     _ = start_command("srv run")
     wait(5s)
-    main_host().edit_disk(disk => { disk.denied = ["srv/.gently/cooling/1"] })
+    deny("srv/.gently/cooling/1")
     wait(20s)
     expect show_status().lines()[1..] == [
       "1       acme    due    2027-03-02T23:59:59Z  4 entries, 1.0 KiB",
@@ -1311,7 +1308,7 @@ test "wherever a due tenant's deletion is held up, status says so" with scenario
     wait(5s)
     shelf = each(trash.Shelf.all).name
     below = each("", "/1", "/1/a", "/1/docs", "/1/docs/b")
-    main_host().edit_disk(disk => { disk.denied = ["srv/.gently/{shelf}{below}"] })
+    deny("srv/.gently/{shelf}{below}")
     wait(30s)
 
     is_gone = left_of(1) == 0 and worker.stdout().contains("acme is deleted")
@@ -1324,7 +1321,7 @@ test "wherever a due tenant's deletion is held up, status says so" with scenario
 
 test "a promise is at risk from a huge file that has two names in the tree" with scenarios {
   with_tenants(() => {
-    write_file("srv/big/huge", List.filled(200 * 4096, u8(1)))
+    write_huge_file("srv/big/huge", 200 * 4096)
     main_host().edit_disk(disk => {
       with Fs, Disk, FileInfo, FileControl = edit disk {
         file_details.make_hard_link("srv/big/huge", "srv/big/twin")
@@ -1375,7 +1372,7 @@ fn edit_cooling_end(cooling_ends: Moment) {
 }
 
 fn mend_terms(whole: Str) {
-  main_host().edit_disk(disk => { disk.denied = [] })
+  allow_everything()
   write_file(first_terms, whole)
 }
 
@@ -1485,7 +1482,7 @@ test "a tenant whose terms are gone keeps no other from its restore by number" w
   with_tenants(() => {
     _ = gently("retire acme")
     _ = gently("retire bolt")
-    _ = main_host().edit_disk(disk => disk.files.swap_remove("srv/.gently/terms/2"))
+    damage("srv/.gently/terms/2", :gone)
     outcome = run_command("srv restore acme")
     expect outcome.exit_code == 1 and outcome.stderr.contains("srv/.gently/terms/2")
     _ = gently("restore acme --number 1")
@@ -1684,9 +1681,13 @@ test "a later option doesn't hide an earlier one" with scenarios {
 type Matter = audit | lawsuit | tax
 type HoldCommand = hold | release
 
+fn shown_holds() -> List<Text> {
+  show_status().lines().filter_map(line => copy try line.strip_prefix("hold: 1 acme: "))
+}
+
 fn expect_holds(standing: Set<Matter>) {
-  labels = show_status().lines().filter_map(line => copy try line.strip_prefix("hold: 1 acme: "))
-  expect labels == Matter.all.filter(matter => standing.has(matter)).map(matter => "{matter.name}")
+  expect shown_holds()
+    == Matter.all.filter(matter => standing.has(matter)).map(matter => "{matter.name}")
 }
 
 test "every hold that a command was given stands until it's released" (
@@ -1778,7 +1779,7 @@ test "a held tenant whose terms are damaged is reported, and doesn't fail --unti
 // Leaves the first tenant's holds unreadable, in each way.
 fn damage_holds() {
   match each("", "junk", "\{}", `{"labels":["a b"],"releases":0}`, "denied") {
-    "denied" => damage("srv/.gently/holds/1", :unreadable)
+    "denied" => deny("srv/.gently/holds/1")
     contents => write_file("srv/.gently/holds/1", contents)
   }
 }
@@ -1882,8 +1883,7 @@ test "a tenant is kept until its last hold is released, and repeating one change
     }
 
     for label in ["a", "B", "9", "a", "10"] { _ = gently("hold acme {label}") }
-    labels = show_status().lines().filter_map(line => copy try line.strip_prefix("hold: 1 acme: "))
-    expect labels == ["10", "9", "B", "a"]
+    expect shown_holds() == ["10", "9", "B", "a"]
     expect_refusal("release acme A", "acme has no hold named A")
 
     _ = start_command("srv run")
@@ -1927,7 +1927,7 @@ test "whatever fails, a release lifts that hold or none" with scenarios {
 
 // The worker has to move it, unlock a folder, cut a file and remove four entries.
 fn retire_varied() {
-  write_file("srv/big/huge", List.filled(3 * 4096, u8(1)))
+  write_huge_file("srv/big/huge", 3 * 4096)
   write_file("srv/big/locked/small", "x")
   main_host().edit_disk(disk => {
     with Fs, Disk, FileInfo, FileControl = edit disk {
@@ -2008,12 +2008,12 @@ test "a hold doesn't wait for another tenant's turn, or for the worker's rest" w
     _ = start_command("srv run --budget 4 --interval 1h")
     wait(2h + 1m)
     if each(false, true) {
-      expect main_host().edit_disk(disk => disk.stall("srv/.gently/deleting/2"))
+      stall("srv/.gently/deleting/2")
       wait(1h)
     }
 
     expect start_command("srv hold big case-17").wait_for_exit(2s) == 0
-    _ = main_host().edit_disk(disk => disk.stall(none))
+    end_stall()
   })
 }
 
@@ -2023,13 +2023,13 @@ test "a hold that waits for a turn stops no restore" with scenarios {
     _ = gently("retire acme")
     _ = start_command("srv run --budget 2")
     wait(3s + 500ms)
-    expect main_host().edit_disk(disk => disk.stall("srv/.gently/deleting/1"))
+    stall("srv/.gently/deleting/1")
     wait(2s)
     hold = start_command("srv hold hung case-17")
     wait(1s)
     expect start_command("srv restore acme").wait_for_exit(1s) == 0 and hold.exit_code() is none
 
-    _ = main_host().edit_disk(disk => disk.stall(none))
+    end_stall()
     expect hold.wait_for_exit(1s) == 0
   })
 }
@@ -2121,8 +2121,7 @@ fn plant_beside_count(rate: F64, first: progress.Progress) {
   plant(2, "bolt", :cooling, "2199-01-01T00:00:00Z")
   counting = progress.Progress { total: progress.Tally { entries: 160, turns: 161 } }
   tenants = Map.of_pairs([(1, first), (2, counting)])
-  snapshot = progress.Snapshot { step: 4 << 20, turns_per_second: rate, tenants }
-  write_file("srv/.gently/progress", json.encode(snapshot))
+  plant_snapshot(progress.Snapshot { step: 4 << 20, turns_per_second: rate, tenants })
 }
 
 test "a tenant that's being counted takes its share in the forecast, unless it's held"
@@ -2218,7 +2217,7 @@ test "entries that couldn't be removed are 0%, and put a promise at risk at once
     wait(1m)
     expect show_status().contains(" 0%: removed 0 entries, 0 B of 101 entries")
 
-    main_host().edit_disk(disk => { disk.denied = [] })
+    allow_everything()
     _ = gently("promise stuck1 {show_time(Clock.now() + 70s)}")
     for _ in 0..13 {
       expect show_status().contains("there's too much work for the current pace")
@@ -2241,9 +2240,7 @@ test "whatever can't be removed, and whenever it's mended, the work left is what
     for index, leaf in leaves {
       path = [leaf.outer, leaf.inner].filter_map(folder => "{try folder}/").join("") + "{index}"
       write_file("srv/big/{path}", "x")
-      if leaf.is_locked {
-        main_host().edit_disk(disk => disk.denied.push("{top}/{path}"))
-      }
+      if leaf.is_locked { deny("{top}/{path}") }
     }
 
     // It may be counted before it's locked.
@@ -2251,9 +2248,7 @@ test "whatever can't be removed, and whenever it's mended, the work left is what
     _ = start_command("srv run --budget 1 --interval 5s")
     wait(12s)
     for turn in 0..120 {
-      if turn == mended_at {
-        main_host().edit_disk(disk => { disk.denied = [] })
-      }
+      if turn == mended_at { allow_everything() }
 
       folders =
         main_host().edit_disk(disk => disk.folders.count((path, _) => path.starts_with(top)))
@@ -2303,13 +2298,13 @@ test "holds that can't be read for a while don't make the forecast more hopeful"
     stop(start_behind_schedule(), is_killed: false)
     _ = gently("hold big case-17")
     _ = gently("release big case-17")
-    damage("srv/.gently/{each("holds", "holds/1")}", :unreadable)
+    deny("srv/.gently/{each("holds", "holds/1")}")
     left = left_of(1)
     _ = start_command(slow_run)
     wait(10s)
     expect left_of(1) == left
 
-    main_host().edit_disk(disk => { disk.denied = [] })
+    allow_everything()
     expect show_status().contains("there's too much work for the current pace")
     wait(2s)
     expect left_of(1) < left
@@ -2353,7 +2348,7 @@ test "a hold neither lengthens nor shortens the cooling-off period" with scenari
 test "holds that can't be read stop no restore" with scenarios {
   with_tenants(() => {
     _ = gently("retire acme --hold case-17")
-    if each(false, true) { damage_holds() } else { damage("srv/.gently/holds", :unreadable) }
+    if each(false, true) { damage_holds() } else { deny("srv/.gently/holds") }
     outcome = run_command("srv restore acme {each("", "--number 1")}")
     expect outcome.exit_code == 0 and has_acme_at("srv/acme")
     expect outcome.stderr.contains("any holds on acme have ended, and they can't be read")
@@ -2366,10 +2361,10 @@ test "a worker that runs out of time for its last report reports no failure" wit
     _ = gently("retire bolt --hold case-17")
     worker = start_command("srv run")
     wait(10s + 500ms)
-    expect main_host().edit_disk(disk => disk.stall("srv/.gently/{each("terms", "holds")}"))
+    stall("srv/.gently/{each("terms", "holds")}")
     worker.signal(:term)
     wait(5s + 500ms)  // A cleanup has five seconds.
-    _ = main_host().edit_disk(disk => disk.stall(none))
+    end_stall()
 
     // A simulated call takes up to a whole second to notice that its stall has ended.
     expect worker.wait_for_exit(2s) == 143 and worker.stderr() == ""
@@ -2464,12 +2459,12 @@ test "a file that can't be removed holds up no other tenant, and goes in a later
     plant(1, "acme", :deleted, past)
     plant(2, "bolt", :deleted, past)
     plant_hold(1)
-    damage("srv/.gently/holds/1", :unreadable)
+    deny("srv/.gently/holds/1")
     outcome = run_command("srv {forget_all}")
     expect outcome.exit_code == 1 and outcome.stdout == "bolt, number 2, is forgotten\n"
     expect outcome.stderr.contains("srv/.gently/holds/1")
 
-    main_host().edit_disk(disk => { disk.denied = [] })
+    allow_everything()
     expect gently("forget 2000-01-01") == "acme, number 1, is forgotten\n"
     expect all_files().all((_, contents) => contents.is_empty())
   })
@@ -2538,13 +2533,13 @@ test "a tenant whose name was unreadable when a later one was forgotten is only 
     plant(1, "acme", :cooling, future)
     plant(2, "acme", :deleted, past)
     plant(3, "bolt", :cooling, future)
-    for id in [1, 3] { damage("srv/.gently/terms/{id}", :unreadable) }
+    for id in [1, 3] { deny("srv/.gently/terms/{id}") }
     expect gently(forget_all) == "acme, number 2, is forgotten\n"
 
-    main_host().edit_disk(disk => { disk.denied = [] })
+    allow_everything()
     _ = gently("restore bolt")
     if each(false, true) {
-      for flag in ["superseded/1", "forgotten"] { damage("srv/.gently/{flag}", :unreadable) }
+      for flag in ["superseded/1", "forgotten"] { deny("srv/.gently/{flag}") }
     }
 
     expect run_command("srv restore acme").exit_code == 1
@@ -2629,12 +2624,12 @@ test "forget doesn't wait for a worker's turn, or disturb the worker" with scena
     retire_new("acme", 1)
     worker = start_command("srv run --budget 2 --until-idle")
     wait(4s + 500ms)
-    expect main_host().edit_disk(disk => disk.stall("srv/.gently/deleting/1"))
+    stall("srv/.gently/deleting/1")
     wait(2s)
     forget = start_command("srv {forget_all}")
     expect forget.wait_for_exit(1s) == 0 and forget.stdout() == "acme, number 2, is forgotten\n"
 
-    _ = main_host().edit_disk(disk => disk.stall(none))
+    end_stall()
     expect worker.wait_for_exit(1m) == 0 and worker.stderr() == ""
     expect show_status().contains("hung    deleted at")
   })
@@ -2666,7 +2661,7 @@ test "wherever forget is cut short, no number is reused and no earlier tenant is
     }
 
     operation = kill_midway(forget_all) else return
-    if each(none, 0, operation) is some(seed) { main_host().edit_disk(disk => disk.restart(seed)) }
+    if each(none, 0, operation) is some(seed) { lose_unsynced(seed) }
 
     expect run_command("srv restore acme").exit_code == 1
     retire_new("new", 1)
@@ -2684,7 +2679,7 @@ test "a power cut never brings back the folder of a tenant that has been forgott
     retire_new("acme", 1)
     if kill_midway("run --until-idle") is none { return }
     is_forgotten = gently(forget_all) != nobody_forgotten
-    main_host().edit_disk(disk => disk.restart(0))
+    lose_unsynced(0)
     expect show_status().contains("acme") != is_forgotten
   })
 }

@@ -1,5 +1,6 @@
 // Running the program, and stopping it.
-import server/scenarios { CommandResult, HostProcess, main_host, run_command }
+import server/scenarios { CommandResult, HostProcess, run_command }
+import ./disk { lose_unsynced }
 
 // Runs a command that has to succeed, and returns what it printed.
 pub fn gently(arguments: Str) -> Text {
@@ -32,9 +33,8 @@ pub fn stop(worker: HostProcess, is_killed: Bool) {
   expect worker.wait_for_exit(1s) == if is_killed { 137 } else { 143 }
 }
 
-// Each seed keeps a different part of what wasn't synced, and 0 keeps none of it.
 pub fn cut_power(worker: HostProcess, seed: Int) {
   worker.signal(:kill)
   _ = worker.wait_for_exit(1s)
-  main_host().edit_disk(disk => disk.restart(seed))
+  lose_unsynced(seed)
 }

@@ -43,12 +43,30 @@ pub fn saved_snapshot() -> progress.Snapshot {
   json.decode_saved<progress.Snapshot>(saved)
 }
 
+pub fn write_small_files(folder: Str, count: Int) {
+  for index in 0..count { write_file("{folder}/{index}", "x") }
+}
+
+pub fn write_huge_file(path: Str, length: Size) { write_file(path, List.filled(length, u8(1))) }
+
 pub type Damage = junk | gone | unreadable
 
 pub fn damage(path: Str, how: Damage) {
   match how {
     :junk => write_file(path, "junk\n")
     :gone => _ = main_host().edit_disk(disk => disk.files.swap_remove(path))
-    :unreadable => main_host().edit_disk(disk => disk.denied.push(path))
+    :unreadable => deny(path)
   }
 }
+
+pub fn deny(path: Str) { main_host().edit_disk(disk => disk.denied.push(path)) }
+
+pub fn allow_everything() { main_host().edit_disk(disk => disk.denied.clear()) }
+
+// Makes each call on the path hang, until `end_stall`.
+pub fn stall(path: Str) { expect main_host().edit_disk(disk => disk.stall(path)) }
+
+pub fn end_stall() { _ = main_host().edit_disk(disk => disk.stall(none)) }
+
+// Each seed keeps a different part of what wasn't synced, and 0 keeps none of it.
+pub fn lose_unsynced(seed: Int) { main_host().edit_disk(disk => disk.restart(seed)) }

@@ -1,19 +1,20 @@
 // Putting tenants in the trash, by the real commands or as an earlier run would have left them.
-import server/scenarios { HostProcess, main_host, set_disk_fault, start_command, wait, write_file }
+import json
+import server/scenarios { HostProcess, set_disk_fault, start_command, wait, write_file }
+import ../../progress
 import ../../trash
 import ./commands { gently, show_status }
+import ./disk { deny, write_small_files }
 
 pub fn retire_new(name: Str, files: Int, options: Str = "--cool-off 0s") {
-  for index in 0..files { write_file("srv/{name}/{index}", "x") }
+  write_small_files("srv/{name}", files)
   _ = gently("retire {name} {options}")
 }
 
 // Retires a tenant none of whose files can be removed. It has to be the `id`th to leave.
 pub fn retire_stuck(id: Int, files: Int, options: Str = "--cool-off 0s") {
   retire_new("stuck{id}", files, options)
-  main_host().edit_disk(
-    disk => for index in 0..files { disk.denied.push("srv/.gently/deleting/{id}/{index}") }
-  )
+  for index in 0..files { deny("srv/.gently/deleting/{id}/{index}") }
 }
 
 pub const past = "2026-06-08T00:00:00Z"
@@ -50,6 +51,10 @@ pub fn plant_deleted(id: Int, name: Str, deleted_at: Str) {
 
 pub fn plant_hold(id: Int) {
   write_file("srv/.gently/holds/{id}", `{"labels":["old"],"releases":0}`)
+}
+
+pub fn plant_snapshot(snapshot: progress.Snapshot) {
+  write_file("srv/.gently/progress", json.encode(snapshot))
 }
 
 pub const slow_run = "srv run --budget 2 --slow-probe 1us"
