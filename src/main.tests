@@ -12,7 +12,8 @@ import ./scenarios/helpers/commands {
   cut_power, expect_refusal, expect_too_late, forget_all, gently, show_status, stop,
 }
 import ./scenarios/helpers/departures {
-  Choosing, Departure, Name, cooling_acme, number_to_restore, plant_all,
+  Choices, Choosing, Departure, Name, check_choices, cooling_acme, number_to_restore, numbers_where,
+  plant_all,
 }
 import ./scenarios/helpers/disk {
   Damage, all_files, allow_everything, damage, deny, end_stall, files_below, first_tenant,
@@ -20,11 +21,11 @@ import ./scenarios/helpers/disk {
 }
 import ./scenarios/helpers/interruptions { kill_midway, race, with_failing_call }
 import ./scenarios/helpers/tenants {
-  future, past, plant, plant_deleted, plant_hold, plant_snapshot, retire_new, retire_stuck,
-  slow_run, start_behind_schedule,
+  Place, future, past, plant, plant_hold, plant_snapshot, retire_new, retire_stuck, slow_run,
+  start_behind_schedule,
 }
 
-fn with_tenants(scene: fn()) {
+pub fn with_tenants(scene: fn()) {
   files: [(Str, [u8])] = [
     ("srv/acme/a", "one"),
     ("srv/acme/docs/b", "two"),
@@ -35,7 +36,7 @@ fn with_tenants(scene: fn()) {
   scenarios.run(main, autostart: false, files: files, scene)
 }
 
-fn with_empty_root(scene: fn()) { scenarios.run(main, autostart: false, scene) }
+pub fn with_empty_root(scene: fn()) { scenarios.run(main, autostart: false, scene) }
 
 test "a retired tenant is out of use, and is due when its cooling-off period ends" with scenarios {
   with_tenants(() => {
@@ -237,44 +238,23 @@ test "restore isn't stopped by an earlier tenant, a restored one or one of anoth
   with_empty_root(() => {
     plant(1, "acme", :deleted, past)
     plant(2, "acme", :cooling, future)
-    plant(3, "acme", :terms, past)
+    plant(3, "acme", :restored, past)
     plant(4, "bolt", :deleting, past)
     expect gently("restore acme") == "acme is restored\n"
     expect read_file("srv/acme/who") == "tenant 2"
   })
 }
 
-// Runs the command on a new machine, and returns what it printed on standard error.
-fn check_restore(departures: [Departure], command: Str, expected: Int?) -> Text {
-  var message = ""
-  with_empty_root(() => {
-    plant_all(departures)
-    before = main_host().edit_disk(disk => copy disk.files)
-    outcome = run_command(command)
-    message = outcome.stderr
-    if expected is some(number) {
-      expect outcome == CommandResult { exit_code: 0, stdout: "acme is restored\n" }
-      expect read_file("srv/acme/who") == "tenant {number}"
-    } else {
-      expect outcome.exit_code == 1 and outcome.stdout == ""
-      expect main_host().edit_disk(disk => disk.files == before)
-    }
-  })
-
-  message
-}
-
-// Tries `restore acme` by name alone, and with each number.
 fn check_restores(departures: [Departure]) {
-  expected = number_to_restore(departures)
-  message = check_restore(departures, "srv restore acme", expected)
-  for number in 1..=departures.size + 1 {
-    is_cooling = departures.get(number - 1) == cooling_acme
-    expect message.contains("--number {number}") == (is_cooling and expected is none)
-
-    command = "srv restore acme --number {number}"
-    _ = check_restore(departures, command, if is_cooling { number } else { none })
+  choices = Choices {
+    by_name: number_to_restore(departures),
+    by_number: numbers_where(departures, one => one == cooling_acme),
   }
+
+  check_choices(departures, are_held: false, "restore acme", choices, (number, outcome, _) => {
+    expect outcome == CommandResult { exit_code: 0, stdout: "acme is restored\n" }
+    expect read_file("srv/acme/who") == "tenant {number}"
+  })
 }
 
 test "restore takes the numbered tenant or the last of that name, or moves nothing" (
@@ -289,7 +269,7 @@ test "restore takes the numbered tenant or the last of that name, or moves nothi
 test "whatever became of a later tenant, restore is right about an earlier one" with scenarios {
   later = Departure {
     name: each(Name.all),
-    shelf: each(trash.Shelf.all),
+    place: each(Place.all),
     is_due: each(false, true),
     damage: each(none, :junk, :gone, :unreadable),
   }
@@ -1306,7 +1286,7 @@ test "wherever a due tenant's deletion is held up, status says so" with scenario
     _ = gently("retire acme --cool-off 10s --promise 2027-03-02")
     worker = start_command("srv run")
     wait(5s)
-    shelf = each(trash.Shelf.all).name
+    shelf = each("terms", "cooling", "deleting", "deleted")
     below = each("", "/1", "/1/a", "/1/docs", "/1/docs/b")
     deny("srv/.gently/{shelf}{below}")
     wait(30s)
@@ -1554,79 +1534,57 @@ test "whatever fails, a tenant has its old promise or its new one" with scenario
   })
 }
 
-// Returns the numbers that a command about acme accepts with --number.
-fn remaining_acmes(departures: [Departure]) -> List<Int> {
-  List.filled_by(departures.size, at => at + 1).filter(number => {
-    one = departures[number - 1]
-    one.name == :acme and one.damage is none and one.shelf is :cooling | :deleting
-  })
+fn is_remaining_acme(one: Departure) -> Bool {
+  one.name == :acme and one.damage is none and one.place is :cooling | :deleting
 }
 
 fn is_acme_alone(departures: [Departure]) -> Bool {
-  departed = departures.filter(one => one.shelf != :terms)
+  departed = departures.filter(one => one.place != :restored)
   departed.all(one => one.damage is none) and departed.count(one => one.name == :acme) == 1
 }
 
-// Runs the command on a new machine, and returns what it printed on standard error.
-fn check_choice(departures: [Departure], command: Choosing, option: Str, expected: Int?) -> Text {
-  var message = ""
-  with_empty_root(() => {
-    plant_all(departures)
-    for number in 1..=departures.size { plant_hold(number) }
-
-    before = main_host().edit_disk(disk => copy disk.files)
-    outcome = run_command("srv {command.arguments} {option}")
-    message = outcome.stderr
-    changed = main_host().edit_disk(disk => {
-      disk.files.filter_map((path, now) => if before.get(path) == now { none } else { copy path })
-    })
-
-    if expected is some(number) {
-      expect outcome.exit_code == 0 and changed == ["srv/.gently/{command.shelf}/{number}"]
-    } else {
-      expect outcome.exit_code == 1 and outcome.stdout == "" and changed == []
-    }
-  })
-
-  message
-}
-
-fn check_choices(departures: [Departure], command: Choosing) {
-  remaining = remaining_acmes(departures)
-  expected = if is_acme_alone(departures) { remaining.first() } else { none }
-  message = check_choice(departures, command, "", expected)
-  for number in 1..=departures.size + 1 {
-    expect message.contains("--number {number}") == (remaining.has(number) and expected is none)
-
-    chosen = if remaining.has(number) { some(number) } else { none }
-    _ = check_choice(departures, command, "--number {number}", chosen)
+fn check_command(departures: [Departure], command: Choosing) {
+  by_number = numbers_where(departures, is_remaining_acme)
+  choices = Choices {
+    by_name: if is_acme_alone(departures) { by_number.first() } else { none },
+    by_number,
   }
+
+  check_choices(
+    departures,
+    are_held: true,
+    command.arguments,
+    choices,
+    (number, outcome, changed) => {
+      expect outcome.exit_code == 0 and changed == ["srv/.gently/{command.folder}/{number}"]
+    },
+  )
 }
 
 test "a command takes the numbered tenant or the only one of that name, or changes nothing" (
   departures: [Departure; 3],
   command: Choosing,
 ) with scenarios {
-  check_choices(departures, command)
+  check_command(departures, command)
 }
 
 test "whatever became of another tenant, a command is right about one that's cooling off"
     with scenarios {
   other = Departure {
     name: each(Name.all),
-    shelf: each(trash.Shelf.all),
+    place: each(Place.all),
     is_due: true,
     damage: each(none, :junk, :gone, :unreadable),
   }
 
-  check_choices(each([cooling_acme, other], [other, cooling_acme]), each(Choosing.all))
+  check_command(each([cooling_acme, other], [other, cooling_acme]), each(Choosing.all))
 }
 
 test "a command that can't choose a tenant says why" with scenarios {
   with_empty_root(() => {
     plant(1, "acme", :deleted, past)
     plant(2, "acme", :deleting, past)
-    plant(3, "bolt", :terms, future)
+    plant(3, "bolt", :restored, future)
     plant(4, "cog", :deleted, past)
     expect_refusal(
       "promise acme none",
@@ -2376,9 +2334,9 @@ const nobody_forgotten = "No tenant was forgotten.\n"
 test "forget takes the tenants that were deleted by then, and the others keep their numbers"
     with scenarios {
   with_empty_root(() => {
-    plant_deleted(1, "acme", "2026-03-31T23:59:59.750Z")
-    plant_deleted(2, "bolt", "2026-01-09T00:10:00Z")
-    plant_deleted(3, "cog", "2026-04-01T00:00:00Z")
+    plant(1, "acme", :deleted, "2026-01-08T00:00:00Z", deleted_at: "2026-03-31T23:59:59.750Z")
+    plant(2, "bolt", :deleted, "2026-01-08T00:00:00Z", deleted_at: "2026-01-09T00:10:00Z")
+    plant(3, "cog", :deleted, "2026-01-08T00:00:00Z", deleted_at: "2026-04-01T00:00:00Z")
     plant(4, "acme", :cooling, "2026-02-08T00:00:00Z")
     plant(5, "dot", :deleting, "2026-02-09T00:00:00Z")
     expect gently("forget 2026-01-09T00:09:59Z") == nobody_forgotten
@@ -2474,17 +2432,16 @@ test "forget removes all that's saved of the deleted tenants that it can read, a
   departures: [Departure; 4],
 ) with scenarios {
   with_empty_root(() => {
-    plant_all(departures)
-    for number in 1..=departures.size { plant_hold(number) }
+    plant_all(departures, are_held: true)
     var kept = all_files(), printed = ""
     for at, one in departures {
-      if one.shelf != :deleted or one.damage is not none { continue }
+      if one.place != :deleted or one.damage is not none { continue }
       kept.retain((path, _) => not path.ends_with("/{at + 1}"))
       printed.add("{one.name.name}, number {at + 1}, is forgotten\n")
     }
 
     outcome = run_command("srv {forget_all}")
-    has_damage = departures.any(one => one.shelf == :deleted and one.damage is not none)
+    has_damage = departures.any(one => one.place == :deleted and one.damage is not none)
     expect outcome.exit_code == if has_damage { 1 } else { 0 }
     expect outcome.stdout == if printed == "" { nobody_forgotten } else { printed }
 
@@ -2516,7 +2473,7 @@ test "forgetting the last tenant of a name doesn't let a restore take an earlier
 
 test "forget doesn't change whom a restore takes" with scenarios {
   departures = List.filled_by(4, _ => {
-    Departure { ..cooling_acme, name: each(Name.all), shelf: each(:cooling, :deleted) }
+    Departure { ..cooling_acme, name: each(Name.all), place: each(:cooling, :deleted) }
   })
 
   with_empty_root(() => {

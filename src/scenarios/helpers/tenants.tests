@@ -2,7 +2,6 @@
 import json
 import server/scenarios { HostProcess, set_disk_fault, start_command, wait, write_file }
 import ../../progress
-import ../../trash
 import ./commands { gently, show_status }
 import ./disk { deny, write_small_files }
 
@@ -20,8 +19,16 @@ pub fn retire_stuck(id: Int, files: Int, options: Str = "--cool-off 0s") {
 pub const past = "2026-06-08T00:00:00Z"
 pub const future = "2099-01-01T00:00:00Z"
 
-// Lays out a tenant on a shelf, as an earlier run would have left it.
-pub fn plant(id: Int, name: Str, shelf: trash.Shelf, cooling_ends: Str) {
+pub type Place = restored | cooling | deleting | deleted
+
+// Lays out a tenant as an earlier run would have left it.
+pub fn plant(
+  id: Int,
+  name: Str,
+  place: Place,
+  cooling_ends: Str,
+  deleted_at: Str = "2026-06-08T00:10:00Z",
+) {
   write_file(
     "srv/.gently/terms/{id}",
     `{"name":"`
@@ -31,22 +38,14 @@ pub fn plant(id: Int, name: Str, shelf: trash.Shelf, cooling_ends: Str) {
       + `"}`,
   )
 
-  match shelf {
-    :terms => {}  // It has been restored.
-    :cooling | :deleting => write_file("srv/.gently/{shelf.name}/{id}/who", "tenant {id}")
+  match place {
+    :restored => {}
+    :cooling | :deleting => write_file("srv/.gently/{place.name}/{id}/who", "tenant {id}")
     :deleted => write_file(
       "srv/.gently/deleted/{id}",
-      `{"deleted_at":"2026-06-08T00:10:00Z","removed":{"entries":2,"bytes":4096,"turns":3}}`,
+      `{"deleted_at":"` + deleted_at + `","removed":{"entries":2,"bytes":4096,"turns":3}}`,
     )
   }
-}
-
-pub fn plant_deleted(id: Int, name: Str, deleted_at: Str) {
-  plant(id, name, :terms, "2026-01-08T00:00:00Z")
-  write_file(
-    "srv/.gently/deleted/{id}",
-    `{"deleted_at":"` + deleted_at + `","removed":{"entries":2,"bytes":4096,"turns":3}}`,
-  )
 }
 
 pub fn plant_hold(id: Int) {
