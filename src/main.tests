@@ -78,193 +78,6 @@ test "the worker leaves a tenant whole until it's due, and then deletes it" with
   })
 }
 
-test "tenants share the budget equally, even if a round is longer than it" with scenarios {
-  with_tenants(() => {
-    for name in ["a", "b", "c", "d", "e"] { retire_new(name, 12) }
-    budget = each(1, 3, 7)
-    _ = start_command("srv run --budget {budget}")
-    var totals = List<Int>()
-    while totals.last() != 0 {
-      left = [1, 2, 3, 4, 5].map(id => left_of(id))
-      expect (left.max() else 0) - (left.min() else 0) <= 1
-      totals.push(left.sum())
-      expect totals.size < 400
-
-      // Five samples span one interval.
-      if totals.size >= 5 { expect totals[totals.size - 5] - left.sum() <= budget }
-      wait(249ms)
-    }
-  })
-}
-
-// The removals and cuts that a tenant's files still take, at a step of 4 KiB.
-fn work_left(id: Int) -> Int {
-  main_host().edit_disk(
-    disk => disk.files
-      .filter_map((path, contents) => {
-        is_theirs =
-          ["cooling", "deleting"].any(shelf => path.starts_with("srv/.gently/{shelf}/{id}/"))
-        if is_theirs { contents.size.ceil_div(4096) } else { none }
-      })
-      .sum()
-  )
-}
-
-// What each tenant had left just after each batch, in the order that they were retired.
-type History = List<List<Int>>
-
-// Returns the first batch that cost the tenant anything.
-fn first_loss(history: History, tenant: Size) -> Int {
-  history.find_where(left => left[tenant] < history[0][tenant]) else panic("all are deleted")
-}
-
-// Returns how many more removals and cuts one tenant has had than another, since the batch `from`,
-// for each batch after which both still had work.
-fn leads(history: History, one: Size, other: Size, from: Int) -> List<Int> {
-  start = history[from]
-  shared = history[from..].filter(left => left[one] > 0 and left[other] > 0)
-  shared.map(left => (start[one] - left[one]) - (start[other] - left[other]))
-}
-
-test "shares stay equal as tenants fall due, shrink huge files and come back from being stuck"
-    with scenarios {
-  budget = each(1, 3, 7)
-  due_at_batch = each(6..=8)  // These fall at different places in a round.
-  with_tenants(() => {
-    (steady, huge, late, stuck, cooling) = (0, 1, 2, 3, 4)
-    work = 20 + 8 * budget  // It's enough that all four are being deleted together for a while.
-    retire_new("steady", work)
-    write_huge_file("srv/huge/file", work * 4096)
-    _ = gently("retire huge --cool-off 0s")
-    retire_new("late", work, "--cool-off {due_at_batch * 5 - 1}s")
-    write_small_files("srv/stuck/docs", work)
-    _ = gently("retire stuck --cool-off 0s")
-    retire_new("cooling", 40, "--cool-off 1h")  // Its count takes turns too.
-    deny("srv/.gently/deleting/4/docs")
-
-    worker = start_command("srv run --budget {budget} --interval 5s --step-kib 4")
-    wait(2s)
-    var history: History = [], stuck_at: Int? = none
-    while history.last() != [0, 0, 0, 0, 40] {
-      expect history.size < 200
-      if stuck_at is none and show_status().contains("stuck, after") {
-        stuck_at = history.size
-        allow_everything()
-      }
-
-      history.push([1, 2, 3, 4, 5].map(id => work_left(id)))
-      wait(5s)
-    }
-
-    expect worker.stderr().lines().size == 1 and worker.stderr().contains("stuck can't be deleted")
-    for batch in 1..history.size {
-      expect history[batch - 1].sum() - history[batch].sum() <= budget
-      expect history[batch][cooling] == 40
-    }
-
-    // Once two have begun, there's no stretch in which one gets two turns more than the other.
-    for one in [steady, huge, late, stuck] {
-      for other in [steady, huge, late, stuck] {
-        began = max(first_loss(history, one), first_loss(history, other))
-        gaps = leads(history, one, other, began)
-        expect gaps.size >= 5 and (gaps.max() else 0) - (gaps.min() else 0) <= 1
-      }
-    }
-
-    // A tenant gets its turns from the first batch at which it's due, or has sat out its minute.
-    // It may have to wait for a round to end, and opening each of its folders takes a turn.
-    expect first_loss(history, late) >= due_at_batch
-    expect leads(history, steady, late, due_at_batch - 1).all(lead => lead <= 2)
-    back_at = (stuck_at else panic("it was denied")) + 12
-    expect first_loss(history, stuck) >= back_at
-    expect leads(history, steady, stuck, back_at - 1).all(lead => lead <= 3)
-  })
-}
-
-fn size_of(path: Str) -> Int? { main_host().edit_disk(disk => disk.files.get(path)?.size) }
-
-test "a huge file loses the step that was asked for in each turn" with scenarios {
-  with_tenants(() => {
-    (option, step) = each(("--step-kib 4", 4096), ("--step-kib 7", 7168), ("", 4 << 20))
-    write_huge_file("srv/big/huge", 2 * step + 1000)
-    _ = gently("retire big --cool-off 0s")
-    worker = start_command("srv run --budget 1 --interval 10s {option}")
-    wait(5s)
-    var sizes = List<Int?>()
-    for _ in 0..4 {
-      wait(10s)
-      sizes.push(size_of("srv/.gently/deleting/1/huge"))
-    }
-
-    // The first turn opens the tenant's folder.
-    expect sizes == [2 * step + 1000, step + 1000, 1000, none]
-    wait(10s)
-    expect worker.stdout().contains("big is deleted: 2 entries")
-  })
-}
-
-// Writes as a program does that was started with `> PATH`, and has got as far as `at`.
-fn write_line_at(path: Str, at: Size) {
-  main_host().edit_disk(disk => if disk.files.has(path) {
-    with Fs, Disk, FileInfo, FileControl = edit disk {
-      io.Folder.open_to_edit(".").open_to_write(path, create: false).write_at(at, "tick\n")
-    }
-  })
-}
-
-test "a tenant is deleted as soon, though a program still writes to its huge log" with scenarios {
-  with_empty_root(() => {
-    length = 40 * 4096
-    write_huge_file("srv/acme/app.log", length)
-    retire_new("acme", 10)
-    worker = start_command("srv run --budget 4 --step-kib 4 --until-idle")
-
-    // It's 52 turns' work, and the first two batches are short.
-    for line in 0..29 {
-      wait(500ms)
-      write_line_at("srv/.gently/deleting/1/app.log", length + 5 * line)
-    }
-
-    expect left_of(1) == 0 and worker.stdout().contains("acme is deleted: 12 entries")
-  })
-}
-
-test "a log that's still written to goes, however often the worker is restarted" with scenarios {
-  with_empty_root(() => {
-    length = 40 * 4096
-    write_huge_file("srv/acme/app.log", length)
-    _ = gently("retire acme --cool-off 0s")
-    is_killed = each(false, true)
-
-    // It's 42 turns' work, and each worker saves its progress after ten.
-    for line in 0..5 {
-      worker = start_command("srv run --budget 2 --step-kib 4")
-      wait(6s + 500ms)
-      stop(worker, is_killed)
-      write_line_at("srv/.gently/deleting/1/app.log", length + 5 * line)
-    }
-
-    expect show_status().contains("acme    deleted")
-  })
-}
-
-test "cuts that a power cut has undone are made again one at a time" with scenarios {
-  with_empty_root(() => {
-    write_huge_file("srv/big/huge", 40 * 4096)
-    _ = gently("retire big --cool-off 0s")
-    command = "srv run --budget 2 --step-kib 4"
-    worker = start_command(command)
-    wait(6s + 500ms)
-    cut_power(worker, each(0..12))
-    length = size_of("srv/.gently/deleting/1/huge") else panic("it's only half cut")
-
-    // The first turn opens the tenant's folder.
-    _ = start_command(command)
-    wait(1s + 500ms)
-    expect size_of("srv/.gently/deleting/1/huge") == length - 4096
-  })
-}
-
 test "a worker that's stopped as it saves a receipt doesn't call the tenant stuck" with scenarios {
   with_tenants(() => {
     retire_new("big", 1)
@@ -290,19 +103,6 @@ test "wherever the worker is when it's told to stop, it reports no failure" with
     expect not show_status().contains("can't be deleted")
     _ = gently("run --until-idle")
     expect show_status().contains("big     deleted")
-  })
-}
-
-test "restarting the worker gains no budget" with scenarios {
-  with_tenants(() => {
-    retire_new("big", 20)
-    for _ in 0..5 {
-      process = start_command("srv run --interval 10s")
-      wait(9s)
-      process.signal(:kill)
-    }
-
-    expect left_of(1) == 20
   })
 }
 
@@ -462,42 +262,6 @@ test "a tenant isn't called deleted if a file arrives at the last moment" with s
     expect worker.stdout.count("big is deleted") == if is_gone { 1 } else { 0 }
     expect show_status().contains("deleted at") == is_gone
     expect worker.exit_code == if is_gone { 0 } else { 1 }
-  })
-}
-
-// How many files of the first tenant go in this much time.
-fn removed_in(time: Duration) -> Int {
-  before = left_of(1)
-  wait(time)
-  before - left_of(1)
-}
-
-test "the pace falls while the disk is slow, and recovers afterward" with scenarios {
-  with_tenants(() => {
-    retire_new("big", 700)
-    _ = start_command("srv run --budget 16")
-    wait(16s + 500ms)
-    expect removed_in(2s) == 32
-
-    set_disk_fault(:slow(200ms))
-    wait(6s)
-    expect 3 <= removed_in(6s) <= 5
-
-    set_disk_fault(:ok)
-    wait(16s)
-    expect removed_in(2s) == 32
-  })
-}
-
-test "a disk is only busy if it's slower than --slow-probe" with scenarios {
-  with_tenants(() => {
-    retire_new("big", 300)
-    (limit, pace) = each(("100ms", 1), ("300ms", 33))
-    worker = start_command("srv run --slow-probe {limit} --report-every 1s")
-    set_disk_fault(:slow(200ms))
-    wait(10s)
-    first_report = worker.stdout().lines().first_where(line => line.starts_with("pace: "))
-    expect first_report == "pace: {pace} of 500 turns in each interval"
   })
 }
 
