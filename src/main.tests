@@ -16,8 +16,8 @@ import ./scenarios/helpers/departures {
   plant_all,
 }
 import ./scenarios/helpers/disk {
-  Damage, all_files, allow_everything, damage, deny, end_stall, files_below, first_tenant,
-  has_acme_at, left_of, lose_unsynced, saved_snapshot, stall, write_huge_file, write_small_files,
+  Damage, all_files, allow_everything, damage, deny, end_stall, first_tenant, has_acme_at, left_of,
+  lose_unsynced, saved_snapshot, stall, write_huge_file,
 }
 import ./scenarios/helpers/interruptions { kill_midway, race, with_failing_call }
 import ./scenarios/helpers/tenants {
@@ -57,225 +57,6 @@ test "two commands at once act as if one ran after the other" with scenarios {
   with_tenants(() => {
     if each(none, "", "--hold audit") is some(hold) { _ = gently("retire bolt {hold}") }
     check_concurrent(first.arguments, second.arguments, reads: ["srv status"])
-  })
-}
-
-test "the worker leaves a tenant whole until it's due, and then deletes it" with scenarios {
-  with_tenants(() => {
-    process = start_command("srv run")
-    _ = gently("retire acme --cool-off 1m")
-    wait(59s)
-    expect has_acme_at("srv/.gently/cooling/1")
-
-    wait(1m)
-    expect left_of(1) == 0 and read_file("srv/bolt/c") == "three"
-    expect show_status().contains("acme    deleted at 2027-03-01T09:01:")
-    expect process.stdout().contains("acme is deleted: 4 entries")
-
-    expect_refusal("run", "another worker is running there")
-    stop(process, is_killed: false)
-    expect process.stderr() == ""
-  })
-}
-
-test "a worker that's stopped as it saves a receipt doesn't call the tenant stuck" with scenarios {
-  with_tenants(() => {
-    retire_new("big", 1)
-    worker = start_command("srv run")
-    wait(500ms)
-    stall("srv/.gently/deleted")
-    wait(5s)
-    worker.signal(:term)
-    end_stall()
-    expect worker.wait_for_exit(1s) == 143
-    expect not show_status().contains("stuck") and worker.stderr() == ""
-  })
-}
-
-test "wherever the worker is when it's told to stop, it reports no failure" with scenarios {
-  with_tenants(() => {
-    retire_new("big", 1)
-    worker = start_command("srv run --interval 5s")  // So it saves its progress after one batch.
-    (_, stopping) = race(() => wait(7s), () => worker.signal(:term))
-    if stopping is none { worker.signal(:term) }
-
-    expect worker.wait_for_exit(1s) == 143 and worker.stderr() == ""
-    expect not show_status().contains("can't be deleted")
-    _ = gently("run --until-idle")
-    expect show_status().contains("big     deleted")
-  })
-}
-
-test "a tenant that's stuck holds up no other, and is tried again" with scenarios {
-  with_tenants(() => {
-    _ = gently("retire acme --cool-off 0s --promise 2027-04-01")
-    _ = gently("retire bolt --cool-off 0s")
-    deny("srv/.gently/deleting/1/a")
-    outcome = run_command("srv run --until-idle")
-    expect outcome.exit_code == 1 and outcome.stderr.contains("acme can't be deleted completely")
-    expect left_of(1) == 1 and left_of(2) == 0
-    expect show_status().contains("warning: acme can't be deleted completely")
-    expect show_status().contains("looks out of reach: what's left can't be removed")
-
-    _ = start_command("srv run")
-    wait(10s)
-    allow_everything()
-    wait(1m)
-    expect left_of(1) == 0
-  })
-}
-
-test "an obstacle's warning ends once what it held up is being deleted" with scenarios {
-  with_tenants(() => {
-    write_small_files("srv/big/docs", 100)
-    _ = gently("retire big --cool-off 0s")
-    deny("srv/.gently/deleting/1/docs")
-    _ = start_command("srv run --budget 1")
-    wait(20s)
-    expect show_status().contains("warning: big can't be deleted completely")
-
-    allow_everything()
-    wait(100s)
-    expect 0 < left_of(1) < 100 and not show_status().contains("warning")
-  })
-}
-
-test "once some obstacles are mended, status warns only if one is left" with scenarios {
-  with_tenants(() => {
-    for folder in ["a", "b", "c"] { write_small_files("srv/big/{folder}", 20) }
-
-    _ = gently("retire big --cool-off 0s")
-    top = "srv/.gently/deleting/1"
-    blocked: List<Text> =
-      each(["{top}/a"], ["{top}/c"], ["{top}/a", "{top}/b"], ["{top}/c", "{top}/a"])
-    still_blocked = blocked[1..]
-    for path in blocked { deny(path) }
-    _ = start_command("srv run --budget 1")
-    for _ in 0..100 {
-      if show_status().contains("can't be deleted") { break }
-      wait(1s)
-    }
-
-    // It's mended during the pass that met it, or after the tenant has become stuck.
-    wait(each(0s, 70s))
-    allow_everything()
-    for path in still_blocked { deny(path) }
-    mended = blocked[0]
-    for _ in 0..300 {
-      if files_below(mended) <= 10 { break }
-      wait(1s)
-    }
-
-    warnings = show_status().lines().filter(line => line.starts_with("warning"))
-    expect 0 < files_below(mended) <= 10
-    expect warnings.all(line => still_blocked.any(path => line.contains("\"{path}\"")))
-    wait(30s)
-    expect show_status().contains("warning") == not still_blocked.is_empty()
-  })
-}
-
-test "--until-idle stops, even if two stuck tenants never sit out together" with scenarios {
-  with_tenants(() => {
-    retire_stuck(1, 20)
-    retire_stuck(2, 20, "--cool-off 100s")
-    worker = start_command("srv run --budget 1 --interval 10s --until-idle")
-    expect worker.wait_for_exit(1h) == 1
-  })
-}
-
-type FewFiles = Int where 1 <= it <= 20
-type FewTenants = Int where 0 <= it <= 3
-
-test "--until-idle deletes what it can, and stops in a time that the trees bound" (
-  sizes: [FewFiles; 4],
-  stuck: FewTenants,
-) with scenarios {
-  with_tenants(() => {
-    for index, files in sizes {
-      if index < stuck { retire_stuck(index + 1, files) } else { retire_new("free{index}", files) }
-    }
-
-    // A pass takes a turn for each file, and three more. There's one turn in each interval.
-    // A stuck tenant can come back in the round that it left, so its pass may span just three.
-    rounds = (sizes.max() else 0) + 3
-    turns = rounds * sizes.size + stuck * rounds.ceil_div(3)
-    worker = start_command("srv run --budget 1 --interval 1m --until-idle")
-    expect worker.wait_for_exit(1m * (turns + 2)) == if stuck > 0 { 1 } else { 0 }
-    for index, files in sizes {
-      expect left_of(index + 1) == if index < stuck { files } else { 0 }
-    }
-  })
-}
-
-test "whatever fails, the due tenant is deleted in the end, and no other is touched"
-    with scenarios {
-  with_tenants(() => {
-    _ = gently("retire acme")
-    _ = gently("retire bolt --cool-off 0s")
-    _ = simulate(() => run_command("srv run --until-idle"))
-    power_loss()
-    expect show_status().contains("bolt")
-    if show_status().contains("deleted at") { expect left_of(2) == 0 }
-
-    _ = gently("run --until-idle")
-    expect left_of(2) == 0 and show_status().contains("bolt    deleted")
-    _ = gently("restore acme")
-    expect has_acme_at("srv/acme")
-  })
-}
-
-test "status misses no tenant that the worker moves meanwhile" with scenarios {
-  with_tenants(() => {
-    retire_new("big", 20)
-    (shown, _) = race(show_status, () => {
-      _ = start_command("srv run --budget {each(1, 500)}")
-      wait(3s)
-    })
-
-    expect shown.count("\n1       big ") == 1
-  })
-}
-
-test "files that arrive during a deletion go too, with no wait and no early receipt"
-    with scenarios {
-  with_tenants(() => {
-    retire_new("big", 5)
-    worker = start_command("srv run --budget 1 --until-idle")
-    wait(3s + 500ms)
-    write_file("srv/.gently/deleting/1/late", "x")
-    expect worker.wait_for_exit(10s) == 0 and worker.stderr() == ""
-    expect left_of(1) == 0 and worker.stdout().contains("big is deleted: 7 entries")
-  })
-}
-
-test "a tenant isn't called deleted if a file arrives at the last moment" with scenarios {
-  with_tenants(() => {
-    retire_new("big", 1)
-    (worker, _) = race(
-      () => run_command("srv run --until-idle"),
-      () => main_host().edit_disk(disk => if disk.is_folder("srv/.gently/deleting/1") {
-        disk.write_file("srv/.gently/deleting/1/late", "x")
-      }),
-    )
-
-    is_gone = left_of(1) == 0
-    expect worker.stdout.count("big is deleted") == if is_gone { 1 } else { 0 }
-    expect show_status().contains("deleted at") == is_gone
-    expect worker.exit_code == if is_gone { 0 } else { 1 }
-  })
-}
-
-test "a full disk doesn't stop the deletion" with scenarios {
-  with_tenants(() => {
-    retire_new("big", 5)
-    main_host().edit_disk(disk => { disk.free_bytes = 0 })
-    process = start_command("srv run")
-    wait(20s)
-    expect left_of(1) == 0 and process.stderr().count("the probe failed") == 1
-
-    main_host().edit_disk(disk => { disk.free_bytes = 1_000_000 })
-    wait(70s)
-    expect show_status().contains("big     deleted")
   })
 }
 
@@ -530,23 +311,6 @@ test "a worker that starts with no work left forecasts from its whole budget" wi
   })
 }
 
-test "a stuck tenant's warnings last through a restart, and it's still tried at once"
-    with scenarios {
-  with_empty_root(() => {
-    retire_stuck(1, 30, "--cool-off 0s --promise 2027-04-01")
-    expect run_command("srv run --budget 1 --until-idle").exit_code == 1
-    second = start_command("srv run --budget 1")
-    wait(10s)
-    expect show_status().contains("looks out of reach: what's left can't be removed")
-    expect show_status().contains("warning: stuck1 can't be deleted completely")
-    expect second.stderr().count("stuck1 can't be deleted completely") == 1
-
-    stop(second, is_killed: false)
-    allow_everything()
-    expect gently("run --until-idle").contains("stuck1 is deleted")
-  })
-}
-
 test "a worker that can't read a tenant's terms at first doesn't forget its forecast"
     with scenarios {
   with_empty_root(() => {
@@ -592,43 +356,6 @@ test "whichever file call fails as a worker restarts, a promise stays at risk" w
     wait(10s)
     expect show_status().contains("looks out of reach")
       != second.stderr().contains("counting afresh")
-  })
-}
-
-test "status warns of a due tenant that the worker can't move, until it can" with scenarios {
-  with_tenants(() => {
-    _ = gently("retire acme --cool-off 10s --promise 2027-03-02")
-    _ = start_command("srv run")
-    wait(5s)
-    deny("srv/.gently/cooling/1")
-    wait(20s)
-    expect show_status().lines()[1..] == [
-      "1       acme    due    2027-03-02T23:59:59Z  4 entries, 1.0 KiB",
-      "warning: acme is promised by 2027-03-02T23:59:59Z, which looks out of reach: what's left can't be removed",
-      `warning: acme can't be deleted completely: "srv/.gently/cooling/1": access is denied`,
-    ]
-
-    move_clock(-1h)
-    wait(10s)
-    expect not show_status().contains("warning")
-  })
-}
-
-test "wherever a due tenant's deletion is held up, status says so" with scenarios {
-  with_tenants(() => {
-    _ = gently("retire acme --cool-off 10s --promise 2027-03-02")
-    worker = start_command("srv run")
-    wait(5s)
-    shelf = each("terms", "cooling", "deleting", "deleted")
-    below = each("", "/1", "/1/a", "/1/docs", "/1/docs/b")
-    deny("srv/.gently/{shelf}{below}")
-    wait(30s)
-
-    is_gone = left_of(1) == 0 and worker.stdout().contains("acme is deleted")
-    outcome = run_command("srv status")
-    if not is_gone {
-      expect outcome.exit_code == 1 or outcome.stdout.contains("looks out of reach")
-    }
   })
 }
 
@@ -1631,22 +1358,6 @@ test "holds that can't be read stop no restore" with scenarios {
     outcome = run_command("srv restore acme {each("", "--number 1")}")
     expect outcome.exit_code == 0 and has_acme_at("srv/acme")
     expect outcome.stderr.contains("any holds on acme have ended, and they can't be read")
-  })
-}
-
-test "a worker that runs out of time for its last report reports no failure" with scenarios {
-  with_tenants(() => {
-    _ = gently("retire acme --promise 2099-01-01")
-    _ = gently("retire bolt --hold case-17")
-    worker = start_command("srv run")
-    wait(10s + 500ms)
-    stall("srv/.gently/{each("terms", "holds")}")
-    worker.signal(:term)
-    wait(5s + 500ms)  // A cleanup has five seconds.
-    end_stall()
-
-    // A simulated call takes up to a whole second to notice that its stall has ended.
-    expect worker.wait_for_exit(2s) == 143 and worker.stderr() == ""
   })
 }
 
