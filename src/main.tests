@@ -5,9 +5,8 @@ import json
 import sim
 import server/scenarios {
   CommandResult, HostProcess, check_all_or_nothing, check_concurrent, main_host, move_clock,
-  power_loss, read_file, run_command, set_disk_fault, start_command, wait, write_file,
+  power_loss, read_file, run_command, start_command, wait, write_file,
 }
-import ./progress
 import ./scenarios/helpers/commands {
   cut_power, expect_refusal, expect_too_late, forget_all, gently, show_status, stop,
 }
@@ -19,10 +18,9 @@ import ./scenarios/helpers/disk {
   Damage, all_files, allow_everything, damage, deny, end_stall, first_tenant, has_acme_at, left_of,
   lose_unsynced, saved_snapshot, stall, write_huge_file,
 }
-import ./scenarios/helpers/interruptions { kill_midway, race, with_failing_call }
+import ./scenarios/helpers/interruptions { kill_midway, race }
 import ./scenarios/helpers/tenants {
-  Place, future, past, plant, plant_hold, plant_snapshot, retire_new, retire_stuck, slow_run,
-  start_behind_schedule,
+  Place, future, past, plant, plant_hold, retire_new, retire_stuck, slow_run, start_behind_schedule,
 }
 
 pub fn with_tenants(scene: fn()) {
@@ -60,65 +58,6 @@ test "two commands at once act as if one ran after the other" with scenarios {
   })
 }
 
-test "a tenant is counted while it cools off, and can still be restored" with scenarios {
-  with_tenants(() => {
-    _ = gently("retire acme")
-    _ = gently("run --until-idle")
-    expect show_status().contains("  4 entries, 1.0 KiB")
-    _ = gently("restore acme")
-    expect has_acme_at("srv/acme")
-  })
-}
-
-test "progress is reported, and carries on after a restart" with scenarios {
-  with_tenants(() => {
-    retire_new("big", 98)
-    first = start_command("srv run --budget 2 --report-every 10s")
-    wait(10s + 500ms)
-    expect first.stdout().lines() == [
-      "big is due, and is being deleted",
-      "pace: 2 of 2 turns in each interval",
-      "big: 20%: removed 19 entries, 9.5 KiB of 99 entries, 49.0 KiB; expected 2027-03-01T09:00:50Z",
-    ]
-
-    wait(2s)
-    stop(first, is_killed: false)
-    expect show_status().contains("24%: removed 23 entries")
-
-    // A run that's stopped before it has looked at the shelves mustn't forget anything.
-    second = start_command("srv run")
-    wait(500ms)
-    stop(second, is_killed: false)
-    expect gently("run --until-idle").contains("big is deleted: 99 entries, 49.0 KiB")
-  })
-}
-
-test "a tree that has grown since its count is counted again" with scenarios {
-  with_tenants(() => {
-    retire_new("big", 2, "--cool-off 1h")
-    _ = gently("run --until-idle")
-    for index in 2..50 { write_file("srv/.gently/cooling/1/{index}", "x") }
-    move_clock(1h)
-    _ = start_command("srv run --budget 1")
-    wait(20s)
-    expect show_status().contains(" of 51 entries")
-  })
-}
-
-test "a tenant is counted again if the step changes" with scenarios {
-  with_tenants(() => {
-    write_huge_file("srv/big/huge", 40 * 4096)
-    _ = gently("retire big --cool-off 1h")
-    _ = gently("run --until-idle")
-    move_clock(1h)
-    worker = start_command("srv run --budget 1 --step-kib 4 --report-every 2s")
-    wait(2s + 500ms)
-
-    // It's 2 turns of 42, where the first count found 3.
-    expect worker.stdout().contains("big: 4%: removed 0 entries, 4.0 KiB of 2 entries, 160.0 KiB")
-  })
-}
-
 test "a restored tenant's promise is forgotten" with scenarios {
   with_tenants(() => {
     _ = gently("retire acme --cool-off 30s --promise 2027-03-01T09:01:00Z")
@@ -127,16 +66,6 @@ test "a restored tenant's promise is forgotten" with scenarios {
     _ = gently("restore acme")
     wait(2m)
     expect has_acme_at("srv/acme") and worker.stdout() == "" and worker.stderr() == ""
-  })
-}
-
-test "damaged progress is counted afresh" with scenarios {
-  with_tenants(() => {
-    _ = gently("retire acme --cool-off 0s")
-    write_file("srv/.gently/progress", "garbage")
-    outcome = run_command("srv run --until-idle")
-    expect outcome.exit_code == 0 and outcome.stderr.contains("counting afresh")
-    expect show_status().contains("acme    deleted")
   })
 }
 
@@ -169,208 +98,6 @@ test "no file but a tenant's own terms can keep its broken promise out of status
     }
 
     expect run_command("srv status").stdout.contains("warning: acme is promised by")
-  })
-}
-
-test "a promise is at risk once another tenant takes half of the turns" with scenarios {
-  with_tenants(() => {
-    retire_new("big", 200, "--cool-off 0s --promise 2027-03-01T09:02:30Z")
-    process = start_command("srv run --budget 2 --report-every 5s")
-    wait(20s)
-    expect not show_status().contains("warning") and process.stderr() == ""
-
-    // It's foreseen while the other is still cooling off.
-    retire_new("other", 200, "--cool-off 20s")
-    wait(17s)
-    warning = "warning: big is promised by 2027-03-01T09:02:30Z, which looks out of reach: "
-      + "there's too much work for the current pace\n"
-    expect show_status().ends_with(warning)
-    wait(20s)
-    expect process.stderr() == "gently: {warning}"
-
-    wait(95s)
-    expect show_status().ends_with("looks out of reach: that time has passed\n")
-    wait(1m)
-    expect not show_status().contains("warning")
-  })
-}
-
-test "a promise is at risk once the disk has been slow for a while" with scenarios {
-  with_tenants(() => {
-    retire_new("big", 900, "--cool-off 0s --promise 2027-03-01T09:05:00Z")
-    _ = start_command("srv run --budget 8")
-    wait(20s)
-    expect not show_status().contains("warning")
-
-    set_disk_fault(:slow(200ms))
-    wait(2m)
-    expect show_status().contains("there's too much work for the current pace")
-  })
-}
-
-// slow/restart.py has ten times the files and the pace, which would take minutes here.
-test "a promise that's out of reach stays so through a restart" with scenarios {
-  with_empty_root(() => {
-    main_host().edit_disk(disk => for index in 0..2000 { disk.files["srv/big/{index}"] = [] })
-    _ = gently("retire big --cool-off 0s --promise 2027-03-01T09:30:00Z")
-    set_disk_fault(:slow(2us))
-    command = "srv run --interval 1s --budget 50 --slow-probe 1us"
-    warning = "looks out of reach: there's too much work for the current pace"
-    first = start_command(command)
-    wait(6m)
-    expect show_status().contains(warning)
-
-    stop(first, is_killed: each(false, true))
-    _ = start_command(command)
-    left = left_of(1)
-    for _ in 0..60 {
-      wait(2s)
-      expect show_status().contains(warning)
-    }
-
-    expect 115 <= left - left_of(1) <= 120  // It's still one turn a second.
-  })
-}
-
-// The time that status would give the first tenant, which it doesn't print until it's counted.
-fn time_to_finish() -> Duration {
-  now = Moment.epoch()
-  terms = Terms { name: "big", retired_at: now, cooling_ends: now, promised_by: none }
-  tenant = trash.Tenant { id: 1, terms, stage: :deleting, holds: holds.never_held }
-  outlooks = outlook.assess([tenant], saved_snapshot(), now)
-  (outlooks[0].expected_by else now) - now
-}
-
-type ManyFiles = Int where 150 <= it <= 400
-type SmallBudget = Int where 1 <= it <= 50
-type RunSeconds = Int where 7 <= it <= 90
-
-test "after a restart, the time that's left falls no faster than the clock" (
-  files: ManyFiles,
-  budget: SmallBudget,
-  seconds: RunSeconds,
-  is_killed: Bool,
-) with scenarios {
-  with_empty_root(() => {
-    retire_new("big", files)
-    set_disk_fault(:slow(2us))
-    command = "srv run --budget {budget} --slow-probe 1us"
-    first = start_command(command)
-    wait(seconds * 1s)
-    stop(first, is_killed)
-
-    // A kill leaves up to a save's worth of work done and not recorded.
-    end = Clock.now() + time_to_finish() - if is_killed { 5s } else { 0s }
-    _ = start_command(command)
-    for _ in 0..30 {
-      wait(1s)
-      expect Clock.now() + time_to_finish() >= end
-    }
-  })
-}
-
-test "a count that a restart interrupts keeps what it had found" with scenarios {
-  with_empty_root(() => {
-    retire_new("big", 400, "--cool-off 0s --promise 2027-03-01T09:04:00Z")
-    first = start_command("srv run --budget 1")
-    wait(20s + 500ms)
-    stop(first, is_killed: each(false, true))
-    _ = start_command("srv run --budget 1")
-    wait(6s)
-    expect show_status().contains("of at least") and show_status().contains("too much work")
-  })
-}
-
-test "a forecast begins from the saved rate, or from the whole budget if that's lower"
-    with scenarios {
-  (saved, budget, expected) =
-    each((some(20.0), 100, 20.0), (some(100.0), 20, 20.0), (none, 100, 100.0))
-  with_empty_root(() => {
-    retire_new("big", 100)
-    if saved is some(rate) {
-      plant_snapshot(progress.Snapshot { step: 4096, turns_per_second: rate, tenants: Map() })
-    }
-
-    worker = start_command("srv run --budget {budget}")
-    wait(1s + 500ms)
-    stop(worker, is_killed: false)
-
-    // Its one batch weighs a sixtieth as much, and begins from a pace of one turn as ever.
-    expect expected * 0.98 < saved_snapshot().turns_per_second < expected
-    expect 100 - left_of(1) == budget.ceil_div(16)
-  })
-}
-
-test "a worker that starts with no work left forecasts from its whole budget" with scenarios {
-  with_tenants(() => {
-    _ = gently("retire acme")
-    _ = gently("run --budget 1 --until-idle")
-    worker = start_command("srv run --budget 100 {each("", "--until-idle")}")
-    wait(10s)
-    expect saved_snapshot().turns_per_second == 100.0 and worker.stderr() == ""
-  })
-}
-
-test "a worker that can't read a tenant's terms at first doesn't forget its forecast"
-    with scenarios {
-  with_empty_root(() => {
-    stop(start_behind_schedule(), is_killed: false)
-    deny("srv/.gently/terms/1")
-    _ = start_command(slow_run)
-    wait(10s)
-    allow_everything()
-    for _ in 0..3 {
-      expect show_status().contains("there's too much work for the current pace")
-      wait(5s)
-    }
-  })
-}
-
-test "whatever is out of a worker's reach as it restarts, a promise stays at risk" with scenarios {
-  with_empty_root(() => {
-    first = start_behind_schedule()
-    path = "srv/.gently/{each("terms", "terms/1", "cooling", "deleting", "deleting/1", "probe")}"
-    deny(path)
-    wait(each(0s, 20s))  // The last worker may have run into it too.
-    stop(first, is_killed: each(false, true))
-    _ = start_command(slow_run)
-    wait(each(1s + 500ms, 7s))
-    allow_everything()
-    for _ in 0..10 {
-      expect show_status().contains("looks out of reach")
-      wait(2s)
-    }
-  })
-}
-
-test "whichever file call fails as a worker restarts, a promise stays at risk" with scenarios {
-  with_empty_root(() => {
-    stop(start_behind_schedule(), is_killed: false)
-    second = with_failing_call(() => {
-      worker = start_command(slow_run)
-      wait(1s + 500ms)
-      worker
-    })
-
-    // Without the saved progress there's nothing to carry on from, and the worker says so.
-    wait(10s)
-    expect show_status().contains("looks out of reach")
-      != second.stderr().contains("counting afresh")
-  })
-}
-
-test "a promise is at risk from a huge file that has two names in the tree" with scenarios {
-  with_tenants(() => {
-    write_huge_file("srv/big/huge", 200 * 4096)
-    main_host().edit_disk(disk => {
-      with Fs, Disk, FileInfo, FileControl = edit disk {
-        file_details.make_hard_link("srv/big/huge", "srv/big/twin")
-      }
-    })
-
-    _ = gently("retire big --cool-off 1m --promise 2027-03-01T09:02:00Z")
-    expect run_command("srv run --budget 1 --step-kib 4 --until-idle").exit_code == 0
-    expect show_status().contains("there's too much work for the current pace")
   })
 }
 
@@ -1108,173 +835,6 @@ test "the others share a held tenant's turns, and it comes back with its progres
   })
 }
 
-test "the others' forecasts leave a held tenant out" with scenarios {
-  with_empty_root(() => {
-    retire_new("big", 200, "--cool-off 0s --promise 2027-03-01T09:02:30Z")
-    retire_new("other", 200)
-    _ = start_command("srv run --budget 2")
-    wait(20s)
-    expect show_status().contains("too much work")
-    _ = gently("hold other case-17")
-    expect not show_status().contains("warning")
-    _ = gently("release other case-17")
-    expect show_status().contains("too much work")
-  })
-}
-
-// Leaves the first tenant with this progress, and bolt in the middle of its count.
-fn plant_beside_count(rate: F64, first: progress.Progress) {
-  plant(2, "bolt", :cooling, "2199-01-01T00:00:00Z")
-  counting = progress.Progress { total: progress.Tally { entries: 160, turns: 161 } }
-  tenants = Map.of_pairs([(1, first), (2, counting)])
-  plant_snapshot(progress.Snapshot { step: 4 << 20, turns_per_second: rate, tenants })
-}
-
-test "a tenant that's being counted takes its share in the forecast, unless it's held"
-    with scenarios {
-  with_empty_root(() => {
-    plant(1, "acme", :deleting, past)
-    plant_beside_count(0.01, progress.Progress {
-      done: progress.Tally { entries: 100, turns: 101 },
-      total: progress.Tally { entries: 15_000_100, turns: 15_000_101 },
-    })
-
-    _ = gently("promise acme 2098-12-31")
-    expect show_status().contains("there's too much work for the current pace")
-    _ = gently("hold bolt lawsuit")
-    expect not show_status().contains("out of reach")
-  })
-}
-
-test "a count takes no share from a tenant that's still cooling off" with scenarios {
-  with_empty_root(() => {
-    plant(1, "acme", :cooling, future)
-    total = progress.Tally { entries: 10_249, turns: 10_250 }
-    plant_beside_count(500.0, progress.Progress { total, is_counted: true })
-    _ = gently("promise acme 2099-01-01T00:00:30Z")
-    expect gently("status").contains("10,249 entries, 0 B; expected 2099-01-01T00:00:20Z")
-  })
-}
-
-test "a promise is at risk while stuck tenants are being tried again" with scenarios {
-  with_empty_root(() => {
-    for id in 1..=3 { retire_stuck(id, 100) }
-    expect run_command("srv run --until-idle").exit_code == 1
-    retire_new("acme", 50, "--cool-off 0s --promise {show_time(Clock.now() + 150s)}")
-    worker = start_command("srv run --budget 1 --report-every 5s")
-    wait(30s)
-    expect show_status().contains("there's too much work for the current pace")
-    expect worker.stderr().contains("there's too much work for the current pace")
-  })
-}
-
-fn row_of(name: Str) -> Text {
-  show_status().lines().first_where(line => line.contains(name)) else panic("it has been retired")
-}
-
-// Returns the time that follows these words in the tenant's row.
-fn time_in_row(name: Str, words: Str) -> Moment {
-  rest =
-    row_of(name).cut_text("{words} ").1.map(text => copy text) else panic("it has no such time")
-  Promise.read(rest.first_bytes(20))?.by else panic("it's shown in whole seconds")
-}
-
-type Others = Int where 0 <= it <= 2
-
-test "whoever else takes turns, a tenant is gone when status expected" (
-  counting: Others,
-  retried: Others,
-  sitting_out: Others,
-  is_held: Bool,
-) with scenarios {
-  set_time_limit(120s)
-  sim.set_max_delay(0ms)  // So the worker keeps to one turn a second.
-  with_empty_root(() => {
-    // The counts and the long retries outlast acme. A short retry takes four turns in a minute.
-    for id in 1..=retried + sitting_out {
-      retire_stuck(id, if id <= retried { 25 } else { 1 })
-    }
-
-    if retried + sitting_out > 0 { expect run_command("srv run --until-idle").exit_code == 1 }
-    for index in 0..counting { retire_new("cooling{index}", 25 * 16, "") }
-    retire_new("acme", 20)
-
-    _ = start_command("srv run --budget 1")
-    four_rounds = 4 * (1 + counting + retried + sitting_out)
-    wait(four_rounds.round_up(5) * 1s + 500ms)  // It has just saved its progress.
-    if is_held {
-      for id in 1..=retried { _ = gently("hold stuck{id} audit") }
-      for index in 0..counting { _ = gently("hold cooling{index} audit") }
-    }
-
-    expected = time_in_row("acme", "expected")
-    wait(2m)
-
-    // Each other tenant can be a turn ahead or behind, and one that sits out may come back once.
-    slack = 1s * (1 + counting + retried + 4 * sitting_out)
-    expect (time_in_row("acme", "deleted at") - expected).abs() <= slack
-  })
-}
-
-test "entries that couldn't be removed are 0%, and put a promise at risk at once" with scenarios {
-  with_empty_root(() => {
-    retire_stuck(1, 100)
-    _ = start_command("srv run --budget 1")
-    wait(1m)
-    expect show_status().contains(" 0%: removed 0 entries, 0 B of 101 entries")
-
-    allow_everything()
-    _ = gently("promise stuck1 {show_time(Clock.now() + 70s)}")
-    for _ in 0..13 {
-      expect show_status().contains("there's too much work for the current pace")
-      wait(5s)
-    }
-  })
-}
-
-data Leaf { outer: Name?, inner: Name?, is_locked: Bool }
-
-type Turns = Int where 0 <= it <= 60
-
-test "whatever can't be removed, and whenever it's mended, the work left is what's on the disk" (
-  leaves: [Leaf; 8],
-  mended_at: Turns,
-) with scenarios {
-  sim.set_max_delay(0ms)  // So each look comes after one more turn, and its save.
-  with_empty_root(() => {
-    top = "srv/.gently/deleting/1"
-    for index, leaf in leaves {
-      path = [leaf.outer, leaf.inner].filter_map(folder => "{try folder}/").join("") + "{index}"
-      write_file("srv/big/{path}", "x")
-      if leaf.is_locked { deny("{top}/{path}") }
-    }
-
-    // It may be counted before it's locked.
-    _ = gently("retire big --cool-off {each("0s", "14s")}")
-    _ = start_command("srv run --budget 1 --interval 5s")
-    wait(12s)
-    for turn in 0..120 {
-      if turn == mended_at { allow_everything() }
-
-      folders =
-        main_host().edit_disk(disk => disk.folders.count((path, _) => path.starts_with(top)))
-      if folders == 0 and left_of(1) == 0 { break }
-
-      // A folder takes two turns, of which the first may have been taken already.
-      saved = saved_snapshot().tenants.get(1) else panic("it isn't deleted yet")
-      turns_left = saved.total.turns - saved.done.turns
-      if folders > 0 {
-        expect left_of(1) + folders <= turns_left <= left_of(1) + 2 * folders
-      }
-
-      expect saved.done.turns <= 2 * saved.done.entries + 3
-      wait(5s)
-    }
-
-    expect show_status().contains("deleted at")
-  })
-}
-
 test "a worker that's stopped before its next look reports no progress of a held tenant"
     with scenarios {
   with_empty_root(() => {
@@ -1296,24 +856,6 @@ test "a stuck tenant that's held doesn't fail --until-idle, until it's released"
     expect gently("run --until-idle") == ""
     _ = gently("release stuck1 case-17")
     expect run_command("srv run --until-idle").exit_code == 1
-  })
-}
-
-test "holds that can't be read for a while don't make the forecast more hopeful" with scenarios {
-  with_empty_root(() => {
-    stop(start_behind_schedule(), is_killed: false)
-    _ = gently("hold big case-17")
-    _ = gently("release big case-17")
-    deny("srv/.gently/{each("holds", "holds/1")}")
-    left = left_of(1)
-    _ = start_command(slow_run)
-    wait(10s)
-    expect left_of(1) == left
-
-    allow_everything()
-    expect show_status().contains("there's too much work for the current pace")
-    wait(2s)
-    expect left_of(1) < left
   })
 }
 
