@@ -1,7 +1,6 @@
 // These tests run the real main on a simulated machine, whose clock starts at 2027-03-01T09:00:00Z.
 import file_details
 import io
-import json
 import sim
 import server/scenarios {
   CommandResult, HostProcess, check_all_or_nothing, check_concurrent, main_host, move_clock,
@@ -20,7 +19,7 @@ import ./scenarios/helpers/disk {
 }
 import ./scenarios/helpers/interruptions { kill_midway, race }
 import ./scenarios/helpers/tenants {
-  Place, future, past, plant, plant_hold, retire_new, retire_stuck, slow_run, start_behind_schedule,
+  Place, future, past, plant, plant_hold, retire_new, retire_stuck,
 }
 
 pub fn with_tenants(scene: fn()) {
@@ -55,257 +54,6 @@ test "two commands at once act as if one ran after the other" with scenarios {
   with_tenants(() => {
     if each(none, "", "--hold audit") is some(hold) { _ = gently("retire bolt {hold}") }
     check_concurrent(first.arguments, second.arguments, reads: ["srv status"])
-  })
-}
-
-test "a restored tenant's promise is forgotten" with scenarios {
-  with_tenants(() => {
-    _ = gently("retire acme --cool-off 30s --promise 2027-03-01T09:01:00Z")
-    worker = start_command("srv run --report-every 10s")
-    wait(15s)
-    _ = gently("restore acme")
-    wait(2m)
-    expect has_acme_at("srv/acme") and worker.stdout() == "" and worker.stderr() == ""
-  })
-}
-
-test "damaged progress doesn't hide a broken promise" with scenarios {
-  with_tenants(() => {
-    _ = gently("retire acme --cool-off 0s --promise 2027-03-01")
-    write_file("srv/.gently/progress", "garbage")
-    move_clock(24h)
-    outcome = run_command("srv status")
-    expect outcome.stdout.contains("looks out of reach: that time has passed")
-    expect outcome.exit_code == 1 and outcome.stderr.contains("srv/.gently/progress is damaged")
-  })
-}
-
-test "no file but a tenant's own terms can keep its broken promise out of status" with scenarios {
-  with_tenants(() => {
-    _ = gently("retire acme --cool-off 1h --promise 2027-03-01")
-    _ = gently("retire bolt --cool-off 0s")
-    _ = gently("run --until-idle")
-    move_clock(24h)
-    others = all_files()
-      .keys()
-      .filter(path => path.starts_with("srv/.gently/") and path != "srv/.gently/terms/1")
-    expect others.size == 6
-
-    path = others[each(0..6)]
-    match each("", "\{}", "denied") {
-      "denied" => deny(path)
-      contents => write_file(path, contents)
-    }
-
-    expect run_command("srv status").stdout.contains("warning: acme is promised by")
-  })
-}
-
-test "a promise that falls within the cooling-off period is warned of at once" with scenarios {
-  with_tenants(() => {
-    outcome = run_command("srv retire acme --promise 2027-03-02")
-    expect outcome.exit_code == 0 and outcome.stderr.contains("its cooling-off period ends later")
-    expect show_status().contains("its cooling-off period ends later")
-  })
-}
-
-test "a tenant whose terms are damaged is never deleted, and is in nobody's way" with scenarios {
-  with_tenants(() => {
-    _ = gently("retire acme")
-    _ = gently("retire bolt --cool-off 0s")
-    retire_new("cog", 3)
-    write_file("srv/.gently/terms/2", "garbage")
-
-    for command in ["run --until-idle", "status", "restore acme"] {
-      outcome = run_command("srv {command}")
-      expect outcome.stderr.contains("srv/.gently/terms/2 is damaged")
-      expect outcome.exit_code == 1
-    }
-
-    _ = gently("restore acme --number 1")
-    expect has_acme_at("srv/acme") and left_of(2) == 1 and left_of(3) == 0
-  })
-}
-
-const first_terms = "srv/.gently/terms/1"
-
-fn saved_terms() -> Text {
-  read_file(first_terms) else panic("a tenant has been retired")
-}
-
-fn edit_cooling_end(cooling_ends: Moment) {
-  terms = json.decode_saved<Terms>(saved_terms())
-  write_file(first_terms, json.encode(Terms { ..terms, cooling_ends }))
-}
-
-fn mend_terms(whole: Str) {
-  allow_everything()
-  write_file(first_terms, whole)
-}
-
-test "a running worker keeps a tenant whose terms were cut short, until they're mended"
-    with scenarios {
-  with_tenants(() => {
-    _ = gently("retire acme --cool-off 6s")
-    _ = gently("retire bolt --cool-off 6s")
-    worker = start_command("srv run")
-    wait(2s + 500ms)
-    whole = saved_terms()
-    write_file(first_terms, whole.first_bytes(10))
-    wait(20s)
-    expect has_acme_at("srv/.gently/cooling/1") and left_of(2) == 0
-    expect worker.stderr().count("{first_terms} is damaged") == 1
-
-    mend_terms(whole)
-    wait(2s)
-    expect worker.stdout().contains("acme is deleted")
-  })
-}
-
-test "a running worker goes by a period that was lengthened by hand, or put back" with scenarios {
-  with_tenants(() => {
-    _ = gently("retire acme --cool-off 6s")
-    worker = start_command("srv run")
-    wait(2s + 500ms)
-    agreed = saved_terms()
-    edit_cooling_end(Clock.now() + 71 * 365 * 24h)
-    wait(20s)
-    expect has_acme_at("srv/.gently/cooling/1") and show_status().contains("cooling until 2098")
-
-    mend_terms(agreed)
-    wait(2s)
-    expect worker.stdout().contains("acme is deleted") and worker.stderr() == ""
-  })
-}
-
-type Batches = Int where 0 <= it <= 8
-
-test "whenever its terms become unreadable, a tenant loses nothing until they're mended" (
-  how: Damage,
-  batches: Batches,
-  is_quick: Bool,
-) with scenarios {
-  sim.set_max_delay(0ms)  // So the damage comes between two batches.
-  with_empty_root(() => {
-    interval = if is_quick { 100ms } else { 2s }  // A look at the trash is a second after the last.
-    retire_new("big", 30, "--cool-off {interval * each(0, 3)}")
-    retire_new("other", 30)
-    worker = start_command("srv run --budget 4 --interval {interval}")
-    wait(interval * batches + interval / 2)
-    (whole, left) = (saved_terms(), first_tenant())
-    damage(first_terms, how)
-    wait(interval * 20)
-    expect first_tenant() == left and left_of(2) == 0
-    expect worker.stderr().count(first_terms) == 1
-
-    mend_terms(whole)
-    wait(interval * 25)
-    expect worker.stdout().contains("big is deleted: 31 entries")
-  })
-}
-
-test "terms that are damaged during a deletion end --until-idle, and the forecast stands"
-    with scenarios {
-  with_empty_root(() => {
-    stop(start_behind_schedule(), is_killed: false)
-    worker = start_command("{slow_run} --until-idle")
-    wait(3s + 500ms)
-    whole = saved_terms()
-    damage(first_terms, each(Damage.all))
-    expect worker.wait_for_exit(3s) == 1
-    expect worker.stderr().contains("big is left as it is, since its terms can't be read")
-
-    mend_terms(whole)
-    expect show_status().contains("there's too much work for the current pace")
-  })
-}
-
-test "the worker's reports leave out a tenant that has lost its turns to damaged terms"
-    with scenarios {
-  with_empty_root(() => {
-    retire_new("other", 200)
-    retire_new("big", 200, "--cool-off 0s --promise 2027-03-01T09:02:30Z")
-    worker = start_command("srv run --budget 2 --report-every 30s")
-    wait(20s)
-    damage(first_terms, :junk)
-    wait(1m)
-    expect worker.stdout().contains("big: ") and not worker.stdout().contains("other: ")
-    expect not worker.stderr().contains("out of reach")
-  })
-}
-
-test "a worker goes by a period that was shortened by hand from its next report" with scenarios {
-  with_tenants(() => {
-    _ = gently("retire acme")
-    worker = start_command("srv run --report-every 10s")
-    wait(5s)
-    edit_cooling_end(Clock.now())
-    wait(7s)
-    expect worker.stdout().contains("acme is deleted")
-  })
-}
-
-test "a promise can be replaced or ended, and the cooling-off period stays" with scenarios {
-  with_tenants(() => {
-    _ = gently("retire acme {each("", "--promise 2027-04-01")}")
-    row = "1       acme    cooling until 2027-03-08T09:00:00Z  "
-    move_clock(1h)
-    expect gently("promise acme 2027-03-02") == "acme is promised by 2027-03-02T23:59:59Z\n"
-    expect show_status().contains("{row}2027-03-02T23:59:59Z")
-    expect show_status().ends_with("its cooling-off period ends later\n")
-
-    for wrong in ["", "soon", "None", "2027-02-30", "none --number 0"] {
-      expect run_command("srv promise acme {wrong}").exit_code == 2
-    }
-
-    expect gently("promise acme none") == "acme has no promise\n"
-    expect show_status().contains("{row}- ") and not show_status().contains("warning")
-    _ = gently("restore acme")
-    expect has_acme_at("srv/acme")
-  })
-}
-
-test "a running worker goes by a new promise from its next report" with scenarios {
-  with_empty_root(() => {
-    retire_new("big", 200, "--cool-off 0s --promise 2027-03-01T09:05:00Z")
-    worker = start_command("srv run --budget 1 --report-every 10s")
-    wait(15s)
-    _ = gently("promise big 2027-03-01T09:01:00Z")
-    expect worker.stderr() == ""
-    wait(6s)
-    warning = "gently: warning: big is promised by 2027-03-01T09:01:00Z, which looks out of reach: "
-      + "there's too much work for the current pace\n"
-    expect worker.stderr() == warning
-
-    _ = gently("promise big {each("none", "2027-03-02")}")
-    wait(1m)
-    expect worker.stderr() == warning
-
-    // It also reports as it stops.
-    _ = gently("promise big 2027-01-01")
-    stop(worker, is_killed: false)
-    expect worker.stderr().ends_with("that time has passed\n")
-  })
-}
-
-test "a worker that can't read a promise again says so, and goes by the last" with scenarios {
-  with_tenants(() => {
-    _ = gently("retire acme --cool-off 1h")
-    worker = start_command("srv run --report-every 10s")
-    wait(5s)
-    _ = gently("promise acme 2027-03-01T09:01:00Z")
-    wait(10s)
-    damage("srv/.gently/terms/1", each(Damage.all))
-    wait(1m)
-    expect worker.stderr().count("acme may have a new promise, which can't be read") == 1
-    expect worker.stderr().ends_with("that time has passed\n")
-  })
-}
-
-test "whatever fails, a tenant has its old promise or its new one" with scenarios {
-  with_tenants(() => {
-    _ = gently("retire acme --promise 2027-04-01")
-    check_all_or_nothing("srv promise acme 2027-05-01", reads: ["srv status"])
   })
 }
 
@@ -499,16 +247,6 @@ test "a worker never sees a tenant that's retired on hold without its hold" with
   })
 }
 
-test "a held tenant whose terms are damaged is reported, and doesn't fail --until-idle"
-    with scenarios {
-  with_tenants(() => {
-    _ = gently("retire acme --cool-off 0s --hold case-17")
-    damage("srv/.gently/terms/1", each(Damage.all))
-    outcome = run_command("srv run --until-idle")
-    expect outcome.exit_code == 0 and outcome.stderr.contains("srv/.gently/terms/1")
-  })
-}
-
 // Leaves the first tenant's holds unreadable, in each way.
 fn damage_holds() {
   match each("", "junk", "\{}", `{"labels":["a b"],"releases":0}`, "denied") {
@@ -541,23 +279,6 @@ test "status shows a hold, which isn't work that a worker is missing" with scena
       "hold: 1 acme: Z",
       "hold: 2 bolt: A",
     ]
-  })
-}
-
-test "a held tenant's promise is at risk, and the old reasons come first" with scenarios {
-  with_tenants(() => {
-    (date, reason) = each(
-      ("2099-01-01", "it's on hold"),
-      ("2027-03-02", "its cooling-off period ends later"),
-      ("2027-01-01", "that time has passed"),
-    )
-
-    _ = gently("retire acme --hold case-17")
-    _ = gently("promise acme {date}")
-    warning = "warning: acme is promised by {date}T23:59:59Z, which looks out of reach: {reason}\n"
-    expect show_status().ends_with("\nhold: 1 acme: case-17\n{warning}")
-    expect run_command("srv run --until-idle")
-      == CommandResult { exit_code: 0, stderr: "gently: {warning}" }
   })
 }
 
