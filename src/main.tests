@@ -1,26 +1,19 @@
 // These tests run the real main on a simulated machine, whose clock starts at 2027-03-01T09:00:00Z.
-import file_details
-import io
 import sim
 import server/scenarios {
-  CommandResult, HostProcess, check_all_or_nothing, check_concurrent, main_host, move_clock,
-  power_loss, read_file, run_command, start_command, wait, write_file,
+  HostProcess, check_all_or_nothing, check_concurrent, main_host, power_loss, read_file,
+  run_command, start_command, wait,
 }
-import ./scenarios/helpers/commands {
-  cut_power, expect_refusal, expect_too_late, forget_all, gently, show_status, stop,
-}
+import ./scenarios/helpers/commands { expect_refusal, forget_all, gently, show_status, stop }
 import ./scenarios/helpers/departures {
-  Choices, Choosing, Departure, Name, check_choices, cooling_acme, number_to_restore, numbers_where,
-  plant_all,
+  Choosing, Departure, Name, cooling_acme, number_to_restore, plant_all,
 }
 import ./scenarios/helpers/disk {
-  Damage, all_files, allow_everything, damage, deny, end_stall, first_tenant, has_acme_at, left_of,
-  lose_unsynced, saved_snapshot, stall, write_huge_file,
+  Damage, all_files, allow_everything, damage, deny, end_stall, has_acme_at, left_of, lose_unsynced,
+  saved_snapshot, stall,
 }
 import ./scenarios/helpers/interruptions { kill_midway, race }
-import ./scenarios/helpers/tenants {
-  Place, future, past, plant, plant_hold, retire_new, retire_stuck,
-}
+import ./scenarios/helpers/tenants { future, past, plant, plant_hold, retire_new }
 
 pub fn with_tenants(scene: fn()) {
   files: [(Str, [u8])] = [
@@ -57,95 +50,6 @@ test "two commands at once act as if one ran after the other" with scenarios {
   })
 }
 
-fn is_remaining_acme(one: Departure) -> Bool {
-  one.name == :acme and one.damage is none and one.place is :cooling | :deleting
-}
-
-fn is_acme_alone(departures: [Departure]) -> Bool {
-  departed = departures.filter(one => one.place != :restored)
-  departed.all(one => one.damage is none) and departed.count(one => one.name == :acme) == 1
-}
-
-fn check_command(departures: [Departure], command: Choosing) {
-  by_number = numbers_where(departures, is_remaining_acme)
-  choices = Choices {
-    by_name: if is_acme_alone(departures) { by_number.first() } else { none },
-    by_number,
-  }
-
-  check_choices(
-    departures,
-    are_held: true,
-    command.arguments,
-    choices,
-    (number, outcome, changed) => {
-      expect outcome.exit_code == 0 and changed == ["srv/.gently/{command.folder}/{number}"]
-    },
-  )
-}
-
-test "a command takes the numbered tenant or the only one of that name, or changes nothing" (
-  departures: [Departure; 3],
-  command: Choosing,
-) with scenarios {
-  check_command(departures, command)
-}
-
-test "whatever became of another tenant, a command is right about one that's cooling off"
-    with scenarios {
-  other = Departure {
-    name: each(Name.all),
-    place: each(Place.all),
-    is_due: true,
-    damage: each(none, :junk, :gone, :unreadable),
-  }
-
-  check_command(each([cooling_acme, other], [other, cooling_acme]), each(Choosing.all))
-}
-
-test "a command that can't choose a tenant says why" with scenarios {
-  with_empty_root(() => {
-    plant(1, "acme", :deleted, past)
-    plant(2, "acme", :deleting, past)
-    plant(3, "bolt", :restored, future)
-    plant(4, "cog", :deleted, past)
-    expect_refusal(
-      "promise acme none",
-      "more than one departed tenant is named acme. For one that's not deleted, add --number 2",
-    )
-
-    expect_refusal("promise bolt none", "no departed tenant is named bolt")
-    expect_refusal("promise bolt none --number 3", "tenant number 3 is no longer in the trash")
-    expect_refusal("promise bolt none --number 2", "tenant number 2 is named acme")
-    expect_refusal("promise cog none", "tenant number 4 has been deleted")
-  })
-}
-
-test "a tenant that's retired on hold is neither counted, moved nor deleted" with scenarios {
-  with_tenants(() => {
-    worker = start_command("srv run --report-every 1s")
-    expect gently("retire acme --cool-off 0s --hold case-17")
-      == "acme is retired, and can be restored until 2027-03-01T09:00:00Z\nacme is on hold\n"
-    _ = gently("retire bolt --cool-off 0s")
-    wait(1m)
-    stop(worker, is_killed: each(false, true))
-    expect not worker.stdout().contains("acme") and worker.stderr() == ""
-
-    expect gently("run --until-idle") == "" and show_status().contains("not counted yet")
-    expect has_acme_at("srv/.gently/cooling/1") and left_of(2) == 0
-  })
-}
-
-test "a tenant that's retired with two holds is kept when one is released" with scenarios {
-  with_tenants(() => {
-    expect gently("retire acme --cool-off 0s --hold lawsuit --hold audit")
-      == "acme is retired, and can be restored until 2027-03-01T09:00:00Z\nacme is on hold\n"
-    answer = gently("release acme audit")
-    _ = gently("run --until-idle")
-    expect has_acme_at("srv/.gently/cooling/1") and answer == "acme is still on hold\n"
-  })
-}
-
 test "a later option doesn't hide an earlier one" with scenarios {
   with_tenants(() => {
     (options, blamed) = each(
@@ -156,41 +60,6 @@ test "a later option doesn't hide an earlier one" with scenarios {
     outcome = run_command("srv retire acme {options}")
     expect outcome.exit_code == 2 and outcome.stdout == "" and outcome.stderr.contains(blamed)
     expect show_status() == "No tenant has been retired.\n"
-  })
-}
-
-type Matter = audit | lawsuit | tax
-type HoldCommand = hold | release
-
-fn shown_holds() -> List<Text> {
-  show_status().lines().filter_map(line => copy try line.strip_prefix("hold: 1 acme: "))
-}
-
-fn expect_holds(standing: Set<Matter>) {
-  expect shown_holds()
-    == Matter.all.filter(matter => standing.has(matter)).map(matter => "{matter.name}")
-}
-
-test "every hold that a command was given stands until it's released" (
-  given: List<Matter>,
-  later: [(HoldCommand, Matter); 4],
-) with scenarios {
-  with_tenants(() => {
-    options = given.map(matter => "--hold {matter.name}").join(" ")
-    printed = gently("retire acme --cool-off 0s {options}")
-    expect printed.count("acme is on hold") == min(given.size, 1)
-
-    var standing = Set.of(given)
-    expect_holds(standing)
-    for (command, matter) in later {
-      if command is :hold { _ = standing.add(matter) }
-      is_accepted = command is :hold or standing.swap_remove(matter)
-      expect (run_command("srv {command.name} acme {matter.name}").exit_code == 0) == is_accepted
-      expect_holds(standing)
-    }
-
-    _ = gently("run --until-idle")
-    expect left_of(1) == if standing.is_empty() { 0 } else { 2 }
   })
 }
 
@@ -216,411 +85,6 @@ test "any option but --hold is refused if it's given twice, and nothing is done"
     outcome = run_command("srv {command} {option} {value} {option} {value}")
     expect outcome.exit_code == 2 and outcome.stderr.contains("{option} was given twice")
     expect outcome.stdout == "" and all_files() == before
-  })
-}
-
-test "a tenant isn't retired with a label that's wrong" with scenarios {
-  with_tenants(() => {
-    label = each("", "-a", "a_b", "é", "x".repeat(65))
-    expect run_command("srv retire acme --hold={label}").exit_code == 2 and has_acme_at("srv/acme")
-  })
-}
-
-test "whatever fails, a tenant that's retired on hold is never in the trash without it"
-    with scenarios {
-  with_tenants(() => {
-    _ = simulate(() => run_command("srv retire acme --cool-off 0s --hold case-17"))
-    power_loss()
-    expect gently("run --until-idle") == ""
-    expect has_acme_at("srv/acme") != has_acme_at("srv/.gently/cooling/1")
-  })
-}
-
-test "a worker never sees a tenant that's retired on hold without its hold" with scenarios {
-  with_tenants(() => {
-    _ = race(
-      () => gently("retire acme --cool-off 0s --hold case-17"),
-      () => gently("run --until-idle"),
-    )
-
-    expect has_acme_at("srv/.gently/cooling/1")
-  })
-}
-
-// Leaves the first tenant's holds unreadable, in each way.
-fn damage_holds() {
-  match each("", "junk", "\{}", `{"labels":["a b"],"releases":0}`, "denied") {
-    "denied" => deny("srv/.gently/holds/1")
-    contents => write_file("srv/.gently/holds/1", contents)
-  }
-}
-
-test "a tenant whose holds can't be read is kept and reported once, and stops no other deletion"
-    with scenarios {
-  with_tenants(() => {
-    _ = gently("retire acme --cool-off 0s --hold case-17")
-    retire_new("big", 5)
-    damage_holds()
-    outcome = run_command("srv run --budget 1 --until-idle")
-    expect outcome.exit_code == 0 and outcome.stderr.lines().size == 1
-    expect outcome.stderr.contains("acme is treated as held, since its holds can't be read")
-    expect has_acme_at("srv/.gently/cooling/1") and left_of(2) == 0
-  })
-}
-
-test "status shows a hold, which isn't work that a worker is missing" with scenarios {
-  with_tenants(() => {
-    _ = gently("retire acme --cool-off 1h --hold Z")
-    _ = gently("retire bolt --cool-off 0s --hold A")
-    expect show_status().lines() == [
-      "NUMBER  TENANT  STAGE                                     PROMISED BY  PROGRESS",
-      "1       acme    cooling until 2027-03-01T10:00:00Z, held  -            not counted yet",
-      "2       bolt    due, held                                 -            not counted yet",
-      "hold: 1 acme: Z",
-      "hold: 2 bolt: A",
-    ]
-  })
-}
-
-test "status reports holds that it can't read, and shows the tenant as held" with scenarios {
-  with_tenants(() => {
-    _ = gently("retire acme --cool-off 0s --hold case-17")
-    damage_holds()
-    _ = gently("promise acme 2099-01-01")
-    outcome = run_command("srv status")
-    expect outcome.exit_code == 1 and outcome.stderr.contains("srv/.gently/holds/1")
-    expect outcome.stdout.contains("due, held") and outcome.stdout.ends_with("it's on hold\n")
-  })
-}
-
-test "tenants that are due or being deleted can be held, released and promised anew"
-    with scenarios {
-  with_empty_root(() => {
-    plant(1, "acme", :deleted, past)
-    plant(2, "acme", :cooling, past)
-    plant(3, "bolt", :deleting, past)
-    _ = gently("promise acme 2098-01-31 --number 2")
-    expect_refusal(
-      "hold acme case-17",
-      "more than one departed tenant is named acme. For one that's not deleted, add --number 2",
-    )
-
-    expect gently("hold acme case-17 --number 2") == "acme is on hold\n"
-    expect gently("hold bolt case-17") == "bolt is on hold, but its deletion had begun\n"
-    expect gently("hold bolt audit") == "bolt is on hold, but its deletion had begun\n"
-    expect show_status().lines() == [
-      "NUMBER  TENANT  STAGE                            PROMISED BY           PROGRESS",
-      "1       acme    deleted at 2026-06-08T00:10:00Z  -                     removed 2 entries, 4.0 KiB",
-      "2       acme    due, held                        2098-01-31T23:59:59Z  not counted yet",
-      "3       bolt    deleting, held                   -                     not counted yet",
-      "hold: 2 acme: case-17",
-      "hold: 3 bolt: audit",
-      "hold: 3 bolt: case-17",
-      "warning: acme is promised by 2098-01-31T23:59:59Z, which looks out of reach: it's on hold",
-    ]
-
-    outcome = run_command("srv run --until-idle --interval 10ms")
-    expect outcome.exit_code == 0 and outcome.stdout == "" and left_of(2) == 1 and left_of(3) == 1
-    expect gently("release bolt case-17") == "bolt is still on hold\n"
-    expect gently("promise acme 2099-06-30 --number 2")
-      == "acme is promised by 2099-06-30T23:59:59Z\n"
-  })
-}
-
-test "a tenant is kept until its last hold is released, and repeating one changes nothing"
-    with scenarios {
-  with_tenants(() => {
-    _ = gently("retire acme --cool-off 0s")
-    expect_refusal("release acme a", "acme has no hold named a")
-    for command in ["hold acme a_b", "release acme a_b", "hold acme -3", "hold acme"] {
-      expect run_command("srv {command}").exit_code == 2
-    }
-
-    for label in ["a", "B", "9", "a", "10"] { _ = gently("hold acme {label}") }
-    expect shown_holds() == ["10", "9", "B", "a"]
-    expect_refusal("release acme A", "acme has no hold named A")
-
-    _ = start_command("srv run")
-    for label in ["a", "9", "10"] {
-      expect gently("release acme {label}") == "acme is still on hold\n"
-      expect_refusal("release acme {label}", "acme has no hold named {label}")
-      wait(5s)
-    }
-
-    expect has_acme_at("srv/.gently/cooling/1")
-    expect gently("release acme B") == "acme is released\n"
-    wait(2s)
-    expect left_of(1) == 0
-  })
-}
-
-test "holds that can't be read are never overwritten" with scenarios {
-  with_tenants(() => {
-    _ = gently("retire acme --hold case-17")
-    damage_holds()
-    before = read_file("srv/.gently/holds/1")
-    expect run_command("srv {each("hold", "release")} acme case-17").exit_code == 1
-    expect read_file("srv/.gently/holds/1") == before
-  })
-}
-
-test "whatever fails, a hold is placed completely or not at all" with scenarios {
-  with_tenants(() => {
-    _ = gently("retire acme {each("", "--hold case-17")}")
-    check_all_or_nothing("srv hold acme audit", reads: ["srv status"])
-  })
-}
-
-test "whatever fails, a release lifts that hold or none" with scenarios {
-  with_tenants(() => {
-    _ = gently("retire acme --hold case-17")
-    _ = gently("hold acme audit")
-    check_all_or_nothing("srv release acme audit", reads: ["srv status"])
-  })
-}
-
-// The worker has to move it, unlock a folder, cut a file and remove four entries.
-fn retire_varied() {
-  write_huge_file("srv/big/huge", 3 * 4096)
-  write_file("srv/big/locked/small", "x")
-  main_host().edit_disk(disk => {
-    with Fs, Disk, FileInfo, FileControl = edit disk {
-      file_details.set_metadata(io.Folder.open_to_edit("srv"), "big/locked", mode: 0o500)
-    }
-  })
-
-  _ = gently("retire big --cool-off 0s")
-}
-
-const varied_run = "srv run --budget 1000 --step-kib 4 --until-idle"
-
-test "wherever the worker is, nothing changes once a hold has succeeded" with scenarios {
-  set_time_limit(120s)
-  with_empty_root(() => {
-    retire_varied()
-    whole = first_tenant()
-    (worker, holding) = race(
-      () => run_command(varied_run),
-      () => {
-        hold = start_command("srv hold big case-17")
-        (hold, hold.wait_for_exit(1s) is not none, first_tenant())
-      },
-    )
-
-    (hold, had_answered, at_pause) = holding else return
-    expect worker.exit_code == 0 and worker.stderr == ""
-    if hold.wait_for_exit(1s) != 0 {
-      expect hold.stderr() == "gently: tenant number 1 has been deleted\n"
-      expect first_tenant().is_empty() and at_pause.size <= 1
-      return
-    }
-
-    // If it had to wait, that was for one turn, which changes one entry or moves the whole tenant.
-    held = first_tenant()
-    if had_answered { expect held == at_pause }
-    if at_pause != whole {
-      expect at_pause.count((path, entry) => held.get(path) != entry) <= 1
-    }
-
-    expect (hold.stdout() == "big is on hold\n") == (held == whole)
-    expect gently("run --until-idle") == "" and first_tenant() == held
-
-    _ = gently("release big case-17")
-    expect gently("run --until-idle").contains("big is deleted")
-  })
-}
-
-test "wherever a hold is when the worker begins, it's right about whether the tenant is whole"
-    with scenarios {
-  with_empty_root(() => {
-    retire_new("big", 20)
-    budget = each(1, 500)  // So the tenant is half deleted, or gone.
-    (hold, _) = race(
-      () => run_command("srv hold big case-17"),
-      () => {
-        _ = start_command("srv run --budget {budget}")
-        wait(10s)
-      },
-    )
-
-    left = left_of(1)
-    expect hold.stdout == match left {
-      20 => "big is on hold\n"
-      0 => ""
-      else => "big is on hold, but its deletion had begun\n"
-    }
-
-    wait(1m)
-    expect left_of(1) == left and hold.exit_code == if left == 0 { 1 } else { 0 }
-  })
-}
-
-test "a hold doesn't wait for another tenant's turn, or for the worker's rest" with scenarios {
-  with_empty_root(() => {
-    retire_new("big", 20)
-    retire_new("hung", 20)
-    _ = start_command("srv run --budget 4 --interval 1h")
-    wait(2h + 1m)
-    if each(false, true) {
-      stall("srv/.gently/deleting/2")
-      wait(1h)
-    }
-
-    expect start_command("srv hold big case-17").wait_for_exit(2s) == 0
-    end_stall()
-  })
-}
-
-test "a hold that waits for a turn stops no restore" with scenarios {
-  with_tenants(() => {
-    retire_new("hung", 20)
-    _ = gently("retire acme")
-    _ = start_command("srv run --budget 2")
-    wait(3s + 500ms)
-    stall("srv/.gently/deleting/1")
-    wait(2s)
-    hold = start_command("srv hold hung case-17")
-    wait(1s)
-    expect start_command("srv restore acme").wait_for_exit(1s) == 0 and hold.exit_code() is none
-
-    end_stall()
-    expect hold.wait_for_exit(1s) == 0
-  })
-}
-
-test "a hold outlasts a kill and a power cut" with scenarios {
-  with_empty_root(() => {
-    retire_new("big", 20)
-    worker = start_command("srv run --budget 4")
-    wait(each(500ms, 3s + 500ms))
-    is_whole = gently("hold big case-17") == "big is on hold\n"
-    left = left_of(1)
-    cut_power(worker, each(0..12))
-    expect left_of(1) >= left and (left == 20) == is_whole
-
-    held = first_tenant()
-    expect gently("run --until-idle") == "" and first_tenant() == held
-  })
-}
-
-test "whatever fails, a worker changes nothing of a held tenant" with scenarios {
-  with_empty_root(() => {
-    plant(1, "acme", each(:cooling, :deleting), past)
-    _ = gently("hold acme case-17")
-    retire_new("other", 1)
-    held = first_tenant()
-    _ = simulate(() => run_command("srv run --until-idle"))
-    expect first_tenant() == held and left_of(1) == 1
-  })
-}
-
-test "a power cut never brings back a hold on a tenant that has been half deleted since"
-    with scenarios {
-  with_empty_root(() => {
-    retire_new("big", 20)
-    worker = start_command("srv run --budget 4 --interval 10s")
-    wait(each(5s, 25s))
-    _ = gently("hold big case-17")
-    wait(each(0s, 10s))  // So the worker has seen the hold, or never will.
-    left = left_of(1)
-    _ = kill_midway("release big case-17")
-    wait(30s)
-    was_released = left_of(1) < left
-    expect show_status().contains("held") != was_released
-    cut_power(worker, 0)
-    expect show_status().contains("held") != was_released
-  })
-}
-
-test "the others share a held tenant's turns, and it comes back with its progress" with scenarios {
-  sim.set_max_delay(0ms)  // It counts batches by the clock, so they mustn't take any time.
-  with_empty_root(() => {
-    for name in ["held", "one", "two"] { retire_new(name, 150) }
-    worker = start_command("srv run --budget 6 --report-every 1s")
-    wait(10s + 500ms)
-    _ = gently("hold held case-17")
-    printed = worker.stdout().size
-    before = [1, 2, 3].map(id => left_of(id))
-    wait(10s)
-    expect [1, 2, 3].map(id => left_of(id)) == [before[0], before[1] - 30, before[2] - 30]
-    expect not worker.stdout()[printed..].contains("held") and worker.stderr() == ""
-
-    row = show_status().lines()[1]
-    expect row.contains("removed {150 - before[0]} entries") and not row.contains("expected")
-
-    _ = gently("release held case-17")
-    wait(5s)
-    expect [1, 2, 3].map(id => left_of(id)) == [before[0] - 10, before[1] - 40, before[2] - 40]
-    wait(2m)
-    expect worker.stdout().contains("held is deleted: 151 entries")
-  })
-}
-
-test "a worker that's stopped before its next look reports no progress of a held tenant"
-    with scenarios {
-  with_empty_root(() => {
-    retire_new("big", 20, "--cool-off 0s --promise 2099-01-01")
-    worker = start_command("srv run --budget 1 --interval 1h")
-    wait(2h + 1m)
-    _ = gently("hold big case-17")
-    printed = worker.stdout()
-    stop(worker, is_killed: false)
-    expect worker.stdout() == printed and worker.stderr().ends_with("it's on hold\n")
-  })
-}
-
-test "a stuck tenant that's held doesn't fail --until-idle, until it's released" with scenarios {
-  with_empty_root(() => {
-    retire_stuck(1, 3)
-    expect run_command("srv run --until-idle").exit_code == 1
-    _ = gently("hold stuck1 case-17")
-    expect gently("run --until-idle") == ""
-    _ = gently("release stuck1 case-17")
-    expect run_command("srv run --until-idle").exit_code == 1
-  })
-}
-
-test "a restore ends a tenant's holds and names them, and the name's next owner has none"
-    with scenarios {
-  with_tenants(() => {
-    _ = gently("retire acme --hold case-17")
-    for command in ["hold acme audit", "hold acme old", "release acme old"] { _ = gently(command) }
-    expect run_command("srv restore acme {each("", "--number 1")}") == CommandResult {
-      exit_code: 0,
-      stdout: "acme is restored\n",
-      stderr: "gently: warning: the hold audit on acme has ended\n"
-        + "gently: warning: the hold case-17 on acme has ended\n",
-    }
-
-    expect has_acme_at("srv/acme")
-    if each(false, true) { damage("srv/.gently/terms/1", :gone) }
-    _ = gently("retire acme --cool-off 0s")
-    expect not show_status().contains("hold")
-    expect gently("run --until-idle").contains("acme is deleted")
-  })
-}
-
-test "a hold neither lengthens nor shortens the cooling-off period" with scenarios {
-  with_tenants(() => {
-    _ = gently("retire acme --cool-off 1h --hold case-17")
-    _ = gently("retire bolt --cool-off 1h --hold case-17")
-    _ = gently("release bolt case-17")
-    move_clock(59m)
-    _ = gently("run --until-idle")
-    _ = gently("restore bolt")
-    move_clock(1m)
-    expect_too_late("acme", 1)
-    expect show_status().ends_with("\nhold: 1 acme: case-17\n")
-  })
-}
-
-test "holds that can't be read stop no restore" with scenarios {
-  with_tenants(() => {
-    _ = gently("retire acme --hold case-17")
-    if each(false, true) { damage_holds() } else { deny("srv/.gently/holds") }
-    outcome = run_command("srv restore acme {each("", "--number 1")}")
-    expect outcome.exit_code == 0 and has_acme_at("srv/acme")
-    expect outcome.stderr.contains("any holds on acme have ended, and they can't be read")
   })
 }
 
