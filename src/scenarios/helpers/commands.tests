@@ -38,3 +38,14 @@ pub fn cut_power(worker: HostProcess, seed: Int) {
   _ = worker.wait_for_exit(1s)
   lose_unsynced(seed)
 }
+
+pub table Concurrent | arguments: Str {
+  retire_acme        | "srv retire acme"
+  retire_bolt        | "srv retire bolt"
+  restore_bolt       | "srv restore bolt"
+  restore_first      | "srv restore bolt --number 1"
+  hold_bolt          | "srv hold bolt audit"
+  release_bolt       | "srv release bolt audit"
+  promise_bolt       | "srv promise bolt 2099-01-01"
+  status             | "srv status"
+}
