@@ -2,7 +2,7 @@
 // restarts. src/forecast.tests has the arithmetic.
 import file_details
 import sim
-import server/scenarios { main_host, run_command, set_disk_fault, start_command, wait }
+import server/scenarios { main_host, run_command, set_disk_fault, start_command, wait, write_file }
 import ../holds
 import ../main { with_empty_root, with_tenants }
 import ../outlook
@@ -150,6 +150,33 @@ test "a promise is at risk while stuck tenants are being tried again" with scena
     wait(30s)
     expect show_status().contains("there's too much work for the current pace")
     expect worker.stderr().contains("there's too much work for the current pace")
+  })
+}
+
+test "status goes by a retry that a worker saved, and gives each warning" with scenarios {
+  with_empty_root(() => {
+    plant(1, "acme", :deleting, past)
+    plant(2, "bolt", :deleting, past)
+    _ = gently("promise acme 2098-12-31")
+    write_file(
+      "srv/.gently/progress",
+      `{"step":4194304,"turns_per_second":0.01,"tenants":[`
+        + `[1,{"done":{"entries":100,"bytes":0,"turns":101},`
+        + `"total":{"entries":15000100,"bytes":0,"turns":15000101},`
+        + `"is_counted":false,"is_stuck":false}],`
+        + `[2,{"done":{"entries":3,"bytes":0,"turns":3},"total":{"entries":5,"bytes":0,"turns":6},`
+        + `"is_counted":true,"obstacle":"\"srv/.gently/deleting/2/locked\": access is denied",`
+        + `"is_stuck":true,"is_being_retried":true}]]}`,
+    )
+
+    expect show_status().lines() == [
+      "NUMBER  TENANT  STAGE     PROMISED BY           PROGRESS",
+      "1       acme    deleting  2098-12-31T23:59:59Z  removed 100 entries, 0 B of at least 15,000,100 entries, 0 B",
+      "2       bolt    deleting  -                     stuck, after removing 3 entries, 0 B",
+      "warning: acme is promised by 2098-12-31T23:59:59Z, which looks out of reach: there's too much work for the current pace",
+      `warning: bolt can't be deleted completely: "srv/.gently/deleting/2/locked": access is denied`,
+      "warning: a tenant is due, and no worker is running",
+    ]
   })
 }
 

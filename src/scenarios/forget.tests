@@ -1,8 +1,8 @@
 // `forget`: whom it takes, what's left, and what it does beside other commands or after a fault.
 import sim
 import server/scenarios {
-  HostProcess, check_all_or_nothing, check_concurrent, main_host, power_loss, read_file,
-  run_command, start_command, wait,
+  CommandResult, HostProcess, check_all_or_nothing, check_concurrent, main_host, power_loss,
+  read_file, run_command, start_command, wait, write_file,
 }
 import ../main { with_empty_root, with_tenants }
 import ./helpers/commands { Concurrent, expect_refusal, forget_all, gently, show_status, stop }
@@ -171,6 +171,32 @@ test "forgetting the last tenant of a name doesn't let a restore take an earlier
     _ = gently("retire acme")
     _ = gently("restore acme")
     expect read_file("srv/acme/who") == "tenant 3"
+  })
+}
+
+test "a held tenant can be restored by number once its name's next owner is deleted and forgotten"
+    with scenarios {
+  with_empty_root(() => {
+    plant(1, "acme", :cooling, future)
+    plant_hold(1)
+    plant(2, "acme", :cooling, past)
+    for path in ["a", "b", "docs/d"] { write_file("srv/.gently/cooling/2/{path}", "x") }
+    plant(3, "bolt", :cooling, past)
+    expect gently("run --until-idle --interval 10ms").lines() == [
+      "acme is due, and is being deleted",
+      "bolt is due, and is being deleted",
+      "bolt is deleted: 2 entries, 512 B",
+      "acme is deleted: 6 entries, 2.0 KiB",
+    ]
+
+    expect gently(forget_all) == "acme, number 2, is forgotten\nbolt, number 3, is forgotten\n"
+    refusal = run_command("srv restore acme")
+    expect refusal.exit_code == 1 and refusal.stdout == "" and refusal.stderr.contains("forgotten")
+    expect run_command("srv restore acme --number 1") == CommandResult {
+      exit_code: 0,
+      stdout: "acme is restored\n",
+      stderr: "gently: warning: the hold old on acme has ended\n",
+    }
   })
 }
 

@@ -6,7 +6,7 @@ import ../main { with_empty_root, with_tenants }
 import ../terms { Terms }
 import ./helpers/commands { gently, show_status, stop }
 import ./helpers/disk { Damage, allow_everything, damage, first_tenant, has_acme_at, left_of }
-import ./helpers/tenants { retire_new, slow_run, start_behind_schedule }
+import ./helpers/tenants { past, plant, retire_new, slow_run, start_behind_schedule }
 
 const first_terms = "srv/.gently/terms/1"
 
@@ -41,6 +41,22 @@ test "a tenant whose terms are damaged is never deleted, and is in nobody's way"
 
     _ = gently("restore acme --number 1")
     expect has_acme_at("srv/acme") and left_of(2) == 1 and left_of(3) == 0
+  })
+}
+
+test "tenants with damaged terms or holds keep their files, and another is deleted" with scenarios {
+  with_empty_root(() => {
+    plant(1, "acme", :deleting, past)
+    plant(2, "bolt", :cooling, past)
+    plant(3, "cog", :cooling, past)
+    for path in ["terms/1", "holds/2"] { damage("srv/.gently/{path}", :junk) }
+    outcome = run_command("srv run --until-idle --interval 10ms")
+    expect outcome.exit_code == 1 and outcome.stderr.contains("terms/1")
+    expect outcome.stdout == "cog is due, and is being deleted\ncog is deleted: 2 entries, 512 B\n"
+
+    refusal = run_command("srv release bolt audit --number 2")
+    expect refusal.exit_code == 1 and refusal.stdout == "" and refusal.stderr.contains("holds/2")
+    expect left_of(1) == 1 and left_of(2) == 1
   })
 }
 
@@ -140,6 +156,18 @@ test "a running worker goes by a period that was lengthened by hand, or put back
     mend_terms(agreed)
     wait(2s)
     expect worker.stdout().contains("acme is deleted") and worker.stderr() == ""
+  })
+}
+
+test "lengthening a period by hand doesn't stop a deletion that has begun" with scenarios {
+  with_empty_root(() => {
+    retire_new("big", 20)
+    worker = start_command("srv run --budget 2 --report-every 1s")
+    wait(4s)
+    expect 0 < left_of(1) < 20
+    edit_cooling_end(Clock.now() + 365 * 24h)
+    wait(20s)
+    expect worker.stdout().contains("big is deleted") and worker.stderr() == ""
   })
 }
 
