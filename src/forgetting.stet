@@ -6,9 +6,10 @@
 // all the tenants and then synced, so the syncs are few, however many tenants there are.
 import file_trees
 import io
+import ./refusal { Refusal }
 import ./report { warn }
 import ./terms { TenantName }
-import ./trash { Flag, Id, Refusal, Shelf, Trash, has_synced, holds_name, parse_id }
+import ./trash { Flag, Id, Shelf, Trash, has_synced, holds_name, parse_id }
 
 pub data Former { id: Id, name: TenantName }
 

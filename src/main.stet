@@ -10,6 +10,7 @@ import ./holds { Label }
 import ./job
 import ./outlook
 import ./pace
+import ./refusal { Refusal }
 import ./report { say, show_time, warn }
 import ./shrink
 import ./terms { NewPromise, Promise, TenantName, Terms, is_on_calendar }
@@ -125,7 +126,7 @@ fn is_counting_number(text: Str) -> Bool {
 
 fn id_of(number: Number?) -> trash.Id? {
   digits = try number
-  trash.id_from_digits(digits) else fail trash.Refusal.no_such_number(digits)
+  trash.id_from_digits(digits) else fail Refusal.no_such_number(digits)
 }
 
 Gently is cli.Cli { root as "ROOT", command as "COMMAND" }

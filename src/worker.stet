@@ -7,6 +7,7 @@ import ./job { Job, Shelves }
 import ./outlook
 import ./pace { Budget, Pace }
 import ./progress { Progress, Snapshot }
+import ./refusal { Refusal }
 import ./report { Warnings, say, warn }
 import ./rota { Rota }
 import ./shrink { Step }
@@ -398,7 +399,7 @@ fn Worker.condemn_if_due(edit self, id: Id) {
 }
 
 // Returns the tenant's job, which is made when the tenant is first seen.
-fn Worker.job(edit self, id: Id) -> edit Job fails io.Error | trash.Refusal {
+fn Worker.job(edit self, id: Id) -> edit Job fails io.Error | Refusal {
   @jobs.get_or_insert_by(id, () => {
     var job = Job.new(id, @trash.terms(id), @step, @inherited.get(id) else Progress {})
     _ = job.read_holds(@trash)
