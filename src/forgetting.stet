@@ -9,11 +9,11 @@ import io
 import ./refusal { Refusal }
 import ./report { warn }
 import ./terms { TenantName }
-import ./trash { Flag, Id, Shelf, Trash, has_synced, holds_name, parse_id }
+import ./trash { Id, Section, Trash, has_synced, parse_id }
 
 pub data Former { id: Id, name: TenantName }
 
-spec fn was_missing_from(shelf: Shelf, id: Id) -> Bool {
+spec fn was_missing_from(shelf: Section, id: Id) -> Bool {
   any Trash.ids(_, asked) returned listed { asked == shelf and not listed.has(id) }
 }
 
@@ -32,7 +32,7 @@ spec fn was_deleted_by(cutoff: Moment, id: Id) -> Bool {
 spec fn was_forgotten(id: Id) -> Bool {
   was_gone(id)
     and was_missing_from(:deleted, id)
-    and any Trash.flagged(_, flag) returned listed { flag == :forgotten and listed.has(id) }
+    and any Trash.ids(_, section) returned listed { section == :forgotten and listed.has(id) }
 }
 
 // Returns those that it has forgotten, oldest first. One tenant's failure is passed to
@@ -47,7 +47,7 @@ pub fn forget(trash: Trash, cutoff: Moment, on_failure: fn(LogLine)) -> List<For
   claim never uses io.Folder.remove except [remove_receipts, clear_up]
 
   // Two runs take turns. The lock that other commands take would keep a hold or a restore waiting.
-  _lock = trash.open_shelf(:deleted).lock()
+  _lock = trash.open_section(:deleted).lock()
   chosen = deleted_by(trash, cutoff, on_failure)
   trash.set_flags(:superseded, superseded_by(trash, chosen))
   remove_receipts(trash, chosen.map(former => former.id), on_failure)
@@ -63,8 +63,7 @@ fn only_gone(trash: Trash, ids: [Id]) -> List<Id> {
     every id in result { ids.has(id) and was_gone(id) }
   }
 
-  // This is the order in which a tenant moves, so one that moves meanwhile isn't missed.
-  remaining = Set.of(trash.ids(:cooling) + trash.ids(:deleting))
+  remaining = trash.list_shelves(last: :deleting)
   ids.filter(id => not remaining.has(id))
 }
 
@@ -107,13 +106,13 @@ fn remove_receipts(trash: Trash, ids: [Id], on_failure: fn(LogLine)) {
   }
 
   // A worker may have removed a tenant's top, and not made that durable.
-  trash.home.sync(Shelf.deleting.name)
+  trash.home.sync(Section.deleting.name)
   trash.set_flags(:forgotten, ids)
   for id in ids {
-    trash.home.remove(Shelf.deleted.path(id), durable: false) catch e { on_failure("{e}") }
+    trash.home.remove(Section.deleted.path(id), durable: false) catch e { on_failure("{e}") }
   }
 
-  trash.home.sync(Shelf.deleted.name)
+  trash.home.sync(Section.deleted.name)
 }
 
 // Removes what's left of each forgotten tenant, whichever run forgot it.
@@ -128,10 +127,10 @@ fn clear_up(trash: Trash, on_failure: fn(LogLine)) -> List<Former> {
 
   claim never uses io.Folder.remove except [sweep, remove_terms]
 
-  flagged = Set.of(only_gone(trash, trash.flagged(:forgotten)))
+  flagged = Set.of(only_gone(trash, trash.ids(:forgotten)))
   var forgotten = flagged.difference(Set.of(trash.ids(:deleted)))
-  for folder in [Shelf.deleted.name, holds_name, Flag.superseded.name, Shelf.terms.name] {
-    sweep(trash, folder, edit forgotten, on_failure)
+  for section in [Section.deleted, :holds, :superseded, :terms] {
+    sweep(trash, section, edit forgotten, on_failure)
   }
 
   drop_progress(trash, forgotten) catch e { on_failure("{e}") }
@@ -153,25 +152,25 @@ fn owner_of(file_name: Str) -> Id? {
   )
 }
 
-// Removes these tenants' files from a folder, except for their terms. A tenant is dropped from
+// Removes these tenants' files from a section, except for their terms. A tenant is dropped from
 // `ids` if one of them stays.
-fn sweep(trash: Trash, folder: Str, edit ids: Set<Id>, on_failure: fn(LogLine)) {
+fn sweep(trash: Trash, section: Section, edit ids: Set<Id>, on_failure: fn(LogLine)) {
   claim every id in ids { (old ids).has(id) }
   claim before io.Folder.remove(_, path, _) {
-    last owner_of(name) returned some(id) and (old ids).has(id) and path == "{folder}/{name}"
+    last owner_of(name) returned some(id) and (old ids).has(id) and path == "{section.name}/{name}"
   }
 
-  for name in trash.names_in(folder) {
+  for name in trash.names_in(section) {
     id = owner_of(name) else continue
-    path = "{folder}/{name}"
-    if not ids.has(id) or path == Shelf.terms.path(id) { continue }
+    path = "{section.name}/{name}"
+    if not ids.has(id) or path == Section.terms.path(id) { continue }
     trash.home.remove(path, durable: false) catch e {
       on_failure("{e}")
       _ = ids.swap_remove(id)
     }
   }
 
-  trash.home.sync(folder)
+  trash.home.sync(section.name)
 }
 
 fn remove_terms(trash: Trash, ids: Set<Id>, on_failure: fn(LogLine)) -> List<Former> {
@@ -184,13 +183,13 @@ fn remove_terms(trash: Trash, ids: Set<Id>, on_failure: fn(LogLine)) -> List<For
     if not ids.has(id) { continue }
     {
       name = trash.terms(id).name
-      trash.home.remove(Shelf.terms.path(id), durable: false)
+      trash.home.remove(Section.terms.path(id), durable: false)
       removed.push(Former { id, name })
     } catch e {
       on_failure("{e}")
     }
   }
 
-  trash.home.sync(Shelf.terms.name)
+  trash.home.sync(Section.terms.name)
   removed
 }

@@ -15,8 +15,8 @@ const retry_delay = 1m
 
 type Phase = cooling | erasing(Eraser) | stuck(until: MonotonicTime) | finished
 
-// The two shelves that hold tenants' folders.
-pub data Shelves { cooling: io.Folder, deleting: io.Folder }
+// The open folders that the tenants' trees are in.
+pub data TreeFolders { cooling: io.Folder, deleting: io.Folder }
 
 pub type Job {
   pub readonly id: Id,
@@ -221,7 +221,7 @@ spec fn has_read_terms(checked: Set<Id>, id: Id) -> Bool {
 
 // Counts a little, until the count is complete, and deals with one entry if the tenant is due.
 // `checked` has the tenants whose terms have been read in this batch.
-pub fn Job.take_turn(edit self, trash: Trash, shelves: Shelves, edit checked: Set<Id>) {
+pub fn Job.take_turn(edit self, trash: Trash, folders: TreeFolders, edit checked: Set<Id>) {
   // Nothing is deleted until `keep_erasing` has been called.
   claim if old @is_cooling() { Eraser.take_turn never called }
 
@@ -237,7 +237,7 @@ pub fn Job.take_turn(edit self, trash: Trash, shelves: Shelves, edit checked: Se
 
   // Nothing of a held tenant is changed, not even its empty top folder.
   claim before Eraser.take_turn(eraser, folder) {
-    eraser.top == "{old @id}" and identical(folder, shelves.deleting) and is_cleared(old @id)
+    eraser.top == "{old @id}" and identical(folder, folders.deleting) and is_cleared(old @id)
   }
 
   claim before Trash.finish(_, id, _) { id == old @id and is_cleared(old @id) }
@@ -253,12 +253,12 @@ pub fn Job.take_turn(edit self, trash: Trash, shelves: Shelves, edit checked: Se
   }
 
   if @is_cooling() {
-    if @read_holds(trash) { @count(shelves.cooling) }
+    if @read_holds(trash) { @count(folders.cooling) }
     return
   }
 
   // This prints once the mark has gone, or a full pipe could keep `hold` waiting.
-  @erase_unless_held(trash, shelves.deleting) catch e { @meet_obstacle("{e}") }
+  @erase_unless_held(trash, folders.deleting) catch e { @meet_obstacle("{e}") }
   if @is_finished() {
     say("{@terms.name} is deleted: {show_tally(@removed_with_top())}")
   }

@@ -28,23 +28,33 @@ import ./terms { TenantName, Terms, trash_name }
 
 const snapshot_name = "progress"
 
-// It isn't made with the shelves, so that no damage to it can stop a restore.
-pub const holds_name = "holds"
-
-fn holds_path(id: Id) -> Text { "{holds_name}/{id}" }
-
 pub type Id = Int where 1 <= it <= 1 << 53
 
-// The folders in the trash.
-pub type Shelf = terms | cooling | deleting | deleted
+// The folders in the trash, in each of which a tenant's entry is named by its number. Some are only
+// made when they're needed, so that damage to one can't stop a restore, and an older trash still
+// opens on a full disk.
+pub table Section | is_always_made: Bool {
+  holds           | false
+  terms           | true
+  cooling         | true
+  deleting        | true
+  deleted         | true
+  forgotten       | false
+  superseded      | false
+}
 
-pub fn Shelf.path(self, id: Id) -> Text { "{@name}/{id}" }
+pub fn Section.path(self, id: Id) -> Text { "{@name}/{id}" }
 
-// A fact about a tenant, kept as an empty file so that there's nothing in it to damage. Its folder
-// is only made when it's needed, so that an older trash still opens on a full disk.
-pub type Flag = forgotten | superseded
+// A fact about a tenant, kept as an empty file so that there's nothing in it to damage.
+pub type Flag = Section where it is :forgotten | :superseded
 
-fn Flag.path(self, id: Id) -> Text { "{@name}/{id}" }
+// The sections that say where a departed tenant is, in the order in which it moves. Whatever looks
+// at several goes in this order, so that it doesn't miss a tenant that moves meanwhile.
+pub table Shelf | section: Section {
+  cooling       | :cooling
+  deleting      | :deleting
+  deleted       | :deleted
+}
 
 pub type Stage = cooling | deleting | deleted(Receipt)
 
@@ -69,10 +79,12 @@ pub fn Trash.open_or_create(path: Path) -> Trash {
   root = io.Folder.open_to_edit(path)
   root.make_folders(trash_name, mode: 0o700)
   home = root.subfolder(trash_name)
-  for shelf in Shelf.all { home.make_folders(shelf.name) }
+  for section in Section.all {
+    if section.is_always_made { home.make_folders(section.name) }
+  }
 
   // A run that was killed may have renamed a folder, and not made that durable.
-  home.sync(Shelf.cooling.name)
+  home.sync(Section.cooling.name)
   root.sync()
   Trash { root, home }
 }
@@ -84,21 +96,25 @@ pub fn Trash.open_to_read(path: Path) -> Trash? {
   Trash { root, home }
 }
 
-// Lists a shelf, oldest first. Other names, such as that of an unfinished save, are left out.
-pub fn Trash.ids(self, shelf: Shelf) -> List<Id> {
+// Lists a section, oldest first. Other names, such as that of an unfinished save, are left out.
+pub fn Trash.ids(self, section: Section) -> List<Id> {
   claim if succeeds { result.is_sorted() }
   claim before io.Folder.list_names(folder, path) {
-    identical(folder, @home) and path == shelf.name
+    identical(folder, @home) and path == section.name
   }
 
-  @ids_in(shelf.name)
+  @names_in(section).filter_map(name => parse_id(name)).sorted()
 }
 
-pub fn Trash.ever_held(self) -> List<Id> { @ids_in(holds_name) }
+pub fn Trash.names_in(self, section: Section) -> List<Text> {
+  @home.list_names(section.name) catch io.Error { reason: :missing, .. } { [] }
+}
 
-pub fn Trash.flagged(self, flag: Flag) -> List<Id> { @ids_in(flag.name) }
+fn Trash.has(self, section: Section, id: Id) -> Bool {
+  claim if succeeds { io.Folder.exists(_, "{section.name}/{id}") returned result }
 
-fn Trash.has_flag(self, flag: Flag, id: Id) -> Bool { @home.exists(flag.path(id)) }
+  @home.exists(section.path(id))
+}
 
 pub fn Trash.set_flags(self, flag: Flag, ids: [Id]) {
   claim if succeeds {
@@ -110,14 +126,6 @@ pub fn Trash.set_flags(self, flag: Flag, ids: [Id]) {
   @home.make_folders(flag.name)
   for id in ids { @home.save(flag.path(id), "", durable: false) }
   @home.sync(flag.name)
-}
-
-fn Trash.ids_in(self, folder: Str) -> List<Id> {
-  @names_in(folder).filter_map(name => parse_id(name)).sorted()
-}
-
-pub fn Trash.names_in(self, folder: Str) -> List<Text> {
-  @home.list_names(folder) catch io.Error { reason: :missing, .. } { [] }
 }
 
 pub fn id_from_digits(digits: Str) -> Id? { Id.of(try digits.parse_digits(10)) }
@@ -132,19 +140,19 @@ test "a number has only one spelling" {
   expect parse_id(each("07", "+7", "7 ", "7.tmp", "0", "")) is none
 }
 
-pub fn Trash.open_shelf(self, shelf: Shelf) -> io.Folder {
+pub fn Trash.open_section(self, section: Section) -> io.Folder {
   claim if succeeds {
     any io.Folder.subfolder(folder, path) returned opened {
-      identical(folder, @home) and path == shelf.name and identical(opened, result)
+      identical(folder, @home) and path == section.name and identical(opened, result)
     }
   }
 
-  @home.subfolder(shelf.name)
+  @home.subfolder(section.name)
 }
 
 // A worker holds this for as long as it runs. It waits briefly, in case `status` is looking.
 pub fn Trash.lock_for_worker(self) -> io.Lock {
-  @open_shelf(:deleting).lock(wait: 1s) catch io.Error { reason: :busy, .. } {
+  @open_section(:deleting).lock(wait: 1s) catch io.Error { reason: :busy, .. } {
     fail Refusal.worker_is_running
   }
 }
@@ -153,7 +161,7 @@ pub fn Trash.lock_for_worker(self) -> io.Lock {
 pub fn Trash.wait_for_commands(self) { _lock = @home.lock() }
 
 pub fn Trash.is_worker_running(self) -> Bool {
-  _lock = @open_shelf(:deleting).lock(wait: 0s, shared: true) catch e {
+  _lock = @open_section(:deleting).lock(wait: 0s, shared: true) catch e {
     if e.reason is not :busy | :missing { fail e }
     return e.reason is :busy
   }
@@ -164,10 +172,10 @@ pub fn Trash.is_worker_running(self) -> Bool {
 pub fn Trash.terms(self, id: Id) -> Terms {
   claim before io.Folder.read(_, path, _) { path == "terms/{id}" }
 
-  @load<Terms>(Shelf.terms.path(id))
+  @load<Terms>(Section.terms.path(id))
 }
 
-pub fn Trash.receipt(self, id: Id) -> Receipt { @load<Receipt>(Shelf.deleted.path(id)) }
+pub fn Trash.receipt(self, id: Id) -> Receipt { @load<Receipt>(Section.deleted.path(id)) }
 
 pub fn Trash.holds(self, id: Id) -> Holds {
   claim before io.Folder.read(_, path, _) { path == "holds/{id}" }
@@ -178,20 +186,20 @@ pub fn Trash.holds(self, id: Id) -> Holds {
       or any io.Folder.read failed problem { problem.reason is :missing }
   }
 
-  @load<Holds>(holds_path(id)) catch io.Error { reason: :missing, .. } { never_held }
+  @load<Holds>(Section.holds.path(id)) catch io.Error { reason: :missing, .. } { never_held }
 }
 
 pub fn Trash.sync_holds(self) {
   claim if succeeds { has_synced(@home, "holds") }
 
-  @home.sync(holds_name)
+  @home.sync(Section.holds.name)
 }
 
 fn Trash.save_holds(self, id: Id, holds: Holds) {
   claim if succeeds { has_saved(@home, "holds/{id}", json.encode(holds)) }
 
-  @home.make_folders(holds_name)
-  @home.save(holds_path(id), json.encode(holds))
+  @home.make_folders(Section.holds.name)
+  @home.save(Section.holds.path(id), json.encode(holds))
 }
 
 // Returns none if no worker has saved one.
@@ -200,7 +208,7 @@ pub fn Trash.snapshot(self) -> Snapshot? {
 }
 
 // Whoever saves the progress holds this, so that `forget` can't undo a worker's newer save.
-fn Trash.lock_snapshot(self, wait: Duration) -> io.Lock { @open_shelf(:cooling).lock(wait) }
+fn Trash.lock_snapshot(self, wait: Duration) -> io.Lock { @open_section(:cooling).lock(wait) }
 
 fn Trash.save_snapshot(self, snapshot: Snapshot) {
   @home.save(snapshot_name, json.encode(snapshot))
@@ -228,13 +236,30 @@ fn Trash.load<T: Json + Owned>(self, path: Str) -> T {
   json.decode_saved<T>(saved) catch e { fail Refusal.damaged(@home.name_of(path), "{e}") }
 }
 
+fn Trash.shelf_of(self, id: Id) -> Shelf? {
+  for shelf in Shelf.all {
+    if @has(shelf.section, id) { return shelf }
+  }
+
+  none
+}
+
+// Lists the shelves as far as `last`, and returns the first on which each tenant was seen.
+pub fn Trash.list_shelves(self, last: Shelf) -> Map<Id, Shelf> {
+  var seen = Map<Id, Shelf>()
+  for shelf in Shelf.all {
+    for id in @ids(shelf.section) { _ = seen.get_or_insert(id, shelf) }
+    if shelf == last { break }
+  }
+
+  seen
+}
+
 // Lists every departed tenant, oldest first. What can't be read is passed to `on_failure`.
 pub fn Trash.tenants(self, on_failure: fn(LogLine)) -> List<Tenant> {
   var tenants = List<Tenant>(), seen = Set<Id>()
-
-  // This is the order in which a tenant moves, so one that moves meanwhile isn't missed.
-  for shelf in [Shelf.cooling, Shelf.deleting, Shelf.deleted] {
-    for id in @ids(shelf) {
+  for shelf in Shelf.all {
+    for id in @ids(shelf.section) {
       if not seen.add(id) { continue }
       holds: Holds? = if shelf is :deleted {
         never_held
@@ -255,7 +280,7 @@ pub fn Trash.tenants(self, on_failure: fn(LogLine)) -> List<Tenant> {
 }
 
 fn Trash.is_known_forgotten(self, id: Id) -> Bool {
-  (not @is_on(:deleted, id) and @has_flag(:forgotten, id)) catch _ { false }
+  (not @has(:deleted, id) and @has(:forgotten, id)) catch _ { false }
 }
 
 fn Trash.stage(self, shelf: Shelf, id: Id) -> Stage {
@@ -263,7 +288,6 @@ fn Trash.stage(self, shelf: Shelf, id: Id) -> Stage {
     :cooling => :cooling
     :deleting => :deleting
     :deleted => :deleted(@receipt(id))
-    :terms => panic("terms aren't a stage")
   }
 }
 
@@ -297,12 +321,12 @@ pub fn Trash.retire(self, terms: Terms, labels: [Label]) {
   @check_is_tenant(terms.name)
   id = @unused_id()
 
-  @home.save(Shelf.terms.path(id), json.encode(terms))
+  @home.save(Section.terms.path(id), json.encode(terms))
   if not labels.is_empty() {
     @save_holds(id, Holds { labels: Set.of(labels).keys(), releases: 0 })
   }
 
-  @root.rename_new(terms.name, Shelf.cooling.path(id), into: @home)
+  @root.rename_new(terms.name, Section.cooling.path(id), into: @home)
 }
 
 fn Trash.check_is_tenant(self, name: TenantName) {
@@ -314,23 +338,23 @@ fn Trash.unused_id(self) -> Id {
   // Terms are only removed once their tenant is flagged as forgotten, so no number is used twice.
   // The worker relies on that to keep them.
   claim if succeeds {
-    any Trash.ids(_, shelf) returned listed {
-      shelf == :terms and every id in listed { id < result }
+    any Trash.ids(_, section) returned listed {
+      section == :terms and every id in listed { id < result }
     }
   }
 
-  // The flags are listed after the terms, so a tenant that's forgotten meanwhile isn't missed.
+  // The flags are listed last, so a tenant that's forgotten meanwhile isn't missed.
   claim if succeeds {
-    after Trash.ids returned _ {
-      any Trash.flagged(_, flag) returned listed {
-        flag == :forgotten and every id in listed { id < result }
-      }
-    }
+    last Trash.ids(_, section) returned listed
+      and section == :forgotten
+      and every id in listed { id < result }
   }
 
-  var highest: Int = @ever_held().last() else 0
-  for shelf in Shelf.all { highest = max(highest, @ids(shelf).last() else 0) }
-  highest = max(highest, @flagged(:forgotten).last() else 0)
+  var highest = 0
+  for section in Section.all {
+    if section is not :superseded { highest = max(highest, @ids(section).last() else 0) }
+  }
+
   Id.of(highest + 1) else fail Refusal.damaged(@home.name, "it has a number that's too large")
 }
 
@@ -344,7 +368,7 @@ spec fn has_just_read(id: Id, terms: Terms, now: Moment) -> Bool {
 }
 
 // Whether the shelf was listed, and each tenant on it that left after `id` has another name.
-spec fn has_ruled_out_later(shelf: Shelf, id: Id, name: Str) -> Bool {
+spec fn has_ruled_out_later(shelf: Section, id: Id, name: Str) -> Bool {
   any Trash.ids(_, asked) returned listed {
     asked == shelf and every other in listed { other <= id or has_other_name(other, name) }
   }
@@ -367,14 +391,13 @@ pub fn Trash.restore(self, name: TenantName) -> Id {
     has_ruled_out_later(:cooling, id, name)
       and has_ruled_out_later(:deleting, id, name)
       and has_ruled_out_later(:deleted, id, name)
-      and Trash.has_flag(_, :superseded, id) returned false
+      and Trash.has(_, :superseded, id) returned false
   }
 
   _lock = @home.lock()
-
-  // This is the order in which a tenant moves, so one that moves meanwhile isn't missed.
-  cooling = @ids(:cooling)
-  departed = (cooling + @ids(:deleting) + @ids(:deleted)).sorted()
+  shelves = @list_shelves(last: :deleted)
+  departed = shelves.keys().sorted()
+  cooling = departed.filter(id => shelves.get(id) == :cooling)
   for at, id in reverse departed {
     invariant every later in departed[at..] { has_other_name(later, name) }
 
@@ -383,7 +406,7 @@ pub fn Trash.restore(self, name: TenantName) -> Id {
     }
 
     if terms.name != name { continue }
-    if @has_flag(:superseded, id) {
+    if @has(:superseded, id) {
       fail Refusal.last_is_forgotten(name, @still_cooling(name, cooling, id + 1))
     }
 
@@ -442,7 +465,7 @@ fn Trash.put_back(self, id: Id, terms: Terms, now: Moment) -> Bool {
   }
 
   if terms.is_due(now) { return false }
-  @home.rename_new(Shelf.cooling.path(id), terms.name, into: @root) catch e {
+  @home.rename_new(Section.cooling.path(id), terms.name, into: @root) catch e {
     if e.reason is :missing { return false }  // It fell due just now, and the worker has taken it.
     if e.reason is :exists { fail Refusal.name_in_use(terms.name) }
     fail e
@@ -470,21 +493,13 @@ fn Trash.choose(self, name: TenantName, number: Id?) -> (Id, Terms) {
 
   id = number else @only_one_named(name)
   terms = @named_terms(name, id)
-
-  // This is the order in which a tenant moves, so one that moves meanwhile isn't missed.
-  if @is_on(:cooling, id) or @is_on(:deleting, id) { return (id, terms) }
-  if @is_on(:deleted, id) { fail Refusal.is_deleted(id) }
-  fail Refusal.is_restored(id)
-}
-
-fn Trash.is_on(self, shelf: Shelf, id: Id) -> Bool {
-  claim if succeeds { io.Folder.exists(_, "{shelf.name}/{id}") returned result }
-
-  @home.exists(shelf.path(id))
+  shelf = @shelf_of(id) else fail Refusal.is_restored(id)
+  if shelf is :deleted { fail Refusal.is_deleted(id) }
+  (id, terms)
 }
 
 // Whether the shelf was listed, and each tenant on it but `id` has another name.
-spec fn has_ruled_out_others(shelf: Shelf, id: Id, name: Str) -> Bool {
+spec fn has_ruled_out_others(shelf: Section, id: Id, name: Str) -> Bool {
   any Trash.ids(_, asked) returned listed {
     asked == shelf and every other in listed { other == id or has_other_name(other, name) }
   }
@@ -498,8 +513,8 @@ fn Trash.only_one_named(self, name: TenantName) -> Id {
       and has_ruled_out_others(:deleted, result, name)
   }
 
-  remaining = Set.of(@ids(:cooling) + @ids(:deleting))
-  departed = remaining.union(Set.of(@ids(:deleted))).keys().sorted()
+  shelves = @list_shelves(last: :deleted)
+  departed = shelves.keys().sorted()
   var named = List<Id>(), unknown: (Id, Text)? = none
   for at, id in departed {
     invariant if unknown is none {
@@ -514,7 +529,7 @@ fn Trash.only_one_named(self, name: TenantName) -> Id {
     if terms.name == name { named.push(id) }
   }
 
-  offered = named.filter(id => remaining.has(id))
+  offered = named.filter(id => shelves.get(id) != :deleted)
   if unknown is some((id, why)) { fail Refusal.name_may_be_shared(name, id, why, offered) }
   if named.size > 1 { fail Refusal.name_is_shared(name, offered) }
   named.first() else fail Refusal.none_departed(name)
@@ -530,7 +545,7 @@ pub fn Trash.set_promise(self, name: TenantName, number: Id?, promised_by: Momen
 
   _lock = @home.lock()
   (id, terms) = @choose(name, number)
-  @home.save(Shelf.terms.path(id), json.encode(Terms { ..terms, promised_by }))
+  @home.save(Section.terms.path(id), json.encode(Terms { ..terms, promised_by }))
 }
 
 spec fn has_durable_hold(id: Id, label: Label) -> Bool {
@@ -563,10 +578,10 @@ pub fn Trash.hold(self, name: TenantName, number: Id?, label: Label) -> Bool {
   claim if succeeds {
     last Trash.is_busy(_, id) returned false
       and after Trash.is_busy returned _ {
-        Trash.is_on(_, :deleting, id) returned result
+        Trash.has(_, :deleting, id) returned result
           and (result
-            or (Trash.is_on(_, :deleted, id) returned false
-              and Trash.has_flag(_, :forgotten, id) returned false))
+            or (Trash.has(_, :deleted, id) returned false
+              and Trash.has(_, :forgotten, id) returned false))
       }
   }
 
@@ -585,10 +600,10 @@ pub fn Trash.hold(self, name: TenantName, number: Id?, label: Label) -> Bool {
     if tasks.sleep(1ms) is not :woke { fail @home.error("", :canceled) }
   }
 
-  if @is_on(:deleting, id) { return true }
+  if @has(:deleting, id) { return true }
 
   // That may have been its last turn. A receipt only goes once its tenant has been flagged.
-  if @is_on(:deleted, id) or @has_flag(:forgotten, id) { fail Refusal.is_deleted(id) }
+  if @has(:deleted, id) or @has(:forgotten, id) { fail Refusal.is_deleted(id) }
   false
 }
 
@@ -651,7 +666,7 @@ pub fn Trash.condemn_if_due(self, id: Id, terms: Terms, now: Moment) {
   }
 
   if not terms.is_due(now) { return }
-  @home.rename_new(Shelf.cooling.path(id), Shelf.deleting.path(id), durable: false) catch e {
+  @home.rename_new(Section.cooling.path(id), Section.deleting.path(id), durable: false) catch e {
     if e.reason is not :missing { fail e }
   }
 }
@@ -666,8 +681,8 @@ pub fn Trash.sync_condemned(self) {
     has_synced(@home, "deleting") and has_synced(@home, "cooling")
   }
 
-  @home.sync(Shelf.deleting.name)
-  @home.sync(Shelf.cooling.name)
+  @home.sync(Section.deleting.name)
+  @home.sync(Section.cooling.name)
 }
 
 // Removes a tenant's top folder, which has been emptied. Returns false if it's no longer empty.
@@ -679,6 +694,6 @@ pub fn Trash.finish(self, id: Id, receipt: Receipt) -> Bool {
       and path == "deleting/{id}"
   }
 
-  @home.save(Shelf.deleted.path(id), json.encode(receipt))
-  @home.remove_folder_if_empty(Shelf.deleting.path(id))
+  @home.save(Section.deleted.path(id), json.encode(receipt))
+  @home.remove_folder_if_empty(Section.deleting.path(id))
 }

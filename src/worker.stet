@@ -3,7 +3,7 @@ import io
 import tasks
 import ./forecast { Rate }
 import ./holds { is_held, never_held }
-import ./job { Job, Shelves }
+import ./job { Job, TreeFolders }
 import ./outlook
 import ./pace { Budget, Pace }
 import ./progress { Progress, Snapshot }
@@ -39,7 +39,7 @@ fn first_rate(saved: Snapshot?, settings: Settings) -> Rate {
 
 type Worker {
   trash: read Trash,
-  shelves: Shelves,
+  folders: TreeFolders,
   step: Step,
   jobs: Map<Id, Job> = Map(),
   rota: Rota = Rota.new(),
@@ -90,7 +90,7 @@ pub fn run(trash: Trash, settings: Settings) -> Bool {
 
   // Only what's on the deleting shelf is erased.
   claim before Eraser.take_turn(_, folder) {
-    any Trash.open_shelf(_, shelf) returned opened {
+    any Trash.open_section(_, shelf) returned opened {
       shelf == :deleting and identical(opened, folder)
     }
   }
@@ -100,7 +100,10 @@ pub fn run(trash: Trash, settings: Settings) -> Bool {
     last Trash.terms(_, asked) returned loaded and asked == id and loaded == terms
   }
 
-  shelves = Shelves { cooling: trash.open_shelf(:cooling), deleting: trash.open_shelf(:deleting) }
+  folders = TreeFolders {
+    cooling: trash.open_section(:cooling),
+    deleting: trash.open_section(:deleting),
+  }
 
   _lock = trash.lock_for_worker()  // A second worker would double the budget.
   saved = trash.snapshot() catch e {
@@ -111,7 +114,7 @@ pub fn run(trash: Trash, settings: Settings) -> Bool {
 
   var worker = Worker {
     trash,
-    shelves,
+    folders,
     saved,
     inherited: resumed(saved, settings.step),
     step: settings.step,
@@ -243,7 +246,7 @@ fn Worker.work(edit self, turns: Size) {
     if not tasks.yield_now() { return }
     id = @rota.next() else return
     edit job = @jobs.get(id) else panic("every member of the rota has a job")
-    job.take_turn(@trash, @shelves, edit checked)
+    job.take_turn(@trash, @folders, edit checked)
     if not job.wants_turns() { @rota.leave(id) }
     if job.is_finished() { _ = @jobs.swap_remove(id) }
   }
@@ -306,7 +309,7 @@ fn Worker.is_held_now(self, id: Id) -> Bool {
 // Most tenants have never been held, so a listing saves reading each one's holds. If it fails, all
 // are read, and each job reports its own failure.
 fn Worker.read_holds(edit self) {
-  listed = Set.of(@trash.ever_held() catch _ { @jobs.keys() })
+  listed = Set.of(@trash.ids(:holds) catch _ { @jobs.keys() })
   for id, edit job in @jobs {
     if listed.has(id) or job.holds != never_held { _ = job.read_holds(@trash) }
   }
