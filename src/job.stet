@@ -8,6 +8,7 @@ import ./progress { Progress, Receipt, Tally }
 import ./report { obstacle_warning, say, show_tally, warn }
 import ./shrink { Step }
 import ./terms { Terms }
+import ./terms_copy { Batch, TermsCopy }
 import ./trash { Id, Stage, Tenant, Trash }
 
 // How long a tenant sits out after a whole pass in which nothing could be removed.
@@ -20,12 +21,10 @@ pub data TreeFolders { cooling: io.Folder, deleting: io.Folder }
 
 pub type Job {
   pub readonly id: Id,
-  pub readonly terms: Terms,  // as last read
-  pub readonly has_unreadable_terms: Bool = false,
+  pub readonly terms: TermsCopy,
   pub readonly progress: Progress,
   pub readonly step: Step,
   pub readonly holds: Holds? = never_held,  // as last read, or none if they couldn't be
-  earliest_end: Moment,  // of its cooling-off period, in any terms that have been read
   phase: Phase = :cooling,
   census: Census? = none,
   found: Tally = Tally {},  // what was done before the census began, and what it has found
@@ -35,22 +34,24 @@ pub type Job {
   is_first_pass: Bool = true,  // So any obstacle in its progress may be an earlier run's.
 }
   claim if @phase is :erasing(eraser) { eraser.top == "{@id}" and eraser.step == @step }
-  claim @earliest_end <= @terms.cooling_ends
   claim every pub method { @id == old @id and @step == old @step }
-  claim every pub method except [set_terms, read_terms, condemn_if_due, take_turn] {
-    @terms == old @terms
+  claim every pub method except [retry_terms, refresh_terms, condemn_if_due, take_turn] {
+    @terms.last_read == old @terms.last_read
   }
   claim every pub method except [keep_erasing] {
     if old @is_cooling() { @is_cooling() }
   }
 
 pub fn Job.new(id: Id, take terms: Terms, step: Step, take progress: Progress) -> Job {
-  claim result.id == id and result.terms == terms and result.step == step and result.is_cooling()
+  claim result.id == id
+    and result.terms.last_read == terms
+    and result.step == step
+    and result.is_cooling()
 
   // A restart forgets nothing that status has been told.
   claim result.progress == progress
 
-  var job = Job { id, earliest_end: terms.cooling_ends, terms, step, progress }
+  var job = Job { id, terms: TermsCopy.new(terms), step, progress }
   if not job.progress.is_counted { job.begin_count() }
   job
 }
@@ -58,11 +59,11 @@ pub fn Job.new(id: Id, take terms: Terms, step: Step, take progress: Progress) -
 pub fn Job.is_cooling(self) -> Bool { @phase is :cooling }
 pub fn Job.is_finished(self) -> Bool { @phase is :finished }
 pub fn Job.is_held(self) -> Bool { is_held(@holds) }
-pub fn Job.is_paused(self) -> Bool { @is_held() or @has_unreadable_terms }
+pub fn Job.is_paused(self) -> Bool { @is_held() or @terms.is_unreadable }
 
 pub fn Job.tenant(self) -> Tenant {
   stage: Stage = if @is_cooling() { :cooling } else { :deleting }
-  Tenant { id: @id, terms: @terms, stage, holds: @holds }
+  Tenant { id: @id, terms: @terms.last_read, stage, holds: @holds }
 }
 
 pub fn Job.wants_turns(self) -> Bool {
@@ -88,26 +89,8 @@ pub fn Job.is_retrying(self) -> Bool {
   @progress.is_stuck and (@is_cooling() or not @is_first_pass)
 }
 
-pub fn Job.set_terms(edit self, take terms: Terms) {
-  @earliest_end = min(@earliest_end, terms.cooling_ends)
-  @terms = terms
-}
-
-// Returns false if they can't be read, which pauses the job until they can.
-pub fn Job.read_terms(edit self, trash: Trash) -> Bool {
-  claim if result { Trash.terms(_, @id) returned _ } else { Trash.terms failed _ }
-
-  terms = trash.terms(@id) catch e {
-    if tasks.is_canceled() { return false }
-    if not @has_unreadable_terms { warn(report.unreadable_terms(@terms, "{e}")) }
-    @has_unreadable_terms = true
-    return false
-  }
-
-  @set_terms(terms)
-  @has_unreadable_terms = false
-  true
-}
+pub fn Job.retry_terms(edit self, trash: Trash) { @terms.retry_if_unreadable(trash, @id) }
+pub fn Job.refresh_terms(edit self, trash: Trash) -> Text? { @terms.refresh(trash, @id) }
 
 spec fn has_found_no_hold(id: Id) -> Bool {
   last Trash.holds(_, asked) returned found and asked == id and found.labels.is_empty()
@@ -140,7 +123,7 @@ pub fn Job.read_holds(edit self, trash: Trash) -> Bool {
     @holds = holds
   } catch e {
     if tasks.is_canceled() { return false }
-    if @holds is not none { warn(report.unreadable_holds(@terms, "{e}")) }
+    if @holds is not none { warn(report.unreadable_holds(@terms.last_read, "{e}")) }
     @holds = none
     return false
   }
@@ -150,6 +133,8 @@ pub fn Job.read_holds(edit self, trash: Trash) -> Bool {
 
 pub fn Job.condemn_if_due(edit self, trash: Trash, now: Moment) {
   claim Trash.condemn_if_due.calls.size <= 1
+
+  // A deletion only begins by the terms that are saved now, however long the worker has run.
   claim before Trash.condemn_if_due(_, id, terms, time) {
     id == old @id
       and time == now
@@ -160,16 +145,14 @@ pub fn Job.condemn_if_due(edit self, trash: Trash, now: Moment) {
   }
 
   // Only a hold, or terms that can't be read, keep a due tenant where it is.
-  claim if succeeds and now >= @terms.cooling_ends and not old @is_held() {
+  claim if succeeds and now >= @terms.last_read.cooling_ends and not old @is_held() {
     Trash.condemn_if_due returned _ or Job.read_holds returned false or Trash.terms failed _
   }
 
-  // Most tenants can't be due yet, which saves reading their terms at each look. A period that was
-  // lengthened by hand may be put back, so this goes by the earliest end.
-  if @is_held() or now < @earliest_end { return }
+  if @is_held() or not @terms.may_be_due(now) { return }
   trash.set_busy(@id, true)
-  if @read_holds(trash) and @read_terms(trash) {
-    trash.condemn_if_due(@id, @terms, now) catch e {
+  if @read_holds(trash) and @terms.confirm(trash, @id) {
+    trash.condemn_if_due(@id, @terms.last_read, now) catch e {
       trash.set_busy(@id, false)
       fail e
     }
@@ -190,7 +173,7 @@ pub fn Job.keep_erasing(edit self) {
 
   match @phase {
     :cooling => {
-      if not @is_held() { say("{@terms.name} is due, and is being deleted") }
+      if not @is_held() { say("{@terms.last_read.name} is due, and is being deleted") }
       @phase = :erasing(Eraser.new("{@id}", @step, @progress.last_cut))
 
       // A count that's under way may have missed entries while the folder was changing shelves.
@@ -215,13 +198,12 @@ fn Job.begin_count(edit self) {
   @progress.is_counted = false
 }
 
-spec fn has_read_terms(checked: Set<Id>, id: Id) -> Bool {
-  checked.has(id) or Trash.terms(_, id) returned _
+spec fn has_read_terms(batch: Batch, id: Id) -> Bool {
+  batch.confirmed.has(id) or Trash.terms(_, id) returned _
 }
 
 // Counts a little, until the count is complete, and deals with one entry if the tenant is due.
-// `checked` has the tenants whose terms have been read in this batch.
-pub fn Job.take_turn(edit self, trash: Trash, folders: TreeFolders, edit checked: Set<Id>) {
+pub fn Job.take_turn(edit self, trash: Trash, folders: TreeFolders, edit batch: Batch) {
   // Nothing is deleted until `keep_erasing` has been called.
   claim if old @is_cooling() { Eraser.take_turn never called }
 
@@ -243,15 +225,11 @@ pub fn Job.take_turn(edit self, trash: Trash, folders: TreeFolders, edit checked
   claim before Trash.finish(_, id, _) { id == old @id and is_cleared(old @id) }
 
   // Nor is anything of a tenant whose terms haven't been read in this batch.
-  claim before Eraser.take_turn(_, _) { has_read_terms(old checked, old @id) }
-  claim before Trash.finish(_, id, _) { has_read_terms(old checked, id) }
-  claim every id in checked { has_read_terms(old checked, id) }
+  claim before Eraser.take_turn(_, _) { has_read_terms(old batch, old @id) }
+  claim before Trash.finish(_, id, _) { has_read_terms(old batch, id) }
+  claim every id in batch.confirmed { has_read_terms(old batch, id) }
 
-  if not checked.has(@id) {
-    if not @read_terms(trash) { return }
-    _ = checked.add(@id)
-  }
-
+  if not @terms.confirm_once(trash, @id, edit batch) { return }
   if @is_cooling() {
     if @read_holds(trash) { @count(folders.cooling) }
     return
@@ -260,7 +238,7 @@ pub fn Job.take_turn(edit self, trash: Trash, folders: TreeFolders, edit checked
   // This prints once the mark has gone, or a full pipe could keep `hold` waiting.
   @erase_unless_held(trash, folders.deleting) catch e { @meet_obstacle("{e}") }
   if @is_finished() {
-    say("{@terms.name} is deleted: {show_tally(@removed_with_top())}")
+    say("{@terms.last_read.name} is deleted: {show_tally(@removed_with_top())}")
   }
 }
 
@@ -348,7 +326,7 @@ fn Job.advance(edit self, removed: Tally) {
 fn Job.meet_obstacle(edit self, take failure: Text) {
   if replace(edit @has_pass_failed, true) { return }
   if @progress.obstacle == failure and not @is_first_pass { return }
-  warn(obstacle_warning(@terms, failure))
+  warn(obstacle_warning(@terms.last_read, failure))
   @progress.obstacle = failure
 }
 

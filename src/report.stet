@@ -83,6 +83,10 @@ pub fn unreadable_terms(terms: Terms, failure: Str) -> Text {
   "{terms.name} is left as it is, since its terms can't be read: {failure}"
 }
 
+pub fn unreadable_promise(terms: Terms, failure: Str) -> Text {
+  "{terms.name} may have a new promise, which can't be read: {failure}"
+}
+
 pub fn unreadable_holds(terms: Terms, failure: Str) -> Text {
   "{terms.name} is treated as held, since its holds can't be read: {failure}"
 }

@@ -11,6 +11,7 @@ import ./refusal { Refusal }
 import ./report { Warnings, say, warn }
 import ./rota { Rota }
 import ./shrink { Step }
+import ./terms_copy { Batch }
 import ./trash { Id, Trash }
 import ./eraser { Eraser, deletion_count }
 
@@ -48,7 +49,7 @@ type Worker {
   scan_failures: Warnings = Warnings {},
   probe_failures: Warnings = Warnings {},
   save_failures: Warnings = Warnings {},
-  promise_failures: Warnings = Warnings {},
+  refresh_failures: Warnings = Warnings {},
   promises_at_risk: Warnings = Warnings {},
   saved: Snapshot?,
   inherited: Map<Id, Progress>,   // from an earlier run, for the tenants that have no job yet
@@ -129,7 +130,7 @@ pub fn run(trash: Trash, settings: Settings) -> Bool {
   })
 
   not worker.has_missed_work and worker.jobs.all((_, job) => {
-    job.is_held() or not (job.progress.is_stuck or job.has_unreadable_terms)
+    job.is_held() or not (job.progress.is_stuck or job.terms.is_unreadable)
   })
 }
 
@@ -202,7 +203,7 @@ fn Worker.measure_rate(edit self, elapsed: Duration, settings: Settings) {
 // hasn't been able to look at yet, or whose terms or holds it can't read, may have work left.
 fn Worker.reset_rate_if_idle(edit self, settings: Settings) {
   if not @rota.members.is_empty() or not @inherited.is_empty() { return }
-  if @jobs.all((_, job) => job.holds is not none and not job.has_unreadable_terms) {
+  if @jobs.all((_, job) => job.holds is not none and not job.terms.is_unreadable) {
     @rate = settings.full_rate()
   }
 }
@@ -231,7 +232,7 @@ fn Worker.work(edit self, turns: Size) {
   // Nobody is dropped but the tenant that has just had its turn.
   claim before Rota.leave(_, id) { last Rota.next returned some(chosen) and id == chosen }
 
-  var checked = Set<Id>()
+  var batch = Batch.new()
   for taken in 0..turns {
     // A tenant only leaves the rota when it has no work for a turn.
     invariant @has_everyone_in_rota()
@@ -241,12 +242,12 @@ fn Worker.work(edit self, turns: Size) {
     invariant Rota.next.calls.size == taken and Job.take_turn.calls.size == taken
 
     // So a tenant's later turns needn't read its terms again.
-    invariant every tenant in checked { Trash.terms(_, tenant) returned _ }
+    invariant every tenant in batch.confirmed { Trash.terms(_, tenant) returned _ }
 
     if not tasks.yield_now() { return }
     id = @rota.next() else return
     edit job = @jobs.get(id) else panic("every member of the rota has a job")
-    job.take_turn(@trash, @folders, edit checked)
+    job.take_turn(@trash, @folders, edit batch)
     if not job.wants_turns() { @rota.leave(id) }
     if job.is_finished() { _ = @jobs.swap_remove(id) }
   }
@@ -261,9 +262,7 @@ fn Worker.scan(edit self) {
   claim @has_everyone_in_rota()
 
   @read_holds()
-  for _, edit job in @jobs {
-    if job.has_unreadable_terms { _ = job.read_terms(@trash) }
-  }
+  for _, edit job in @jobs { job.retry_terms(@trash) }
 
   var failures = List<Failure>()
   @scan_shelves(edit failures) catch e { failures.push(Failure { message: "{e}", id: none }) }
@@ -376,11 +375,6 @@ fn Worker.scan_shelves(edit self, edit failures: List<Failure>) {
 }
 
 fn Worker.condemn_if_due(edit self, id: Id) {
-  // A deletion only begins by the terms that are saved now, however long the worker has run.
-  claim before Trash.condemn_if_due(_, moved, terms, _) {
-    last Trash.terms(_, asked) returned saved and asked == moved and saved == terms
-  }
-
   // A tenant is judged by its own job's terms, and by the clock as it is now.
   claim Trash.condemn_if_due.calls.size <= 1
   claim if succeeds {
@@ -448,30 +442,28 @@ fn Worker.save_progress(edit self) {
   @saved = snapshot
 }
 
-// A promise can be replaced at any time. If one can't be read, the last that was read stands.
-fn Worker.read_promises(edit self) {
-  var failures = Set<Text>()
-  for id, edit job in @jobs {
-    job.set_terms(@trash.terms(id)) catch e {
-      if tasks.is_canceled() { return }
-      _ = failures.add("{job.terms.name} may have a new promise, which can't be read: {e}")
-    }
+fn Worker.refresh_terms(edit self) {
+  var warnings = Set<Text>()
+  for _, edit job in @jobs {
+    warning = job.refresh_terms(@trash) else continue
+    if tasks.is_canceled() { return }
+    _ = warnings.add(warning)
   }
 
-  @promise_failures.update(failures)
+  @refresh_failures.update(warnings)
 }
 
 fn Worker.report(edit self) {
   claim @has_everyone_in_rota()
 
-  @read_promises()
+  @refresh_terms()
   @read_holds()
   @update_rota()
 
   // As in `status`, a tenant whose terms can't be read is left out of the forecast.
   var snapshot = @snapshot()
   for id, job in @jobs {
-    if job.has_unreadable_terms { _ = snapshot.tenants.swap_remove(id) }
+    if job.terms.is_unreadable { _ = snapshot.tenants.swap_remove(id) }
   }
 
   now = Clock.now()
