@@ -11,12 +11,12 @@ type Length = Int where 0 <= it <= 20_000
 fn count_and_erase(counts_first: Bool) -> (Tally, Tally) {
   shelf = io.Folder.open_to_edit("shelf")
   var census = Census.new("1", 4096), eraser = Eraser.new("1", 4096)
-  var total = Tally {}, done = Tally {}
+  var total = Tally {}, done = Tally {}, last_cut: shrink.Cut? = none
   while counts_first and not census.take_turn(shelf, edit total) {}
   loop {
     _ = census.take_turn(shelf, edit total)
     done.turns += 1
-    match eraser.take_turn(shelf) {
+    match eraser.take_turn(shelf, edit last_cut) {
       :removed(bytes) => done.add(Tally { entries: 1, bytes })
       :cut(bytes) => done.add(Tally { bytes })
       :moved_on | :left_folder => {}

@@ -22,7 +22,6 @@ pub type Outcome =
 pub type Eraser {
   pub readonly top: Text,
   pub readonly step: Step,
-  pub readonly last_cut: Cut?,
   walk: Walk,
   shrinking: Text? = none,
   has_changed_tree: Bool = false,
@@ -30,9 +29,7 @@ pub type Eraser {
   claim @walk.is_in_tree(@top)
   claim if @shrinking is some(path) { is_in_tree(@top, path) }
 
-pub fn Eraser.new(top: Str, step: Step, last_cut: Cut? = none) -> Eraser {
-  Eraser { top, step, last_cut, walk: Walk.new(top) }
-}
+pub fn Eraser.new(top: Str, step: Step) -> Eraser { Eraser { top, step, walk: Walk.new(top) } }
 
 // How many folders it's in.
 pub fn Eraser.depth(self) -> Size { @walk.depth() }
@@ -60,7 +57,8 @@ spec fn is_found_in_tree(shelf: io.Folder, top: Str, parent: io.Folder, name: St
 }
 
 // Deals with one entry. If that fails, the entry is left, and the next turn goes on after it.
-pub fn Eraser.take_turn(edit self, shelf: io.Folder) -> Outcome {
+// The caller keeps `last_cut`, since a huge file can outlast a pass, and even a worker.
+pub fn Eraser.take_turn(edit self, shelf: io.Folder, edit last_cut: Cut?) -> Outcome {
   // The turn that finds the tree empty deletes nothing, which leaves room to remove its top.
   claim deletion_count() <= 1
   claim if succeeds and result is :emptied { deletion_count() == 0 }
@@ -103,7 +101,7 @@ pub fn Eraser.take_turn(edit self, shelf: io.Folder) -> Outcome {
 
   visit = @next_visit() else return :ended(not @has_changed_tree)
   outcome = match visit {
-    :entry(path) => @visit(shelf, path)
+    :entry(path) => @visit(shelf, path, edit last_cut)
     :leaving(path) => @leave(shelf, path)
   }
 
@@ -115,7 +113,7 @@ fn Eraser.next_visit(edit self) -> walk.Visit? {
   if @shrinking.take() is some(path) { :entry(path) } else { @walk.next() }
 }
 
-fn Eraser.visit(edit self, shelf: io.Folder, path: Str) -> Outcome {
+fn Eraser.visit(edit self, shelf: io.Folder, path: Str, edit last_cut: Cut?) -> Outcome {
   proved require is_in_tree(@top, path)
 
   // A huge file isn't removed whole, unless `cut` has just found that it no longer needs shrinking.
@@ -123,7 +121,7 @@ fn Eraser.visit(edit self, shelf: io.Folder, path: Str) -> Outcome {
   claim before io.Folder.remove(_, _, _) {
     last file_details.metadata_in(_, examined) returned some(seen)
       and examined == path
-      and (not shrink.needs_shrinking(shrink.without_growth(seen, old @last_cut), old @step)
+      and (not shrink.needs_shrinking(shrink.without_growth(seen, old last_cut), old @step)
         or shrink.cut returned none)
   }
 
@@ -133,16 +131,16 @@ fn Eraser.visit(edit self, shelf: io.Folder, path: Str) -> Outcome {
     return :moved_on
   }
 
-  is_huge = shrink.next_length(shrink.without_growth(found, @last_cut), @step) is not none
+  is_huge = shrink.next_length(shrink.without_growth(found, last_cut), @step) is not none
   if is_huge
-      and shrink.cut(open_to_shrink(shelf, path, found), @step, edit @last_cut) is some(bytes) {
+      and shrink.cut(open_to_shrink(shelf, path, found), @step, edit last_cut) is some(bytes) {
     @shrinking = path
     return :cut(bytes)
   }
 
   (parent, name) = walk.open_parent(shelf, path) else return :moved_on
   parent.remove(name, durable: false)
-  if @last_cut?.was_made_in(found) == true { @last_cut = none }  // Its inode may be used again.
+  if last_cut?.was_made_in(found) == true { last_cut = none }  // Its inode may be used again.
   :removed(shrink.bytes_held(found))
 }
 

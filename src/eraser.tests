@@ -8,9 +8,9 @@ fn put(path: Str, contents: [u8] = "x") { Fs.write_file(path, contents) }
 // Runs passes over shelf/1 until it's empty or one is fruitless. Returns the last one's failures.
 fn erase(after_turn: fn() = do_nothing) -> List<Text> {
   shelf = io.Folder.open_to_edit("shelf")
-  var eraser = Eraser.new("1", 4096), failures = List<Text>()
+  var eraser = Eraser.new("1", 4096), last_cut: Cut? = none, failures = List<Text>()
   loop {
-    outcome = eraser.take_turn(shelf) catch e {
+    outcome = eraser.take_turn(shelf, edit last_cut) catch e {
       failures.push("{e}")
       continue
     }

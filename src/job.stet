@@ -174,7 +174,7 @@ pub fn Job.keep_erasing(edit self) {
   match @phase {
     :cooling => {
       if not @is_held() { say("{@terms.last_read.name} is due, and is being deleted") }
-      @phase = :erasing(Eraser.new("{@id}", @step, @progress.last_cut))
+      @phase = :erasing(Eraser.new("{@id}", @step))
 
       // A count that's under way may have missed entries while the folder was changing shelves.
       if not @progress.is_counted { @begin_count() }
@@ -185,7 +185,7 @@ pub fn Job.keep_erasing(edit self) {
 }
 
 fn Job.begin_another_pass(edit self) {
-  @phase = :erasing(Eraser.new("{@id}", @step, @progress.last_cut))
+  @phase = :erasing(Eraser.new("{@id}", @step))
   @has_pass_failed = false
   @is_first_pass = false
   @begin_count()
@@ -218,14 +218,14 @@ pub fn Job.take_turn(edit self, trash: Trash, folders: TreeFolders, edit batch: 
   claim deletion_count() <= 1
 
   // Nothing of a held tenant is changed, not even its empty top folder.
-  claim before Eraser.take_turn(eraser, folder) {
+  claim before Eraser.take_turn(eraser, folder, _) {
     eraser.top == "{old @id}" and identical(folder, folders.deleting) and is_cleared(old @id)
   }
 
   claim before Trash.finish(_, id, _) { id == old @id and is_cleared(old @id) }
 
   // Nor is anything of a tenant whose terms haven't been read in this batch.
-  claim before Eraser.take_turn(_, _) { has_read_terms(old batch, old @id) }
+  claim before Eraser.take_turn(_, _, _) { has_read_terms(old batch, old @id) }
   claim before Trash.finish(_, id, _) { has_read_terms(old batch, id) }
   claim every id in batch.confirmed { has_read_terms(old batch, id) }
 
@@ -284,13 +284,12 @@ fn Job.erase(edit self, trash: Trash, deleting: io.Folder) {
   :erasing(eraser) = edit @phase else return
   @progress.done.add(Tally { turns: 1 })
   depth = eraser.depth()
-  outcome = eraser.take_turn(deleting) catch e {
+  outcome = eraser.take_turn(deleting, edit @progress.last_cut) catch e {
     @take_back_turn()
     fail e
   }
 
   @openings = max(@openings + eraser.depth() - depth, 0)  // It may leave one that was taken back.
-  @progress.last_cut = eraser.last_cut
   if outcome is :left_folder | :ended(_) { @take_back_turn() }
   match outcome {
     :removed(bytes) => @advance(Tally { entries: 1, bytes })

@@ -1,4 +1,6 @@
-// How far a tenant's deletion has got. It never decides what's deleted.
+// What's saved of how far a tenant's deletion has got. It never decides whether anything is
+// deleted. `last_cut` decides where a huge file is cut next, and the rest is for reports and
+// forecasts.
 import json { Json }
 import ./forecast { Rate }
 import ./shrink { Cut }
@@ -30,7 +32,7 @@ pub data Progress {
   obstacle: Text? = none,  // the latest reason that something was left
   is_stuck: Bool = false,
   is_being_retried: Bool = false,  // It was stuck, but not sitting out, when this was saved.
-  last_cut: Cut? = none,           // where a later pass or run carries on with a huge file
+  last_cut: Cut? = none,           // where the next cut of that file is measured from
 }
 
 // What the worker saves, for `status` and for its own next run.

@@ -90,7 +90,7 @@ pub fn run(trash: Trash, settings: Settings) -> Bool {
   claim before shrink.cut(_, step, _) { step == settings.step }
 
   // Only what's on the deleting shelf is erased.
-  claim before Eraser.take_turn(_, folder) {
+  claim before Eraser.take_turn(_, folder, _) {
     any Trash.open_section(_, shelf) returned opened {
       shelf == :deleting and identical(opened, folder)
     }
@@ -223,7 +223,7 @@ fn Worker.work(edit self, turns: Size) {
   }
 
   // A tenant only loses anything in a batch in which its terms have been read.
-  claim before Eraser.take_turn(_, _) {
+  claim before Eraser.take_turn(_, _, _) {
     last Rota.next returned some(chosen) and Trash.terms(_, chosen) returned _
   }
 
