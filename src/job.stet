@@ -1,12 +1,13 @@
 // What the worker keeps for one departed tenant, and what it does with that tenant's turn.
 import io
 import tasks
-import ./census { Census }
-import ./eraser { Eraser, deletion_count }
+import ./eraser { Eraser, Outcome, deletion_count }
 import ./holds { Holds, is_held, never_held }
-import ./progress { Progress, Receipt, Tally }
+import ./meter { Meter }
+import ./obstacles { Obstacles }
+import ./progress { Progress, Receipt }
 import ./report { obstacle_warning, say, show_tally, warn }
-import ./shrink { Step }
+import ./shrink { Cut, Step }
 import ./terms { Terms }
 import ./terms_copy { Batch, TermsCopy }
 import ./trash { Id, Stage, Tenant, Trash }
@@ -21,17 +22,13 @@ pub data TreeFolders { cooling: io.Folder, deleting: io.Folder }
 
 pub type Job {
   pub readonly id: Id,
-  pub readonly terms: TermsCopy,
-  pub readonly progress: Progress,
   pub readonly step: Step,
+  pub readonly terms: TermsCopy,
   pub readonly holds: Holds? = never_held,  // as last read, or none if they couldn't be
+  pub readonly obstacles: Obstacles,
   phase: Phase = :cooling,
-  census: Census? = none,
-  found: Tally = Tally {},  // what was done before the census began, and what it has found
-  openings: Size = 0,  // the turns in its progress that opened folders which the eraser is still in
-  lost_turns: Size = 0,  // those taken back out of its progress since the census began
-  has_pass_failed: Bool = false,
-  is_first_pass: Bool = true,  // So any obstacle in its progress may be an earlier run's.
+  meter: Meter,
+  last_cut: Cut?,
 }
   claim if @phase is :erasing(eraser) { eraser.top == "{@id}" and eraser.step == @step }
   claim every pub method { @id == old @id and @step == old @step }
@@ -42,18 +39,25 @@ pub type Job {
     if old @is_cooling() { @is_cooling() }
   }
 
-pub fn Job.new(id: Id, take terms: Terms, step: Step, take progress: Progress) -> Job {
+pub fn Job.new(id: Id, take terms: Terms, step: Step, saved: Progress) -> Job {
   claim result.id == id
     and result.terms.last_read == terms
     and result.step == step
     and result.is_cooling()
 
   // A restart forgets nothing that status has been told.
-  claim result.progress == progress
+  claim result.progress()
+    == Progress { ..saved, is_being_retried: result.progress().is_being_retried }
+  claim result.obstacles.has_had_retry == saved.is_being_retried
 
-  var job = Job { id, terms: TermsCopy.new(terms), step, progress }
-  if not job.progress.is_counted { job.begin_count() }
-  job
+  Job {
+    id,
+    step,
+    terms: TermsCopy.new(terms),
+    obstacles: Obstacles.new(saved),
+    meter: Meter.new("{id}", step, saved),
+    last_cut: saved.last_cut,
+  }
 }
 
 pub fn Job.is_cooling(self) -> Bool { @phase is :cooling }
@@ -74,19 +78,38 @@ pub fn Job.wants_turns(self) -> Bool {
 
 fn Job.has_work(self) -> Bool {
   match @phase {
-    :cooling => @census is not none
+    :cooling => @meter.is_counting()
     :erasing(_) => true
     :stuck(_) | :finished => false
   }
 }
 
-pub fn Job.progress_to_save(self) -> Progress {
-  Progress { ..@progress, is_being_retried: @progress.is_stuck and @has_work() }
+pub fn Job.progress(self) -> Progress {
+  Progress {
+    done: @meter.done,
+    total: @meter.total,
+    is_counted: @meter.is_counted,
+    obstacle: @obstacles.latest,
+    is_stuck: @obstacles.is_stuck,
+    is_being_retried: @obstacles.is_stuck and @has_work(),
+    last_cut: @last_cut,
+  }
+}
+
+// One that was held before any worker gave it a turn isn't being counted, so it has nothing saved,
+// or status would say that it is.
+pub fn Job.progress_to_save(self) -> Progress? {
+  progress = @progress()
+  if @is_held() and progress == Progress {} and not @obstacles.has_had_retry {
+    none
+  } else {
+    progress
+  }
 }
 
 // What stopped an earlier run may be gone, so a first pass is never just a retry.
 pub fn Job.is_retrying(self) -> Bool {
-  @progress.is_stuck and (@is_cooling() or not @is_first_pass)
+  @obstacles.is_stuck and (@is_cooling() or not @obstacles.is_first_pass)
 }
 
 pub fn Job.retry_terms(edit self, trash: Trash) { @terms.retry_if_unreadable(trash, @id) }
@@ -161,11 +184,7 @@ pub fn Job.condemn_if_due(edit self, trash: Trash, now: Moment) {
   trash.set_busy(@id, false)
 }
 
-// Records why a due tenant couldn't be moved to the deleting shelf, or that nothing is in its way.
-pub fn Job.set_holdup(edit self, take failure: Text?) {
-  @progress.is_stuck = failure is not none
-  @progress.obstacle = failure
-}
+pub fn Job.set_holdup(edit self, take failure: Text?) { @obstacles.record_handover(failure) }
 
 // Call this regularly, for as long as the tenant's folder is on the deleting shelf.
 pub fn Job.keep_erasing(edit self) {
@@ -177,7 +196,7 @@ pub fn Job.keep_erasing(edit self) {
       @phase = :erasing(Eraser.new("{@id}", @step))
 
       // A count that's under way may have missed entries while the folder was changing shelves.
-      if not @progress.is_counted { @begin_count() }
+      if not @meter.is_counted { @meter.begin_count() }
     }
     :stuck(until) => if Clock.monotonic() >= until and not @is_held() { @begin_another_pass() }
     :erasing(_) | :finished => {}
@@ -186,16 +205,8 @@ pub fn Job.keep_erasing(edit self) {
 
 fn Job.begin_another_pass(edit self) {
   @phase = :erasing(Eraser.new("{@id}", @step))
-  @has_pass_failed = false
-  @is_first_pass = false
-  @begin_count()
-}
-
-fn Job.begin_count(edit self) {
-  @census = Census.new("{@id}", @step)
-  @found = @progress.done
-  @lost_turns = 0
-  @progress.is_counted = false
+  @obstacles.begin_another_pass()
+  @meter.begin_count()
 }
 
 spec fn has_read_terms(batch: Batch, id: Id) -> Bool {
@@ -231,14 +242,17 @@ pub fn Job.take_turn(edit self, trash: Trash, folders: TreeFolders, edit batch: 
 
   if not @terms.confirm_once(trash, @id, edit batch) { return }
   if @is_cooling() {
-    if @read_holds(trash) { @count(folders.cooling) }
+    if @read_holds(trash) { @meter.count_on(folders.cooling) }
     return
   }
 
   // This prints once the mark has gone, or a full pipe could keep `hold` waiting.
-  @erase_unless_held(trash, folders.deleting) catch e { @meet_obstacle("{e}") }
+  @erase_unless_held(trash, folders.deleting) catch e {
+    if @obstacles.record_failure("{e}") { warn(obstacle_warning(@terms.last_read, "{e}")) }
+  }
+
   if @is_finished() {
-    say("{@terms.last_read.name} is deleted: {show_tally(@removed_with_top())}")
+    say("{@terms.last_read.name} is deleted: {show_tally(@meter.done)}")
   }
 }
 
@@ -251,7 +265,7 @@ fn Job.erase_unless_held(edit self, trash: Trash, deleting: io.Folder) {
   }
 
   if @read_holds(trash) {
-    @count(deleting)
+    @meter.count_on(deleting)
     @erase(trash, deleting) catch e {
       trash.set_busy(@id, false)
       fail e
@@ -261,92 +275,45 @@ fn Job.erase_unless_held(edit self, trash: Trash, deleting: io.Folder) {
   trash.set_busy(@id, false)
 }
 
-fn Job.count(edit self, shelf: io.Folder) {
-  // A count falls short if the tree has grown since, or had parts that it couldn't reach.
-  taken = @progress.done.turns + @lost_turns
-  if @progress.is_counted and taken > @progress.total.turns { @begin_count() }
-  some(census) = edit @census else return
-  if census.take_turn(shelf, edit @found) {
-    @census = none
-    @progress.total = @found
-    @progress.is_counted = true
-  } else {
-    // A count that has begun again, as after a restart, mustn't hide what the last one found.
-    @progress.total = @progress.total.at_least(@found)
-  }
-}
-
 fn Job.erase(edit self, trash: Trash, deleting: io.Folder) {
   claim before Trash.finish(_, id, _) {
     id == old @id and Trash.set_busy never called and Trash.holds never called
   }
 
   :erasing(eraser) = edit @phase else return
-  @progress.done.add(Tally { turns: 1 })
-  depth = eraser.depth()
-  outcome = eraser.take_turn(deleting, edit @progress.last_cut) catch e {
-    @take_back_turn()
+  outcome = {
+    depth = eraser.depth()
+    reached = eraser.take_turn(deleting, edit @last_cut)
+    @meter.change_depth(eraser.depth() - depth)
+    if reached is :emptied { @remove_top(trash) } else { reached }
+  } catch e {
+    @meter.record_lost_turn()
     fail e
   }
 
-  @openings = max(@openings + eraser.depth() - depth, 0)  // It may leave one that was taken back.
-  if outcome is :left_folder | :ended(_) { @take_back_turn() }
+  @meter.record(outcome)
   match outcome {
-    :removed(bytes) => @advance(Tally { entries: 1, bytes })
-    :cut(bytes) => @advance(Tally { bytes })
+    :removed(_) | :cut(_) => @obstacles.record_removal()
     :moved_on | :left_folder => {}
     :ended(was_fruitless) => if was_fruitless { @sit_out() } else { @begin_another_pass() }
-    :emptied => @finish(trash) catch e {
-      @take_back_turn()
-      if tasks.is_canceled() { return }
-      @sit_out()
-      fail e
-    }
+    :emptied => @phase = :finished
   }
 }
 
-// A turn that leaves an entry behind will have to be taken again, and so will those that opened the
-// folders above it.
-fn Job.take_back_turn(edit self) {
-  turns = 1 + replace(edit @openings, 0)
-  @progress.done.turns -= turns
-  @lost_turns += turns
-}
+// Returns what the turn has come to, which is only `:emptied` if the tenant is now gone.
+fn Job.remove_top(edit self, trash: Trash) -> Outcome {
+  receipt = Receipt { deleted_at: Clock.now(), removed: @meter.done_with_top() }
+  is_gone = trash.finish(@id, receipt) catch e {
+    if tasks.is_canceled() { return :left_folder }
+    @sit_out()
+    fail e
+  }
 
-fn Job.advance(edit self, removed: Tally) {
-  @progress.done.add(removed)
-  @progress.is_stuck = false
-
-  // An earlier pass's obstacle may be gone. If it isn't, this pass will meet it.
-  if not @has_pass_failed { @progress.obstacle = none }
-}
-
-// Only a pass's first failure is shown, since a tree could have millions.
-fn Job.meet_obstacle(edit self, take failure: Text) {
-  if replace(edit @has_pass_failed, true) { return }
-  if @progress.obstacle == failure and not @is_first_pass { return }
-  warn(obstacle_warning(@terms.last_read, failure))
-  @progress.obstacle = failure
+  if is_gone { :emptied } else { :ended(was_fruitless: true) }
 }
 
 fn Job.sit_out(edit self) {
   @phase = :stuck(Clock.monotonic() + retry_delay)
-  @census = none
-  @progress.is_stuck = true
-}
-
-fn Job.removed_with_top(self) -> Tally {
-  var removed = @progress.done
-  removed.add(Tally { entries: 1 })
-  removed
-}
-
-fn Job.finish(edit self, trash: Trash) {
-  receipt = Receipt { deleted_at: Clock.now(), removed: @removed_with_top() }
-  if trash.finish(@id, receipt) {
-    @phase = :finished
-  } else {
-    @take_back_turn()
-    @sit_out()
-  }
+  @meter.stop_count()
+  @obstacles.mark_stuck()
 }

@@ -130,7 +130,7 @@ pub fn run(trash: Trash, settings: Settings) -> Bool {
   })
 
   not worker.has_missed_work and worker.jobs.all((_, job) => {
-    job.is_held() or not (job.progress.is_stuck or job.terms.is_unreadable)
+    job.is_held() or not (job.obstacles.is_stuck or job.terms.is_unreadable)
   })
 }
 
@@ -420,9 +420,7 @@ fn resumed(saved: Snapshot?, step: Step) -> Map<Id, Progress> {
 fn Worker.snapshot(self) -> Snapshot {
   var tenants = Map<Int, Progress>()
   for id, job in @jobs {
-    // One that was held before its first turn isn't being counted, so status mustn't say that it
-    // is.
-    if not job.is_held() or job.progress != Progress {} { tenants[id] = job.progress_to_save() }
+    if job.progress_to_save() is some(progress) { tenants[id] = progress }
   }
 
   for id, earlier in @inherited { _ = tenants.get_or_insert(id, earlier) }
