@@ -15,7 +15,7 @@ import ./trash { Id, Stage, Tenant, Trash }
 // How long a tenant sits out after a whole pass in which nothing could be removed.
 const retry_delay = 1m
 
-type Phase = cooling | erasing(Eraser) | stuck(until: MonotonicTime) | finished
+type Phase = cooling | erasing(Eraser) | sitting_out(until: MonotonicTime) | finished
 
 // The open folders that the tenants' trees are in.
 pub data TreeFolders { cooling: io.Folder, deleting: io.Folder }
@@ -63,7 +63,7 @@ pub fn Job.new(id: Id, take terms: Terms, step: Step, saved: Progress) -> Job {
 pub fn Job.is_cooling(self) -> Bool { @phase is :cooling }
 pub fn Job.is_finished(self) -> Bool { @phase is :finished }
 pub fn Job.is_held(self) -> Bool { is_held(@holds) }
-pub fn Job.is_paused(self) -> Bool { @is_held() or @terms.is_unreadable }
+pub fn Job.has_hold_or_unreadable_terms(self) -> Bool { @is_held() or @terms.is_unreadable }
 
 pub fn Job.tenant(self) -> Tenant {
   stage: Stage = if @is_cooling() { :cooling } else { :deleting }
@@ -71,16 +71,16 @@ pub fn Job.tenant(self) -> Tenant {
 }
 
 pub fn Job.wants_turns(self) -> Bool {
-  claim if @phase is :erasing(_) { result != @is_paused() }
+  claim if @phase is :erasing(_) { result != @has_hold_or_unreadable_terms() }
 
-  not @is_paused() and @has_work()
+  not @has_hold_or_unreadable_terms() and @has_work()
 }
 
 fn Job.has_work(self) -> Bool {
   match @phase {
     :cooling => @meter.is_counting()
     :erasing(_) => true
-    :stuck(_) | :finished => false
+    :sitting_out(_) | :finished => false
   }
 }
 
@@ -107,9 +107,11 @@ pub fn Job.progress_to_save(self) -> Progress? {
   }
 }
 
-// What stopped an earlier run may be gone, so a first pass is never just a retry.
-pub fn Job.is_retrying(self) -> Bool {
-  @obstacles.is_stuck and (@is_cooling() or not @obstacles.is_first_pass)
+// A stuck tenant's retries may never end, so `--until-idle` doesn't wait for them. But what stopped
+// an earlier worker may be gone, so it does wait for this one's first pass.
+pub fn Job.is_worth_waiting_for(self) -> Bool {
+  is_first_pass = @obstacles.is_first_pass and not @is_cooling()
+  @wants_turns() and (is_first_pass or not @obstacles.is_stuck)
 }
 
 pub fn Job.retry_terms(edit self, trash: Trash) { @terms.retry_if_unreadable(trash, @id) }
@@ -172,19 +174,19 @@ pub fn Job.condemn_if_due(edit self, trash: Trash, now: Moment) {
     Trash.condemn_if_due returned _ or Job.read_holds returned false or Trash.terms failed _
   }
 
-  if @is_held() or not @terms.may_be_due(now) { return }
-  trash.set_busy(@id, true)
-  if @read_holds(trash) and @terms.confirm(trash, @id) {
-    trash.condemn_if_due(@id, @terms.last_read, now) catch e {
-      trash.set_busy(@id, false)
+  if not @is_held() and @terms.may_be_due(now) {
+    trash.while_busy(@id, () => {
+      if @read_holds(trash) and @terms.confirm(trash, @id) {
+        trash.condemn_if_due(@id, @terms.last_read, now)
+      }
+    }) catch e {
+      @obstacles.record_handover("{e}")
       fail e
     }
   }
 
-  trash.set_busy(@id, false)
+  if not @has_hold_or_unreadable_terms() { @obstacles.record_handover(none) }
 }
-
-pub fn Job.set_holdup(edit self, take failure: Text?) { @obstacles.record_handover(failure) }
 
 // Call this regularly, for as long as the tenant's folder is on the deleting shelf.
 pub fn Job.keep_erasing(edit self) {
@@ -198,7 +200,9 @@ pub fn Job.keep_erasing(edit self) {
       // A count that's under way may have missed entries while the folder was changing shelves.
       if not @meter.is_counted { @meter.begin_count() }
     }
-    :stuck(until) => if Clock.monotonic() >= until and not @is_held() { @begin_another_pass() }
+    :sitting_out(until) => if Clock.monotonic() >= until and not @is_held() {
+      @begin_another_pass()
+    }
     :erasing(_) | :finished => {}
   }
 }
@@ -259,20 +263,16 @@ pub fn Job.take_turn(edit self, trash: Trash, folders: TreeFolders, edit batch: 
 fn Job.erase_unless_held(edit self, trash: Trash, deleting: io.Folder) {
   claim before Job.erase(job, _, _) { job.id == old @id and is_cleared(old @id) }
 
-  trash.set_busy(@id, true) catch e {
-    @sit_out()
+  var was_marked = false
+  trash.while_busy(@id, () => {
+    was_marked = true
+    if not @read_holds(trash) { return }
+    @meter.count_on(deleting)
+    @erase(trash, deleting)
+  }) catch e {
+    if not was_marked { @sit_out() }  // Otherwise it would take its turns and get nowhere.
     fail e
   }
-
-  if @read_holds(trash) {
-    @meter.count_on(deleting)
-    @erase(trash, deleting) catch e {
-      trash.set_busy(@id, false)
-      fail e
-    }
-  }
-
-  trash.set_busy(@id, false)
 }
 
 fn Job.erase(edit self, trash: Trash, deleting: io.Folder) {
@@ -313,7 +313,7 @@ fn Job.remove_top(edit self, trash: Trash) -> Outcome {
 }
 
 fn Job.sit_out(edit self) {
-  @phase = :stuck(Clock.monotonic() + retry_delay)
+  @phase = :sitting_out(Clock.monotonic() + retry_delay)
   @meter.stop_count()
   @obstacles.mark_stuck()
 }

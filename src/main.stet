@@ -72,6 +72,7 @@ claim never uses job.Job.keep_erasing except [worker.Worker.scan_shelves]
 claim never uses eraser.Eraser.take_turn except [job.Job.take_turn]
 
 // A job's claims about holds rely on these.
+claim never uses Trash.set_busy except [Trash.while_busy]
 claim never uses Trash.finish except [job.Job.take_turn]
 claim never uses Trash.save_holds except [Trash.retire, Trash.hold, Trash.release]
 

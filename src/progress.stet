@@ -29,8 +29,8 @@ pub data Progress {
   // the whole job, or the most that any count has found until one is complete
   total: Tally = Tally {},
   is_counted: Bool = false,
-  obstacle: Text? = none,  // the latest reason that something was left
-  is_stuck: Bool = false,
+  obstacle: Text? = none,          // the latest reason that something was left
+  is_stuck: Bool = false,          // It has got nowhere, and nothing of it has gone since.
   is_being_retried: Bool = false,  // It was stuck, but not sitting out, when this was saved.
   last_cut: Cut? = none,           // where the next cut of that file is measured from
 }

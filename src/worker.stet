@@ -176,10 +176,7 @@ fn Worker.rest_and_work(edit self, settings: Settings) {
   }
 }
 
-// A stuck tenant's retries aren't work to wait for, since they may never end.
-fn Worker.is_idle(self) -> Bool {
-  @jobs.all((_, job) => job.is_retrying() or not job.wants_turns())
-}
+fn Worker.is_idle(self) -> Bool { not @jobs.any((_, job) => job.is_worth_waiting_for()) }
 
 // A disk that can't take the probe counts as busy. The work still goes on, since it may be full.
 fn Worker.adjust_pace(edit self, slow_probe: Duration) {
@@ -268,7 +265,7 @@ fn Worker.scan(edit self) {
   @scan_shelves(edit failures) catch e { failures.push(Failure { message: "{e}", id: none }) }
   if not tasks.is_canceled() {
     @scan_failures.update(Set.of(failures.map(failure => failure.message)))
-    @has_missed_work = not failures.all(failure => failure.id is some(id) and @is_held_now(id))
+    @has_missed_work = not failures.all(failure => failure.id is some(id) and @is_held_on_disk(id))
   }
 
   @update_rota()
@@ -279,7 +276,7 @@ fn Worker.update_rota(edit self) {
 
   // The round goes on: nobody who stays loses a turn in it, or gets a second.
   claim every id in old @rota.members {
-    if @is_unheld(id) {
+    if @may_stay_in_rota(id) {
       @rota.is_waiting(id) == (old @rota).is_waiting(id)
         and @rota.has_served(id) == (old @rota).has_served(id)
     }
@@ -290,7 +287,7 @@ fn Worker.update_rota(edit self) {
       @jobs.has(member) or (old @rota.members)[at..].has(member)
     }
 
-    if not @is_unheld(id) { @rota.leave(id) }
+    if not @may_stay_in_rota(id) { @rota.leave(id) }
   }
 
   for id, job in @jobs {
@@ -298,10 +295,12 @@ fn Worker.update_rota(edit self) {
   }
 }
 
-fn Worker.is_unheld(self, id: Id) -> Bool { @jobs.get(id) is some(job) and not job.is_held() }
+fn Worker.may_stay_in_rota(self, id: Id) -> Bool {
+  @jobs.get(id) is some(job) and not job.is_held()
+}
 
 // It asks the trash, since a tenant whose terms can't be read may have no job.
-fn Worker.is_held_now(self, id: Id) -> Bool {
+fn Worker.is_held_on_disk(self, id: Id) -> Bool {
   is_held(@trash.holds(id) catch _ { return true })
 }
 
@@ -387,12 +386,7 @@ fn Worker.condemn_if_due(edit self, id: Id) {
 
   trash = @trash
   edit job = @job(id)
-  job.condemn_if_due(trash, Clock.now()) catch e {
-    job.set_holdup("{e}")
-    fail e
-  }
-
-  if not job.is_paused() { job.set_holdup(none) }
+  job.condemn_if_due(trash, Clock.now())
 }
 
 // Returns the tenant's job, which is made when the tenant is first seen.

@@ -118,9 +118,20 @@ pub fn Trash.release(self, name: TenantName, number: Id?, label: Label) -> Holds
   holds
 }
 
+// Marks the tenant as busy for as long as `change` takes, however that ends.
+pub fn Trash.while_busy<E>(self, id: Id, change: fn() fails E | io.Error) {
+  @set_busy(id, true)
+  change() catch e {
+    @set_busy(id, false)
+    fail e
+  }
+
+  @set_busy(id, false)
+}
+
 // The mark is a lock on the byte of the trash's folder that has the tenant's number. It needs no
 // space on the disk, ends with the worker, and is independent of the lock that commands take.
-pub fn Trash.set_busy(self, id: Id, is_busy: Bool) {
+fn Trash.set_busy(self, id: Id, is_busy: Bool) {
   claim if succeeds { Disk.lock returned :done }
   claim before Disk.lock(folder, at, count, mode) {
     identical(folder, @home.handle) and at == id and count == 1 and (mode is :unlock) != is_busy
