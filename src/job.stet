@@ -5,6 +5,7 @@ import ./eraser { Eraser, Outcome, deletion_count }
 import ./holds { Holds, is_held, never_held }
 import ./meter { Meter }
 import ./obstacles { Obstacles }
+import ./outlook { Outlook }
 import ./progress { Progress, Receipt }
 import ./report { obstacle_warning, say, show_tally, warn }
 import ./shrink { Cut, Step }
@@ -65,9 +66,11 @@ pub fn Job.is_finished(self) -> Bool { @phase is :finished }
 pub fn Job.is_held(self) -> Bool { is_held(@holds) }
 pub fn Job.has_hold_or_unreadable_terms(self) -> Bool { @is_held() or @terms.is_unreadable }
 
-pub fn Job.tenant(self) -> Tenant {
+// As in `status`, a tenant whose terms can't be read is left out of the forecast.
+pub fn Job.outlook(self) -> Outlook {
   stage: Stage = if @is_cooling() { :cooling } else { :deleting }
-  Tenant { id: @id, terms: @terms.last_read, stage, holds: @holds }
+  tenant = Tenant { id: @id, terms: @terms.last_read, stage, holds: @holds }
+  Outlook { tenant, progress: if @terms.is_unreadable { none } else { @progress() } }
 }
 
 pub fn Job.wants_turns(self) -> Bool {
@@ -84,7 +87,7 @@ fn Job.has_work(self) -> Bool {
   }
 }
 
-pub fn Job.progress(self) -> Progress {
+fn Job.progress(self) -> Progress {
   Progress {
     done: @meter.done,
     total: @meter.total,

@@ -1,23 +1,33 @@
 // Whether each promised date is still within reach.
-import ./forecast { Demand }
+import ./forecast { Demand, Rate }
 import ./progress { Progress, Snapshot }
 import ./terms { Terms }
 import ./trash { Tenant }
 
 pub type Risk = overdue | cools_off_too_late | held | stuck | too_slow
 
-// Progress is none until a worker has seen the tenant. While it's being counted, `expected_by` only
-// covers what has been found so far.
+// Progress is none if there's none to go by, as before a worker has seen the tenant. While it's
+// being counted, `expected_by` only covers what has been found so far.
 pub data Outlook { tenant: Tenant, progress: Progress?, expected_by: Moment? = none }
 
+// Goes by what a worker last saved.
 pub fn assess(tenants: [Tenant], snapshot: Snapshot?, now: Moment) -> List<Outlook> {
   some(saved) = snapshot else return tenants.map(tenant => Outlook { tenant, progress: none })
-  var outlooks = List<Outlook>(), demands = List<Demand>(), owners = List<Size>()
-  var retries: Size = 0
-  for index, tenant in tenants {
+  var outlooks = tenants.map(tenant => {
     progress = if tenant.stage is :deleted(_) { none } else { saved.tenants.get(tenant.id) }
-    outlooks.push(Outlook { tenant, progress })
-    some(known) = progress else continue
+    Outlook { tenant, progress }
+  })
+
+  add_forecasts(edit outlooks, saved.turns_per_second, now)
+  outlooks
+}
+
+// Fills in `expected_by`. A tenant that's held, or has no progress, takes no share of the turns.
+pub fn add_forecasts(edit outlooks: [Outlook], rate: Rate, now: Moment) {
+  var demands = List<Demand>(), owners = List<Size>(), retries: Size = 0
+  for index, outlook in outlooks {
+    tenant = outlook.tenant
+    some(known) = outlook.progress else continue
     if tenant.is_held() { continue }
     if known.is_being_retried { retries += 1 }
     if not known.is_stuck {
@@ -28,11 +38,9 @@ pub fn assess(tenants: [Tenant], snapshot: Snapshot?, now: Moment) -> List<Outlo
     }
   }
 
-  for index, time in forecast.times_to_finish(demands, saved.turns_per_second, retries) {
+  for index, time in forecast.times_to_finish(demands, rate, retries) {
     outlooks[owners[index]].expected_by = now + time
   }
-
-  outlooks
 }
 
 // Returns why the tenant's promised date looks out of reach, or none if it doesn't.

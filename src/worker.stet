@@ -452,14 +452,9 @@ fn Worker.report(edit self) {
   @read_holds()
   @update_rota()
 
-  // As in `status`, a tenant whose terms can't be read is left out of the forecast.
-  var snapshot = @snapshot()
-  for id, job in @jobs {
-    if job.terms.is_unreadable { _ = snapshot.tenants.swap_remove(id) }
-  }
-
   now = Clock.now()
-  outlooks = outlook.assess(@jobs.map((_, job) => job.tenant()), snapshot, now)
+  var outlooks = @jobs.map((_, job) => job.outlook())
+  outlook.add_forecasts(edit outlooks, @rate, now)
   @promises_at_risk.update(Set.of(report.promise_warnings(outlooks, now)))
   if @rota.members.is_empty() { return }
 
