@@ -209,6 +209,7 @@ fn Worker.work(edit self, turns: Size) {
   proved require @has_everyone_in_rota()
   claim @has_everyone_in_rota()
   claim deletion_count() <= turns
+  claim before Eraser.take_turn(_, folder, _) { identical(folder, old @folders.deleting) }
 
   // Whoever the rota picks gets that one turn.
   claim if not @rota.members.is_empty() { Job.take_turn.calls.size == Rota.next.calls.size }

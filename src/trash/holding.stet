@@ -120,6 +120,11 @@ pub fn Trash.release(self, name: TenantName, number: Id?, label: Label) -> Holds
 
 // Marks the tenant as busy for as long as `change` takes, however that ends.
 pub fn Trash.while_busy<E>(self, id: Id, change: fn() fails E | io.Error) {
+  // A mark that was left would keep `hold` waiting.
+  claim after Trash.set_busy(_, _, is_busy) returned _ {
+    if is_busy { Trash.set_busy(_, id, false) called }
+  }
+
   @set_busy(id, true)
   change() catch e {
     @set_busy(id, false)

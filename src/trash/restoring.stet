@@ -49,6 +49,8 @@ pub fn Trash.restore(self, name: TenantName) -> Id {
       fail Refusal.last_is_forgotten(name, @still_cooling(name, cooling, id + 1))
     }
 
+    prove every other in departed { other <= id or has_other_name(other, name) }
+    prove every other, _ in shelves { other <= id or has_other_name(other, name) }
     if @put_back(id, terms, Clock.now()) { return id }
     fail Refusal.last_is_too_late(name, id, @still_cooling(name, cooling, id))
   }

@@ -33,12 +33,24 @@ fn Trash.shelf_of(self, id: Id) -> Shelf? {
   none
 }
 
+// Whether the shelf was listed, and each tenant on it is in `seen`.
+spec fn has_listed(shelf: Shelf, seen: Map<Id, Shelf>) -> Bool {
+  any Trash.ids(_, asked) returned listed {
+    asked == shelf.section and every id in listed { seen.has(id) }
+  }
+}
+
 // Lists the shelves as far as `last`, and returns the first on which each tenant was seen.
 pub fn Trash.list_shelves(self, last: Shelf) -> Map<Id, Shelf> {
+  claim if succeeds {
+    every shelf in Shelf.all[..=Int(last)] { has_listed(shelf, result) }
+  }
+
   var seen = Map<Id, Shelf>()
-  for shelf in Shelf.all {
+  for at, shelf in Shelf.all[..=Int(last)] {
+    invariant every earlier in Shelf.all[..at] { has_listed(earlier, seen) }
+
     for id in @ids(shelf.section) { _ = seen.get_or_insert(id, shelf) }
-    if shelf == last { break }
   }
 
   seen
