@@ -38,6 +38,7 @@ pub fn Trash.restore(self, name: TenantName) -> Id {
   departed = shelves.keys().sorted()
   cooling = departed.filter(id => shelves.get(id) == :cooling)
   for at, id in reverse departed {
+    // It goes from the latest, and only passes a tenant that has another name.
     invariant every later in departed[at..] { has_other_name(later, name) }
 
     terms = @terms(id) catch e {
@@ -49,7 +50,6 @@ pub fn Trash.restore(self, name: TenantName) -> Id {
       fail Refusal.last_is_forgotten(name, @still_cooling(name, cooling, id + 1))
     }
 
-    prove every other in departed { other <= id or has_other_name(other, name) }
     prove every other, _ in shelves { other <= id or has_other_name(other, name) }
     if @put_back(id, terms, Clock.now()) { return id }
     fail Refusal.last_is_too_late(name, id, @still_cooling(name, cooling, id))

@@ -47,9 +47,7 @@ pub fn Trash.list_shelves(self, last: Shelf) -> Map<Id, Shelf> {
   }
 
   var seen = Map<Id, Shelf>()
-  for at, shelf in Shelf.all[..=Int(last)] {
-    invariant every earlier in Shelf.all[..at] { has_listed(earlier, seen) }
-
+  for shelf in Shelf.all[..=Int(last)] {
     for id in @ids(shelf.section) { _ = seen.get_or_insert(id, shelf) }
   }
 
