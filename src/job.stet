@@ -13,9 +13,10 @@ import ./terms { Terms }
 import ./terms_copy { Batch, TermsCopy }
 import ./trash { Id, Stage, Tenant, Trash }
 
-// How long a tenant sits out after a whole pass in which nothing could be removed.
+// How long a tenant sits out after a pass that got nowhere, or that it couldn't go on with.
 const retry_delay = 1m
 
+// A stuck tenant can be in any phase but the last, since it's still stuck while it's tried again.
 type Phase = cooling | erasing(Eraser) | sitting_out(until: MonotonicTime) | finished
 
 // The open folders that the tenants' trees are in.
@@ -29,7 +30,7 @@ pub type Job {
   pub readonly obstacles: Obstacles,
   phase: Phase = :cooling,
   meter: Meter,
-  last_cut: Cut?,
+  last_cut: Cut?,  // It's lent to the eraser for each turn, and saved with the progress.
 }
   claim if @phase is :erasing(eraser) { eraser.top == "{@id}" and eraser.step == @step }
   claim every pub method { @id == old @id and @step == old @step }

@@ -72,11 +72,12 @@ pub fn Meter.record(edit self, outcome: Outcome) {
     :removed(bytes) => @done.add(Tally { entries: 1, bytes, turns: 1 })
     :cut(bytes) => @done.add(Tally { bytes, turns: 1 })
     :moved_on => @done.add(Tally { turns: 1 })
-    :emptied => @done = @done_with_top()
+    :emptied => @done = @done_with_top()  // The job has removed the top in the same turn.
     :left_folder | :ended(_) => @record_lost_turn()
   }
 }
 
+// A later pass will have to open the same folders, so their openings no longer count either.
 pub fn Meter.record_lost_turn(edit self) {
   @done.turns -= @openings
   @lost_turns += @openings + 1

@@ -1,7 +1,8 @@
 // What has kept a tenant from being deleted, and whether it's stuck.
 //
-// A tenant is stuck from when it gets nowhere until something of it goes. That lasts through the
-// minute that it sits out, the passes that try it again, and any restart.
+// A tenant is stuck from when it gets nowhere until something of it goes, or a handover that had
+// failed no longer does. That lasts through the minute that it sits out, the passes that try it
+// again, and any restart.
 import ./progress { Progress }
 
 pub type Obstacles {
@@ -27,7 +28,7 @@ pub fn Obstacles.record_handover(edit self, take failure: Text?) {
 }
 
 // Returns true if it's worth a warning. Only a pass's first failure is, since a tree could have
-// millions, and not if this worker's last pass met the same one.
+// millions, and not if this worker has already reported it.
 pub fn Obstacles.record_failure(edit self, failure: Str) -> Bool {
   if replace(edit @has_pass_met_one, true) { return false }
   if @latest == failure and not @is_first_pass { return false }

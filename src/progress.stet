@@ -1,6 +1,5 @@
-// What's saved of how far a tenant's deletion has got. It never decides whether anything is
-// deleted. `last_cut` decides where a huge file is cut next, and the rest is for reports and
-// forecasts.
+// What's saved of how far a tenant's deletion has got. It never decides whether a tenant is
+// deleted, but `last_cut` does decide where a huge file is cut next, and when it's removed.
 import json { Json }
 import ./forecast { Rate }
 import ./shrink { Cut }
@@ -30,8 +29,8 @@ pub data Progress {
   total: Tally = Tally {},
   is_counted: Bool = false,
   obstacle: Text? = none,          // the latest reason that something was left
-  is_stuck: Bool = false,          // It has got nowhere, and nothing of it has gone since.
-  is_being_retried: Bool = false,  // It was stuck, but not sitting out, when this was saved.
+  is_stuck: Bool = false,          // Its last whole pass, or its handover, got nowhere.
+  is_being_retried: Bool = false,  // It's stuck, but has work for a turn, so it isn't sitting out.
   last_cut: Cut? = none,           // where the next cut of that file is measured from
 }
 

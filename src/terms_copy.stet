@@ -2,8 +2,7 @@
 //
 // The saved terms can be changed or damaged at any time, and reading everyone's at each look would
 // be too slow. So the copy alone only serves for reports, and to say that a tenant can't be due
-// yet.
-// The terms are read again at these times:
+// yet. The terms are read again at these times:
 //
 //   confirm              just before the tenant is handed over
 //   confirm_once         before its first turn in each batch

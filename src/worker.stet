@@ -435,6 +435,7 @@ fn Worker.save_progress(edit self) {
   @saved = snapshot
 }
 
+// Picks up each new promise, and each period that was changed by hand.
 fn Worker.refresh_terms(edit self) {
   var warnings = Set<Text>()
   for _, edit job in @jobs {
