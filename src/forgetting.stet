@@ -63,7 +63,7 @@ fn only_gone(trash: Trash, ids: [Id]) -> List<Id> {
     every id in result { ids.has(id) and was_gone(id) }
   }
 
-  remaining = trash.list_shelves(last: :deleting)
+  remaining = trash.list_remaining().remaining()
   ids.filter(id => not remaining.has(id))
 }
 

@@ -40,8 +40,15 @@ fn Trash.only_one_named(self, name: TenantName) -> Id {
       and has_ruled_out_others(:deleted, result, name)
   }
 
-  shelves = @list_shelves(last: :deleted)
-  departed = shelves.keys().sorted()
+  listing = @list_departed()
+  remaining = listing.remaining()
+  departed = remaining.union(Set.of(listing.deleted)).keys().sorted()
+
+  // Nobody who was listed is left out. Saying so keeps the proof quick.
+  prove every id in listing.cooling { departed.has(id) }
+  prove every id in listing.deleting { departed.has(id) }
+  prove every id in listing.deleted { departed.has(id) }
+
   var named = List<Id>(), unknown: (Id, Text)? = none
   for at, id in departed {
     invariant if unknown is none {
@@ -56,7 +63,7 @@ fn Trash.only_one_named(self, name: TenantName) -> Id {
     if terms.name == name { named.push(id) }
   }
 
-  offered = named.filter(id => shelves.get(id) != :deleted)
+  offered = named.filter(id => remaining.has(id))
   if unknown is some((id, why)) { fail Refusal.name_may_be_shared(name, id, why, offered) }
   if named.size > 1 { fail Refusal.name_is_shared(name, offered) }
   named.first() else fail Refusal.none_departed(name)

@@ -34,33 +34,32 @@ pub fn Trash.restore(self, name: TenantName) -> Id {
   }
 
   _lock = @home.lock()
-  shelves = @list_shelves(last: :deleted)
-  departed = shelves.keys().sorted()
+  listing = @list_departed()
+  departed = (listing.cooling + listing.deleting + listing.deleted).sorted()
   for at, id in reverse departed {
     // It goes from the latest, and only passes a tenant that has another name.
     invariant every later in departed[at..] { has_other_name(later, name) }
 
     terms = @terms(id) catch e {
-      fail Refusal.last_is_unknown(name, id, "{e}", @still_cooling(name, shelves, id))
+      fail Refusal.last_is_unknown(name, id, "{e}", @still_cooling(name, listing.cooling, id))
     }
 
     if terms.name != name { continue }
     if @has(:superseded, id) {
-      fail Refusal.last_is_forgotten(name, @still_cooling(name, shelves, id + 1))
+      fail Refusal.last_is_forgotten(name, @still_cooling(name, listing.cooling, id + 1))
     }
 
-    prove every other, _ in shelves { other <= id or has_other_name(other, name) }
     if @put_back(id, terms, Clock.now()) { return id }
-    fail Refusal.last_is_too_late(name, id, @still_cooling(name, shelves, id))
+    fail Refusal.last_is_too_late(name, id, @still_cooling(name, listing.cooling, id))
   }
 
   fail Refusal.not_cooling(name)
 }
 
 // Returns those that left before `later`, and are known to have the name and still be cooling off.
-fn Trash.still_cooling(self, name: TenantName, shelves: Map<Id, Shelf>, later: Int) -> List<Id> {
-  shelves.keys().filter(id => {
-    if id >= later or shelves.get(id) != :cooling { return false }
+fn Trash.still_cooling(self, name: TenantName, cooling: [Id], later: Int) -> List<Id> {
+  cooling.filter(id => {
+    if id >= later { return false }
     terms = @terms(id) catch _ { return false }
     terms.name == name and not terms.is_due(Clock.now())
   })

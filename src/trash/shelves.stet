@@ -1,8 +1,8 @@
 // Where each departed tenant is.
 part of trash
 
-// The sections that say where a departed tenant is, in the order in which it moves. Whatever looks
-// at several goes in this order, so that it doesn't miss a tenant that moves meanwhile.
+// The sections that say where a departed tenant is, in the order in which it moves. The functions
+// below look at them in this order, so that they don't miss a tenant that moves meanwhile.
 pub table Shelf | section: Section {
   cooling       | :cooling
   deleting      | :deleting
@@ -33,25 +33,21 @@ fn Trash.shelf_of(self, id: Id) -> Shelf? {
   none
 }
 
-// Whether the shelf was listed, and each tenant on it is in `seen`.
-spec fn has_listed(shelf: Shelf, seen: Map<Id, Shelf>) -> Bool {
-  any Trash.ids(_, asked) returned listed {
-    asked == shelf.section and every id in listed { seen.has(id) }
-  }
+// The tenants that were seen on each shelf, oldest first. One that moved may be on two.
+pub data Listing { cooling: List<Id>, deleting: List<Id>, deleted: List<Id> = [] }
+
+// Those whose folders are still in the trash.
+pub fn Listing.remaining(self) -> Set<Id> { Set.of(@cooling + @deleting) }
+
+// It leaves out the deleted tenants, of which there may be very many.
+pub fn Trash.list_remaining(self) -> Listing {
+  Listing { cooling: @ids(:cooling), deleting: @ids(:deleting) }
 }
 
-// Lists the shelves as far as `last`, and returns the first on which each tenant was seen.
-pub fn Trash.list_shelves(self, last: Shelf) -> Map<Id, Shelf> {
-  claim if succeeds {
-    every shelf in Shelf.all[..=Int(last)] { has_listed(shelf, result) }
-  }
-
-  var seen = Map<Id, Shelf>()
-  for shelf in Shelf.all[..=Int(last)] {
-    for id in @ids(shelf.section) { _ = seen.get_or_insert(id, shelf) }
-  }
-
-  seen
+fn Trash.list_departed(self) -> Listing {
+  var listing = @list_remaining()
+  listing.deleted = @ids(:deleted)
+  listing
 }
 
 // Lists every departed tenant, oldest first. What can't be read is passed to `on_failure`.
